@@ -1,0 +1,102 @@
+// Places on the plan, in inches. The house wall is the line y = 0, with x running along it and y
+// out into the yard.
+import ./inches { foot }
+
+// How far the site goes from its origin, each way along the wall and out from it.
+pub const site_reach = 200 * foot
+
+pub data Point { x: Int, y: Int }
+
+pub fn Point.is_on_site(self) -> Bool { -site_reach <= @x <= site_reach and 0 <= @y <= site_reach }
+
+pub fn Point.plus(self, other: Point) -> Point { Point { x: @x + other.x, y: @y + other.y } }
+
+pub fn Point.minus(self, other: Point) -> Point { Point { x: @x - other.x, y: @y - other.y } }
+
+// The distance when going only along the wall and square to it.
+pub fn Point.distance(self, other: Point) -> Int { (@x - other.x).abs() + (@y - other.y).abs() }
+
+// A stretch of one axis, which includes both of its ends.
+pub data Interval { from: Int, to: Int } where from < to
+
+pub fn Interval.between(a: Int, b: Int) -> Interval? {
+  if a == b { none } else { Interval { from: min(a, b), to: max(a, b) } }
+}
+
+pub fn Interval.length(self) -> Int { @to - @from }
+
+pub fn Interval.has(self, at: Int) -> Bool { @from <= at <= @to }
+
+pub fn Interval.covers(self, other: Interval) -> Bool { @from <= other.from and other.to <= @to }
+
+pub fn Interval.touches(self, other: Interval) -> Bool { @from <= other.to and other.from <= @to }
+
+// Unlike `touches`, this is false for two that share only an end.
+pub fn Interval.overlaps(self, other: Interval) -> Bool { @from < other.to and other.from < @to }
+
+pub fn Interval.hull(self, other: Interval) -> Interval {
+  Interval { from: min(@from, other.from), to: max(@to, other.to) }
+}
+
+// Joins the intervals that touch, and returns them in order.
+pub fn merged(intervals: [Interval]) -> List<Interval> {
+  var joined = List<Interval>()
+  for next in intervals.sorted_by(interval => interval.from) {
+    if joined.last() is some(last) and last.touches(next) {
+      joined[joined.size - 1] = last.hull(next)
+    } else {
+      joined.push(next)
+    }
+  }
+
+  joined
+}
+
+// Returns what's left of the intervals once `gap` is taken out.
+pub fn without(intervals: [Interval], gap: Interval) -> List<Interval> {
+  var left = List<Interval>()
+  for whole in intervals {
+    if whole.from < gap.from { left.push(Interval { ..whole, to: min(whole.to, gap.from) }) }
+    if gap.to < whole.to {
+      left.push(Interval { ..whole, from: max(whole.from, gap.to) })
+    }
+  }
+
+  left
+}
+
+pub data Rect { x: Interval, y: Interval }
+
+// Returns none if the rectangle with these opposite corners has no area.
+pub fn Rect.between(a: Point, b: Point) -> Rect? {
+  Rect { x: try Interval.between(a.x, b.x), y: try Interval.between(a.y, b.y) }
+}
+
+pub fn Rect.has(self, point: Point) -> Bool { @x.has(point.x) and @y.has(point.y) }
+
+// A straight line that's parallel or square to the wall. It may be a single point, as a post is.
+pub data Segment { from: Point, to: Point }
+
+// Puts the lesser end first, as the other methods expect.
+pub fn Segment.between(a: Point, b: Point) -> Segment {
+  if (a.x, a.y) <= (b.x, b.y) { Segment { from: a, to: b } } else { Segment { from: b, to: a } }
+}
+
+pub fn Segment.is_along_wall(self) -> Bool { @from.y == @to.y }
+
+pub fn Segment.length(self) -> Int { @from.distance(@to) }
+
+pub fn Segment.touches(self, other: Segment) -> Bool {
+  @from.x <= other.to.x
+    and other.from.x <= @to.x
+    and @from.y <= other.to.y
+    and other.from.y <= @to.y
+}
+
+test "intervals are joined and cut" {
+  parts = [Interval { from: 8, to: 9 }, Interval { from: 3, to: 5 }, Interval { from: 0, to: 3 }]
+  expect merged(parts).map(part => (part.from, part.to)) == [(0, 5), (8, 9)]
+  left = without(merged(parts), Interval { from: 1, to: 2 })
+  expect left.map(part => (part.from, part.to)) == [(0, 1), (2, 5), (8, 9)]
+  expect without(parts, Interval { from: 0, to: 9 }).is_empty()
+}
