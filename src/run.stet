@@ -1,0 +1,144 @@
+// A run is a straight line of lumber and the places where it's held up: a joist on its ledger and
+// beams, or a beam on its posts. The rules about spans and splices are the same for both.
+import ./geometry { Interval }
+
+// What the span table allows a run.
+pub data Limits { span: Int, overhang: Int } where span > 0 and overhang >= 0
+
+pub type Run { pub readonly extent: Interval, pub readonly supports: List<Int> }
+  // It rests on at least two supports, which are apart from each other and under it.
+  claim @supports.size >= 2
+  claim every j in 0..@supports.size {
+    every i in 0..j { @supports[i] < @supports[j] }
+  }
+  claim every support in @supports { @extent.from <= support <= @extent.to }
+
+pub fn Run.new(extent: Interval, first: Int, last: Int) -> Run {
+  proved require extent.from <= first < last <= extent.to
+
+  Run { extent, supports: [first, last] }
+}
+
+pub fn Run.add_support(edit self, at: Int) {
+  require @extent.has(at)
+
+  claim @extent == old @extent
+  claim every place: Int {
+    @supports.has(place) == (place == at or (old @supports).has(place))
+  }
+
+  if @supports.has(at) { return }
+  @supports.insert(@supports.find_where(support => support > at) else @supports.size, at)
+}
+
+// Makes one run of two that are in line and touch.
+pub fn Run.join(edit self, other: Run) {
+  @extent = @extent.hull(other.extent)
+  for support in other.supports { @add_support(support) }
+}
+
+pub type ReachKind = span | overhang
+
+// A stretch of a run with nothing under it.
+pub data Reach { kind: ReachKind, from: Int, to: Int, allowed: Int }
+
+// Returns the overhang at each end, which may have no length, and the spans between them.
+fn Run.reaches(self, limits: Limits) -> List<Reach> {
+  List.filled_by(@supports.size + 1, i => @reach_before(i, limits))
+}
+
+fn Run.reach_before(self, index: Int, limits: Limits) -> Reach {
+  require 0 <= index <= @supports.size
+
+  from = if index == 0 { @extent.from } else { @supports[index - 1] }
+  to = if index == @supports.size { @extent.to } else { @supports[index] }
+  if 0 < index < @supports.size {
+    Reach { kind: :span, from, to, allowed: limits.span }
+  } else {
+    Reach { kind: :overhang, from, to, allowed: limits.overhang }
+  }
+}
+
+spec fn reports(reaches: [Reach], from: Int, to: Int) -> Bool {
+  any reach in reaches { reach.from == from and reach.to == to }
+}
+
+// Returns the spans and overhangs that are beyond the table.
+pub fn Run.overreaches(self, limits: Limits) -> List<Reach> {
+  spec first = @supports[0]
+  spec last = @supports[@supports.size - 1]
+
+  // None is missed.
+  claim every i in 1..@supports.size {
+    if @supports[i] - @supports[i - 1] > limits.span {
+      reports(result, @supports[i - 1], @supports[i])
+    }
+  }
+
+  claim if first - @extent.from > limits.overhang { reports(result, @extent.from, first) }
+  claim if @extent.to - last > limits.overhang { reports(result, last, @extent.to) }
+
+  // There's no false alarm.
+  claim every reach in result {
+    is_span = @supports.has(reach.from) and @supports.has(reach.to)
+    reach.to - reach.from > if is_span { limits.span } else { limits.overhang }
+  }
+
+  claim every reach in result {
+    @extent.from <= reach.from
+      and reach.to <= @extent.to
+      and every support in @supports { not reach.from < support < reach.to }
+  }
+
+  @reaches(limits).filter(reach => reach.to - reach.from > reach.allowed)
+}
+
+spec fn rests_on_two(piece: Interval, supports: [Int]) -> Bool {
+  any i in 1..supports.size { piece.from <= supports[i - 1] and supports[i] <= piece.to }
+}
+
+// Divides the run into pieces that are no longer than `longest`, as far as its supports allow.
+pub fn Run.pieces(self, longest: Int) -> List<Interval> {
+  require longest > 0
+
+  // The pieces make up the whole run, end to end, and meet only over supports.
+  claim result.size > 0
+    and result[0].from == @extent.from
+    and result[result.size - 1].to == @extent.to
+  claim every i in 1..result.size {
+    result[i - 1].to == result[i].from and @supports.has(result[i].from)
+  }
+
+  // A splice never leaves a piece balanced on one support.
+  claim every piece in result { rests_on_two(piece, @supports) }
+
+  var pieces = List<Interval>(), from = @extent.from, first_support = 0
+  while @extent.to - from > longest and first_support + 2 < @supports.size {
+    joint = @next_joint(from, first_support, longest)
+    pieces.push(Interval { from, to: @supports[joint] })
+    from = @supports[joint]
+    first_support = joint
+  }
+
+  pieces.push(Interval { from, to: @extent.to })
+  pieces
+}
+
+// Chooses the support that ends a piece, aiming for pieces of equal length so that the last one
+// isn't a stub.
+fn Run.next_joint(self, from: Int, first_support: Int, longest: Int) -> Int {
+  require 0 <= first_support < @supports.size - 2
+
+  claim first_support < result < @supports.size - 1
+
+  rest = @extent.to - from
+  target = from + rest / rest.ceil_div(longest)
+  var joint = first_support + 1
+  while joint + 2 < @supports.size
+      and @supports[joint + 1] - from <= longest
+      and @supports[joint + 1] - target <= target - @supports[joint] {
+    joint += 1
+  }
+
+  joint
+}
