@@ -1,0 +1,57 @@
+fn beam(length: Int, take fixed: List<Int> = []) -> Request {
+  Request {
+    extent: Interval { from: 0, to: length },
+    limits: Limits { span: 96, overhang: 24 },
+    longest_stock: 192,
+    fixed,
+  }
+}
+
+test "supports are evenly spaced" { expect beam(192).lay().supports == [12, 96, 180] }
+
+test "the overhangs grow to their limit before another support is added" {
+  expect beam(240).lay().supports == [24, 120, 216]
+  expect beam(241).lay().supports == [12, 84, 156, 229]
+}
+
+test "the others make way for a fixed support" {
+  expect beam(192, [104]).lay().supports == [12, 104, 180]
+  expect beam(192, [120]).lay().supports == [12, 66, 120, 180]
+}
+
+test "an end support that's dragged a short way in isn't replaced" {
+  expect beam(192, [44]).lay().supports == [44, 112, 180]
+  expect beam(192, [45]).lay().supports == [12, 45, 112, 180]
+}
+
+test "a preferred place is used only if it's within the table" {
+  expect Request { ..beam(192), preferred: [20, 100, 160] }.lay().supports == [20, 100, 180]
+}
+
+test "a run that's laid by hand gets only the two supports that it must have" {
+  expect Request { ..beam(400, [10, 200]), is_by_hand: true }.lay().supports == [10, 200]
+  expect Request { ..beam(400, [300]), is_by_hand: true }.lay().supports == [12, 300]
+}
+
+type Length = Int where 1 <= it <= 600
+
+test "left to itself, a run is within the table and can be cut from stock" (
+  length: Length,
+  span: Length,
+  overhang: u8,
+  longest_stock: Length,
+  has_ledger: Bool,
+  preferred: List<Length>,
+) {
+  limits = Limits { span, overhang }
+  run = Request {
+    extent: Interval { from: 0, to: length },
+    limits,
+    longest_stock,
+    fixed: if has_ledger { [0] } else { [] },
+    preferred: preferred.map(at => Int(at)),
+  }.lay()
+
+  expect run.overreaches(limits).is_empty()
+  expect run.pieces(longest_stock).all(piece => piece.length() <= longest_stock)
+}
