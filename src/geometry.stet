@@ -74,6 +74,12 @@ pub fn Rect.between(a: Point, b: Point) -> Rect? {
 
 pub fn Rect.has(self, point: Point) -> Bool { @x.has(point.x) and @y.has(point.y) }
 
+pub fn Rect.near_corner(self) -> Point { Point { x: @x.from, y: @y.from } }
+
+pub fn Rect.far_corner(self) -> Point { Point { x: @x.to, y: @y.to } }
+
+pub fn Rect.is_on_site(self) -> Bool { @near_corner().is_on_site() and @far_corner().is_on_site() }
+
 // A straight line that's parallel or square to the wall. It may be a single point, as a post is.
 pub data Segment { from: Point, to: Point }
 
