@@ -38,20 +38,6 @@ pub fn Interval.hull(self, other: Interval) -> Interval {
   Interval { from: min(@from, other.from), to: max(@to, other.to) }
 }
 
-// Joins the intervals that touch, and returns them in order.
-pub fn merged(intervals: [Interval]) -> List<Interval> {
-  var joined = List<Interval>()
-  for next in intervals.sorted_by(interval => interval.from) {
-    if joined.last() is some(last) and last.touches(next) {
-      joined[joined.size - 1] = last.hull(next)
-    } else {
-      joined.push(next)
-    }
-  }
-
-  joined
-}
-
 // Returns what's left of the intervals once `gap` is taken out.
 pub fn without(intervals: [Interval], gap: Interval) -> List<Interval> {
   var left = List<Interval>()
@@ -63,6 +49,23 @@ pub fn without(intervals: [Interval], gap: Interval) -> List<Interval> {
   }
 
   left
+}
+
+// A line that's parallel to the wall.
+pub data Row { y: Int, along: Interval }
+
+// Joins the rows that are in line and touch, and orders them from the wall outward.
+pub fn merged_rows(rows: [Row]) -> List<Row> {
+  var joined = List<Row>()
+  for next in rows.sorted_by(row => (row.y, row.along.from)) {
+    if joined.last() is some(last) and last.y == next.y and last.along.touches(next.along) {
+      joined[joined.size - 1].along = last.along.hull(next.along)
+    } else {
+      joined.push(next)
+    }
+  }
+
+  joined
 }
 
 pub data Rect { x: Interval, y: Interval }
@@ -99,10 +102,19 @@ pub fn Segment.touches(self, other: Segment) -> Bool {
     and other.from.y <= @to.y
 }
 
-test "intervals are joined and cut" {
-  parts = [Interval { from: 8, to: 9 }, Interval { from: 3, to: 5 }, Interval { from: 0, to: 3 }]
-  expect merged(parts).map(part => (part.from, part.to)) == [(0, 5), (8, 9)]
-  left = without(merged(parts), Interval { from: 1, to: 2 })
+test "a gap is cut out of intervals" {
+  parts = [Interval { from: 0, to: 5 }, Interval { from: 8, to: 9 }]
+  left = without(parts, Interval { from: 1, to: 2 })
   expect left.map(part => (part.from, part.to)) == [(0, 1), (2, 5), (8, 9)]
   expect without(parts, Interval { from: 0, to: 9 }).is_empty()
+}
+
+test "rows are joined only if they're in line and touch" {
+  rows = [(2, 5, 8), (1, 8, 9), (1, 3, 5), (1, 0, 3)].map(((y, from, to)) => Row {
+    y,
+    along: Interval { from, to },
+  })
+
+  expect merged_rows(rows).map(row => (row.y, row.along.from, row.along.to))
+    == [(1, 0, 5), (1, 8, 9), (2, 5, 8)]
 }

@@ -37,6 +37,12 @@ pub fn Run.join(edit self, other: Run) {
   for support in other.supports { @add_support(support) }
 }
 
+// Returns the length of the run between the supports or ends on either side of this support.
+pub fn Run.load_on(self, support: Int) -> Int? {
+  index = try @supports.find(support)
+  (@supports.get(index + 1) else @extent.to) - (@supports.get(index - 1) else @extent.from)
+}
+
 pub type ReachKind = span | overhang
 
 // A stretch of a run with nothing under it.

@@ -15,7 +15,8 @@ pub data JoistRow { spans: [Span; 3], overhang: Overhang }
 // There's a span for each of `load_columns`, and a last one for any greater load.
 pub data BeamRow { spans: [Span; 9], overhang: Overhang }
 
-// A beam's load is the length of joist that bears on it: the spans on its two sides, added up.
+// A beam's load is the length of joist that bears on it: the span or overhang on each side, added
+// up.
 pub const load_columns: List<Int> = [6, 8, 10, 12, 14, 16, 18, 24].map(feet => feet * foot)
 
 // There's a row for each JoistSize and each BeamSize.

@@ -1,0 +1,118 @@
+// Lays the joists, beams and posts of a design. Joists run out from the wall, and beams cross
+// beneath them.
+import ./design { Design }
+import ./geometry { Interval, Point, Rect, Row, Segment }
+import ./run { Limits, Run }
+import ./spacing { Request }
+
+// Its supports are distances from the wall. The one at 0, if it has that, is the ledger.
+pub data Joist { x: Int, run: Run }
+
+// Its supports are its posts.
+pub data Beam { y: Int, run: Run, limits: Limits }
+
+pub data Framing { bays: List<Rect>, ledgers: List<Row>, joists: List<Joist>, beams: List<Beam> }
+
+pub fn Joist.stretch(self, from: Int, to: Int) -> Segment {
+  Segment { from: Point { x: @x, y: from }, to: Point { x: @x, y: to } }
+}
+
+pub fn Beam.stretch(self, from: Int, to: Int) -> Segment {
+  Segment { from: Point { x: from, y: @y }, to: Point { x: to, y: @y } }
+}
+
+pub fn Framing.posts(self) -> List<Point> {
+  @beams.flat_map(beam => beam.run.supports.map(x => Point { x, y: beam.y }))
+}
+
+// A bay, and the run that each joist in it makes.
+data FramedBay { width: Interval, run: Run }
+
+pub fn frame(design: Design) -> Framing {
+  bays = design.bays()
+  lines = joist_lines(bays, design.materials.spacing.inches)
+  framed = frame_bays(design, bays.filter(bay => needs_beams(bay, bays, lines)))
+  joists = lines.flat_map(x => joists_at(x, framed))
+  rows = bearing_rows(framed, bays.filter(bay => not needs_beams(bay, bays, lines)))
+  Framing {
+    bays,
+    ledgers: rows.filter(row => row.y == 0),
+    beams: rows.filter(row => row.y != 0).map(row => lay_beam(design, row, joists)),
+    joists,
+  }
+}
+
+// Joists go on centers from the deck's left edge, and along every edge that runs their way.
+fn joist_lines(bays: [Rect], spacing: Int) -> List<Int> {
+  var lines = bays.flat_map(bay => [bay.x.from, bay.x.to])
+  (some(left), some(right)) = (lines.min(), lines.max()) else return []
+  for x in left..right by spacing { lines.push(x) }
+  lines.sort()
+  lines.dedup()
+  lines
+}
+
+// A notch that fits between two joists cuts none, so the bays that it makes need nothing of their
+// own.
+fn needs_beams(bay: Rect, bays: [Rect], lines: [Int]) -> Bool {
+  lines.any(x => bay.x.from < x < bay.x.to)
+    or not bays.any(left => left.x.to == bay.x.from and left.y.covers(bay.y))
+    or not bays.any(right => right.x.from == bay.x.to and right.y.covers(bay.y))
+}
+
+// The widest bay goes first, and the others line their beams up with those before them.
+fn frame_bays(design: Design, bays: [Rect]) -> List<FramedBay> {
+  var framed = List<FramedBay>()
+  for bay in bays.sorted_by(bay => -bay.x.length()) {
+    beside = framed.filter(other => other.width.touches(bay.x) and other.run.extent.overlaps(bay.y))
+    leaders = if beside.is_empty() { framed } else { beside }
+    request = Request {
+      extent: bay.y,
+      limits: design.spans.joist_limits(design.materials),
+      longest_stock: design.materials.longest_stock(),
+      fixed: if bay.y.from == 0 { [0] } else { [] },
+      preferred: leaders.flat_map(other => other.run.supports),
+    }
+
+    framed.push(FramedBay { width: bay.x, run: request.lay() })
+  }
+
+  framed
+}
+
+// A joist on the line between two bays runs the depth of both, and rests on the beams of both.
+fn joists_at(x: Int, framed: [FramedBay]) -> List<Joist> {
+  var joists = List<Joist>()
+  for bay in framed.filter(bay => bay.width.has(x)).sorted_by(bay => bay.run.extent.from) {
+    if joists.last() is some(last) and last.run.extent.touches(bay.run.extent) {
+      joists[joists.size - 1].run.join(bay.run)
+    } else {
+      joists.push(Joist { x, run: bay.run })
+    }
+  }
+
+  joists
+}
+
+// Returns the lines of the ledgers and beams. One that reaches a slim bay from both sides carries
+// on through it.
+fn bearing_rows(framed: [FramedBay], slim_bays: [Rect]) -> List<Row> {
+  needed = framed.flat_map(bay => bay.run.supports.map(y => Row { y, along: bay.width }))
+  geometry.merged_rows(needed + slim_bays.flat_map(bay => bridges(bay, needed)))
+}
+
+fn bridges(bay: Rect, rows: [Row]) -> List<Row> {
+  rows
+    .filter(left => left.along.to == bay.x.from and bay.y.has(left.y))
+    .filter(left => rows.any(right => right.y == left.y and right.along.from == bay.x.to))
+    .map(left => Row { y: left.y, along: bay.x })
+}
+
+fn lay_beam(design: Design, row: Row, joists: [Joist]) -> Beam {
+  loads =
+    joists.filter_map(joist => if row.along.has(joist.x) { joist.run.load_on(row.y) } else { none })
+  load = loads.max() else panic("a beam is only laid under a joist")
+  limits = design.spans.beam_limits(design.materials, load)
+  request = Request { extent: row.along, limits, longest_stock: design.materials.longest_stock() }
+  Beam { y: row.y, run: request.lay(), limits }
+}

@@ -1,0 +1,60 @@
+// Inspects a framing by where its members lie, and takes nothing that it says of itself on trust.
+import ./design { Design }
+import ./framing { Framing, Joist }
+
+// Whether there's deck at the middle of the square inch that starts at (x, y).
+pub fn is_decked(design: Design, x: Int, y: Int) -> Bool {
+  corners = design.outline?.corners else return false
+  var is_inside = false
+  for i in 1..corners.size {
+    (a, b) = (corners[i - 1], corners[i])
+    if a.x <= x and min(a.y, b.y) <= y < max(a.y, b.y) { is_inside = not is_inside }
+  }
+
+  is_inside
+    and not design.areas.any(
+      area => area.kind is not :drain
+        and area.rect.x.from <= x < area.rect.x.to
+        and area.rect.y.from <= y < area.rect.y.to
+    )
+}
+
+// The ledger and beams that really cross under this joist.
+pub fn supports_under(framing: Framing, joist: Joist) -> List<Int> {
+  ledgers = framing.ledgers.filter(ledger => ledger.along.has(joist.x)).map(_ => 0)
+  beams = framing.beams.filter(beam => beam.run.extent.has(joist.x)).map(beam => beam.y)
+  (ledgers + beams).filter(y => joist.run.extent.has(y)).sorted()
+}
+
+pub fn expect_sound(design: Design, framing: Framing) {
+  for joist in framing.joists {
+    expect supports_under(framing, joist) == joist.run.supports and joist.run.supports.size >= 2
+    for y in joist.run.extent.from..joist.run.extent.to {
+      expect is_decked(design, joist.x - 1, y) or is_decked(design, joist.x, y)
+    }
+  }
+
+  for beam in framing.beams {
+    for x in beam.run.extent.from..beam.run.extent.to {
+      expect is_decked(design, x, beam.y - 1) or is_decked(design, x, beam.y)
+    }
+  }
+}
+
+// Wherever there's deck, there's a joist on each side, and they're within the spacing.
+pub fn expect_covered(design: Design, framing: Framing) {
+  corners = design.outline?.corners else return
+  landmarks =
+    corners + design.areas.flat_map(area => [area.rect.near_corner(), area.rect.far_corner()])
+  for y in landmarks.flat_map(corner => [corner.y - 1, corner.y]) {
+    lines = framing.joists
+      .filter(joist => joist.run.extent.from <= y < joist.run.extent.to)
+      .map(joist => joist.x)
+    for x in landmarks.flat_map(corner => [corner.x - 1, corner.x]) + lines {
+      if not is_decked(design, x, y) { continue }
+      expect lines.last_where(line => line <= x) is some(left)
+        and lines.first_where(line => line > x) is some(right)
+        and right - left <= design.materials.spacing.inches
+    }
+  }
+}
