@@ -13,14 +13,6 @@ pub data Beam { y: Int, run: Run, limits: Limits }
 
 pub data Framing { bays: List<Rect>, ledgers: List<Row>, joists: List<Joist>, beams: List<Beam> }
 
-pub fn Joist.stretch(self, from: Int, to: Int) -> Segment {
-  Segment { from: Point { x: @x, y: from }, to: Point { x: @x, y: to } }
-}
-
-pub fn Beam.stretch(self, from: Int, to: Int) -> Segment {
-  Segment { from: Point { x: from, y: @y }, to: Point { x: to, y: @y } }
-}
-
 pub fn Framing.posts(self) -> List<Point> {
   @beams.flat_map(beam => beam.run.supports.map(x => Point { x, y: beam.y }))
 }

@@ -34,6 +34,11 @@ pub fn Interval.touches(self, other: Interval) -> Bool { @from <= other.to and o
 // Unlike `touches`, this is false for two that share only an end.
 pub fn Interval.overlaps(self, other: Interval) -> Bool { @from < other.to and other.from < @to }
 
+pub fn Interval.shared(self, other: Interval) -> Interval? {
+  if not @overlaps(other) { return none }
+  Interval { from: max(@from, other.from), to: min(@to, other.to) }
+}
+
 pub fn Interval.hull(self, other: Interval) -> Interval {
   Interval { from: min(@from, other.from), to: max(@to, other.to) }
 }
@@ -89,6 +94,14 @@ pub data Segment { from: Point, to: Point }
 // Puts the lesser end first, as the other methods expect.
 pub fn Segment.between(a: Point, b: Point) -> Segment {
   if (a.x, a.y) <= (b.x, b.y) { Segment { from: a, to: b } } else { Segment { from: b, to: a } }
+}
+
+pub fn Segment.at_y(y: Int, from: Int, to: Int) -> Segment {
+  Segment { from: Point { x: from, y }, to: Point { x: to, y } }
+}
+
+pub fn Segment.at_x(x: Int, from: Int, to: Int) -> Segment {
+  Segment { from: Point { x, y: from }, to: Point { x, y: to } }
 }
 
 pub fn Segment.is_along_wall(self) -> Bool { @from.y == @to.y }
