@@ -1,6 +1,6 @@
 // Lays the joists, beams and posts of a design. Joists run out from the wall, and beams cross
 // beneath them.
-import ./design { Design }
+import ./design { Design, HeldBeam }
 import ./geometry { Interval, Point, Rect, Row, Segment }
 import ./run { Limits, Run }
 import ./spacing { Request }
@@ -10,6 +10,8 @@ pub data Joist { x: Int, run: Run }
 
 // Its supports are its posts.
 pub data Beam { y: Int, run: Run, limits: Limits }
+
+pub fn Beam.row(self) -> Row { Row { y: @y, along: @run.extent } }
 
 pub data Framing { bays: List<Rect>, ledgers: List<Row>, joists: List<Joist>, beams: List<Beam> }
 
@@ -23,9 +25,9 @@ data FramedBay { width: Interval, run: Run }
 pub fn frame(design: Design) -> Framing {
   bays = design.bays()
   lines = joist_lines(bays, design.materials.spacing.inches)
-  framed = frame_bays(design, bays.filter(bay => needs_beams(bay, bays, lines)))
+  framed = frame_bays(design, bays.filter(bay => needs_beams(bay, bays, lines, design.held)))
   joists = lines.flat_map(x => joists_at(x, framed))
-  rows = bearing_rows(framed, bays.filter(bay => not needs_beams(bay, bays, lines)))
+  rows = bearing_rows(framed, bays.filter(bay => not needs_beams(bay, bays, lines, design.held)))
   Framing {
     bays,
     ledgers: rows.filter(row => row.y == 0),
@@ -45,9 +47,12 @@ fn joist_lines(bays: [Rect], spacing: Int) -> List<Int> {
 }
 
 // A notch that fits between two joists cuts none, so the bays that it makes need nothing of their
-// own.
-fn needs_beams(bay: Rect, bays: [Rect], lines: [Int]) -> Bool {
+// own, unless the user has put a beam there that doesn't pass through.
+fn needs_beams(bay: Rect, bays: [Rect], lines: [Int], held: [HeldBeam]) -> Bool {
   lines.any(x => bay.x.from < x < bay.x.to)
+    or held.any(
+      beam => beam.enters(bay) and (bay.x.has(beam.row.along.from) or bay.x.has(beam.row.along.to))
+    )
     or not bays.any(left => left.x.to == bay.x.from and left.y.covers(bay.y))
     or not bays.any(right => right.x.from == bay.x.to and right.y.covers(bay.y))
 }
@@ -58,12 +63,14 @@ fn frame_bays(design: Design, bays: [Rect]) -> List<FramedBay> {
   for bay in bays.sorted_by(bay => -bay.x.length()) {
     beside = framed.filter(other => other.width.touches(bay.x) and other.run.extent.overlaps(bay.y))
     leaders = if beside.is_empty() { framed } else { beside }
+    ledger: List<Int> = if bay.y.from == 0 { [0] } else { [] }
     request = Request {
       extent: bay.y,
       limits: design.spans.joist_limits(design.materials),
       longest_stock: design.materials.longest_stock(),
-      fixed: if bay.y.from == 0 { [0] } else { [] },
+      fixed: ledger + design.held.filter(beam => beam.enters(bay)).map(beam => beam.row.y),
       preferred: leaders.flat_map(other => other.run.supports),
+      is_by_hand: design.is_by_hand,
     }
 
     framed.push(FramedBay { width: bay.x, run: request.lay() })
@@ -105,6 +112,13 @@ fn lay_beam(design: Design, row: Row, joists: [Joist]) -> Beam {
     joists.filter_map(joist => if row.along.has(joist.x) { joist.run.load_on(row.y) } else { none })
   load = loads.max() else panic("a beam is only laid under a joist")
   limits = design.spans.beam_limits(design.materials, load)
-  request = Request { extent: row.along, limits, longest_stock: design.materials.longest_stock() }
+  request = Request {
+    extent: row.along,
+    limits,
+    longest_stock: design.materials.longest_stock(),
+    fixed: design.held_posts(row),
+    is_by_hand: design.is_by_hand,
+  }
+
   Beam { y: row.y, run: request.lay(), limits }
 }

@@ -59,6 +59,12 @@ pub fn without(intervals: [Interval], gap: Interval) -> List<Interval> {
 // A line that's parallel to the wall.
 pub data Row { y: Int, along: Interval }
 
+pub fn Row.is_on_site(self) -> Bool {
+  [@along.from, @along.to].all(x => Point { x, y: @y }.is_on_site())
+}
+
+pub fn Row.has(self, point: Point) -> Bool { point.y == @y and @along.has(point.x) }
+
 // Joins the rows that are in line and touch, and orders them from the wall outward.
 pub fn merged_rows(rows: [Row]) -> List<Row> {
   var joined = List<Row>()

@@ -1,0 +1,86 @@
+import ./inspection
+import ./samples { Sketch, at, path, plain_deck, rect, with_area }
+
+// Its posts are at (9, 132), (96, 132) and (183, 132).
+const deck = plain_deck(192, 144)
+
+fn posts_of(design: Design?) -> List<Point> { frame(design else panic("it was refused")).posts() }
+
+test "a post slides along its beam, and another fills the gap that it leaves" {
+  expect posts_of(moved(deck, at(96, 132), at(120, 132)))
+    == path([(9, 132), (64, 132), (120, 132), (183, 132)])
+}
+
+test "a post takes its beam toward the wall" {
+  expect posts_of(moved(deck, at(96, 132), at(96, 120))) == path([(9, 120), (96, 120), (183, 120)])
+}
+
+test "a beam that's dragged far from the edge is replaced there" {
+  design = moved(deck, at(96, 132), at(96, 60)) else panic("it was refused")
+  expect frame(design).beams.map(beam => beam.y) == [60, 132]
+}
+
+test "a post can't leave the deck, stand at the wall or stand in a notch" {
+  notched = with_area(deck, :notch, rect(98, 36, 110, 48))
+  place = each(at(193, 132), at(96, 145), at(96, 0), at(100, 40))
+  expect moved(notched, at(96, 132), place) is none and added(notched, place) is none
+}
+
+test "a post that's let go returns to its place" {
+  design = moved(deck, at(96, 132), at(100, 120)) else panic("it was refused")
+  expect is_held(design, at(100, 120)) and released(design, at(100, 120)) == deck
+}
+
+test "by hand, a post can be taken out, but a beam keeps two" {
+  fewer = released(by_hand(deck), at(96, 132))
+  expect posts_of(fewer) == path([(9, 132), (183, 132)])
+  expect posts_of(released(fewer, at(9, 132))) == posts_of(fewer)
+  expect laid_afresh(fewer) == deck
+}
+
+test "going over to hand work moves nothing" (sketch: Sketch) {
+  expect posts_of(by_hand(sketch.design())) == posts_of(sketch.design())
+}
+
+type Step = drag(u8, i8, i8) | add(u8, u8) | release(u8) | hold_all | notch(u8, u8, u8)
+
+test "whatever is done to the posts, they stay put and the deck is held up" (
+  sketch: Sketch,
+  steps: List<Step>,
+) {
+  var design = sketch.design()
+  for step in steps.first_items(6) {
+    before = posts_of(design)
+    if before.is_empty() { return }
+    var kept = before.filter(post => is_held(design, post))
+    match step {
+      :drag(choice, x, y) => {
+        from = before[Int(choice) % before.size]
+        design = moved(design, from, from.plus(at(x, y))) else continue
+        kept = kept.filter(post => post.y != from.y) + [from.plus(at(x, y))]
+      }
+      :add(x, y) => {
+        design = added(design, at(x, y)) else continue
+        kept.push(at(x, y))
+      }
+      :release(choice) => {
+        post = before[Int(choice) % before.size]
+        design = released(design, post)
+        kept.retain(other => other != post)
+      }
+      :hold_all => design = by_hand(design)
+      :notch(x, y, size) => {
+        design = with_area(design, :notch, rect(x, y, Int(x) + size + 1, Int(y) + size + 1))
+        kept.retain(
+          post => inspection.is_decked(design, post.x, post.y)
+            and inspection.is_decked(design, post.x - 1, post.y)
+        )
+      }
+    }
+
+    expect Set.of(posts_of(design)).has_all(Set.of(kept))
+  }
+
+  inspection.expect_sound(design, frame(design))
+  inspection.expect_covered(design, frame(design))
+}
