@@ -1,0 +1,44 @@
+// A design, with all that follows from it. The screen and the exported files both show a Plan, so
+// neither can be out of step with the design.
+import ./design { Design }
+import ./faults { Fault }
+import ./framing { Framing }
+import ./lumber { LumberList }
+import ./members { Member }
+
+pub type Plan {
+  pub readonly design: Design,
+  pub readonly framing: Framing,
+  pub readonly members: List<Member>,
+  pub readonly lumber: LumberList,
+  pub readonly faults: List<Fault>,
+}
+  // The lumber list is for these very members.
+  claim every member: Member {
+    @lumber.boards.sum(board => board.cuts.count_of(member))
+        + @lumber.special_orders.count_of(member)
+      == @members.count_of(member)
+  }
+
+pub fn Plan.new(take design: Design) -> Plan {
+  framed = framing.frame(design)
+  pieces = members.list(design, framed)
+  list = lumber.take_off(pieces, design.materials.stock)
+  found = faults.beyond_table(framed, design.spans.joist_limits(design.materials))
+    + faults.warnings(design, framed, list.special_orders)
+  Plan { design, framing: framed, members: pieces, lumber: list, faults: found }
+}
+
+pub data Finding { text: Text, is_beyond_table: Bool }
+
+// Gathers the faults that read alike, as those of a whole bay of joists do.
+pub fn Plan.findings(self) -> List<Finding> {
+  var counts = Map<Finding, Int>()
+  for fault in @faults {
+    counts.increment(Finding { text: fault.message(), is_beyond_table: fault.is_beyond_table() })
+  }
+
+  counts.map((finding, count) => {
+    if count == 1 { finding } else { Finding { ..finding, text: "{finding.text} (x{count})" } }
+  })
+}
