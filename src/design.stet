@@ -1,5 +1,6 @@
 // Everything that the user has decided. The framing and the lumber list are worked out from this.
-import ./geometry { Rect, Row }
+import ./geometry { Interval, Rect, Row }
+import ./inches { foot }
 import ./materials { Materials }
 import ./outline { Outline }
 import ./span_table { SpanTable }
@@ -44,4 +45,19 @@ pub fn Design.held_posts(self, row: Row) -> List<Int> {
     .filter(beam => beam.row.y == row.y)
     .flat_map(beam => beam.posts)
     .filter(x => row.along.has(x))
+}
+
+// Returns a rectangle around all that's drawn. Until there's an outline, it has room for one.
+pub fn Design.bounds(self) -> Rect {
+  var bounds = Rect {
+    x: Interval { from: 0, to: 16 * foot },
+    y: Interval { from: 0, to: 12 * foot },
+  }
+
+  if @outline is some(drawn) { bounds = drawn.bounds() }
+  for area in @areas {
+    bounds = bounds.including(area.rect.near_corner()).including(area.rect.far_corner())
+  }
+
+  bounds
 }

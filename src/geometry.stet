@@ -92,6 +92,15 @@ pub fn Rect.near_corner(self) -> Point { Point { x: @x.from, y: @y.from } }
 
 pub fn Rect.far_corner(self) -> Point { Point { x: @x.to, y: @y.to } }
 
+pub fn Rect.middle(self) -> Point { Segment { from: @near_corner(), to: @far_corner() }.middle() }
+
+pub fn Rect.including(self, point: Point) -> Rect {
+  Rect {
+    x: Interval { from: min(@x.from, point.x), to: max(@x.to, point.x) },
+    y: Interval { from: min(@y.from, point.y), to: max(@y.to, point.y) },
+  }
+}
+
 pub fn Rect.is_on_site(self) -> Bool { @near_corner().is_on_site() and @far_corner().is_on_site() }
 
 // A straight line that's parallel or square to the wall. It may be a single point, as a post is.
@@ -113,6 +122,10 @@ pub fn Segment.at_x(x: Int, from: Int, to: Int) -> Segment {
 pub fn Segment.is_along_wall(self) -> Bool { @from.y == @to.y }
 
 pub fn Segment.length(self) -> Int { @from.distance(@to) }
+
+pub fn Segment.middle(self) -> Point {
+  Point { x: (@from.x + @to.x) / 2, y: (@from.y + @to.y) / 2 }
+}
 
 pub fn Segment.touches(self, other: Segment) -> Bool {
   @from.x <= other.to.x

@@ -36,6 +36,12 @@ pub fn Outline.through(corners: [Point]) -> Outline? {
 // The wall isn't one of these.
 pub fn Outline.sides(self) -> List<Segment> { path_sides(@corners) }
 
+pub fn Outline.bounds(self) -> Rect {
+  var bounds = Rect.between(@corners[0], @corners[2]) else panic("an outline turns a corner")
+  for corner in @corners { bounds = bounds.including(corner) }
+  bounds
+}
+
 // Divides the deck, less its cutouts, into bays. A bay is as wide a rectangle as there is in which
 // every joist would start and end at the same distances from the wall.
 pub fn Outline.bays(self, cutouts: [Rect]) -> List<Rect> {

@@ -3,6 +3,7 @@
 import ./design { Design }
 import ./faults { Fault }
 import ./framing { Framing }
+import ./geometry { Point }
 import ./lumber { LumberList }
 import ./members { Member }
 
@@ -27,6 +28,16 @@ pub fn Plan.new(take design: Design) -> Plan {
   found = faults.beyond_table(framed, design.spans.joist_limits(design.materials))
     + faults.warnings(design, framed, list.special_orders)
   Plan { design, framing: framed, members: pieces, lumber: list, faults: found }
+}
+
+// Returns the places where one drawn piece of beam ends and another starts.
+pub fn Plan.beam_splices(self) -> List<Point> {
+  lines = @members.filter(member => member.role is :beam).map(member => member.line)
+  Set.of(lines.map(line => line.from)).intersection(Set.of(lines.map(line => line.to))).keys()
+}
+
+pub fn Plan.held_posts(self) -> List<Point> {
+  @framing.beams.flat_map(beam => @design.held_posts(beam.row()).map(x => Point { x, y: beam.y }))
 }
 
 pub data Finding { text: Text, is_beyond_table: Bool }

@@ -1,0 +1,105 @@
+import ./design { Design }
+import ./inspection
+import ./posts
+import ./samples { Sketch, at, plain_deck, rect, with_area }
+
+fn drawn(plan: Plan, size: (Int, Int), shown: [Layer]) -> (Frame, Viewport) {
+  var frame = Frame.new(size), view = Viewport.new()
+  view.follow(size, plan.design.bounds(), at(0, 0))
+  draw(edit frame, view, plan, shown, [])
+  (frame, view)
+}
+
+fn picture(design: Design, shown: [Layer]) -> Text {
+  drawn(Plan.new(design), (52, 16), shown).0.text()
+}
+
+const deck = with_area(
+  with_area(plain_deck(288, 144), :notch, rect(224, 80, 288, 144)),
+  :stairs,
+  rect(16, 144, 64, 176),
+)
+
+test "a deck with a tree and stairs" {
+  expect picture(deck, Layer.all).trim_end() == """
+    ▒▒▒▒▒▒▒▒▒▒▒▒▒▒▒▒▒▒▒▒▒▒▒ HOUSE ▒▒▒▒▒▒▒▒▒▒▒▒▒▒▒▒▒▒▒▒▒▒
+            ┌─┬─┬─┬─┬─┬─┬─┬─┬─┬─┬─┬─┬─┬─┬─┬─┬─┬─┐
+            │ │ │ │ │ │ │ │ │ │ │ │ │ │ │ │ │ │ │
+            │ │ │ │ │ │ │ │ │ │ │ │ │ │ │ │ │ │ │
+            │ │ │ │ │ │ │ │ │ │ │ │ │ │ │ │ │ │ │
+            │ │ │ │ │ │ │ │ │ │ │ │ │ │ │ │ │ │ │
+        12' │ │ │ │ │ │ │ │ │ │ │ │ │ │ ┿■┿━┿━┿■┿ 12'
+            │ │ │ │ │ │ │ │ │ │ │ │ │ │ │
+            │ │ │ │ │ │ │ │ │ │ │ │ │ │ │   ♣
+            ┿■┿━┿━┿━┿━■━┿━┿━┿━◆━┿━┿━┿━┿■┿
+            └─═══════─┴─┴─┴─┴─┴─┴─┴─┴─┴─┘
+              ≡≡≡≡≡≡≡        24'
+              ≡≡≡≡≡≡≡
+    """
+}
+
+test "a layer can be shown alone" {
+  text = picture(deck, [:posts])
+  expect text.contains("■") and not text.contains("│") and not text.contains("━")
+}
+
+fn red_cells(frame: Frame) -> Set<(Int, Int)> {
+  var cells = Set<(Int, Int)>()
+  for row, runs in frame.runs() {
+    colors = runs.flat_map(run => List.filled(run.text.char_count(), run.style.color))
+    for column, color in colors {
+      if color == beyond_table_color { cells.add((column, row)) }
+    }
+  }
+
+  cells
+}
+
+// Returns each inch of a member that's in a span or an overhang beyond these figures.
+fn inches_beyond(from: Int, supports: [Int], to: Int, span: Int, overhang: Int) -> List<Int> {
+  stops = [from] + supports + [to]
+  var beyond = List<Int>()
+  for i in 1..stops.size {
+    allowed = if i == 1 or i == stops.size - 1 { overhang } else { span }
+    if stops[i] - stops[i - 1] > allowed {
+      for inch in stops[i - 1]..=stops[i] { beyond.push(inch) }
+    }
+  }
+
+  beyond
+}
+
+test "just what's beyond the table is red, whichever layers are shown" (
+  sketch: Sketch,
+  joist_cut: u8,
+  beam_cut: u8,
+  shown: List<Layer>,
+) {
+  (joist_span, joist_overhang) = (160 - Int(joist_cut) / 2, Int(joist_cut) % 25)
+  (beam_span, beam_overhang) = (110 - Int(beam_cut) / 3, Int(beam_cut) % 20)
+  var design = posts.by_hand(sketch.design())
+  for edit row in design.spans.joists {
+    (row.spans, row.overhang) = ([joist_span; 3], joist_overhang)
+  }
+
+  for edit row in design.spans.beams { (row.spans, row.overhang) = ([beam_span; 9], beam_overhang) }
+  plan = Plan.new(design)
+  (frame, view) = drawn(plan, (70, 24), shown)
+
+  var expected = Set<(Int, Int)>()
+  for joist in plan.framing.joists {
+    (extent, supports) = (joist.run.extent, inspection.supports_under(plan.framing, joist))
+    for y in inches_beyond(extent.from, supports, extent.to, joist_span, joist_overhang) {
+      expected.add(view.cell(at(joist.x, y)))
+    }
+  }
+
+  for beam in plan.framing.beams {
+    extent = beam.run.extent
+    for x in inches_beyond(extent.from, beam.run.supports, extent.to, beam_span, beam_overhang) {
+      expected.add(view.cell(at(x, beam.y)))
+    }
+  }
+
+  expect red_cells(frame) == expected
+}
