@@ -1,4 +1,5 @@
 // Works out which boards to buy, and which members to saw from each.
+import ./inches
 import ./materials { Section }
 import ./members { Member }
 
@@ -95,6 +96,10 @@ pub fn take_off(members: [Member], stock: [Int]) -> LumberList {
 
 // One line of the order for the yard.
 pub data Purchase { section: Section, length: Int, count: Int }
+
+pub fn Purchase.label(self) -> Text {
+  "{@count}".pad_start(4) + "  {@section.label} x {inches.show(@length)}"
+}
 
 pub fn LumberList.purchases(self) -> List<Purchase> {
   // Every board is on exactly one line, which has the right count.

@@ -1,0 +1,95 @@
+// The cursor, and what the user does to the design with it. This module knows nothing of keys or
+// of the screen.
+import ./design { Design }
+import ./geometry { Point, Segment, site_reach }
+import ./inches { foot }
+import ./pen { Pen }
+import ./plan { Plan }
+import ./posts
+
+pub type Tool = idle | tracing(Pen)
+
+// Why something can't be done, in words for the user.
+pub data Refusal { reason: Text }
+
+pub type Editor {
+  // The design as of the last finished change.
+  pub readonly design: Design,
+  // What's on the screen, which includes the change that's under way.
+  pub readonly plan: Frozen<Plan>,
+  pub readonly cursor: Point = Point { x: 0, y: 0 },
+  pub readonly tool: Tool = :idle,
+}
+
+pub fn Editor.new(design: Design) -> Editor { Editor { design, plan: Frozen.of(Plan.new(design)) } }
+
+// Moves to the next whole foot in this direction.
+pub fn Editor.step(edit self, heading: Point) {
+  @move_to(Point { x: next_foot(@cursor.x, heading.x), y: next_foot(@cursor.y, heading.y) })
+}
+
+fn next_foot(at: Int, direction: Int) -> Int {
+  match direction {
+    1 => (at.floor_div(foot) + 1) * foot
+    -1 => (at.ceil_div(foot) - 1) * foot
+    else => at
+  }
+}
+
+pub fn Editor.move_by(edit self, heading: Point, length: Int) {
+  if length > 2 * site_reach { fail off_site() }
+  @move_to(@cursor.plus(Point { x: heading.x * length, y: heading.y * length }))
+}
+
+fn off_site() -> Refusal {
+  Refusal { reason: "The site ends {inches.show(site_reach)} from where you started." }
+}
+
+pub fn Editor.move_to(edit self, to: Point) {
+  if to.y < 0 { fail Refusal { reason: "The house is in the way." } }
+  if not to.is_on_site() { fail off_site() }
+  match @tool {
+    :idle => {}
+    :tracing(pen) => @trace_to(pen, to)
+  }
+
+  @cursor = to
+}
+
+pub fn Editor.start_outline(edit self) { @trace_to(Pen.new(@cursor.x), @cursor) }
+
+fn Editor.trace_to(edit self, take pen: Pen, to: Point) {
+  if not pen.draw_to(to) { fail Refusal { reason: "The outline can't cross itself." } }
+  @preview(Design { ..posts.laid_afresh(@design), outline: pen.closed() })
+  @tool = :tracing(pen)
+  if pen.is_back_at_wall() { @finish() }
+}
+
+// Keeps the change that's under way.
+pub fn Editor.finish(edit self) {
+  if @tool is :tracing(pen) and pen.closed() is none {
+    fail Refusal { reason: "Going straight to the wall from here wouldn't make a deck." }
+  }
+
+  @commit(copy @plan.design)
+}
+
+pub fn Editor.cancel(edit self) { @commit(@design) }
+
+pub fn Editor.commit(edit self, design: Design) {
+  @design = design
+  @tool = :idle
+  @preview(design)
+}
+
+fn Editor.preview(edit self, design: Design) {
+  if design != @plan.design { @plan = Frozen.of(Plan.new(design)) }
+}
+
+// Returns the lines that the tool has drawn so far.
+pub fn Editor.tool_lines(self) -> List<Segment> {
+  match @tool {
+    :idle => []
+    :tracing(pen) => pen.sides()
+  }
+}

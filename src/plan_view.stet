@@ -1,0 +1,63 @@
+// The main screen: the plan, and beside it the layers, the faults and the lumber.
+import extra/term_ui as ui
+import extra/tui { Frame, Style }
+import ./app { App }
+import ./drawing
+import ./editor { Editor }
+import ./inches
+import ./layers { Layer }
+import ./plan { Plan }
+import ./plan_keys
+
+const sidebar_width = 26
+pub const heading_style = Style { bold: true }
+
+pub fn show(edit app: App) {
+  ui.row(height: :fill, gap: 1, () => {
+    ui.canvas((edit frame) => draw_plan(edit app, edit frame))
+    ui.column(width: :fixed(sidebar_width), () => sidebar(app))
+  })
+}
+
+fn draw_plan(edit app: App, edit frame: Frame) {
+  (plan, cursor, lines) = (app.editor.plan, app.editor.cursor, app.editor.tool_lines())
+  app.viewport.follow((frame.columns, frame.rows), plan.design.bounds(), cursor)
+  drawing.draw(edit frame, app.viewport, plan.value, app.layers, lines)
+  frame.cursor = app.viewport.cell(cursor)
+}
+
+fn sidebar(app: App) {
+  plan = app.editor.plan.value
+  for layer in Layer.all {
+    is_shown = app.layers.has(layer)
+    tick = if is_shown { "●" } else { "○" }
+    ui.label("{tick} {plan_keys.layer_key(layer)} {layer.name}", style: Style { dim: not is_shown })
+  }
+
+  if plan.members.is_empty() { return }
+  ui.separator()
+  findings(plan)
+  ui.separator()
+  for line in plan.lumber.purchases() { ui.label(line.label()) }
+}
+
+pub fn findings(plan: Plan) {
+  if not plan.faults.any(fault => fault.is_beyond_table()) {
+    ui.label("Within the table", style: Style { color: :green })
+  }
+
+  for finding in plan.findings() {
+    color = if finding.is_beyond_table { drawing.beyond_table_color } else { drawing.warning_color }
+    ui.text(finding.text, style: Style { color })
+  }
+}
+
+// Says where the cursor is, and how much the tool has drawn.
+pub fn status(editor: Editor) -> Text {
+  place = "{inches.show(editor.cursor.x)} along, {inches.show(editor.cursor.y)} out"
+  match editor.tool {
+    :tracing(pen) if pen.sides().last() is some(side) =>
+      "{place}   this side {inches.show(side.length())}"
+    else => place
+  }
+}

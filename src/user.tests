@@ -1,0 +1,40 @@
+// Plays the user, at a screen with no terminal behind it.
+import extra/term_ui as ui
+import extra/tui { Frame }
+import ./app { App }
+import ./design { Design }
+import ./view
+
+pub const escape = "\x1b"
+
+pub data User { app: App, session: ui.Session }
+
+pub fn User.new(design: Design) -> User {
+  User { app: App.new(design), session: ui.Session.new((80, 24)) }
+}
+
+pub fn User.look(edit self) -> Frame {
+  @session.render((edit provider) => with ui.View = edit provider { view.show(edit @app) })
+}
+
+// The arrow keys are written as arrows.
+pub fn terminal_codes(keys: Str) -> Text {
+  keys.replace("↑", "\x1b[A").replace("↓", "\x1b[B").replace("→", "\x1b[C").replace("←", "\x1b[D")
+}
+
+// Returns the text on the screen afterward.
+pub fn User.press(edit self, keys: Str) -> Text {
+  @session.send_keys(terminal_codes(keys), uses_alt: false)
+  @look().text()
+}
+
+pub fn design_after(design: Design, keys: Str) -> Design {
+  var user = User.new(design)
+  _ = user.press(keys)
+  user.app.editor.design
+}
+
+pub fn screen_after(design: Design, keys: Str) -> Text {
+  var user = User.new(design)
+  user.press(keys)
+}
