@@ -17,6 +17,9 @@ pub data App {
 
 pub fn App.new(design: Design) -> App { App { editor: Editor.new(design) } }
 
+// How near the cursor has to be to take hold of something: a row of the screen, or half a step.
+pub fn App.reach(self) -> Int { max(2 * @viewport.scale, inches.foot / 2) }
+
 pub fn App.toggle(edit self, layer: Layer) {
   @layers = Layer.all.filter(other => @layers.has(other) != (other == layer))
 }

@@ -1,13 +1,15 @@
 // The cursor, and what the user does to the design with it. This module knows nothing of keys or
 // of the screen.
-import ./design { Design }
-import ./geometry { Point, Segment, site_reach }
+import ./design { Area, AreaKind, Design }
+import ./geometry { Point, Rect, Segment, site_reach }
+import ./grip { Grip }
 import ./inches { foot }
+import ./outline
 import ./pen { Pen }
 import ./plan { Plan }
 import ./posts
 
-pub type Tool = idle | tracing(Pen)
+pub type Tool = idle | tracing(Pen) | boxing(kind: AreaKind, corner: Point) | dragging(Grip)
 
 // Why something can't be done, in words for the user.
 pub data Refusal { reason: Text }
@@ -51,6 +53,12 @@ pub fn Editor.move_to(edit self, to: Point) {
   match @tool {
     :idle => {}
     :tracing(pen) => @trace_to(pen, to)
+    :boxing(kind, corner) => {
+      var boxed = copy @design
+      if Rect.between(corner, to) is some(rect) { boxed.areas.push(Area { kind, rect }) }
+      @preview(boxed)
+    }
+    :dragging(held) => @preview(held.dragged(@design, to))
   }
 
   @cursor = to
@@ -65,10 +73,55 @@ fn Editor.trace_to(edit self, take pen: Pen, to: Point) {
   if pen.is_back_at_wall() { @finish() }
 }
 
+pub fn Editor.start_area(edit self, kind: AreaKind) { @tool = :boxing(kind, @cursor) }
+
+fn Editor.grip(self, reach: Int) -> Grip {
+  Grip.find(@plan.value, @cursor, reach)
+    else fail Refusal { reason: "There's nothing here. Tab goes to the next post." }
+}
+
+pub fn Editor.grab(edit self, reach: Int) {
+  held = @grip(reach)
+  (@cursor, @tool) = (held.at, :dragging(held))
+}
+
+pub fn Editor.delete(edit self, reach: Int) { @commit(@grip(reach).deleted(@design)) }
+
+// The post goes under a beam if there's one within reach.
+pub fn Editor.add_post(edit self, reach: Int) {
+  beams = @plan.framing.beams.filter(
+    beam => beam.run.extent.has(@cursor.x) and (beam.y - @cursor.y).abs() <= reach
+  )
+  post = Point {
+    x: @cursor.x,
+    y: beams.min_by(beam => (beam.y - @cursor.y).abs())?.y else @cursor.y,
+  }
+
+  @commit(posts.added(@design, post) else fail grip.off_deck())
+  @cursor = post
+}
+
+// Goes through the posts in reading order, and round again from the other end.
+pub fn Editor.visit_post(edit self, is_backward: Bool) {
+  all = @plan.framing.posts()
+  here = (@cursor.y, @cursor.x)
+  next = if is_backward {
+    all.last_where(post => (post.y, post.x) < here) else all.last()
+  } else {
+    all.first_where(post => (post.y, post.x) > here) else all.first()
+  }
+
+  @cursor = next else fail Refusal { reason: "There are no posts yet." }
+}
+
 // Keeps the change that's under way.
 pub fn Editor.finish(edit self) {
   if @tool is :tracing(pen) and pen.closed() is none {
     fail Refusal { reason: "Going straight to the wall from here wouldn't make a deck." }
+  }
+
+  if @tool is :boxing(_, corner) and Rect.between(corner, @cursor) is none {
+    fail Refusal { reason: "Move to the opposite corner first." }
   }
 
   @commit(copy @plan.design)
@@ -89,7 +142,14 @@ fn Editor.preview(edit self, design: Design) {
 // Returns the lines that the tool has drawn so far.
 pub fn Editor.tool_lines(self) -> List<Segment> {
   match @tool {
-    :idle => []
+    :idle | :dragging(_) => []
     :tracing(pen) => pen.sides()
+    :boxing(_, corner) => outline.path_sides([
+      corner,
+      Point { ..corner, x: @cursor.x },
+      @cursor,
+      Point { ..corner, y: @cursor.y },
+      corner,
+    ])
   }
 }

@@ -94,6 +94,13 @@ pub fn Rect.far_corner(self) -> Point { Point { x: @x.to, y: @y.to } }
 
 pub fn Rect.middle(self) -> Point { Segment { from: @near_corner(), to: @far_corner() }.middle() }
 
+pub fn Rect.shifted(self, by: Point) -> Rect {
+  Rect {
+    x: Interval { from: @x.from + by.x, to: @x.to + by.x },
+    y: Interval { from: @y.from + by.y, to: @y.to + by.y },
+  }
+}
+
 pub fn Rect.including(self, point: Point) -> Rect {
   Rect {
     x: Interval { from: min(@x.from, point.x), to: max(@x.to, point.x) },
@@ -125,6 +132,10 @@ pub fn Segment.length(self) -> Int { @from.distance(@to) }
 
 pub fn Segment.middle(self) -> Point {
   Point { x: (@from.x + @to.x) / 2, y: (@from.y + @to.y) / 2 }
+}
+
+pub fn Segment.nearest(self, point: Point) -> Point {
+  Point { x: point.x.clamp(@from.x, @to.x), y: point.y.clamp(@from.y, @to.y) }
 }
 
 pub fn Segment.touches(self, other: Segment) -> Bool {

@@ -36,6 +36,16 @@ pub fn Outline.through(corners: [Point]) -> Outline? {
 // The wall isn't one of these.
 pub fn Outline.sides(self) -> List<Segment> { path_sides(@corners) }
 
+// Slides a side until it's in line with the point. Returns none if that would spoil the outline.
+pub fn Outline.with_side_through(self, side: Size, point: Point) -> Outline? {
+  var corners = copy @corners
+  for end in side..=side + 1 {
+    if side % 2 == 0 { corners[end].x = point.x } else { corners[end].y = point.y }
+  }
+
+  Outline.through(corners)
+}
+
 pub fn Outline.bounds(self) -> Rect {
   var bounds = Rect.between(@corners[0], @corners[2]) else panic("an outline turns a corner")
   for corner in @corners { bounds = bounds.including(corner) }

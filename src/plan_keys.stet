@@ -3,6 +3,7 @@ import extra/tui { Key }
 import ./app { App }
 import ./geometry { Point }
 import ./layers { Layer }
+import ./posts
 import ./viewport { Viewport }
 
 pub table heading_of(key: Key) -> Point? {
@@ -36,7 +37,7 @@ pub fn press(edit app: App, key: Key, has_shift: Bool) {
     :char('-') => app.viewport.zoom_out(app.editor.cursor)
     :char('f') => app.viewport = Viewport.new()
     :escape => app.editor.cancel()
-    _ if app.editor.tool is :idle => start_tool(edit app, key)
+    _ if app.editor.tool is :idle => start_tool(edit app, key, has_shift)
     :enter | :char(' ') => app.editor.finish()
     else => {}
   }
@@ -53,9 +54,22 @@ fn move_cursor(edit app: App, heading: Point, is_fine: Bool) {
   }
 }
 
-fn start_tool(edit app: App, key: Key) {
+fn start_tool(edit app: App, key: Key, has_shift: Bool) {
+  reach = app.reach()
   match key {
     :char('o') => app.editor.start_outline()
+    :char('n') => app.editor.start_area(:notch)
+    :char('s') => app.editor.start_area(:stairs)
+    :char('d') => app.editor.start_area(:drain)
+    :char('p') => app.editor.add_post(reach)
+    :char('x') | :delete => app.editor.delete(reach)
+    :char(' ') | :enter => app.editor.grab(reach)
+    :tab => app.editor.visit_post(is_backward: has_shift)
+    :char('m') => {
+      app.editor.commit(posts.by_hand(app.editor.design))
+      app.notice = "The posts are now yours to place. Press a to have them laid afresh."
+    }
+    :char('a') => app.editor.commit(posts.laid_afresh(app.editor.design))
     else => {}
   }
 }
@@ -64,7 +78,9 @@ pub fn hint(app: App) -> Str {
   match app.editor.tool {
     :idle if app.editor.design.outline is none =>
       "Press o to draw the deck's outline, starting at the wall."
-    :idle => "o outline"
+    :idle => "o outline  n notch  s stairs  d drain  Tab next post  Space drag  x delete"
+    :boxing(_, _) => "Arrows go to the opposite corner   Enter done   Esc cancel"
+    :dragging(_) => "Arrows drag by the foot, h j k l by the inch   Space drop   Esc put back"
     :tracing(_) => "Arrows draw, or type 12'6 and an arrow   Enter back to the wall   Esc cancel"
   }
 }

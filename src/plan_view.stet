@@ -3,7 +3,7 @@ import extra/term_ui as ui
 import extra/tui { Frame, Style }
 import ./app { App }
 import ./drawing
-import ./editor { Editor }
+import ./geometry { Point }
 import ./inches
 import ./layers { Layer }
 import ./plan { Plan }
@@ -36,6 +36,7 @@ fn sidebar(app: App) {
 
   if plan.members.is_empty() { return }
   ui.separator()
+  if plan.design.is_by_hand { ui.label("Posts placed by hand") }
   findings(plan)
   ui.separator()
   for line in plan.lumber.purchases() { ui.label(line.label()) }
@@ -52,12 +53,28 @@ pub fn findings(plan: Plan) {
   }
 }
 
-// Says where the cursor is, and how much the tool has drawn.
-pub fn status(editor: Editor) -> Text {
+// Says where the cursor is, and what the tool has done or what's under it.
+pub fn status(app: App) -> Text {
+  editor = app.editor
   place = "{inches.show(editor.cursor.x)} along, {inches.show(editor.cursor.y)} out"
   match editor.tool {
     :tracing(pen) if pen.sides().last() is some(side) =>
       "{place}   this side {inches.show(side.length())}"
-    else => place
+    :tracing(_) => place
+    :boxing(kind, corner) => "{place}   {kind.name} {extents(editor.cursor.minus(corner))}"
+    :dragging(held) => "{place}   moved {extents(editor.cursor.minus(held.at))}"
+    :idle => "{place}   {member_near(editor.plan.value, editor.cursor, app.reach())}"
   }
+}
+
+fn extents(offset: Point) -> Text {
+  "{inches.show(offset.x.abs())} x {inches.show(offset.y.abs())}"
+}
+
+// Where members cross, this names the lowest: a post before its beam, a beam before a joist.
+fn member_near(plan: Plan, cursor: Point, reach: Int) -> Text {
+  near = plan.members.filter(member => member.line.nearest(cursor).distance(cursor) <= reach)
+  member = near.min_by(member => (member.line.nearest(cursor).distance(cursor), -Int(member.role)))
+    else return ""
+  "{member.role.name} {member.mark()}, {member.section.label} x {inches.show(member.length)}"
 }

@@ -40,6 +40,6 @@ fn status_line(app: App) {
   } else if not app.typed.is_empty() {
     ui.label("Length: {app.typed}_", style: Style { bold: true })
   } else {
-    ui.label(plan_view.status(app.editor))
+    ui.label(plan_view.status(app))
   }
 }

@@ -1,8 +1,10 @@
-import ./design { Design }
-import ./samples { path, plain_deck }
+import ./design { AreaKind, Design }
+import ./samples { at, path, plain_deck, rect, with_area }
 import ./user { User, design_after, escape, screen_after }
 
 const blank = Design {}
+
+// Its posts are at (9, 132), (96, 132) and (183, 132).
 const deck = plain_deck(192, 144)
 
 test "an outline is finished by Enter, or by reaching the wall" {
@@ -44,4 +46,58 @@ test "a screen of any size can be drawn" (columns: u8, rows: u8) {
   var user = User.new(deck)
   user.session.resize((Int(columns) / 2, Int(rows) / 8))
   expect user.look().rows == Int(rows) / 8
+}
+
+test "a notch, stairs or a drain is drawn from corner to corner, and can be dragged and deleted" {
+  (key, kind) = each(("n", AreaKind.notch), ("s", AreaKind.stairs), ("d", AreaKind.drain))
+  drawn = "3↓3→{key}↑2←\r"
+  expect design_after(deck, drawn) == with_area(deck, kind, rect(12, 24, 36, 36))
+  expect design_after(deck, "{drawn} →j ") == with_area(deck, kind, rect(24, 25, 48, 37))
+  expect design_after(deck, "{drawn}x") == deck
+}
+
+test "a post is dragged off a drain, and the framing adjusts" {
+  var user = User.new(deck)
+  expect user.press("7'6→10'6↓d1→1↓\r").contains("post on a drain")
+  expect user.press("\t\t").contains("8' along, 11' out   post P2, 6x6 x 3'")
+  screen = user.press(" →→ ")
+  expect not screen.contains("post on a drain") and screen.contains("1  6x6 x 14'")
+  expect user.app.editor.plan.framing.posts().map(post => post.x) == [9, 64, 120, 183]
+}
+
+test "an overhang shows as soon as a drag makes it, and Esc puts the post back" {
+  var user = User.new(deck)
+  screen = user.press("\t →→")
+  expect screen.contains(`beam overhang 2' > 1'6"`) and screen.contains("╍■")
+  expect user.press(escape).contains("Within the table") and user.app.editor.design == deck
+}
+
+test "a post that's picked up and put down isn't held" {
+  expect design_after(deck, "\t lh ") == deck
+}
+
+test "dragging a side resizes the deck" {
+  expect design_after(deck, "16→3↓ 4→↓ ") == plain_deck(240, 144)
+}
+
+test "posts are added and deleted by hand, and laid afresh" {
+  var user = User.new(deck)
+  expect user.press("\t\tx").contains("Press m")
+  expect user.press("mx").contains("beam span 14'6")
+  expect user.press("jjp").contains("Within the table") and user.app.editor.cursor == at(96, 132)
+  _ = user.press("a")
+  expect user.app.editor.design == deck
+}
+
+test "a tool that can't be used says why" {
+  (keys, reason) = each(
+    ("4↓4→ ", "There's nothing here"),
+    ("\t 2↓", "A post has to be under the deck"),
+    ("p", "clear of the wall"),
+    ("n→\r", "opposite corner first"),
+    ("3↓ 16→", "That side can't go there"),
+    ("3↓x", "A side can't be deleted"),
+    ("n→↓\r ↑", "in the house"),
+  )
+  expect screen_after(deck, keys).contains(reason)
 }
