@@ -5,10 +5,13 @@ import ./inches
 import ./layers { Layer }
 import ./viewport { Viewport }
 
+pub type MouseButton = up | pressed | dragging
+
 pub data App {
   editor: Editor,
   viewport: Viewport = Viewport.new(),
   layers: List<Layer> = Layer.all,
+  button: MouseButton = :up,
   // A length that the user is typing.
   typed: Text = "",
   // Shown until the next key.

@@ -6,6 +6,7 @@ import ./drawing
 import ./geometry { Point }
 import ./inches
 import ./layers { Layer }
+import ./mouse
 import ./plan { Plan }
 import ./plan_keys
 
@@ -14,14 +15,29 @@ pub const heading_style = Style { bold: true }
 
 pub fn show(edit app: App) {
   ui.row(height: :fill, gap: 1, () => {
-    ui.canvas((edit frame) => draw_plan(edit app, edit frame))
+    ui.column(width: :fill, () => plan_area(edit app))
     ui.column(width: :fixed(sidebar_width), () => sidebar(app))
   })
 }
 
+fn plan_area(edit app: App) {
+  ui.on_event(event => {
+    :mouse(action) = event else return false
+    mouse.handle(edit app, action) catch refusal { app.notice = refusal.reason }
+    true
+  })
+
+  ui.canvas((edit frame) => draw_plan(edit app, edit frame))
+}
+
 fn draw_plan(edit app: App, edit frame: Frame) {
   (plan, cursor, lines) = (app.editor.plan, app.editor.cursor, app.editor.tool_lines())
-  app.viewport.follow((frame.columns, frame.rows), plan.design.bounds(), cursor)
+
+  // If the view moved during a drag, the mouse would be over somewhere else.
+  if app.button is :up {
+    app.viewport.follow((frame.columns, frame.rows), plan.design.bounds(), cursor)
+  }
+
   drawing.draw(edit frame, app.viewport, plan.value, app.layers, lines)
   frame.cursor = app.viewport.cell(cursor)
 }

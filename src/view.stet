@@ -11,6 +11,7 @@ pub fn show(edit app: App) {
     :key(key, mods) = event else return false
     if mods is not :plain | :shift { return false }
     app.notice.clear()
+    app.button = :up  // A release outside the terminal may never be reported.
     press(edit app, key, mods.has_shift) catch refusal { app.notice = refusal.reason }
     true
   })
