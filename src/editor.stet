@@ -21,6 +21,8 @@ pub type Editor {
   pub readonly plan: Frozen<Plan>,
   pub readonly cursor: Point = Point { x: 0, y: 0 },
   pub readonly tool: Tool = :idle,
+  past: List<Frozen<Design>> = [],
+  undone: List<Frozen<Design>> = [],
 }
 
 pub fn Editor.new(design: Design) -> Editor { Editor { design, plan: Frozen.of(Plan.new(design)) } }
@@ -127,9 +129,31 @@ pub fn Editor.finish(edit self) {
   @commit(copy @plan.design)
 }
 
-pub fn Editor.cancel(edit self) { @commit(@design) }
+pub fn Editor.cancel(edit self) { @settle_on(@design) }
 
 pub fn Editor.commit(edit self, design: Design) {
+  if design != @design {
+    @past.push(Frozen.of(@design))
+    @undone.clear()
+  }
+
+  @settle_on(design)
+}
+
+pub fn Editor.undo(edit self) {
+  if @tool is not :idle { return @cancel() }
+  earlier = @past.pop() else fail Refusal { reason: "There's nothing to undo." }
+  @undone.push(Frozen.of(@design))
+  @settle_on(earlier.value)
+}
+
+pub fn Editor.redo(edit self) {
+  later = @undone.pop() else fail Refusal { reason: "There's nothing to redo." }
+  @past.push(Frozen.of(@design))
+  @settle_on(later.value)
+}
+
+fn Editor.settle_on(edit self, design: Design) {
   @design = design
   @tool = :idle
   @preview(design)

@@ -16,7 +16,7 @@ pub fn show(edit app: App) {
     true
   })
 
-  ui.label(" Deck Framer   q quit", style: Style { reverse: true })
+  ui.label(" Deck Framer   u undo  r redo  q quit", style: Style { reverse: true })
   plan_view.show(edit app)
   status_line(app)
   ui.label(plan_keys.hint(app), style: Style { dim: true })
@@ -27,6 +27,8 @@ fn press(edit app: App, key: Key, has_shift: Bool) {
     :char(char) if inches.is_length_char(char) => app.typed.push_char(char)
     :backspace => _ = app.typed.pop()
     :escape if not app.typed.is_empty() => app.typed.clear()
+    :char('u') => app.editor.undo()
+    :char('r') => app.editor.redo()
     :char('q') => ui.quit()
     else => {
       plan_keys.press(edit app, key, has_shift)

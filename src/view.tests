@@ -1,4 +1,5 @@
 import ./design { AreaKind, Design }
+import ./inspection
 import ./samples { at, path, plain_deck, rect, with_area }
 import ./user { User, design_after, escape, screen_after }
 
@@ -100,4 +101,26 @@ test "a tool that can't be used says why" {
     ("n→↓\r ↑", "in the house"),
   )
   expect screen_after(deck, keys).contains(reason)
+}
+
+test "a whole drag is undone at once, and a new change ends what can be redone" {
+  expect design_after(deck, "\t lll u") == deck
+  expect design_after(deck, "\t lll ur") == design_after(deck, "\t lll ")
+  expect screen_after(deck, "\t l umr").contains("nothing to redo")
+}
+
+const plan_keys_to_try = "↑↓←→↓→↓→hjkl 345\r\t\tonsdpxmaur+-f\x1b".char_list()
+
+test "whatever is typed, the plan is sound, and undo leads back to the start" (choices: List<u8>) {
+  var user = User.new(deck)
+  for choice in choices.first_items(40) {
+    _ = user.press("{plan_keys_to_try[choice % plan_keys_to_try.size]}")
+  }
+
+  inspection.expect_sound(user.app.editor.plan.design, user.app.editor.plan.framing)
+  loop {
+    user.app.editor.undo() catch _ { break }
+  }
+
+  expect user.app.editor.design == deck and user.app.editor.plan.design == deck
 }
