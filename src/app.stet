@@ -3,12 +3,17 @@ import ./design { Design }
 import ./editor { Editor, Refusal }
 import ./inches
 import ./layers { Layer }
+import ./table_form { Field }
 import ./viewport { Viewport }
+
+pub type Screen = plan | span_table
 
 pub type MouseButton = up | pressed | dragging
 
 pub data App {
   editor: Editor,
+  screen: Screen = :plan,
+  field: Field = table_form.rows[0].fields[0],
   viewport: Viewport = Viewport.new(),
   layers: List<Layer> = Layer.all,
   button: MouseButton = :up,
@@ -22,6 +27,12 @@ pub fn App.new(design: Design) -> App { App { editor: Editor.new(design) } }
 
 // How near the cursor has to be to take hold of something: a row of the screen, or half a step.
 pub fn App.reach(self) -> Int { max(2 * @viewport.scale, inches.foot / 2) }
+
+// A screen's key also leads back from it.
+pub fn App.switch_to(edit self, screen: Screen) {
+  if @editor.tool is not :idle { fail Refusal { reason: "Finish this first, or press Esc." } }
+  @screen = if @screen == screen { :plan } else { screen }
+}
 
 pub fn App.toggle(edit self, layer: Layer) {
   @layers = Layer.all.filter(other => @layers.has(other) != (other == layer))

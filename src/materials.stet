@@ -39,7 +39,9 @@ pub table PostSize | section: Section | width: Int {
   six_by_six       | :six_by_six      | 6
 }
 
-pub type PostLength = Int where 1 <= it <= 24 * foot
+pub const longest_post = 24 * foot
+
+pub type PostLength = Int where 1 <= it <= longest_post
 
 pub const stock_choices: List<Int> = [8, 10, 12, 14, 16, 18, 20, 22, 24].map(feet => feet * foot)
 
@@ -53,6 +55,10 @@ pub data Materials {
 }
   where stock.size > 0 and stock.all(length => stock_choices.has(length)),
     "needs a stock length, and they go from 96 to 288 inches by 24"
+
+pub fn Materials.summary(self) -> Text {
+  "{@joist.section.label} joists at {@spacing.inches}\", {@beam.label()} beams, {@post.section.label} posts"
+}
 
 pub fn Materials.longest_stock(self) -> Int { @stock.max() else panic("there's always a length") }
 

@@ -53,12 +53,16 @@ fn sidebar(app: App) {
   if plan.members.is_empty() { return }
   ui.separator()
   if plan.design.is_by_hand { ui.label("Posts placed by hand") }
+  if plan.design.spans.is_sample_for(plan.design.materials) {
+    ui.label("Sample spans: t for yours", style: Style { color: :yellow })
+  }
+
   findings(plan)
   ui.separator()
   for line in plan.lumber.purchases() { ui.label(line.label()) }
 }
 
-pub fn findings(plan: Plan) {
+fn findings(plan: Plan) {
   if not plan.faults.any(fault => fault.is_beyond_table()) {
     ui.label("Within the table", style: Style { color: :green })
   }

@@ -40,6 +40,11 @@ pub const sample = SpanTable {
   ],
 }
 
+pub fn SpanTable.is_sample_for(self, chosen: Materials) -> Bool {
+  (joist, beam) = (Int(chosen.joist), Int(chosen.beam))
+  @joists[joist] == sample.joists[joist] or @beams[beam] == sample.beams[beam]
+}
+
 pub fn SpanTable.joist_limits(self, chosen: Materials) -> Limits {
   row = @joists[Int(chosen.joist)]
   Limits { span: row.spans[Int(chosen.spacing)], overhang: row.overhang }

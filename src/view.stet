@@ -2,9 +2,9 @@
 import extra/term_ui as ui
 import extra/tui { Key, Style }
 import ./app { App }
-import ./inches
 import ./plan_keys
 import ./plan_view
+import ./table_view
 
 pub fn show(edit app: App) {
   ui.intercept_keys(event => {
@@ -16,33 +16,54 @@ pub fn show(edit app: App) {
     true
   })
 
-  ui.label(" Deck Framer   u undo  r redo  q quit", style: Style { reverse: true })
-  plan_view.show(edit app)
-  status_line(app)
-  ui.label(plan_keys.hint(app), style: Style { dim: true })
+  ui.label(" Deck Framer   t span table  u undo  r redo  q quit", style: Style { reverse: true })
+  match app.screen {
+    :plan => {
+      plan_view.show(edit app)
+      footer(app, plan_view.status(app), plan_keys.hint(app))
+    }
+    :span_table => {
+      table_view.show(app)
+      footer(app, app.editor.design.materials.summary(), table_view.hint)
+    }
+  }
 }
 
 fn press(edit app: App, key: Key, has_shift: Bool) {
   match key {
-    :char(char) if inches.is_length_char(char) => app.typed.push_char(char)
+    // Once a length is begun it takes every character, so that 12.5 is refused and not read as 5.
+    :char(char) if char.is_digit() or not app.typed.is_empty() => app.typed.push_char(char)
     :backspace => _ = app.typed.pop()
     :escape if not app.typed.is_empty() => app.typed.clear()
-    :char('u') => app.editor.undo()
-    :char('r') => app.editor.redo()
-    :char('q') => ui.quit()
     else => {
-      plan_keys.press(edit app, key, has_shift)
+      command(edit app, key, has_shift)
       app.typed.clear()
     }
   }
 }
 
-fn status_line(app: App) {
+fn command(edit app: App, key: Key, has_shift: Bool) {
+  match key {
+    :char('t') => app.switch_to(:span_table)
+    :escape if app.screen is not :plan => app.screen = :plan
+    :char('u') => app.editor.undo()
+    :char('r') => app.editor.redo()
+    :char('q') => ui.quit()
+    else => match app.screen {
+      :plan => plan_keys.press(edit app, key, has_shift)
+      :span_table => table_view.press(edit app, key)
+    }
+  }
+}
+
+fn footer(app: App, status: Str, hint: Str) {
   if not app.notice.is_empty() {
     ui.label(app.notice, style: Style { color: :yellow, bold: true })
   } else if not app.typed.is_empty() {
     ui.label("Length: {app.typed}_", style: Style { bold: true })
   } else {
-    ui.label(plan_view.status(app))
+    ui.label(status)
   }
+
+  ui.label(hint, style: Style { dim: true })
 }
