@@ -4,19 +4,26 @@ import extra/tui { Key, Style }
 import ./app { App }
 import ./plan_keys
 import ./plan_view
+import ./report
 import ./table_view
+
+const scroll_hint = "Arrows scroll   Esc back to the plan"
 
 pub fn show(edit app: App) {
   ui.intercept_keys(event => {
     :key(key, mods) = event else return false
     if mods is not :plain | :shift { return false }
+    if app.screen is :lumber_list and is_scroll_key(key) { return false }
     app.notice.clear()
     app.button = :up  // A release outside the terminal may never be reported.
     press(edit app, key, mods.has_shift) catch refusal { app.notice = refusal.reason }
     true
   })
 
-  ui.label(" Deck Framer   t span table  u undo  r redo  q quit", style: Style { reverse: true })
+  ui.label(" Deck Framer   t span table  c cut list  u undo  r redo  q quit", style: Style {
+    reverse: true,
+  })
+
   match app.screen {
     :plan => {
       plan_view.show(edit app)
@@ -26,8 +33,15 @@ pub fn show(edit app: App) {
       table_view.show(app)
       footer(app, app.editor.design.materials.summary(), table_view.hint)
     }
+    :lumber_list => {
+      lines = report.lines(app.editor.plan.value)
+      ui.scroll_list("lumber", lines.size, i => ui.text(lines[i]))
+      footer(app, "", scroll_hint)
+    }
   }
 }
+
+fn is_scroll_key(key: Key) -> Bool { key is :up | :down | :page_up | :page_down | :home | :end }
 
 fn press(edit app: App, key: Key, has_shift: Bool) {
   match key {
@@ -45,6 +59,7 @@ fn press(edit app: App, key: Key, has_shift: Bool) {
 fn command(edit app: App, key: Key, has_shift: Bool) {
   match key {
     :char('t') => app.switch_to(:span_table)
+    :char('c') => app.switch_to(:lumber_list)
     :escape if app.screen is not :plan => app.screen = :plan
     :char('u') => app.editor.undo()
     :char('r') => app.editor.redo()
@@ -52,6 +67,7 @@ fn command(edit app: App, key: Key, has_shift: Bool) {
     else => match app.screen {
       :plan => plan_keys.press(edit app, key, has_shift)
       :span_table => table_view.press(edit app, key)
+      :lumber_list => {}
     }
   }
 }

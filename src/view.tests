@@ -44,6 +44,13 @@ test "a capital letter turns a layer off and on" {
   expect not screen_after(deck, "P").contains("■") and screen_after(deck, "PP").contains("■")
 }
 
+test "c shows the cut list, which scrolls" {
+  var user = User.new(deck)
+  expect user.press("c").contains("LUMBER LIST")
+  expect user.press("\x1b[F").contains("P1 3', P2 3', P3 3'")
+  expect user.press(escape).contains("HOUSE")
+}
+
 test "a screen of any size can be drawn" (columns: u8, rows: u8) {
   var user = User.new(deck)
   user.session.resize((Int(columns) / 2, Int(rows) / 8))
