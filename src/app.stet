@@ -21,6 +21,8 @@ pub data App {
   typed: Text = "",
   // Shown until the next key.
   notice: Text = "",
+  wants_export: Bool = false,
+  save_failure: Text? = none,
 }
 
 pub fn App.new(design: Design) -> App { App { editor: Editor.new(design) } }

@@ -1,4 +1,5 @@
 // Everything that the user has decided. The framing and the lumber list are worked out from this.
+import json { Json }
 import ./geometry { Interval, Rect, Row }
 import ./inches { foot }
 import ./materials { Materials }
@@ -30,6 +31,8 @@ pub data Design {
   materials: Materials = Materials {},
   spans: SpanTable = span_table.sample,
 }
+
+pub Design is Json { is_saved = true }
 
 pub fn Design.rects_of(self, kind: AreaKind) -> List<Rect> {
   @areas.filter(area => area.kind == kind).map(area => area.rect)

@@ -1,38 +1,92 @@
 // These tests run the real main on a fake terminal. Time is simulated, so waiting takes no time.
 import sockets { FakeSignals }
-import system { FakeEnv, FakeLog, FakeStdin, FakeStdout }
+import system { FakeDisk, FakeEnv, FakeLog, FakeStdin, FakeStdout }
 import unix { FakeTerminal }
+import ./samples { plain_deck }
+import ./user { terminal_codes }
 
-with Env = FakeEnv.new(),
+with Env = FakeEnv { vars: Map(), arguments: ["smith"] },
+  Fs, Disk, FileInfo, FileControl = FakeDisk.new(),
   Log = FakeLog.new(),
   Signals = FakeSignals.new(),
   Stdin = FakeStdin { input: [], stays_open: true },
   Stdout, Console = FakeStdout.new(),
   Terminal = FakeTerminal.new()
 
-test "q quits, and the terminal is put back" {
+const deck = plain_deck(192, 144)
+const draw_deck = terminal_codes("o12↓16→\r")
+
+fn has_logged(text: Str) -> Bool { Log.lines.any(line => line.contains(text)) }
+
+test "q saves and quits, the terminal is put back, and the deck is there next time" {
   // If the q were lost, the program would rightly keep running.
   run_as_written()
-  Stdin.after(1s, "+")
-  Stdin.after(2s, "q")
-  expect main() == 0 and Terminal.mode is :normal
-  expect Stdout.out.contains("HOUSE")
+  Stdin.after(1s, "{draw_deck}q")
+  expect main() == 0 and Terminal.mode is :normal and job.read_design("smith") == deck
+
+  Stdin.after(1s, "\t l q")
+  expect main() == 0 and job.read_design("smith").held.size == 1
 }
 
-test "Ctrl-C isn't a success" {
+test "e writes the plan and the lumber list, and quitting brings them up to date" {
   run_as_written()
-  Stdin.after(1s, "\x03")
-  expect main() == 130
+  Stdin.after(1s, "{draw_deck}e")
+  Stdin.after(2s, terminal_codes("\t →→ q"))
+  expect main() == 0 and Stdout.out.contains("Wrote plan.svg")
+  expect io.read_text("smith/lumber.txt").contains("beam overhang 2'")
+  expect io.read_text("smith/plan.svg").contains("beam overhang 2")
 }
 
-test "the terminal is put back after SIGTERM" {
+test "quitting a blank job leaves nothing behind" {
+  run_as_written()
+  Stdin.after(1s, "q")
+  expect main() == 0 and not io.exists("smith")
+}
+
+test "Ctrl-C saves, but isn't a success" {
+  run_as_written()
+  Stdin.after(1s, "{draw_deck}\x03")
+  expect main() == 130 and job.read_design("smith") == deck
+}
+
+test "the deck is saved and the terminal is put back after SIGTERM" {
   run_as_written()  // If the signal were lost, the program would rightly keep running.
+  Stdin.after(900ms, draw_deck)
   Signals.after(1s, :term)
   _ = main()
   expect Terminal.mode is :normal and Signals.exit_signal == :term
+  expect job.read_design("smith") == deck
+}
+
+test "a deck that can't be saved says so at once, and is printed at the end" {
+  run_as_written()
+  Fs.free_bytes = 0
+  Stdin.after(1s, draw_deck)
+  Stdin.after(2s, "q")
+  expect main() == 1 and has_logged("can't save")
+  expect Stdout.out.contains("NOT SAVED") and Stdout.out.contains(job.encode(deck))
+}
+
+test "a file that isn't a deck is left alone" {
+  run_as_written()
+  Fs.files["smith/deck.json"] = copy "shopping list".bytes
+  expect main() == 1 and has_logged("can't open the job")
+  expect Fs.files["smith/deck.json"] == "shopping list"
+}
+
+test "a table can be taken from another job"
+    with Env = FakeEnv { vars: Map(), arguments: ["smith", "--table-from", "jones"] } {
+  run_as_written()
+  expect main() == 1 and has_logged("can't read the other job's table")
+
+  var other = copy deck
+  other.spans.joists[0].overhang = 7
+  Fs.files["jones/deck.json"] = job.encode(other).into_bytes()
+  Stdin.after(1s, "q")
+  expect main() == 0 and job.read_design("smith") == Design { spans: other.spans }
 }
 
 test "it says so if there's no terminal" {
   Terminal.attached = false
-  expect main() == 1 and Log.lines.any(line => line.contains("can't use the terminal"))
+  expect main() == 1 and has_logged("can't use the terminal")
 }

@@ -34,7 +34,7 @@ fn member_counts(members: [Member]) -> Text {
     if count == 0 { none } else { count.with_noun(role.name, "{role.name}s") }
   })
 
-  "{members.size} pieces: {counts.join(", ")}"
+  "{members.size.with_commas()} pieces: {counts.join(", ")}"
 }
 
 fn special_order(member: Member) -> Text {

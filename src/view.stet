@@ -20,9 +20,10 @@ pub fn show(edit app: App) {
     true
   })
 
-  ui.label(" Deck Framer   t span table  c cut list  u undo  r redo  q quit", style: Style {
-    reverse: true,
-  })
+  ui.label(
+    " Deck Framer   t span table  c cut list  e export  u undo  r redo  q quit",
+    style: Style { reverse: true },
+  )
 
   match app.screen {
     :plan => {
@@ -61,6 +62,7 @@ fn command(edit app: App, key: Key, has_shift: Bool) {
     :char('t') => app.switch_to(:span_table)
     :char('c') => app.switch_to(:lumber_list)
     :escape if app.screen is not :plan => app.screen = :plan
+    :char('e') => app.wants_export = true
     :char('u') => app.editor.undo()
     :char('r') => app.editor.redo()
     :char('q') => ui.quit()
@@ -81,5 +83,9 @@ fn footer(app: App, status: Str, hint: Str) {
     ui.label(status)
   }
 
-  ui.label(hint, style: Style { dim: true })
+  if app.save_failure is some(reason) {
+    ui.label("NOT SAVED: {reason}", style: Style { color: :yellow, reverse: true })
+  } else {
+    ui.label(hint, style: Style { dim: true })
+  }
 }

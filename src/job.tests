@@ -1,0 +1,63 @@
+import sim
+import system { FakeDisk }
+import tasks
+import ./posts
+import ./samples { Sketch, plain_deck, rect, with_area }
+
+with Fs, Disk, FileInfo, FileControl = FakeDisk.new()
+
+const small = plain_deck(96, 96)
+const large = plain_deck(192, 144)
+
+fn save_new(design: Design) -> Job {
+  var job = Job.open("smith")
+  job.save("smith", design)
+  job
+}
+
+test "any design reads back as it was saved" (sketch: Sketch) {
+  design = posts.by_hand(sketch.design())
+  _ = save_new(design)
+  expect Job.open("smith").design() == design
+}
+
+test "a file with an impossible design is refused" {
+  (good, bad) = each(
+    (`"x":192,"y":144`, `"x":190,"y":144`),
+    (`"x":192`, `"x":9223372036854775807`),
+    (`"to":30`, `"to":10`),
+    (`"to":30`, `"to":2401`),
+    (`"y":132`, `"y":0`),
+    (`"posts":[9`, `"posts":[-9`),
+    (`[114,`, `[0,`),
+    (`"stock":[96,120,144,168,192]`, `"stock":[]`),
+    (`"areas"`, `"railings"`),
+  )
+  design = posts.by_hand(with_area(large, :drain, rect(20, 20, 30, 40)))
+  Fs.files["smith/deck.json"] = json.encode(design).replace(good, bad).into_bytes()
+  expect Job.open("smith") fails json.Error { .. }
+}
+
+fn is_saved(take job: Job, design: Design) -> Bool {
+  job.save("smith", design) catch _ { return false }
+  true
+}
+
+test "of two copies that save at once, one is told that it didn't" {
+  job = Job.open("smith")
+  saved = tasks.map([small, large], design => is_saved(job, design))
+  expect saved[0] != saved[1] and read_design("smith") == if saved[0] { small } else { large }
+}
+
+test "a failing disk leaves the old deck or the new one, and the next save works" {
+  var job = save_new(small)
+  simulate(() => {
+    job.save("smith", large) catch _ {}
+  })
+
+  Disk.restart(Sim.below(9))
+  expect read_design("smith") == large or (read_design("smith") == small and not job.holds(large))
+
+  job.save("smith", small)
+  expect read_design("smith") == small
+}

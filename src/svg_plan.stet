@@ -1,0 +1,165 @@
+// Draws a plan to scale as an SVG file, with a layer for each Layer and a mark on each member.
+import markup
+import ./design { Area }
+import ./faults { Fault }
+import ./geometry { Point, Rect, Segment }
+import ./layers { Dimension, Layer, layer_of }
+import ./members { Member, Role }
+import ./plan { Plan }
+import ./report
+
+// The file's units are quarter inches, so that a board's thickness is a whole number of them.
+const unit = 4
+const thickness = 6
+const margin = 120
+const line_height = 24
+const least_width = 760
+
+pub const beyond_table_color = "#e00000"
+const warning_color = "#a020c0"
+const ink_color = "#222222"
+
+table color_of(role: Role) -> Str {
+  :joist          => "#d9b57c"
+  :ledger or :rim => "#b98a48"
+  :header         => "#e0c020"
+  :beam           => "#6f9fd8"
+  :post           => "#333333"
+}
+
+// A rectangle in the file's units.
+type Patch { corner: Point, width: Int, height: Int }
+
+pub fn draw(plan: Plan) -> Text {
+  bounds = scaled_rect(plan.design.bounds())
+  notes = caption(plan)
+  (left, top) = (bounds.corner.x - margin, -margin / 2)
+  notes_top = bounds.height + margin / 2 + line_height
+  width = max(bounds.width + 2 * margin, least_width)
+  height = notes_top + notes.size * line_height - top
+
+  house = Patch { corner: Point { x: left, y: top }, width, height: -top }
+  shapes = [
+    patch(Patch { ..house, height }, "#ffffff"),
+    patch(house, "#dddddd"),
+    label(scaled(Point { x: plan.design.bounds().middle().x, y: -6 }), "HOUSE", 18),
+  ]
+  groups = Layer.all.map(layer => group(layer.name, layer_shapes(plan, layer)))
+  faults = plan.faults.sorted_by(fault => fault.is_beyond_table()).map(fault => fault_shape(fault))
+  note_lines = List.filled_by(notes.size, i => {
+    label(
+      Point { x: left + line_height, y: notes_top + i * line_height },
+      notes[i],
+      16,
+      anchor: "start",
+    )
+  })
+
+  file: Html = """
+    <svg xmlns="http://www.w3.org/2000/svg" xmlns:inkscape="http://www.inkscape.org/namespaces/inkscape"
+      viewBox="{left} {top} {width} {height}" font-family="sans-serif">
+    {group("house", shapes)}{groups}{group("faults", faults)}{group("notes", note_lines)}</svg>
+    """
+  "{file.text()}\n"
+}
+
+fn caption(plan: Plan) -> List<Text> {
+  var notes: List<Text> = [plan.design.materials.summary()]
+  if plan.design.spans.is_sample_for(plan.design.materials) { notes.push(report.sample_warning) }
+  notes + plan.findings().map(finding => finding.text)
+}
+
+fn layer_shapes(plan: Plan, layer: Layer) -> List<Html> {
+  match layer {
+    :deck => plan.framing.bays.map(bay => patch(scaled_rect(bay), "#faf3e3"))
+      + plan.design.areas.flat_map(area => area_shapes(area))
+    :joists | :beams | :posts => plan.members
+      .filter(member => layer_of(member.role) == layer)
+      .flat_map(member => member_shapes(plan, member))
+    :dimensions => layers.dimensions(plan.design).map(dimension => dimension_label(dimension))
+  }
+}
+
+fn area_shapes(area: Area) -> List<Html> {
+  color = match area.kind {
+    :notch => "#e2f0d9"
+    :stairs => "#f3e9b5"
+    :drain => "#bfe6ea"
+  }
+
+  [patch(scaled_rect(area.rect), color), label(scaled(area.rect.middle()), area.kind.name, 14)]
+}
+
+fn member_shapes(plan: Plan, member: Member) -> List<Html> {
+  chosen = plan.design.materials
+  var shape = board(member.line, thickness), mark_at = scaled(member.line.middle())
+  match member.role {
+    :post => {
+      shape = board(member.line, chosen.post.width * unit)
+      mark_at.y += shape.height / 2 + 11
+    }
+    :beam => {
+      // The plies of a piece are numbered in a row, and lie side by side.
+      offset = 2 * ((member.number - 1) % chosen.beam.plies) - (chosen.beam.plies - 1)
+      shape.corner.y += offset * thickness / 2
+      mark_at = mark_at.plus(Point { x: offset * 15, y: -17 })
+    }
+    :header if member.line.is_along_wall() => mark_at.y += 16
+    :header => mark_at.x -= 18
+    :joist => mark_at.x += 18
+    :ledger | :rim => mark_at.y -= 7
+  }
+
+  [patch(shape, color_of(member.role), outline: ink_color), label(mark_at, member.mark(), 11)]
+}
+
+fn dimension_label(dimension: Dimension) -> Html {
+  clearance = Point { x: dimension.outward.x * 68, y: dimension.outward.y * 32 + 7 }
+  label(scaled(dimension.middle).plus(clearance), dimension.text, 20)
+}
+
+fn fault_shape(fault: Fault) -> Html {
+  color = if fault.is_beyond_table() { beyond_table_color } else { warning_color }
+  patch(
+    board(fault.line, if fault.line.is_along_wall() { 2 * thickness } else { thickness }),
+    color,
+  )
+}
+
+fn scaled(point: Point) -> Point { Point { x: point.x * unit, y: point.y * unit } }
+
+fn scaled_rect(rect: Rect) -> Patch {
+  Patch {
+    corner: scaled(rect.near_corner()),
+    width: rect.x.length() * unit,
+    height: rect.y.length() * unit,
+  }
+}
+
+// Gives a line some breadth. A single point becomes a square.
+fn board(line: Segment, breadth: Int) -> Patch {
+  (from, to) = (scaled(line.from), scaled(line.to))
+  var shape = Patch { corner: from, width: to.x - from.x, height: to.y - from.y }
+  if shape.width == 0 {
+    (shape.corner.x, shape.width) = (from.x - breadth / 2, breadth)
+  }
+
+  if shape.height == 0 {
+    (shape.corner.y, shape.height) = (from.y - breadth / 2, breadth)
+  }
+
+  shape
+}
+
+fn patch(shape: Patch, color: Str, outline: Str = "none") -> Html {
+  Patch { corner, width, height } = shape
+  "<rect x='{corner.x}' y='{corner.y}' width='{width}' height='{height}' fill='{color}' stroke='{outline}'/>\n"
+}
+
+fn label(at: Point, text: Str, size: Int, anchor: Str = "middle") -> Html {
+  "<text x='{at.x}' y='{at.y}' font-size='{size}' text-anchor='{anchor}'>{text}</text>\n"
+}
+
+fn group(name: Str, shapes: [Html]) -> Html {
+  "<g id='{name}' inkscape:groupmode='layer' inkscape:label='{markup.attribute_text(name)}'>\n{shapes}</g>\n"
+}
