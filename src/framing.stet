@@ -63,12 +63,12 @@ fn frame_bays(design: Design, bays: [Rect]) -> List<FramedBay> {
   for bay in bays.sorted_by(bay => -bay.x.length()) {
     beside = framed.filter(other => other.width.touches(bay.x) and other.run.extent.overlaps(bay.y))
     leaders = if beside.is_empty() { framed } else { beside }
-    ledger: List<Int> = if bay.y.from == 0 { [0] } else { [] }
     request = Request {
       extent: bay.y,
       limits: design.spans.joist_limits(design.materials),
       longest_stock: design.materials.longest_stock(),
-      fixed: ledger + design.held.filter(beam => beam.enters(bay)).map(beam => beam.row.y),
+      has_ledger: bay.y.from == 0,
+      held: design.held.filter(beam => beam.enters(bay)).map(beam => beam.row.y),
       preferred: leaders.flat_map(other => other.run.supports),
       is_by_hand: design.is_by_hand,
     }
@@ -116,7 +116,7 @@ fn lay_beam(design: Design, row: Row, joists: [Joist]) -> Beam {
     extent: row.along,
     limits,
     longest_stock: design.materials.longest_stock(),
-    fixed: design.held_posts(row),
+    held: design.held_posts(row),
     is_by_hand: design.is_by_hand,
   }
 

@@ -6,6 +6,8 @@ const deck = plain_deck(192, 144)
 
 fn posts_of(design: Design?) -> List<Point> { frame(design else panic("it was refused")).posts() }
 
+fn beam_rows(design: Design) -> List<Row> { frame(design).beams.map(beam => beam.row()) }
+
 test "a post slides along its beam, and another fills the gap that it leaves" {
   expect posts_of(moved(deck, at(96, 132), at(120, 132)))
     == path([(9, 132), (64, 132), (120, 132), (183, 132)])
@@ -36,6 +38,22 @@ test "by hand, a post can be taken out, but a beam keeps two" {
   expect posts_of(fewer) == path([(9, 132), (183, 132)])
   expect posts_of(released(fewer, at(9, 132))) == posts_of(fewer)
   expect laid_afresh(fewer) == deck
+}
+
+test "a post that slides along its beam doesn't take the beam away from a notch nearby" {
+  design = with_area(plain_deck(312, 300), :notch, rect(60, 192, 96, 228))
+  post = posts_of(design)[0]
+  slid = moved(design, post, post.plus(at(1, 0))) else panic("it was refused")
+  expect beam_rows(slid) == beam_rows(design)
+}
+
+test "a post that slides along its beam moves no beam" (sketch: Sketch, choice: u8) {
+  design = sketch.design()
+  if posts_of(design).is_empty() { return }
+  post = posts_of(design)[Int(choice) % posts_of(design).size]
+  row = beam_rows(design).first_where(row => row.has(post)) else panic("it has a beam")
+  slid = moved(design, post, at(row.along.from, post.y)) else panic("it was refused")
+  expect beam_rows(slid) == beam_rows(design)
 }
 
 test "going over to hand work moves nothing" (sketch: Sketch) {

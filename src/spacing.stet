@@ -7,8 +7,10 @@ pub data Request {
   extent: Interval,
   limits: Limits,
   longest_stock: Int,
-  // Supports that have to be there, such as the ledger or a post that the user has placed.
-  fixed: List<Int> = [],
+  // If so, the run's very start is supported.
+  has_ledger: Bool = false,
+  // Supports that the user has placed.
+  held: List<Int> = [],
   // Places to use where they'll do, so that beams line up from one bay to the next.
   preferred: List<Int> = [],
   // A run that's laid by hand gets supports added only until it has two.
@@ -16,21 +18,27 @@ pub data Request {
 } where longest_stock > 0
 
 pub fn Request.lay(self) -> Run {
-  require @fixed.all(at => @extent.has(at))
+  require @held.all(at => @extent.has(at))
 
   claim result.extent == @extent
-  claim every at in @fixed { result.supports.has(at) }
+  claim every at in @held { result.supports.has(at) }
+  claim if @has_ledger { result.supports.has(@extent.from) }
 
   (near, far) = @end_places()
-  var run = @on_two_supports(near, far)
-  for at in @fixed { run.add_support(at) }
+  var fixed = copy @held
+  if @has_ledger { fixed.push(near) }
+  var run = on_two_supports(@extent, fixed, near, far)
+  for at in fixed { run.add_support(at) }
   if @is_by_hand { return run }
 
-  // A support that's been dragged a short way in is still the end one. Otherwise another would
-  // spring up in the very place that the user was avoiding.
-  elbow_room = @working_span() / 3
-  if run.supports[0] - near > elbow_room { run.add_support(near) }
-  if far - run.supports[run.supports.size - 1] > elbow_room { run.add_support(far) }
+  // Holding a support where it already stands mustn't disturb the others.
+  inner = @places_between(near, far)
+  if @held.all(at => at == near or at == far or inner.has(at)) {
+    for at in inner { run.add_support(at) }
+  }
+
+  if not @stands_in(run.supports[0], near, 1, inner) { run.add_support(near) }
+  if not @stands_in(run.supports[run.supports.size - 1], far, -1, inner) { run.add_support(far) }
 
   outer = run.supports
   for i in 1..outer.size {
@@ -40,17 +48,25 @@ pub fn Request.lay(self) -> Run {
   run
 }
 
-fn Request.on_two_supports(self, near: Int, far: Int) -> Run {
-  require @fixed.all(at => @extent.has(at))
-  proved require @extent.from <= near < far <= @extent.to
+fn on_two_supports(extent: Interval, fixed: [Int], near: Int, far: Int) -> Run {
+  proved require fixed.all(at => extent.has(at)) and extent.from <= near < far <= extent.to
 
-  first = @fixed.min() else return Run.new(@extent, near, far)
-  if @fixed.max() is some(last) and first < last { return Run.new(@extent, first, last) }
+  claim result.extent == extent
+
+  first = fixed.min() else return Run.new(extent, near, far)
+  if fixed.max() is some(last) and first < last { return Run.new(extent, first, last) }
   if first - near > far - first {
-    Run.new(@extent, near, first)
+    Run.new(extent, near, first)
   } else {
-    Run.new(@extent, first, far)
+    Run.new(extent, first, far)
   }
+}
+
+// An end support that's been dragged a short way in isn't replaced, or another would spring up in
+// the very place that the user was avoiding. One that's nearer an inner place came from there.
+fn Request.stands_in(self, support: Int, end: Int, inward: Int, inner: [Int]) -> Bool {
+  distance = (support - end) * inward
+  distance <= @working_span() / 3 and inner.all(at => distance < (at - support).abs())
 }
 
 // An overhang has to be short beside the span behind it, whatever the table allows.
@@ -61,21 +77,20 @@ fn Request.longest_overhang(self) -> Int {
 // One board has to cover a span and its overhangs, so short stock means closer supports.
 fn Request.working_span(self) -> Int { min(@limits.span, @longest_stock - 2 * @longest_overhang()) }
 
-// Returns where the end supports go if nothing is fixed near them. They use half of the longest
+// Returns where the end supports go if nothing is held near them. They use half of the longest
 // overhang, which leaves room to drag them, unless using more saves a support.
 fn Request.end_places(self) -> (Int, Int) {
   claim @extent.from <= result.0 < result.1 <= @extent.to
 
   longest = @longest_overhang()
-  free_ends = if @fixed.has(@extent.from) { 1 } else { 2 }
+  free_ends = if @has_ledger { 1 } else { 2 }
   spans = (@extent.length() - free_ends * longest).ceil_div(@working_span())
   needed = (@extent.length() - spans * @working_span()).ceil_div(free_ends)
   overhang = max(needed, longest / 2)
   least = max(needed, 0)
-  (
-    @choose(@extent.from + overhang, @extent.from + least, @extent.from + longest),
-    @choose(@extent.to - overhang, @extent.to - longest, @extent.to - least),
-  )
+  near = @choose(@extent.from + overhang, @extent.from + least, @extent.from + longest)
+  far = @choose(@extent.to - overhang, @extent.to - longest, @extent.to - least)
+  (if @has_ledger { @extent.from } else { near }, far)
 }
 
 // Returns the fewest supports that bring the gap between two others within the table.

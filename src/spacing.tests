@@ -1,9 +1,9 @@
-fn beam(length: Int, take fixed: List<Int> = []) -> Request {
+fn beam(length: Int, take held: List<Int> = []) -> Request {
   Request {
     extent: Interval { from: 0, to: length },
     limits: Limits { span: 96, overhang: 24 },
     longest_stock: 192,
-    fixed,
+    held,
   }
 }
 
@@ -14,7 +14,7 @@ test "the overhangs grow to their limit before another support is added" {
   expect beam(241).lay().supports == [12, 84, 156, 229]
 }
 
-test "the others make way for a fixed support" {
+test "the others make way for a held support" {
   expect beam(192, [104]).lay().supports == [12, 104, 180]
   expect beam(192, [120]).lay().supports == [12, 66, 120, 180]
 }
@@ -22,6 +22,11 @@ test "the others make way for a fixed support" {
 test "an end support that's dragged a short way in isn't replaced" {
   expect beam(192, [44]).lay().supports == [44, 112, 180]
   expect beam(192, [45]).lay().supports == [12, 45, 112, 180]
+}
+
+test "an inner support that's held near an end doesn't stand in for the end one" {
+  request = Request { ..beam(150, [each(108, 107)]), preferred: [108] }
+  expect request.lay().supports == [12, request.held[0], 138]
 }
 
 test "a preferred place is used only if it's within the table" {
@@ -48,7 +53,7 @@ test "left to itself, a run is within the table and can be cut from stock" (
     extent: Interval { from: 0, to: length },
     limits,
     longest_stock,
-    fixed: if has_ledger { [0] } else { [] },
+    has_ledger,
     preferred: preferred.map(at => Int(at)),
   }.lay()
 
