@@ -2,8 +2,11 @@
 // beneath them.
 import ./design { Design, HeldBeam }
 import ./geometry { Interval, Point, Rect, Row, Segment }
+import ./inches { foot }
 import ./run { Limits, Run }
 import ./spacing { Request }
+
+const widest_crossing = 4 * foot
 
 // Its supports are distances from the wall. The one at 0, if it has that, is the ledger.
 pub data Joist { x: Int, run: Run }
@@ -69,6 +72,7 @@ fn frame_bays(design: Design, bays: [Rect]) -> List<FramedBay> {
       longest_stock: design.materials.longest_stock(),
       has_ledger: bay.y.from == 0,
       held: design.held.filter(beam => beam.enters(bay)).map(beam => beam.row.y),
+      passing: passing_beams(bay, beside),
       preferred: leaders.flat_map(other => other.run.supports),
       is_by_hand: design.is_by_hand,
     }
@@ -77,6 +81,13 @@ fn frame_bays(design: Design, bays: [Rect]) -> List<FramedBay> {
   }
 
   framed
+}
+
+// A beam that comes to both sides of a narrow bay goes on through it, needed or not, which is
+// simpler to build than two more beam ends with a post under each.
+fn passing_beams(bay: Rect, beside: [FramedBay]) -> List<Int> {
+  if bay.x.length() > widest_crossing { return [] }
+  bridges(bay, needed_rows(beside)).map(row => row.y)
 }
 
 // A joist on the line between two bays runs the depth of both, and rests on the beams of both.
@@ -96,8 +107,12 @@ fn joists_at(x: Int, framed: [FramedBay]) -> List<Joist> {
 // Returns the lines of the ledgers and beams. One that reaches a slim bay from both sides carries
 // on through it.
 fn bearing_rows(framed: [FramedBay], slim_bays: [Rect]) -> List<Row> {
-  needed = framed.flat_map(bay => bay.run.supports.map(y => Row { y, along: bay.width }))
+  needed = needed_rows(framed)
   geometry.merged_rows(needed + slim_bays.flat_map(bay => bridges(bay, needed)))
+}
+
+fn needed_rows(framed: [FramedBay]) -> List<Row> {
+  framed.flat_map(bay => bay.run.supports.map(y => Row { y, along: bay.width }))
 }
 
 fn bridges(bay: Rect, rows: [Row]) -> List<Row> {

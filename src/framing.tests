@@ -23,6 +23,11 @@ test "the joists that a tree cuts get beams beside it" {
   expect beam_lines(design) == [(33, 96, 144), (78, 96, 144), (132, 0, 240)]
 }
 
+test "a beam isn't broken where it passes a tree" {
+  design = with_area(plain_deck(240, 372), :notch, rect(96, 180, 132, 216))
+  expect beam_lines(design).has((240, 0, 240))
+}
+
 test "a notch that fits between two joists adds no beam, and breaks none" {
   design = with_area(plain_deck(240, 144), :notch, rect(98, 36, 110, 48))
   expect beam_lines(design) == [(132, 0, 240)] and frame(design).ledgers.size == 1

@@ -1,6 +1,7 @@
 // Decides where the supports of one run go. It places both the beams under a bay's joists and the
 // posts under a beam.
 import ./geometry { Interval }
+import ./inches { foot }
 import ./run { Limits, Run }
 
 pub data Request {
@@ -11,6 +12,8 @@ pub data Request {
   has_ledger: Bool = false,
   // Supports that the user has placed.
   held: List<Int> = [],
+  // Beams that pass this way, which are used unless they'd crowd an end support.
+  passing: List<Int> = [],
   // Places to use where they'll do, so that beams line up from one bay to the next.
   preferred: List<Int> = [],
   // A run that's laid by hand gets supports added only until it has two.
@@ -31,8 +34,10 @@ pub fn Request.lay(self) -> Run {
   for at in fixed { run.add_support(at) }
   if @is_by_hand { return run }
 
+  passing = @passing.filter(at => near + foot <= at <= far - foot).sorted()
+  inner = passing + @infill([near] + passing + [far])
+
   // Holding a support where it already stands mustn't disturb the others.
-  inner = @places_between(near, far)
   if @held.all(at => at == near or at == far or inner.has(at)) {
     for at in inner { run.add_support(at) }
   }
@@ -40,11 +45,8 @@ pub fn Request.lay(self) -> Run {
   if not @stands_in(run.supports[0], near, 1, inner) { run.add_support(near) }
   if not @stands_in(run.supports[run.supports.size - 1], far, -1, inner) { run.add_support(far) }
 
-  outer = run.supports
-  for i in 1..outer.size {
-    for at in @places_between(outer[i - 1], outer[i]) { run.add_support(at) }
-  }
-
+  for at in passing { run.add_support(at) }
+  for at in @infill(run.supports) { run.add_support(at) }
   run
 }
 
@@ -93,7 +95,13 @@ fn Request.end_places(self) -> (Int, Int) {
   (if @has_ledger { @extent.from } else { near }, far)
 }
 
-// Returns the fewest supports that bring the gap between two others within the table.
+// Returns the fewest supports that bring the gaps between these ones within the table.
+fn Request.infill(self, supports: [Int]) -> List<Int> {
+  var places = List<Int>()
+  for i in 1..supports.size { places.append(@places_between(supports[i - 1], supports[i])) }
+  places
+}
+
 fn Request.places_between(self, first: Int, last: Int) -> List<Int> {
   span = @working_span()
   var places = List<Int>(), at = first
