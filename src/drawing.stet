@@ -120,7 +120,7 @@ fn Sheet.draw_member(edit self, member: Member) {
 }
 
 fn Sheet.draw_dimension(edit self, dimension: Dimension) {
-  (column, row) = @view.cell(dimension.middle)
+  (column, row) = @view.cell(dimension.at)
   start = match dimension.outward.x {
     -1 => column - 1 - dimension.text.size
     1 => column + 2

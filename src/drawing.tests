@@ -38,6 +38,11 @@ test "a deck with a tree and stairs" {
     """
 }
 
+test "a dimension keeps clear of the stairs" {
+  text = picture(with_area(plain_deck(288, 144), :stairs, rect(120, 144, 168, 176)), Layer.all)
+  expect text.contains("≡≡≡≡≡≡≡    24'")
+}
+
 test "a layer can be shown alone" {
   text = picture(deck, [:posts])
   expect text.contains("■") and not text.contains("│") and not text.contains("━")

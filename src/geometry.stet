@@ -94,6 +94,10 @@ pub fn Rect.far_corner(self) -> Point { Point { x: @x.to, y: @y.to } }
 
 pub fn Rect.middle(self) -> Point { Segment { from: @near_corner(), to: @far_corner() }.middle() }
 
+pub fn Rect.distance(self, point: Point) -> Int {
+  point.distance(Point { x: point.x.clamp(@x.from, @x.to), y: point.y.clamp(@y.from, @y.to) })
+}
+
 pub fn Rect.shifted(self, by: Point) -> Rect {
   Rect {
     x: Interval { from: @x.from + by.x, to: @x.to + by.x },

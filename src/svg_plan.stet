@@ -7,6 +7,7 @@ import ./layers { Dimension, Layer, layer_of }
 import ./members { Member, Role }
 import ./plan { Plan }
 import ./report
+import ./inches
 
 // The file's units are quarter inches, so that a board's thickness is a whole number of them.
 const unit = 4
@@ -64,7 +65,10 @@ pub fn draw(plan: Plan) -> Text {
 }
 
 fn caption(plan: Plan) -> List<Text> {
-  var notes: List<Text> = [plan.design.materials.summary()]
+  var notes: List<Text> = [
+    plan.design.materials.summary(),
+    "Each post is measured from the deck's left edge, and then from the wall.",
+  ]
   if plan.design.spans.is_sample_for(plan.design.materials) { notes.push(report.sample_warning) }
   notes + plan.findings().map(finding => finding.text)
 }
@@ -77,6 +81,7 @@ fn layer_shapes(plan: Plan, layer: Layer) -> List<Html> {
       .filter(member => layer_of(member.role) == layer)
       .flat_map(member => member_shapes(plan, member))
     :dimensions => layers.dimensions(plan.design).map(dimension => dimension_label(dimension))
+      + post_labels(plan)
   }
 }
 
@@ -106,7 +111,8 @@ fn member_shapes(plan: Plan, member: Member) -> List<Html> {
     }
     :header if member.line.is_along_wall() => mark_at.y += 16
     :header => mark_at.x -= 18
-    :joist => mark_at.x += 18
+    // Staggered, since a joist on an edge may be right beside the next one.
+    :joist => mark_at = mark_at.plus(Point { x: 16, y: member.number % 2 * 14 })
     :ledger | :rim => mark_at.y -= 7
   }
 
@@ -115,7 +121,16 @@ fn member_shapes(plan: Plan, member: Member) -> List<Html> {
 
 fn dimension_label(dimension: Dimension) -> Html {
   clearance = Point { x: dimension.outward.x * 68, y: dimension.outward.y * 32 + 7 }
-  label(scaled(dimension.middle).plus(clearance), dimension.text, 20)
+  label(scaled(dimension.at).plus(clearance), dimension.text, 20)
+}
+
+// Says where to dig, from the deck's left edge and from the wall.
+fn post_labels(plan: Plan) -> List<Html> {
+  left = plan.framing.bays.map(bay => bay.x.from).min() else return []
+  plan.framing.posts().map(post => {
+    below_mark = scaled(post).plus(Point { x: 0, y: 35 })
+    label(below_mark, "{inches.show(post.x - left)}, {inches.show(post.y)}", 10)
+  })
 }
 
 fn fault_shape(fault: Fault) -> Html {
