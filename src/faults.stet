@@ -29,7 +29,24 @@ pub fn Fault.message(self) -> Text {
   }
 }
 
+spec fn marks_red(faults: [Fault], line: Segment) -> Bool {
+  any fault in faults { fault.line == line and fault.is_beyond_table() }
+}
+
 pub fn beyond_table(framing: Framing, joist_limits: Limits) -> List<Fault> {
+  // No joist or beam is passed over.
+  claim every joist in framing.joists {
+    every reach in joist.run.overreaches(joist_limits) {
+      marks_red(result, Segment.at_x(joist.x, reach.from, reach.to))
+    }
+  }
+
+  claim every beam in framing.beams {
+    every reach in beam.run.overreaches(beam.limits) {
+      marks_red(result, Segment.at_y(beam.y, reach.from, reach.to))
+    }
+  }
+
   framing.beams.flat_map(beam => beam_faults(beam))
     + framing.joists.flat_map(joist => joist_faults(joist, joist_limits))
 }

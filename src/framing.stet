@@ -1,7 +1,7 @@
 // Lays the joists, beams and posts of a design. Joists run out from the wall, and beams cross
 // beneath them.
 import ./design { Design, HeldBeam }
-import ./geometry { Interval, Point, Rect, Row, Segment }
+import ./geometry { Interval, Point, Rect, Row }
 import ./inches { foot }
 import ./run { Limits, Run }
 import ./spacing { Request }
@@ -25,12 +25,29 @@ pub fn Framing.posts(self) -> List<Point> {
 // A bay, and the run that each joist in it makes.
 data FramedBay { width: Interval, run: Run }
 
+spec fn Framing.bears_at(self, x: Int, y: Int) -> Bool {
+  (any ledger in @ledgers { y == 0 and ledger.along.from <= x <= ledger.along.to })
+    or any beam in @beams {
+      beam.y == y and beam.run.extent.from <= x <= beam.run.extent.to
+    }
+}
+
 pub fn frame(design: Design) -> Framing {
+  // A run has two supports or more, and each of a joist's is a ledger or a beam that's really
+  // there.
+  claim every joist in result.joists {
+    every y in joist.run.supports { result.bears_at(joist.x, y) }
+  }
+
   bays = design.bays()
   lines = joist_lines(bays, design.materials.spacing.inches)
   framed = frame_bays(design, bays.filter(bay => needs_beams(bay, bays, lines, design.held)))
   joists = lines.flat_map(x => joists_at(x, framed))
   rows = bearing_rows(framed, bays.filter(bay => not needs_beams(bay, bays, lines, design.held)))
+  prove every joist in joists {
+    every y in joist.run.supports { geometry.is_on_a_row(rows, joist.x, y) }
+  }
+
   Framing {
     bays,
     ledgers: rows.filter(row => row.y == 0),
@@ -90,10 +107,24 @@ fn passing_beams(bay: Rect, beside: [FramedBay]) -> List<Int> {
   bridges(bay, needed_rows(beside)).map(row => row.y)
 }
 
+spec fn needs_bearing(framed: [FramedBay], x: Int, y: Int) -> Bool {
+  any bay in framed {
+    bay.width.from <= x <= bay.width.to and bay.run.supports.has(y)
+  }
+}
+
 // A joist on the line between two bays runs the depth of both, and rests on the beams of both.
 fn joists_at(x: Int, framed: [FramedBay]) -> List<Joist> {
+  claim every joist in result {
+    every y in joist.run.supports { needs_bearing(framed, joist.x, y) }
+  }
+
   var joists = List<Joist>()
   for bay in framed.filter(bay => bay.width.has(x)).sorted_by(bay => bay.run.extent.from) {
+    invariant every joist in joists {
+      joist.x == x and every y in joist.run.supports { needs_bearing(framed, x, y) }
+    }
+
     if joists.last() is some(last) and last.run.extent.touches(bay.run.extent) {
       joists[joists.size - 1].run.join(bay.run)
     } else {
@@ -107,6 +138,12 @@ fn joists_at(x: Int, framed: [FramedBay]) -> List<Joist> {
 // Returns the lines of the ledgers and beams. One that reaches a slim bay from both sides carries
 // on through it.
 fn bearing_rows(framed: [FramedBay], slim_bays: [Rect]) -> List<Row> {
+  claim every x: Int {
+    every y: Int {
+      if needs_bearing(framed, x, y) { geometry.is_on_a_row(result, x, y) }
+    }
+  }
+
   needed = needed_rows(framed)
   geometry.merged_rows(needed + slim_bays.flat_map(bay => bridges(bay, needed)))
 }
@@ -123,6 +160,8 @@ fn bridges(bay: Rect, rows: [Row]) -> List<Row> {
 }
 
 fn lay_beam(design: Design, row: Row, joists: [Joist]) -> Beam {
+  claim result.y == row.y and result.run.extent == row.along
+
   loads =
     joists.filter_map(joist => if row.along.has(joist.x) { joist.run.load_on(row.y) } else { none })
   load = loads.max() else panic("a beam is only laid under a joist")

@@ -65,10 +65,23 @@ pub fn Row.is_on_site(self) -> Bool {
 
 pub fn Row.has(self, point: Point) -> Bool { point.y == @y and @along.has(point.x) }
 
+pub spec fn is_on_a_row(rows: [Row], x: Int, y: Int) -> Bool {
+  any row in rows { row.y == y and row.along.from <= x <= row.along.to }
+}
+
 // Joins the rows that are in line and touch, and orders them from the wall outward.
 pub fn merged_rows(rows: [Row]) -> List<Row> {
+  claim every x: Int {
+    every y: Int { is_on_a_row(result, x, y) == is_on_a_row(rows, x, y) }
+  }
+
+  queue = rows.sorted_by(row => (row.y, row.along.from))
   var joined = List<Row>()
-  for next in rows.sorted_by(row => (row.y, row.along.from)) {
+  for at, next in queue {
+    invariant every x: Int {
+      every y: Int { is_on_a_row(joined, x, y) == is_on_a_row(queue[..at], x, y) }
+    }
+
     if joined.last() is some(last) and last.y == next.y and last.along.touches(next.along) {
       joined[joined.size - 1].along = last.along.hull(next.along)
     } else {

@@ -33,6 +33,10 @@ pub fn Run.add_support(edit self, at: Int) {
 
 // Makes one run of two that are in line and touch.
 pub fn Run.join(edit self, other: Run) {
+  claim every place: Int {
+    @supports.has(place) == (other.supports.has(place) or (old @supports).has(place))
+  }
+
   @extent = @extent.hull(other.extent)
   for support in other.supports { @add_support(support) }
 }
