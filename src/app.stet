@@ -6,7 +6,7 @@ import ./layers { Layer }
 import ./table_form { Field }
 import ./viewport { Viewport }
 
-pub type Screen = plan | span_table | lumber_list
+pub type Screen = plan | span_table | lumber_list | help
 
 pub type MouseButton = up | pressed | dragging
 

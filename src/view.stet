@@ -7,13 +7,14 @@ import ./plan_view
 import ./report
 import ./table_view
 
+const help_text: Str = embed "help.txt"
 const scroll_hint = "Arrows scroll   Esc back to the plan"
 
 pub fn show(edit app: App) {
   ui.intercept_keys(event => {
     :key(key, mods) = event else return false
     if mods is not :plain | :shift { return false }
-    if app.screen is :lumber_list and is_scroll_key(key) { return false }
+    if app.screen is :lumber_list | :help and is_scroll_key(key) { return false }
     app.notice.clear()
     app.button = :up  // A release outside the terminal may never be reported.
     press(edit app, key, mods.has_shift) catch refusal { app.notice = refusal.reason }
@@ -21,7 +22,7 @@ pub fn show(edit app: App) {
   })
 
   ui.label(
-    " Deck Framer   t span table  c cut list  e export  u undo  r redo  q quit",
+    " Deck Framer   ? help  t spans  c cut list  e export  u undo  r redo  q quit",
     style: Style { reverse: true },
   )
 
@@ -37,6 +38,10 @@ pub fn show(edit app: App) {
     :lumber_list => {
       lines = report.lines(app.editor.plan.value)
       ui.scroll_list("lumber", lines.size, i => ui.text(lines[i]))
+      footer(app, "", scroll_hint)
+    }
+    :help => {
+      ui.scroll("help", () => ui.text(help_text))
       footer(app, "", scroll_hint)
     }
   }
@@ -61,6 +66,7 @@ fn command(edit app: App, key: Key, has_shift: Bool) {
   match key {
     :char('t') => app.switch_to(:span_table)
     :char('c') => app.switch_to(:lumber_list)
+    :char('?') => app.switch_to(:help)
     :escape if app.screen is not :plan => app.screen = :plan
     :char('e') => app.wants_export = true
     :char('u') => app.editor.undo()
@@ -69,7 +75,7 @@ fn command(edit app: App, key: Key, has_shift: Bool) {
     else => match app.screen {
       :plan => plan_keys.press(edit app, key, has_shift)
       :span_table => table_view.press(edit app, key)
-      :lumber_list => {}
+      :lumber_list | :help => {}
     }
   }
 }

@@ -51,6 +51,11 @@ test "c shows the cut list, which scrolls" {
   expect user.press(escape).contains("HOUSE")
 }
 
+test "? shows all of the help at once" {
+  screen = screen_after(blank, "?")
+  expect help_text.lines().all(line => screen.contains(line))
+}
+
 test "a screen of any size can be drawn" (columns: u8, rows: u8) {
   var user = User.new(deck)
   user.session.resize((Int(columns) / 2, Int(rows) / 8))
