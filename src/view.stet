@@ -52,7 +52,7 @@ fn is_scroll_key(key: Key) -> Bool { key is :up | :down | :page_up | :page_down 
 fn press(edit app: App, key: Key, has_shift: Bool) {
   match key {
     // Once a length is begun it takes every character, so that 12.5 is refused and not read as 5.
-    :char(char) if char.is_digit() or not app.typed.is_empty() => app.typed.push_char(char)
+    :char(char) if char is '0'..='9' | '.' or not app.typed.is_empty() => app.typed.push_char(char)
     :backspace => _ = app.typed.pop()
     :escape if not app.typed.is_empty() => app.typed.clear()
     else => {

@@ -34,6 +34,7 @@ test "a move that can't be made says why" {
     ("768614336404564650←", "The site ends 200'"),
     ("1''→", "1'' isn't a length"),
     ("12.5→", "12.5 isn't a length"),
+    (".5→", ".5 isn't a length"),
     ("o4↓4→2↑6←", "can't cross itself"),
     ("o4↓\r", "wouldn't make a deck"),
   )
