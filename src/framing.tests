@@ -45,3 +45,20 @@ test "any deck is covered by joists that rest on two supports" (sketch: Sketch) 
   inspection.expect_sound(design, frame(design))
   inspection.expect_covered(design, frame(design))
 }
+
+test "a beam is held to the table's column for the most joist that it carries" (sketch: Sketch) {
+  design = sketch.design()
+  framing = frame(design)
+  for beam in framing.beams {
+    var most = 0
+    for joist in framing.joists {
+      if not beam.run.extent.has(joist.x) or not joist.run.extent.has(beam.y) { continue }
+      supports = inspection.supports_under(framing, joist)
+      near = supports.last_where(y => y < beam.y) else joist.run.extent.from
+      far = supports.first_where(y => y > beam.y) else joist.run.extent.to
+      most = max(most, far - near)
+    }
+
+    expect beam.limits == design.spans.beam_limits(design.materials, most)
+  }
+}
