@@ -11,5 +11,23 @@
 3. Beams are spliced only over posts.
 4. The lumber list accounts for each drawn member exactly once.
 5. I can really saw the listed pieces out of the boards that I'm told to buy.
-6. A post stays where I put it, with a beam over it.
+6. A post stays where I put it, with a beam over it, until I move that beam or take away the deck above it.
 7. I never lose a drawing without being told.
+
+## Other rules
+- Lengths are whole inches. The site reaches 200 feet each way along the wall and out from it, a span in the table is at least 2 feet, and stock and posts are at most 24 feet.
+- Members are measured on their center lines, with nothing taken off for the thickness of what they meet. All posts have the one length that the user enters.
+- Joists run out from the wall, on centers from the deck's left edge, with one more on each edge that runs their way. The ledger counts as a support, and a rim doesn't.
+- A deck has one size of joist, which its ledger, rims and headers share, one of beam and one of post.
+- A beam's column in the table goes by the most joist that it carries anywhere: the span or overhang on each side, added up, and rounded up to a column.
+- The program's own overhangs are at most a quarter of the allowed span, and a sixth of the member or of the longest stock. Short stock brings supports closer, so that there's one to splice on.
+- A notch that fits between two joists adds no beam. A beam that comes to both sides of a strip of deck up to 4 feet wide carries on through it.
+- Stairs that overlap the deck are cut out of it. Their header doubles the longest edge that they touch which has no deck opposite it.
+- A post that's dragged toward or away from the wall takes its whole beam along. Other posts and beams are then respaced, and added where a span needs them.
+- A post or a beam that's placed within a third of a span of the end one takes that one's place, even if the overhang turns red, unless it's nearer to an inner one's place.
+- By hand (`m`), supports are added only to give a joist or a beam two, so spans can turn red too. A new outline lets go of every post, and ends hand work.
+- Posts don't avoid drains by themselves. A post on a drain, posts that overlap, stairs that miss the deck and a member that's longer than any stock are shown in purple. That member is listed as a special order.
+- Faults show whichever layers are hidden.
+- Each ply of a beam is a member, and all plies are spliced over the same post. A rim is jointed at a joist, and a ledger between two.
+- A saw cut between two pieces takes 1/8 inch, so two 4 foot pieces need a 10 foot board. Decking, railings, footings and hardware aren't listed.
+- A deck.json that's damaged, or that something else has changed, is never overwritten. If a deck can't be saved, the screen says so, and it's printed on quitting.
