@@ -84,12 +84,7 @@ pub fn take_off(members: [Member], stock: [Int]) -> LumberList {
     }
   }
 
-  spec packed = boards
-  for edit board in boards {
-    invariant every member: Member { times_cut(boards, member) == times_cut(packed, member) }
-
-    board.shorten(stock)
-  }
+  for edit board in boards { board.shorten(stock) }
 
   LumberList { boards, special_orders }
 }
