@@ -91,7 +91,10 @@ pub fn Run.overreaches(self, limits: Limits) -> List<Reach> {
   // There's no false alarm.
   claim every reach in result {
     is_span = @supports.has(reach.from) and @supports.has(reach.to)
-    reach.to - reach.from > if is_span { limits.span } else { limits.overhang }
+    is_overhang = (reach.from == @extent.from and reach.to == first)
+      or (reach.from == last and reach.to == @extent.to)
+    length = reach.to - reach.from
+    (is_span and length > limits.span) or (is_overhang and length > limits.overhang)
   }
 
   claim every reach in result {
