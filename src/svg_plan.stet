@@ -113,7 +113,9 @@ fn member_shapes(plan: Plan, member: Member) -> List<Html> {
     :header => mark_at.x -= 18
     // Staggered, since a joist on an edge may be right beside the next one.
     :joist => mark_at = mark_at.plus(Point { x: 16, y: member.number % 2 * 14 })
-    :ledger | :rim => mark_at.y -= 7
+    :ledger => mark_at.y -= 7
+    // Off center, where there's often a post with labels of its own.
+    :rim => mark_at = mark_at.minus(Point { x: member.length * unit / 12, y: 7 })
   }
 
   [patch(shape, color_of(member.role), outline: ink_color), label(mark_at, member.mark(), 11)]
