@@ -26,8 +26,8 @@ That opens the job in the folder `smith`, on a terminal of 80 by 24 or more. `?`
 | `o` `12↓` `16→` Enter | draw an outline 12 feet out and 16 along |
 | `n` `3←` `3↑` Enter | notch its corner for a tree |
 | `11←` `3↓` `s` `4→` `3↓` Enter | add stairs |
-| `d` `1→` `1'6↑` Enter | mark a drain, which turns out to be under a post |
-| Tab Tab Space `→` `→` Space | drag that post clear |
+| `5↑` `→` `d` `←` `↓` Enter | mark a drain, which turns out to be under a post |
+| Tab Space `→` `→` Space | drag that post clear |
 | `c` | see what to buy and cut |
 | `q` | quit |
 
