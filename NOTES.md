@@ -1,10 +1,5 @@
 # Notes
 
-## Open questions
-- Do decks need slanted or curved edges, or a house wall that turns a corner? For now the wall is straight, and every edge is square to it.
-- Should the stairs themselves be framed? The spec asks for "a spot", so the deck gets a header there, and stringers and treads are neither drawn nor listed.
-- May joists that a notch cuts short hang from headers? A span table doesn't say what a header can carry, so for now they get beams and posts of their own.
-
 ## Rules that must always hold
 1. Every joist rests on at least two supports.
 2. Any span or overhang beyond my table is shown in red, and none that's within it is.
@@ -16,13 +11,15 @@
 
 ## Other rules
 - Lengths are whole inches. The site reaches 200 feet each way along the wall and out from it, a span in the table is at least 2 feet, and stock and posts are at most 24 feet.
+- The house wall is straight, and every edge of the deck is parallel or square to it.
 - Members are measured on their center lines, with nothing taken off for the thickness of what they meet. All posts have the one length that the user enters.
 - Joists run out from the wall, on centers from the deck's left edge, with one more on each edge that runs their way. The ledger counts as a support, and a rim doesn't.
 - A deck has one size of joist, which its ledger, rims and headers share, one of beam and one of post.
 - A beam's column in the table goes by the most joist that it carries anywhere: the span or overhang on each side, added up, and rounded up to a column.
 - The program's own overhangs are at most a quarter of the allowed span, and a sixth of the member or of the longest stock. Short stock brings supports closer, so that there's one to splice on.
-- A notch that fits between two joists adds no beam. A beam that comes to both sides of a strip of deck up to 4 feet wide carries on through it.
-- Stairs that overlap the deck are cut out of it. Their header doubles the longest edge that they touch which has no deck opposite it.
+- Joists that a notch cuts short get beams and posts, and never hang from headers. A notch that fits between two joists adds no beam.
+- A beam that comes to both sides of a strip of deck up to 4 feet wide carries on through it.
+- Stairs that overlap the deck are cut out of it. Their header doubles the longest edge that they touch which has no deck opposite it. Stringers and treads are neither drawn nor listed.
 - A post that's dragged toward or away from the wall takes its whole beam along. Other posts and beams are then respaced, and added where a span needs them.
 - A post or a beam that's placed within a third of a span of the end one takes that one's place, even if the overhang turns red, unless it's nearer to an inner one's place.
 - By hand (`m`), supports are added only to give a joist or a beam two, so spans can turn red too. A new outline lets go of every post, and ends hand work.
