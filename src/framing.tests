@@ -1,10 +1,14 @@
 import ./inspection
+import ./plan { Plan }
 import ./samples { Sketch, at, plain_deck, rect, with_area }
+import ./user { design_after }
 
 // Each beam's distance from the wall, and its two ends.
 fn beam_lines(design: Design) -> List<(Int, Int, Int)> {
   frame(design).beams.map(beam => (beam.y, beam.run.extent.from, beam.run.extent.to))
 }
+
+fn is_faultless(design: Design) -> Bool { Plan.new(design).faults.is_empty() }
 
 test "a 16 by 12 foot deck has a ledger, one beam and three posts" {
   framing = frame(plain_deck(192, 144))
@@ -26,6 +30,66 @@ test "the joists that a tree cuts get beams beside it" {
 test "a beam isn't broken where it passes a tree" {
   design = with_area(plain_deck(240, 372), :notch, rect(96, 180, 132, 216))
   expect beam_lines(design).has((240, 0, 240))
+}
+
+test "a beam that passes a tree is the end support of the joists behind the tree" {
+  design = design_after(Design {}, "o12↓16→\r10←8↑n3→3↓\r")
+  expect design.rects_of(:notch) == [rect(72, 48, 108, 84)]
+  expect beam_lines(design) == [(44, 72, 108), (89, 72, 108), (132, 0, 192)]
+  expect frame(design).beams[2].run.supports == [9, 96, 183]
+  expect frame(design).posts().size == 7 and is_faultless(design)
+}
+
+test "a beam carries through a strip that's exactly 4 feet wide" {
+  design = with_area(plain_deck(192, 144), :notch, rect(72, 48, 120, 96))
+  expect beam_lines(design) == [(44, 72, 120), (100, 72, 120), (132, 0, 192)]
+  expect frame(design).posts().size == 7 and is_faultless(design)
+}
+
+test "a strip that's wider than 4 feet has beams of its own" {
+  right = each(121, 132)
+  design = with_area(plain_deck(192, 144), :notch, rect(72, 48, right, 84))
+  expect beam_lines(design)
+    == [(44, 72, right), (89, 72, right), (132, 0, 72), (132, right, 192), (139, 72, right)]
+  expect frame(design).posts().size == 10 and is_faultless(design)
+}
+
+test "a tree stops the beam that it's in the way of, and no other" {
+  design = with_area(plain_deck(240, 168), :notch, rect(96, 72, 132, 108))
+  expect beam_lines(design)
+    == [(66, 96, 132), (78, 0, 96), (78, 132, 240), (113, 96, 132), (156, 0, 240)]
+  posts = frame(design).posts()
+  expect Plan.new(design).beam_splices() is [splice] and splice.y == 156 and posts.has(splice)
+  expect posts.size == 11 and is_faultless(design)
+}
+
+test "a beam carries through beyond the place for the strip's own end beam" {
+  design = with_area(plain_deck(168, 228), :notch, rect(24, 36, 48, 60))
+  expect beam_lines(design) == [(33, 24, 48), (75, 24, 48), (108, 0, 168), (216, 0, 168)]
+  expect is_faultless(design)
+}
+
+test "joists that would overhang a passing beam too far keep their own end beams" {
+  design = with_area(plain_deck(192, 144), :notch, rect(72, 84, 108, 120))
+  expect beam_lines(design) == [(77, 72, 108), (122, 72, 108), (132, 0, 192), (142, 72, 108)]
+  expect is_faultless(design)
+}
+
+test "a beam carries through along the very edge of a notch" {
+  design = with_area(plain_deck(192, 144), :notch, rect(72, 84, 108, 132))
+  expect beam_lines(design) == [(77, 72, 108), (132, 0, 192), (143, 72, 108)]
+}
+
+test "a beam carries through a strip that's wider than the deck beside it" {
+  left = each(12, 144)
+  design = with_area(plain_deck(192, 144), :notch, rect(left, 48, left + 36, 84))
+  expect beam_lines(design) == [(44, left, left + 36), (89, left, left + 36), (132, 0, 192)]
+}
+
+test "a beam carries through a strip whose joists have two lengths" {
+  var design = with_area(plain_deck(192, 144), :notch, rect(72, 48, 108, 72))
+  design = with_area(design, :notch, rect(90, 48, 108, 96))
+  expect beam_lines(design) == [(44, 72, 108), (78, 72, 90), (100, 90, 108), (132, 0, 192)]
 }
 
 test "a notch that fits between two joists adds no beam, and breaks none" {
