@@ -1,6 +1,8 @@
+import random
+import ./faults
 import ./inspection
 import ./plan { Plan }
-import ./samples { Sketch, at, plain_deck, rect, with_area }
+import ./samples { Sketch, at, plain_deck, rect, with_area, wooded_deck }
 import ./user { design_after }
 
 // Each beam's distance from the wall, and its two ends.
@@ -108,6 +110,27 @@ test "any deck is covered by joists that rest on two supports" (sketch: Sketch) 
   design = sketch.design()
   inspection.expect_sound(design, frame(design))
   inspection.expect_covered(design, frame(design))
+}
+
+test "no beam of any deck stops at both sides of a narrow strip" (sketch: Sketch) {
+  inspection.expect_unbroken(sketch.design(), frame(sketch.design()))
+}
+
+test "wherever the trees are, beams carry through and the deck is within the table" (seed: u32) {
+  var rng = random.new(seed)
+  for _ in 0..10 {
+    design = wooded_deck(edit rng)
+    framing = frame(design)
+    inspection.expect_unbroken(design, framing)
+    expect faults.beyond_table(framing, design.spans.joist_limits(design.materials)).is_empty()
+
+    longest = design.materials.longest_stock()
+    for joist in framing.joists {
+      expect inspection.supports_under(framing, joist) == joist.run.supports
+      expect joist.run.pieces(longest).all(piece => piece.length() <= longest)
+      if joist.run.extent.from == 0 { expect joist.run.supports.has(0) }
+    }
+  }
 }
 
 test "a beam is held to the table's column for the most joist that it carries" (sketch: Sketch) {

@@ -58,3 +58,16 @@ pub fn expect_covered(design: Design, framing: Framing) {
     }
   }
 }
+
+// Two beams that are in line have more than 4 feet between them, or somewhere with no deck.
+pub fn expect_unbroken(design: Design, framing: Framing) {
+  for left in framing.beams {
+    for right in framing.beams {
+      (y, from, to) = (left.y, left.run.extent.to, right.run.extent.from)
+      if right.y != y or to < from { continue }
+      gap = List.filled_by(to - from, i => from + i)
+      expect gap.size > 48
+        or gap.any(x => not is_decked(design, x, y - 1) and not is_decked(design, x, y))
+    }
+  }
+}

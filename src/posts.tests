@@ -101,4 +101,5 @@ test "whatever is done to the posts, they stay put and the deck is held up" (
 
   inspection.expect_sound(design, frame(design))
   inspection.expect_covered(design, frame(design))
+  if not design.is_by_hand { inspection.expect_unbroken(design, frame(design)) }
 }

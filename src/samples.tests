@@ -1,8 +1,10 @@
 // Shorthand and sample decks that the tests share.
+import random { Rng }
 import ./design { Area, AreaKind, Design }
 import ./geometry { Interval, Point, Rect }
 import ./materials { BeamSize, JoistSize, Materials, Spacing }
 import ./outline { Outline }
+import ./span_table { JoistRow }
 
 pub fn at(x: Int, y: Int) -> Point { Point { x, y } }
 
@@ -20,6 +22,24 @@ pub fn plain_deck(width: Int, depth: Int) -> Design { Design { outline: rectangl
 
 pub fn with_area(take design: Design, kind: AreaKind, rect: Rect) -> Design {
   design.areas.push(Area { kind, rect })
+  design
+}
+
+// Draws an ordinary deck with one to four trees, whose notches are mostly under 4 feet wide.
+pub fn wooded_deck(edit rng: Rng) -> Design {
+  (width, depth) = (rng.between(96, 288), rng.between(96, 360))
+  var design = plain_deck(width, depth)
+  for _ in 0..rng.between(1, 4) {
+    (x, y) = (rng.below(width), rng.below(depth))
+    design = with_area(design, :notch, rect(x, y, x + rng.between(6, 54), y + rng.between(6, 54)))
+  }
+
+  design.materials.stock = [96 + 24 * rng.below(5)]
+  design.spans.joists[Int(design.materials.joist)] = JoistRow {
+    spans: [rng.between(72, 216); 3],
+    overhang: rng.between(0, 48),
+  }
+
   design
 }
 

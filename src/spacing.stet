@@ -21,11 +21,12 @@ pub data Request {
 } where longest_stock > 0
 
 pub fn Request.lay(self) -> Run {
-  require @held.all(at => @extent.has(at))
+  require @held.all(at => @extent.has(at)) and @passing.all(at => @extent.has(at))
 
   claim result.extent == @extent
   claim every at in @held { result.supports.has(at) }
   claim if @has_ledger { result.supports.has(@extent.from) }
+  claim @is_by_hand or every at in @passing { result.supports.has(at) }
 
   (near, far) = @end_places()
   var fixed = copy @held
