@@ -16,12 +16,15 @@
 - Joists run out from the wall, on centers from the deck's left edge, with one more on each edge that runs their way. The ledger counts as a support, and a rim doesn't.
 - A deck has one size of joist, which its ledger, rims and headers share, one of beam and one of post.
 - A beam's column in the table goes by the most joist that it carries anywhere: the span or overhang on each side, added up, and rounded up to a column.
-- The program's own overhangs are at most a quarter of the allowed span, and a sixth of the member or of the longest stock. Short stock brings supports closer, so that there's one to splice on.
+- The program's own overhangs are at most a quarter of the allowed span. They're also at most a sixth of the member or of the longest stock, except past a beam that carries through a strip. Short stock brings supports closer, so that there's one to splice on.
 - Joists that a notch cuts short get beams and posts, and never hang from headers. A notch that fits between two joists adds no beam.
-- A beam that comes to both sides of a strip of deck up to 4 feet wide carries on through it.
+- A beam that comes to both sides of a strip of deck up to 4 feet wide carries on through it, however near to either end of the strip's joists it passes. It stops at a notch that's in its way, but runs along a notch's very edge. Hand work is left as it is.
+- A beam that carries through is the end support of the strip's joists if their overhang past it is within my table, at most a quarter of the allowed span and at most half of the span behind it, and they can still be cut from stock. The strip then gets no other beam at that end. Otherwise it gets its own end beam as well, and the long beam still carries through. That goes for a long beam that I've moved, too.
+- A strip's own end beam goes under the very ends of its joists if its usual place isn't beyond the long beam.
+- Where strips side by side would undo each other's beams forever, a beam that was carried through stays, and counts as carrying through even if it no longer comes to both sides.
 - Stairs that overlap the deck are cut out of it. Their header doubles the longest edge that they touch which has no deck opposite it. Stringers and treads are neither drawn nor listed.
 - A post that's dragged toward or away from the wall takes its whole beam along. Other posts and beams are then respaced, and added where a span needs them.
-- A post or a beam that's placed within a third of a span of the end one takes that one's place, even if the overhang turns red, unless it's nearer to an inner one's place.
+- A post or a beam that's placed within a third of a span of the end one takes that one's place, even if the overhang turns red, unless it's nearer to an inner one's place. A beam that's only passing through, within a foot of the end one, isn't an inner one.
 - By hand (`m`), supports are added only to give a joist or a beam two, so spans can turn red too. A new outline lets go of every post, and ends hand work.
 - Posts don't avoid drains by themselves. A post on a drain, posts that overlap, stairs that miss the deck and a member that's longer than any stock are shown in purple. That member is listed as a special order.
 - Faults show whichever layers are hidden.

@@ -43,6 +43,11 @@ pub fn Design.bays(self) -> List<Rect> {
   drawn.bays(@areas.filter(area => area.kind.cuts_deck).map(area => area.rect))
 }
 
+// Returns the distance from the wall of each held beam that crosses the bay.
+pub fn Design.held_beams(self, bay: Rect) -> List<Int> {
+  @held.filter(beam => beam.enters(bay)).map(beam => beam.row.y)
+}
+
 pub fn Design.held_posts(self, row: Row) -> List<Int> {
   @held
     .filter(beam => beam.row.y == row.y)

@@ -7,6 +7,7 @@ import ./run { Limits, Run }
 import ./spacing { Request }
 
 const widest_crossing = 4 * foot
+const rounds_to_settle = 8
 
 // Its supports are distances from the wall. The one at 0, if it has that, is the ledger.
 pub data Joist { x: Int, run: Run }
@@ -22,8 +23,10 @@ pub fn Framing.posts(self) -> List<Point> {
   @beams.flat_map(beam => beam.run.supports.map(x => Point { x, y: beam.y }))
 }
 
-// A bay, and the run that each joist in it makes.
-data FramedBay { width: Interval, run: Run }
+// A bay, the run that each joist in it makes, and the beams that it was laid to let through.
+data FramedBay { width: Interval, run: Run, passing: List<Int> }
+
+fn FramedBay.rect(self) -> Rect { Rect { x: @width, y: @run.extent } }
 
 spec fn Framing.bears_at(self, x: Int, y: Int) -> Bool {
   (any ledger in @ledgers { y == 0 and ledger.along.from <= x <= ledger.along.to })
@@ -41,9 +44,10 @@ pub fn frame(design: Design) -> Framing {
 
   bays = design.bays()
   lines = joist_lines(bays, design.materials.spacing.inches)
-  framed = frame_bays(design, bays.filter(bay => needs_beams(bay, bays, lines, design.held)))
+  slim_bays = bays.filter(bay => not needs_beams(bay, bays, lines, design.held))
+  framed = frame_bays(design, bays.filter(bay => not slim_bays.has(bay)), slim_bays)
   joists = lines.flat_map(x => joists_at(x, framed))
-  rows = bearing_rows(framed, bays.filter(bay => not needs_beams(bay, bays, lines, design.held)))
+  rows = bearing_rows(framed, slim_bays)
   prove every joist in joists {
     every y in joist.run.supports { geometry.is_on_a_row(rows, joist.x, y) }
   }
@@ -77,34 +81,97 @@ fn needs_beams(bay: Rect, bays: [Rect], lines: [Int], held: [HeldBeam]) -> Bool 
     or not bays.any(right => right.x.from == bay.x.to and right.y.covers(bay.y))
 }
 
-// The widest bay goes first, and the others line their beams up with those before them.
-fn frame_bays(design: Design, bays: [Rect]) -> List<FramedBay> {
-  var framed = List<FramedBay>()
-  for bay in bays.sorted_by(bay => -bay.x.length()) {
-    beside = framed.filter(other => other.width.touches(bay.x) and other.run.extent.overlaps(bay.y))
-    leaders = if beside.is_empty() { framed } else { beside }
-    request = Request {
-      extent: bay.y,
-      limits: design.spans.joist_limits(design.materials),
-      longest_stock: design.materials.longest_stock(),
-      has_ledger: bay.y.from == 0,
-      held: design.held.filter(beam => beam.enters(bay)).map(beam => beam.row.y),
-      passing: passing_beams(bay, beside),
-      preferred: leaders.flat_map(other => other.run.supports),
-      is_by_hand: design.is_by_hand,
+fn frame_bays(design: Design, bays: [Rect], slim_bays: [Rect]) -> List<FramedBay> {
+  // Holding a beam where it already lies mustn't disturb the others.
+  if not design.is_by_hand {
+    unheld = lay_bays(Design { ..design, held: [] }, bays, slim_bays)
+    if unheld.all(bay => design.held_beams(bay.rect()).all(y => bay.run.supports.has(y))) {
+      return unheld
     }
-
-    framed.push(FramedBay { width: bay.x, run: request.lay() })
   }
 
+  lay_bays(design, bays, slim_bays)
+}
+
+// The widest bay goes first, and the others line their beams up with those before them.
+fn lay_bays(design: Design, bays: [Rect], slim_bays: [Rect]) -> List<FramedBay> {
+  var framed = List<FramedBay>()
+  for bay in bays.sorted_by(bay => -bay.x.length()) {
+    framed.push(lay_bay(design, bay, framed, passing_beams(bay, framed, [])))
+  }
+
+  if not design.is_by_hand { carry_through(design, edit framed, slim_bays) }
   framed
 }
 
-// A beam that comes to both sides of a narrow bay goes on through it, needed or not, which is
-// simpler to build than two more beam ends with a post under each.
-fn passing_beams(bay: Rect, beside: [FramedBay]) -> List<Int> {
+// A bay can't know of the beams that are laid after it, or that come by way of a slim bay. So each
+// is laid again whenever the beams that pass it turn out to be others.
+fn carry_through(design: Design, edit framed: List<FramedBay>, slim_bays: [Rect]) {
+  var rounds = 0, is_settled = false
+  while not is_settled {
+    is_settled = true
+    for i in 0..framed.size {
+      bay = framed[i]
+      var passing = passing_beams(bay.rect(), framed, slim_bays)
+
+      // Bays can undo each other forever, so in the end they only gain beams, which has to stop.
+      if rounds >= rounds_to_settle { passing = Set.of(passing + bay.passing).keys().sorted() }
+      if passing == bay.passing { continue }
+
+      // A bay that gains no beam keeps to the places that it has.
+      gains = passing.any(y => not bay.run.supports.has(y))
+      framed[i] =
+        lay_bay(design, bay.rect(), if gains { framed[..] } else { framed[i..i + 1] }, passing)
+      is_settled = false
+    }
+
+    rounds += 1
+  }
+}
+
+fn lay_bay(design: Design, bay: Rect, framed: [FramedBay], take passing: List<Int>) -> FramedBay {
+  beside = framed.filter(other => other.width.touches(bay.x) and other.run.extent.overlaps(bay.y))
+  leaders = if beside.is_empty() { framed } else { beside }
+  request = Request {
+    extent: bay.y,
+    limits: design.spans.joist_limits(design.materials),
+    longest_stock: design.materials.longest_stock(),
+    has_ledger: bay.y.from == 0,
+    held: design.held_beams(bay),
+    passing,
+    preferred: leaders.flat_map(other => other.run.supports),
+    is_by_hand: design.is_by_hand,
+  }
+
+  FramedBay { width: bay.x, run: request.lay(), passing }
+}
+
+// A beam that comes to both sides of a narrow strip of deck goes on through it, needed or not,
+// which is simpler to build than two more beam ends with a post under each. The strip may be this
+// bay alone, or take in others beside it. Returns such beams from the wall outward.
+fn passing_beams(bay: Rect, framed: [FramedBay], slim_bays: [Rect]) -> List<Int> {
   if bay.x.length() > widest_crossing { return [] }
-  bridges(bay, needed_rows(beside)).map(row => row.y)
+  reach = Interval { from: bay.x.from - widest_crossing, to: bay.x.to + widest_crossing }
+  nearby = framed.filter(other => other.width.touches(reach) and other.run.extent.touches(bay.y))
+  slim = slim_bays.filter(other => other.x.touches(reach) and other.y.touches(bay.y))
+  deck = nearby.map(other => other.rect()) + slim + [bay]
+  beams = bearing_rows(nearby, slim).filter(row => row.y > 0 and bay.y.has(row.y))
+
+  var passing = List<Int>()
+  for left in beams.filter(row => row.along.from < bay.x.from) {
+    right = beams.first_where(row => row.y == left.y and bay.x.to < row.along.to) else continue
+    strip = Interval { from: min(left.along.to, bay.x.from), to: max(right.along.from, bay.x.to) }
+    if strip.length() <= widest_crossing and is_under(deck, Row { y: left.y, along: strip }) {
+      passing.push_unique(left.y)
+    }
+  }
+
+  passing
+}
+
+fn is_under(deck: [Rect], row: Row) -> Bool {
+  decked = deck.filter(bay => bay.y.has(row.y)).map(bay => Row { ..row, along: bay.x })
+  geometry.merged_rows(decked).any(stretch => stretch.along.covers(row.along))
 }
 
 spec fn needs_bearing(framed: [FramedBay], x: Int, y: Int) -> Bool {

@@ -94,6 +94,23 @@ test "a beam carries through a strip whose joists have two lengths" {
   expect beam_lines(design) == [(44, 72, 108), (78, 72, 90), (100, 90, 108), (132, 0, 192)]
 }
 
+test "bays that keep undoing each other's beams are still framed, with none broken" {
+  var design = plain_deck(130, 350)
+  design.materials.joist = :two_by_ten
+  design.materials.spacing = :twelve
+  trees = [
+    rect(25, 63, 76, 71),
+    rect(92, 136, 130, 178),
+    rect(70, 131, 90, 169),
+    rect(2, 294, 43, 341),
+    rect(31, 141, 77, 178),
+  ]
+  for tree in trees { design = with_area(design, :notch, tree) }
+  inspection.expect_unbroken(design, frame(design))
+  inspection.expect_sound(design, frame(design))
+  expect not Plan.new(design).faults.any(fault => fault.is_beyond_table())
+}
+
 test "a notch that fits between two joists adds no beam, and breaks none" {
   design = with_area(plain_deck(240, 144), :notch, rect(98, 36, 110, 48))
   expect beam_lines(design) == [(132, 0, 240)] and frame(design).ledgers.size == 1

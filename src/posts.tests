@@ -47,6 +47,17 @@ test "a post that slides along its beam doesn't take the beam away from a notch 
   expect beam_rows(slid) == beam_rows(design)
 }
 
+test "a post that slides along a beam through a strip moves no beam" {
+  var design = with_area(plain_deck(97, 302), :notch, rect(32, 269, 79, 302))
+  design.materials.joist = :two_by_ten
+  design.materials.spacing = :twenty_four
+  design.materials.stock = [168]
+  for post in posts_of(design) {
+    slid = moved(design, post, post.plus(at(1, 0))) else panic("it was refused")
+    expect beam_rows(slid) == beam_rows(design)
+  }
+}
+
 test "a post that slides along its beam moves no beam" (sketch: Sketch, choice: u8) {
   design = sketch.design()
   if posts_of(design).is_empty() { return }

@@ -12,7 +12,7 @@ pub data Request {
   has_ledger: Bool = false,
   // Supports that the user has placed.
   held: List<Int> = [],
-  // Beams that pass this way, which are used unless they'd crowd an end support.
+  // Beams that carry through under the run, wherever they cross it.
   passing: List<Int> = [],
   // Places to use where they'll do, so that beams line up from one bay to the next.
   preferred: List<Int> = [],
@@ -28,25 +28,62 @@ pub fn Request.lay(self) -> Run {
   claim if @has_ledger { result.supports.has(@extent.from) }
   claim @is_by_hand or every at in @passing { result.supports.has(at) }
 
-  (near, far) = @end_places()
+  var (near, far) = @end_places()
+  if not @is_by_hand and @passing.min() is some(first) and @passing.max() is some(last) {
+    // An end support of the run's own is no use unless it's beyond the passing beams.
+    if first <= near { near = @extent.from }
+    if far <= last { far = @extent.to }
+
+    if near < last and @can_overhang(@lay_between(near, last), last, @extent.to) { far = last }
+    if not @has_ledger
+        and first < far
+        and @can_overhang(@lay_between(first, far), first, @extent.from) {
+      near = first
+    }
+  }
+
+  @lay_between(near, far)
+}
+
+// Whether a passing beam will do as the support for this end of the run.
+fn Request.can_overhang(self, run: Run, beam: Int, end: Int) -> Bool {
+  overhang = (end - beam).abs()
+  behind = run.supports.filter(at => (end - at).abs() > overhang)
+  overhang <= min(@limits.overhang, @limits.span / 4)
+    and behind.all(at => 2 * overhang <= (beam - at).abs())
+    and run.pieces(@longest_stock).all(piece => piece.length() <= @longest_stock)
+}
+
+// Lays the run, given the places for its end supports.
+fn Request.lay_between(self, near: Int, far: Int) -> Run {
+  proved require @held.all(at => @extent.has(at)) and @extent.from <= near < far <= @extent.to
+
+  claim result.extent == @extent
+  claim every at in @held { result.supports.has(at) }
+  claim if @has_ledger { result.supports.has(near) }
+  claim @is_by_hand or every at in @passing { result.supports.has(at) }
+
   var fixed = copy @held
   if @has_ledger { fixed.push(near) }
   var run = on_two_supports(@extent, fixed, near, far)
   for at in fixed { run.add_support(at) }
   if @is_by_hand { return run }
 
-  passing = @passing.filter(at => near + foot <= at <= far - foot).sorted()
-  inner = passing + @infill([near] + passing + [far])
+  for at in @passing { run.add_support(at) }
+  places = [near] + @passing.sorted() + [far]
+  infill = @infill(places)
 
   // Holding a support where it already stands mustn't disturb the others.
-  if @held.all(at => at == near or at == far or inner.has(at)) {
-    for at in inner { run.add_support(at) }
+  if @held.all(at => places.has(at) or infill.has(at)) {
+    for at in infill { run.add_support(at) }
   }
 
+  // A beam that's only passing close to an end support mustn't keep the user from dragging that.
+  clear = @passing.filter(at => near + foot <= at <= far - foot).sorted()
+  inner = clear + @infill([near] + clear + [far])
   if not @stands_in(run.supports[0], near, 1, inner) { run.add_support(near) }
   if not @stands_in(run.supports[run.supports.size - 1], far, -1, inner) { run.add_support(far) }
 
-  for at in passing { run.add_support(at) }
   for at in @infill(run.supports) { run.add_support(at) }
   run
 }
@@ -68,6 +105,7 @@ fn on_two_supports(extent: Interval, fixed: [Int], near: Int, far: Int) -> Run {
 // An end support that's been dragged a short way in isn't replaced, or another would spring up in
 // the very place that the user was avoiding. One that's nearer an inner place came from there.
 fn Request.stands_in(self, support: Int, end: Int, inward: Int, inner: [Int]) -> Bool {
+  if @passing.has(support) { return false }  // That's for `can_overhang` to decide.
   distance = (support - end) * inward
   distance <= @working_span() / 3 and inner.all(at => distance < (at - support).abs())
 }
