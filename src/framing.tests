@@ -150,6 +150,22 @@ test "wherever the trees are, beams carry through and the deck is within the tab
   }
 }
 
+test "wherever the trees are, a strip has an end beam of its own just if it needs one" (seed: u32) {
+  var rng = random.new(seed)
+  for _ in 0..10 {
+    design = wooded_deck(edit rng)
+    framing = frame(design)
+    for bay in framing.bays {
+      has_joist = framing.joists.any(joist => bay.x.from < joist.x < bay.x.to)
+      if bay.x.length() > 48 or not has_joist { continue }
+      inspection.expect_right_end(design, framing, bay, bay.y.to)
+      if bay.y.from > 0 {
+        inspection.expect_right_end(design, framing, bay, bay.y.from)
+      }
+    }
+  }
+}
+
 test "a beam is held to the table's column for the most joist that it carries" (sketch: Sketch) {
   design = sketch.design()
   framing = frame(design)

@@ -1,6 +1,7 @@
 // Inspects a framing by where its members lie, and takes nothing that it says of itself on trust.
 import ./design { Design }
 import ./framing { Framing, Joist }
+import ./geometry { Rect }
 
 // Whether there's deck at the middle of the square inch that starts at (x, y).
 pub fn is_decked(design: Design, x: Int, y: Int) -> Bool {
@@ -69,5 +70,34 @@ pub fn expect_unbroken(design: Design, framing: Framing) {
       expect gap.size > 48
         or gap.any(x => not is_decked(design, x, y - 1) and not is_decked(design, x, y))
     }
+  }
+}
+
+// The joists of a narrow bay end on a beam that carries through whenever they may, and only then.
+pub fn expect_right_end(design: Design, framing: Framing, bay: Rect, end: Int) {
+  limits = design.spans.joist_limits(design.materials)
+  stock = design.materials.longest_stock()
+  rows = (framing.ledgers + framing.beams.map(beam => beam.row()))
+    .filter(row => row.along.covers(bay.x) and bay.y.has(row.y))
+    .sorted_by(row => (row.y - end).abs())
+  from_end = rows.map(row => (row.y - end).abs())
+  carries = rows.map(row => row.along.from < bay.x.from and bay.x.to < row.along.to)
+
+  // Whether each would do, if those beyond it were taken away.
+  would_do = List.filled_by(rows.size - 1, i => {
+    (overhang, behind) = (from_end[i], from_end[i + 1] - from_end[i])
+    end_piece = if i + 2 == rows.size { bay.y.length() } else { overhang + behind }
+    carries[i]
+      and overhang <= limits.overhang
+      and 4 * overhang <= limits.span
+      and 2 * overhang <= behind
+      and end_piece <= stock
+  })
+
+  if carries[0] {
+    expect would_do[0]
+  } else {
+    expect 6 * from_end[0] <= min(bay.y.length(), stock)
+    expect rows.size == 2 or not would_do[1]
   }
 }

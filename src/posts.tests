@@ -1,3 +1,4 @@
+import ./geometry { Interval }
 import ./inspection
 import ./samples { Sketch, at, path, plain_deck, rect, with_area }
 
@@ -65,6 +66,39 @@ test "a post that slides along its beam moves no beam" (sketch: Sketch, choice: 
   row = beam_rows(design).first_where(row => row.has(post)) else panic("it has a beam")
   slid = moved(design, post, at(row.along.from, post.y)) else panic("it was refused")
   expect beam_rows(slid) == beam_rows(design)
+}
+
+fn hold(y: Int, from: Int, to: Int, take posts: List<Int>) -> HeldBeam {
+  HeldBeam { row: Row { y, along: Interval { from, to } }, posts }
+}
+
+test "a post that's been placed behind a tree keeps its beam, and the long one carries through" {
+  notch = each(rect(72, 48, 108, 84), rect(72, 84, 108, 120))
+  short = hold(136, 72, 108, [80])
+  design = Design { ..with_area(deck, :notch, notch), held: [short] }
+  expect beam_rows(design).filter(row => row.y >= 132) == beam_rows(deck) + [short.row]
+  expect posts_of(design).has(at(80, 136))
+}
+
+test "a beam that's dragged carries through, and the strip gets an end beam once it needs one" {
+  design = with_area(deck, :notch, rect(72, 48, 108, 84))
+  dragged = moved(design, at(96, 132), at(96, 126)) else panic("it was refused")
+  expect beam_rows(dragged).map(row => row.y) == [44, 89, 126]
+  further = moved(dragged, at(96, 126), at(96, 125)) else panic("it was refused")
+  expect beam_rows(further).map(row => row.y) == [44, 89, 125, 139]
+}
+
+test "by hand, a beam that stops at a strip is left so" {
+  held: List<HeldBeam> = [
+    hold(44, 72, 108, [75, 105]),
+    hold(89, 72, 108, [75, 105]),
+    hold(132, 0, 72, [6, 66]),
+    hold(132, 108, 192, [115, 185]),
+    hold(139, 72, 108, [75, 105]),
+  ]
+
+  design = Design { ..with_area(deck, :notch, rect(72, 48, 108, 84)), held, is_by_hand: true }
+  expect beam_rows(design) == held.map(beam => beam.row) and posts_of(design).size == 10
 }
 
 test "going over to hand work moves nothing" (sketch: Sketch) {

@@ -38,6 +38,40 @@ test "a run that's laid by hand gets only the two supports that it must have" {
   expect Request { ..beam(400, [300]), is_by_hand: true }.lay().supports == [12, 300]
 }
 
+test "a passing beam is the end support until the overhang is beyond the table" {
+  request = Request { ..beam(96), limits: Limits { span: 96, overhang: 20 } }
+  expect Request { ..request, passing: [76] }.lay().supports == [8, 76]
+  expect Request { ..request, passing: [75] }.lay().supports == [8, 75, 88]
+  expect Request { ..request, passing: [20] }.lay().supports == [20, 88]
+  expect Request { ..request, passing: [21] }.lay().supports == [8, 21, 88]
+}
+
+test "a passing beam is the end support up to a quarter of the allowed span" {
+  request = Request { ..beam(96), limits: Limits { span: 96, overhang: 36 } }
+  expect Request { ..request, passing: [72] }.lay().supports == [8, 72]
+  expect Request { ..request, passing: [71] }.lay().supports == [8, 71, 88]
+}
+
+test "a passing beam is the end support up to half of the span behind it" {
+  expect Request { ..beam(96), passing: [48, 80] }.lay().supports == [8, 48, 80]
+  expect Request { ..beam(96), passing: [49, 80] }.lay().supports == [8, 49, 80, 88]
+}
+
+test "a passing beam is the end support only if the run can still be cut from stock" {
+  request = Request { ..beam(96), limits: Limits { span: 138, overhang: 24 }, passing: [72] }
+  expect Request { ..request, longest_stock: 96 }.lay().supports == [16, 72]
+  expect Request { ..request, longest_stock: 95 }.lay().supports == [7, 72, 89]
+}
+
+test "a run's own end support is always beyond the passing beams" {
+  expect Request { ..beam(96), passing: [80, 90] }.lay().supports == [8, 80, 90, 96]
+  expect Request { ..beam(96), passing: [6, 16] }.lay().supports == [0, 6, 16, 88]
+}
+
+test "a passing beam doesn't take the ledger's place" {
+  expect Request { ..beam(96), has_ledger: true, passing: [10] }.lay().supports == [0, 10, 88]
+}
+
 type Length = Int where 1 <= it <= 600
 
 test "left to itself, a run is within the table and can be cut from stock" (
