@@ -48,6 +48,7 @@ The deck is saved in smith/deck.json as you go. Quitting, or `e`, writes smith/p
 - Reading the right limits from your table, and painting what was found in red.
 - Turning those pieces into marked members, and then drawing and printing each one once.
 - That joists cover the whole deck at your spacing, and keep out of notches.
+- That a beam carries on through a strip of deck up to 4 feet wide, and that the strip gets an end beam of its own only where its joists need one.
 - That the program's own framing is within the table, and that a post stays where you put it.
 - The keys, the mouse, undo and saving, including a failing disk and two copies on one job.
 
