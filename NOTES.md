@@ -1,5 +1,8 @@
 # Notes
 
+## Open questions
+- Should a sliver of deck beyond a tree line up with the long beams? For now, one that's narrower than the strip lines up with the strip's own beams where it can, so the long beam comes to only one side and stops. On a 14' by 19' deck with a notch from 1' to 4' along and 3' to 5' out, the beam at 18' out starts at 4' along, and the first 4 feet have one at 17'9".
+
 ## Rules that must always hold
 1. Every joist rests on at least two supports.
 2. Any span or overhang beyond my table is shown in red, and none that's within it is.
