@@ -123,8 +123,8 @@ test "whatever is done to the posts, they stay put and the deck is held up" (
         kept = kept.filter(post => post.y != from.y) + [from.plus(at(x, y))]
       }
       :add(x, y) => {
-        design = added(design, at(x, y)) else continue
-        kept.push(at(x, y))
+        design = added(design, sketch.place(x, y)) else continue
+        kept.push(sketch.place(x, y))
       }
       :release(choice) => {
         post = before[Int(choice) % before.size]
@@ -133,7 +133,8 @@ test "whatever is done to the posts, they stay put and the deck is held up" (
       }
       :hold_all => design = by_hand(design)
       :notch(x, y, size) => {
-        design = with_area(design, :notch, rect(x, y, Int(x) + size + 1, Int(y) + size + 1))
+        square = rect(0, 0, Int(size) + 1, Int(size) + 1)
+        design = with_area(design, :notch, square.shifted(sketch.place(x, y)))
         kept.retain(
           post => inspection.is_decked(design, post.x, post.y)
             and inspection.is_decked(design, post.x - 1, post.y)

@@ -2,9 +2,9 @@
 import random { Rng }
 import ./design { Area, AreaKind, Design }
 import ./geometry { Interval, Point, Rect }
-import ./materials { BeamSize, JoistSize, Materials, Spacing }
+import ./materials { BeamSize, JoistSize, Materials, PostLength, PostSize, Spacing, stock_choices }
 import ./outline { Outline }
-import ./span_table { JoistRow }
+import ./span_table { JoistRow, SpanTable }
 
 pub fn at(x: Int, y: Int) -> Point { Point { x, y } }
 
@@ -25,6 +25,34 @@ pub fn with_area(take design: Design, kind: AreaKind, rect: Rect) -> Design {
   design
 }
 
+// Slides the outline and the areas along the wall.
+pub fn shifted(take design: Design, by: Int) -> Design {
+  if design.outline is some(drawn) {
+    design.outline = Outline { corners: drawn.corners.map(corner => corner.plus(at(by, 0))) }
+  }
+
+  for edit area in design.areas { area.rect = area.rect.shifted(at(by, 0)) }
+  design
+}
+
+// Each figure is drawn separately, so that reading the wrong row or column shows.
+pub fn any_table(edit rng: Rng) -> SpanTable {
+  var spans = copy span_table.sample
+  for edit row in spans.joists {
+    for edit span in row.spans { span = rng.between(24, 240) }
+    row.overhang = max(rng.between(-6, 48), 0)
+  }
+
+  for edit row in spans.beams {
+    for edit span in row.spans { span = rng.between(24, 200) }
+    row.overhang = max(rng.between(-6, 48), 0)
+  }
+
+  spans
+}
+
+pub fn any_stock(edit rng: Rng) -> List<Int> { rng.sample(stock_choices, rng.between(1, 3)) }
+
 // Draws an ordinary deck with one to four trees, whose notches are mostly under 4 feet wide.
 pub fn wooded_deck(edit rng: Rng) -> Design {
   (width, depth) = (rng.between(96, 288), rng.between(96, 360))
@@ -34,33 +62,56 @@ pub fn wooded_deck(edit rng: Rng) -> Design {
     design = with_area(design, :notch, rect(x, y, x + rng.between(6, 54), y + rng.between(6, 54)))
   }
 
+  if rng.chance(0.75) { design.spans = any_table(edit rng) }
   design.materials.stock = [96 + 24 * rng.below(5)]
   design.spans.joists[Int(design.materials.joist)] = JoistRow {
     spans: [rng.between(72, 216); 3],
     overhang: rng.between(0, 48),
   }
 
-  design
+  design.materials.spacing = Spacing.all[rng.below(Spacing.all.size)]
+  design.materials.beam = BeamSize.all[rng.below(BeamSize.all.size)]
+  shifted(design, rng.between(-400, 100))
 }
+
+// The widest sketch is still on the site if it starts here.
+type Start = Int where -1000 <= it <= 1000
+
+// An area may lie over the edge that the outline starts with, or outside it.
+type AreaStart = Int where -128 <= it <= 400
 
 // The makings of a generated deck: a skyline of (width, depth) steps, and areas at (x, y, width,
 // depth). A coarse one is rounded to 2 feet, so that its edges often coincide.
 pub data Sketch {
+  start: Start,
+  runs_leftward: Bool,
   first_step: (u8, u8),
   steps: List<(u8, u8)>,
-  areas: List<(AreaKind, u8, u8, u8, u8)>,
+  // A wing of the last step that's clear of the wall: its width, and how far out it begins.
+  hook: (u8, u8)?,
+  areas: List<(AreaKind, AreaStart, u8, u8, u8)>,
   is_coarse: Bool,
   joist: JoistSize,
   spacing: Spacing,
   beam: BeamSize,
+  post: PostSize,
+  post_length: PostLength,
+  // Without these it has the sample table and the starting stock.
+  table_seed: u32?,
+  stock_seed: u32?,
 }
 
 fn Sketch.scaled(self, length: Int) -> Int {
-  if @is_coarse { length.round_up(24) } else { length }
+  if @is_coarse { length.ceil_div(24) * 24 } else { length }
 }
 
-pub fn Sketch.design(self) -> Design {
-  var corners: List<Point> = [at(0, 0)], x = 0
+// Returns the place on the site that's this far along the deck from its start, and this far out.
+pub fn Sketch.place(self, along: Int, out: Int) -> Point {
+  at(if @runs_leftward { @start - along } else { @start + along }, out)
+}
+
+fn Sketch.outline(self) -> Outline {
+  var corners: List<Point> = [at(0, 0)], x = 0, y = 0
   for (width, depth) in [@first_step] + @steps.first_items(3) {
     y = @scaled(Int(depth) * 2 + 1)
     if corners[corners.size - 1].y == y { _ = corners.pop() } else { corners.push(at(x, y)) }
@@ -68,15 +119,43 @@ pub fn Sketch.design(self) -> Design {
     corners.push(at(x, y))
   }
 
-  areas = @areas.first_items(4).map(((kind, left, near, width, depth)) => {
-    corner = at(@scaled(left), @scaled(near))
-    opposite = corner.plus(at(@scaled(Int(width) / 2 + 1), @scaled(Int(depth) / 2 + 1)))
-    Area { kind, rect: rect(corner.x, corner.y, opposite.x, opposite.y) }
+  if @hook is some((width, gap)) and @scaled(Int(gap) + 1) < y {
+    (tip, near) = (x + @scaled(Int(width) / 2 + 1), @scaled(Int(gap) + 1))
+    _ = corners.pop()
+    corners.extend([at(tip, y), at(tip, near), at(x, near)])
+  }
+
+  Outline { corners: (corners + [at(x, 0)]).map(corner => @place(corner.x, corner.y)) }
+}
+
+pub fn Sketch.design(self) -> Design {
+  areas = @areas.first_items(4).map(((kind, along, out, width, depth)) => {
+    (x, y) = (@scaled(along), @scaled(out))
+    opposite = @place(x + @scaled(Int(width) / 2 + 1), y + @scaled(Int(depth) / 2 + 1))
+    Area { kind, rect: Rect.between(@place(x, y), opposite) else panic("it has a size") }
   })
 
-  Design {
-    outline: Outline { corners: corners + [at(x, 0)] },
+  var design = Design {
+    outline: @outline(),
     areas,
-    materials: Materials { joist: @joist, spacing: @spacing, beam: @beam },
+    materials: Materials {
+      joist: @joist,
+      spacing: @spacing,
+      beam: @beam,
+      post: @post,
+      post_length: @post_length,
+    },
   }
+
+  if @table_seed is some(seed) {
+    var rng = random.new(seed)
+    design.spans = any_table(edit rng)
+  }
+
+  if @stock_seed is some(seed) {
+    var rng = random.new(seed)
+    design.materials.stock = any_stock(edit rng)
+  }
+
+  design
 }
