@@ -1,6 +1,8 @@
+import random
+import ./changes { Change, any_change }
 import ./geometry { Interval }
 import ./inspection
-import ./samples { Sketch, at, path, plain_deck, rect, with_area }
+import ./samples { Sketch, any_deck, at, path, plain_deck, rect, with_area }
 
 // Its posts are at (9, 132), (96, 132) and (183, 132).
 const deck = plain_deck(192, 144)
@@ -143,6 +145,50 @@ test "whatever is done to the posts, they stay put and the deck is held up" (
     }
 
     expect Set.of(posts_of(design)).has_all(Set.of(kept))
+  }
+
+  inspection.expect_sound(design, frame(design))
+  inspection.expect_covered(design, frame(design))
+  if not design.is_by_hand { inspection.expect_unbroken(design, frame(design)) }
+}
+
+// Whether there's deck over each quarter of the post.
+fn deck_above(design: Design, post: Point) -> List<Bool> {
+  List.filled_by(4, i => inspection.is_decked(design, post.x - i % 2, post.y - i / 2))
+}
+
+// Returns the posts that the user has a right to find after a change, given those that he had.
+fn still_placed(placed: [Point], change: Change, before: Design, after: Design) -> List<Point> {
+  match change {
+    :drag(from, to) => {
+      carried = beam_rows(before).first_where(row => row.has(from)) else panic("it has a beam")
+      others = placed.filter(post => post != from)
+      taken_along = others.filter(post => carried.has(post)).map(post => at(post.x, to.y))
+      others.filter(post => to.y == from.y or not carried.has(post))
+        + taken_along.filter(post => not deck_above(after, post).has(false))
+        + [to]
+    }
+    :add(post) => placed + [post]
+    :release(post) => placed.filter(other => other != post)
+    :hold_all => posts_of(before)
+    :add_area(_, _) | :drag_side(_, _) => placed.filter(post => {
+      (had, has) = (deck_above(before, post), deck_above(after, post))
+      [0, 1, 2, 3].all(quarter => has[quarter] or not had[quarter])
+    })
+    :delete_area(_) | :new_table(_) | :new_lumber(_) => placed
+  }
+}
+
+test "a placed post stays through any changes to the deck, the table and the lumber" (seed: u32) {
+  var rng = random.new(seed), placed = List<Point>()
+  var design = any_deck(edit rng)
+  for _ in 0..12 {
+    change = any_change(design, edit rng)
+    changed = change.made_to(design) else continue
+    placed = still_placed(placed, change, design, changed)
+    standing = posts_of(changed)
+    expect placed.filter(post => not standing.has(post)) == []
+    design = changed
   }
 
   inspection.expect_sound(design, frame(design))

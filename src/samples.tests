@@ -159,3 +159,32 @@ pub fn Sketch.design(self) -> Design {
 
   design
 }
+
+fn any_byte(edit rng: Rng) -> u8 { u8(rng.below(256)) }
+
+// The sketches that a test is given lean toward tiny decks, so this draws each part evenly.
+fn even_sketch(edit rng: Rng) -> Sketch {
+  Sketch {
+    start: rng.between(-300, 300),
+    runs_leftward: rng.chance(0.5),
+    first_step: (any_byte(edit rng), any_byte(edit rng)),
+    steps: List.filled_by(rng.below(3), _ => (any_byte(edit rng) / 2, any_byte(edit rng) / 2)),
+    hook: if rng.chance(0.3) { (any_byte(edit rng), any_byte(edit rng) / 2) } else { none },
+    areas: List.filled_by(rng.below(5), _ => {
+      (kind, bytes) = (AreaKind.all[rng.below(3)], rng.bytes(3))
+      (kind, AreaStart(rng.between(-48, 256)), bytes[0], bytes[1] / 2, bytes[2])
+    }),
+    is_coarse: rng.chance(0.4),
+    joist: JoistSize.all[rng.below(JoistSize.all.size)],
+    spacing: Spacing.all[rng.below(Spacing.all.size)],
+    beam: BeamSize.all[rng.below(BeamSize.all.size)],
+    post: PostSize.all[rng.below(PostSize.all.size)],
+    post_length: rng.between(1, 120),
+    table_seed: if rng.chance(0.7) { u32.wrap(rng.next()) } else { none },
+    stock_seed: if rng.chance(0.7) { u32.wrap(rng.next()) } else { none },
+  }
+}
+
+pub fn any_deck(edit rng: Rng) -> Design {
+  if rng.chance(0.3) { wooded_deck(edit rng) } else { even_sketch(edit rng).design() }
+}
