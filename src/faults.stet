@@ -4,7 +4,8 @@ import ./framing { Beam, Framing, Joist }
 import ./geometry { Point, Rect, Segment }
 import ./inches
 import ./members { Member, Role }
-import ./run { Limits, Reach }
+import ./run { Reach }
+import ./span_table { column_for }
 import ./stairs
 
 pub type Problem =
@@ -29,43 +30,67 @@ pub fn Fault.message(self) -> Text {
   }
 }
 
-spec fn marks_red(faults: [Fault], line: Segment) -> Bool {
+pub spec fn marks_red(faults: [Fault], line: Segment) -> Bool {
   any fault in faults { fault.line == line and fault.is_beyond_table() }
 }
 
-pub fn beyond_table(framing: Framing, joist_limits: Limits) -> List<Fault> {
-  // No joist or beam is passed over.
-  claim every joist in framing.joists {
-    every reach in joist.run.overreaches(joist_limits) {
-      marks_red(result, Segment.at_x(joist.x, reach.from, reach.to))
-    }
-  }
-
-  claim every beam in framing.beams {
-    every reach in beam.run.overreaches(beam.limits) {
-      marks_red(result, Segment.at_y(beam.y, reach.from, reach.to))
-    }
-  }
-
-  framing.beams.flat_map(beam => beam_faults(beam))
-    + framing.joists.flat_map(joist => joist_faults(joist, joist_limits))
+spec fn is_long_joist(joist: Joist, line: Segment, design: Design) -> Bool {
+  row = design.spans.joists[Int(design.materials.joist)]
+  line.from.x == joist.x
+    and line.to.x == joist.x
+    and joist.run.is_beyond(
+      line.from.y,
+      line.to.y,
+      row.spans[Int(design.materials.spacing)],
+      row.overhang,
+    )
 }
 
-fn joist_faults(joist: Joist, limits: Limits) -> List<Fault> {
-  joist.run.overreaches(limits).map(reach => Fault {
+spec fn is_long_beam(beam: Beam, line: Segment, design: Design) -> Bool {
+  row = design.spans.beams[Int(design.materials.beam)]
+  line.from.y == beam.y
+    and line.to.y == beam.y
+    and beam.run.is_beyond(line.from.x, line.to.x, row.spans[column_for(beam.load)], row.overhang)
+}
+
+// Whether the line is a span or an overhang that's longer than the design's own table allows.
+pub spec fn exceeds_table(line: Segment, design: Design, framing: Framing) -> Bool {
+  (any joist in framing.joists { is_long_joist(joist, line, design) })
+    or any beam in framing.beams { is_long_beam(beam, line, design) }
+}
+
+pub fn beyond_table(design: Design, framing: Framing) -> List<Fault> {
+  claim every line: Segment {
+    marks_red(result, line) == exceeds_table(line, design, framing)
+  }
+
+  framing.beams.flat_map(beam => beam_faults(beam, design))
+    + framing.joists.flat_map(joist => joist_faults(joist, design))
+}
+
+fn joist_faults(joist: Joist, design: Design) -> List<Fault> {
+  claim every line: Segment {
+    marks_red(result, line) == is_long_joist(joist, line, design)
+  }
+
+  joist.run.overreaches(design.spans.joist_limits(design.materials)).map(reach => Fault {
     line: Segment.at_x(joist.x, reach.from, reach.to),
     problem: :beyond_table(:joist, reach),
   })
 }
 
-fn beam_faults(beam: Beam) -> List<Fault> {
-  beam.run.overreaches(beam.limits).map(reach => Fault {
+fn beam_faults(beam: Beam, design: Design) -> List<Fault> {
+  claim every line: Segment { marks_red(result, line) == is_long_beam(beam, line, design) }
+
+  beam.run.overreaches(design.spans.beam_limits(design.materials, beam.load)).map(reach => Fault {
     line: Segment.at_y(beam.y, reach.from, reach.to),
     problem: :beyond_table(:beam, reach),
   })
 }
 
 pub fn warnings(design: Design, framing: Framing, special_orders: [Member]) -> List<Fault> {
+  claim every fault in result { not fault.is_beyond_table() }
+
   (width, drains) = (design.materials.post.width, design.rects_of(:drain))
   posts = framing.posts()
   on_drains = posts.filter(post => drains.any(drain => stands_on(post, width, drain)))

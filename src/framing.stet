@@ -12,12 +12,31 @@ const rounds_to_settle = 8
 // Its supports are distances from the wall. The one at 0, if it has that, is the ledger.
 pub data Joist { x: Int, run: Run }
 
-// Its supports are its posts.
-pub data Beam { y: Int, run: Run, limits: Limits }
+// Its supports are its posts, and its load is the most joist that it carries anywhere.
+pub data Beam { y: Int, run: Run, load: Int }
+
+spec fn Beam.carries(self, joist: Joist, load: Int) -> Bool {
+  @run.extent.from <= joist.x <= @run.extent.to and joist.run.bears_with(@y, load)
+}
+
+spec fn Beam.has_load_of(self, joists: [Joist]) -> Bool {
+  (any joist in joists { @carries(joist, @load) }) and every joist in joists {
+    every load: Int {
+      if @carries(joist, load) { load <= @load }
+    }
+  }
+}
 
 pub fn Beam.row(self) -> Row { Row { y: @y, along: @run.extent } }
 
-pub data Framing { bays: List<Rect>, ledgers: List<Row>, joists: List<Joist>, beams: List<Beam> }
+pub type Framing {
+  pub readonly bays: List<Rect>,
+  pub readonly ledgers: List<Row>,
+  pub readonly joists: List<Joist>,
+  pub readonly beams: List<Beam>,
+}
+  // Each beam's load is the greatest that any joist puts on it.
+  claim every beam in @beams { beam.has_load_of(@joists) }
 
 pub fn Framing.posts(self) -> List<Point> {
   @beams.flat_map(beam => beam.run.supports.map(x => Point { x, y: beam.y }))
@@ -228,18 +247,18 @@ fn bridges(bay: Rect, rows: [Row]) -> List<Row> {
 
 fn lay_beam(design: Design, row: Row, joists: [Joist]) -> Beam {
   claim result.y == row.y and result.run.extent == row.along
+  claim result.has_load_of(joists)
 
   loads =
     joists.filter_map(joist => if row.along.has(joist.x) { joist.run.load_on(row.y) } else { none })
   load = loads.max() else panic("a beam is only laid under a joist")
-  limits = design.spans.beam_limits(design.materials, load)
   request = Request {
     extent: row.along,
-    limits,
+    limits: design.spans.beam_limits(design.materials, load),
     longest_stock: design.materials.longest_stock(),
     held: design.held_posts(row),
     is_by_hand: design.is_by_hand,
   }
 
-  Beam { y: row.y, run: request.lay(), limits }
+  Beam { y: row.y, run: request.lay(), load }
 }

@@ -139,7 +139,7 @@ test "wherever the trees are, beams carry through and the deck is within the tab
     design = wooded_deck(edit rng)
     framing = frame(design)
     inspection.expect_unbroken(design, framing)
-    expect faults.beyond_table(framing, design.spans.joist_limits(design.materials)).is_empty()
+    expect faults.beyond_table(design, framing).is_empty()
 
     longest = design.materials.longest_stock()
     for joist in framing.joists {
@@ -166,7 +166,7 @@ test "wherever the trees are, a strip has an end beam of its own just if it need
   }
 }
 
-test "a beam is held to the table's column for the most joist that it carries" (sketch: Sketch) {
+test "a beam's load is the most joist that it carries" (sketch: Sketch) {
   design = sketch.design()
   framing = frame(design)
   for beam in framing.beams {
@@ -179,6 +179,6 @@ test "a beam is held to the table's column for the most joist that it carries" (
       most = max(most, far - near)
     }
 
-    expect beam.limits == design.spans.beam_limits(design.materials, most)
+    expect beam.load == most
   }
 }

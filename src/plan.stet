@@ -3,7 +3,7 @@
 import ./design { Design }
 import ./faults { Fault }
 import ./framing { Framing }
-import ./geometry { Point }
+import ./geometry { Point, Segment }
 import ./lumber { LumberList }
 import ./members { Member }
 
@@ -20,13 +20,16 @@ pub type Plan {
         + @lumber.special_orders.count_of(member)
       == @members.count_of(member)
   }
+  // The red faults are the spans and overhangs that are beyond this design's table, and no others.
+  claim every line: Segment {
+    faults.marks_red(@faults, line) == faults.exceeds_table(line, @design, @framing)
+  }
 
 pub fn Plan.new(take design: Design) -> Plan {
   framed = framing.frame(design)
   pieces = members.list(design, framed)
   list = lumber.take_off(pieces, design.materials.stock)
-  found = faults.beyond_table(framed, design.spans.joist_limits(design.materials))
-    + faults.warnings(design, framed, list.special_orders)
+  found = faults.beyond_table(design, framed) + faults.warnings(design, framed, list.special_orders)
   Plan { design, framing: framed, members: pieces, lumber: list, faults: found }
 }
 

@@ -41,8 +41,19 @@ pub fn Run.join(edit self, other: Run) {
   for support in other.supports { @add_support(support) }
 }
 
+// Whether `load` is the span or overhang on each side of this support, added up.
+pub spec fn Run.bears_with(self, support: Int, load: Int) -> Bool {
+  any i in 0..@supports.size {
+    before = if i == 0 { @extent.from } else { @supports[i - 1] }
+    after = if i == @supports.size - 1 { @extent.to } else { @supports[i + 1] }
+    @supports[i] == support and load == (support - before) + (after - support)
+  }
+}
+
 // Returns the length of the run between the supports or ends on either side of this support.
 pub fn Run.load_on(self, support: Int) -> Int? {
+  claim every load: Int { (result == load) == @bears_with(support, load) }
+
   index = try @supports.find(support)
   (@supports.get(index + 1) else @extent.to) - (@supports.get(index - 1) else @extent.from)
 }
@@ -73,10 +84,24 @@ spec fn reports(reaches: [Reach], from: Int, to: Int) -> Bool {
   any reach in reaches { reach.from == from and reach.to == to }
 }
 
+// Whether this is a whole span or a whole overhang of the run, and is longer than one may be.
+pub spec fn Run.is_beyond(self, from: Int, to: Int, span: Int, overhang: Int) -> Bool {
+  is_span = any i in 1..@supports.size { @supports[i - 1] == from and @supports[i] == to }
+  is_overhang = (from == @extent.from and @supports.first() == to)
+    or (@supports.last() == from and to == @extent.to)
+  (is_span and to - from > span) or (is_overhang and to - from > overhang)
+}
+
 // Returns the spans and overhangs that are beyond the table.
 pub fn Run.overreaches(self, limits: Limits) -> List<Reach> {
   spec first = @supports[0]
   spec last = @supports[@supports.size - 1]
+
+  claim every from: Int {
+    every to: Int {
+      reports(result, from, to) == @is_beyond(from, to, limits.span, limits.overhang)
+    }
+  }
 
   // None is missed.
   claim every i in 1..@supports.size {

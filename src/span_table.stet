@@ -50,8 +50,27 @@ pub fn SpanTable.joist_limits(self, chosen: Materials) -> Limits {
   Limits { span: row.spans[Int(chosen.spacing)], overhang: row.overhang }
 }
 
+// The first column whose heading is at least the load. The headings are written out again here, so
+// that a slip in `load_columns` breaks a proof.
+pub spec fn column_for(load: Int) -> Int {
+  claim 0 <= result <= 8
+
+  if load <= 72 {
+    0
+  } else if load <= 216 {
+    (load - 72).ceil_div(24)
+  } else if load <= 288 {
+    7
+  } else {
+    8
+  }
+}
+
 // A load between two columns is read from the heavier one.
 pub fn SpanTable.beam_limits(self, chosen: Materials, load: Int) -> Limits {
+  claim result.span == @beams[Int(chosen.beam)].spans[column_for(load)]
+  claim result.overhang == @beams[Int(chosen.beam)].overhang
+
   row = @beams[Int(chosen.beam)]
   Limits { span: row.spans[load_columns.count(column => column < load)], overhang: row.overhang }
 }
