@@ -35,6 +35,24 @@ pub type Framing {
   pub readonly joists: List<Joist>,
   pub readonly beams: List<Beam>,
 }
+  // A run has two supports or more, and each of a joist's is a ledger or a beam that's really
+  // there.
+  claim every joist in @joists {
+    every y in joist.run.supports { bears_at(@ledgers, @beams, joist.x, y) }
+  }
+  // No ledger or beam crosses under a joist without counting as its support, or else spans would
+  // be misjudged and loads left out.
+  claim every joist in @joists {
+    every y in joist.run.extent.from..=joist.run.extent.to {
+      if bears_at(@ledgers, @beams, joist.x, y) { joist.run.supports.has(y) }
+    }
+  }
+  // Two beams never meet, as that would be a splice with no post under it.
+  claim every j in 0..@beams.size {
+    every i in 0..j {
+      @beams[i].y != @beams[j].y or @beams[i].run.extent.to < @beams[j].run.extent.from
+    }
+  }
   // Each beam's load is the greatest that any joist puts on it.
   claim every beam in @beams { beam.has_load_of(@joists) }
 
@@ -47,20 +65,14 @@ data FramedBay { width: Interval, run: Run, passing: List<Int> }
 
 fn FramedBay.rect(self) -> Rect { Rect { x: @width, y: @run.extent } }
 
-spec fn Framing.bears_at(self, x: Int, y: Int) -> Bool {
-  (any ledger in @ledgers { y == 0 and ledger.along.from <= x <= ledger.along.to })
-    or any beam in @beams {
+pub spec fn bears_at(ledgers: [Row], beams: [Beam], x: Int, y: Int) -> Bool {
+  (any ledger in ledgers { y == 0 and ledger.along.from <= x <= ledger.along.to })
+    or any beam in beams {
       beam.y == y and beam.run.extent.from <= x <= beam.run.extent.to
     }
 }
 
 pub fn frame(design: Design) -> Framing {
-  // A run has two supports or more, and each of a joist's is a ledger or a beam that's really
-  // there.
-  claim every joist in result.joists {
-    every y in joist.run.supports { result.bears_at(joist.x, y) }
-  }
-
   bays = design.bays()
   lines = joist_lines(bays, design.materials.spacing.inches)
   slim_bays = bays.filter(bay => not needs_beams(bay, bays, lines, design.held))
@@ -69,6 +81,17 @@ pub fn frame(design: Design) -> Framing {
   rows = bearing_rows(framed, slim_bays)
   prove every joist in joists {
     every y in joist.run.supports { geometry.is_on_a_row(rows, joist.x, y) }
+  }
+
+  prove every x in lines {
+    every bay in slim_bays { not bay.x.from < x < bay.x.to }
+  }
+
+  prove every joist in joists { lines.has(joist.x) }
+  prove every joist in joists {
+    every y in joist.run.extent.from..=joist.run.extent.to {
+      if geometry.is_on_a_row(rows, joist.x, y) { joist.run.supports.has(y) }
+    }
   }
 
   Framing {
@@ -205,8 +228,29 @@ fn joists_at(x: Int, framed: [FramedBay]) -> List<Joist> {
     every y in joist.run.supports { needs_bearing(framed, joist.x, y) }
   }
 
+  claim every joist in result {
+    joist.x == x and every y in joist.run.extent.from..=joist.run.extent.to {
+      if needs_bearing(framed, x, y) { joist.run.supports.has(y) }
+    }
+  }
+
+  crossed = framed.filter(bay => bay.width.has(x)).sorted_by(bay => bay.run.extent.from)
   var joists = List<Joist>()
-  for bay in framed.filter(bay => bay.width.has(x)).sorted_by(bay => bay.run.extent.from) {
+  for at, bay in crossed {
+    invariant every j in 0..joists.size {
+      every i in 0..j { joists[i].run.extent.to < joists[j].run.extent.from }
+    }
+
+    invariant every joist in joists {
+      every later in crossed[at..] { joist.run.extent.from <= later.run.extent.from }
+    }
+
+    invariant every done in crossed[..at] {
+      every y in done.run.supports {
+        any joist in joists { joist.run.supports.has(y) }
+      }
+    }
+
     invariant every joist in joists {
       joist.x == x and every y in joist.run.supports { needs_bearing(framed, x, y) }
     }
@@ -215,6 +259,20 @@ fn joists_at(x: Int, framed: [FramedBay]) -> List<Joist> {
       joists[joists.size - 1].run.join(bay.run)
     } else {
       joists.push(Joist { x, run: bay.run })
+    }
+  }
+
+  prove every y: Int {
+    if needs_bearing(framed, x, y) {
+      any joist in joists { joist.run.supports.has(y) }
+    }
+  }
+
+  prove every joist in joists {
+    every other in joists {
+      every y in other.run.supports {
+        if joist.run.extent.has(y) { joist.run.supports.has(y) }
+      }
     }
   }
 
@@ -230,15 +288,37 @@ fn bearing_rows(framed: [FramedBay], slim_bays: [Rect]) -> List<Row> {
     }
   }
 
+  claim every x: Int {
+    every y: Int {
+      if geometry.is_on_a_row(result, x, y) {
+        needs_bearing(framed, x, y) or any bay in slim_bays { bay.x.from < x < bay.x.to }
+      }
+    }
+  }
+
+  claim geometry.are_apart(result)
+
   needed = needed_rows(framed)
   geometry.merged_rows(needed + slim_bays.flat_map(bay => bridges(bay, needed)))
 }
 
 fn needed_rows(framed: [FramedBay]) -> List<Row> {
+  claim every x: Int {
+    every y: Int {
+      geometry.is_on_a_row(result, x, y) == needs_bearing(framed, x, y)
+    }
+  }
+
   framed.flat_map(bay => bay.run.supports.map(y => Row { y, along: bay.width }))
 }
 
 fn bridges(bay: Rect, rows: [Row]) -> List<Row> {
+  claim every bridge in result {
+    bridge.along == bay.x
+      and geometry.is_on_a_row(rows, bay.x.from, bridge.y)
+      and geometry.is_on_a_row(rows, bay.x.to, bridge.y)
+  }
+
   rows
     .filter(left => left.along.to == bay.x.from and bay.y.has(left.y))
     .filter(left => rows.any(right => right.y == left.y and right.along.from == bay.x.to))

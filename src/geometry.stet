@@ -69,17 +69,35 @@ pub spec fn is_on_a_row(rows: [Row], x: Int, y: Int) -> Bool {
   any row in rows { row.y == y and row.along.from <= x <= row.along.to }
 }
 
+// They're in order from the wall outward, with a gap between any two that are in line.
+pub spec fn are_apart(rows: [Row]) -> Bool {
+  every j in 0..rows.size {
+    every i in 0..j {
+      rows[i].y < rows[j].y or (rows[i].y == rows[j].y and rows[i].along.to < rows[j].along.from)
+    }
+  }
+}
+
 // Joins the rows that are in line and touch, and orders them from the wall outward.
 pub fn merged_rows(rows: [Row]) -> List<Row> {
   claim every x: Int {
     every y: Int { is_on_a_row(result, x, y) == is_on_a_row(rows, x, y) }
   }
 
+  claim are_apart(result)
+
   queue = rows.sorted_by(row => (row.y, row.along.from))
   var joined = List<Row>()
   for at, next in queue {
     invariant every x: Int {
       every y: Int { is_on_a_row(joined, x, y) == is_on_a_row(queue[..at], x, y) }
+    }
+
+    invariant are_apart(joined)
+    invariant every row in joined {
+      every later in queue[at..] {
+        row.y < later.y or (row.y == later.y and row.along.from <= later.along.from)
+      }
     }
 
     if joined.last() is some(last) and last.y == next.y and last.along.touches(next.along) {

@@ -33,6 +33,7 @@ pub fn Run.add_support(edit self, at: Int) {
 
 // Makes one run of two that are in line and touch.
 pub fn Run.join(edit self, other: Run) {
+  claim @extent == (old @extent).hull(other.extent)
   claim every place: Int {
     @supports.has(place) == (other.supports.has(place) or (old @supports).has(place))
   }
