@@ -1,9 +1,9 @@
 // Breaks a framing into single pieces of lumber. The plans draw this list and the lumber list buys
 // for it, so the two can't disagree.
 import ./design { Design }
-import ./framing { Framing }
+import ./framing { Beam, Framing, Joist, bears_at }
 import ./geometry { Interval, Row, Segment }
-import ./materials { Section }
+import ./materials { Materials, Section }
 import ./run { Run }
 import ./stairs
 
@@ -21,53 +21,239 @@ pub data Member { role: Role, number: Int, section: Section, line: Segment, leng
 
 pub fn Member.mark(self) -> Text { "{@role.letter}{@number}" }
 
-pub fn list(design: Design, framing: Framing) -> List<Member> {
-  chosen = design.materials
-  var members = List<Member>()
-  for role in Role.all {
-    section = match role {
-      :ledger | :joist | :rim | :header => chosen.joist.section
-      :beam => chosen.beam.section
-      :post => chosen.post.section
-    }
+pub spec fn has_post(members: [Member], x: Int, y: Int) -> Bool {
+  any post in members {
+    post.role is :post and post.line.from.x == x and post.line.from.y == y
+  }
+}
 
-    for index, line in lines(role, design, framing) {
-      length = if role is :post { chosen.post_length } else { line.length() }
-      members.push(Member { role, number: index + 1, section, line, length })
+// Whether a piece of ledger or beam passes through this place.
+spec fn has_bearer(members: [Member], x: Int, y: Int) -> Bool {
+  any bearer in members {
+    bearer.role is :ledger | :beam and crosses(bearer.line, x, y)
+  }
+}
+
+spec fn crosses(line: Segment, x: Int, y: Int) -> Bool {
+  line.from.y == y and line.to.y == y and line.from.x <= x <= line.to.x
+}
+
+pub spec fn joists_rest_on_two(members: [Member]) -> Bool {
+  every piece in members {
+    (from, to) = (piece.line.from, piece.line.to)
+    if piece.role is :joist {
+      from.x == to.x and any near: Int {
+        any far: Int {
+          from.y <= near < far <= to.y
+            and has_bearer(members, from.x, near)
+            and has_bearer(members, from.x, far)
+        }
+      }
+    }
+  }
+}
+
+pub spec fn beams_rest_on_two(members: [Member]) -> Bool {
+  every piece in members {
+    (from, to) = (piece.line.from, piece.line.to)
+    if piece.role is :beam {
+      from.y == to.y and any left: Int {
+        any right: Int {
+          from.x <= left < right <= to.x
+            and has_post(members, left, from.y)
+            and has_post(members, right, from.y)
+        }
+      }
+    }
+  }
+}
+
+pub spec fn splices_are_over_posts(members: [Member]) -> Bool {
+  every left in members {
+    every right in members {
+      if left.role is :beam and right.role is :beam and left.line.to == right.line.from {
+        has_post(members, left.line.to.x, left.line.to.y)
+      }
+    }
+  }
+}
+
+pub fn list(design: Design, framing: Framing) -> List<Member> {
+  claim joists_rest_on_two(result)
+  claim beams_rest_on_two(result)
+  claim splices_are_over_posts(result)
+
+  (chosen, longest) = (design.materials, design.materials.longest_stock())
+  ledgers = numbered(:ledger, chosen, ledger_lines(framing, longest))
+  joists = numbered(:joist, chosen, joist_lines(framing, longest))
+  rims = numbered(:rim, chosen, rim_lines(framing, longest))
+  headers = numbered(:header, chosen, header_lines(design, framing, longest))
+  beams = numbered(:beam, chosen, beam_lines(framing, longest, chosen.beam.plies))
+  posts = numbered(:post, chosen, post_lines(framing))
+  members = ledgers + joists + rims + headers + beams + posts
+
+  prove every beam in framing.beams {
+    every x in beam.run.supports { has_post(members, x, beam.y) }
+  }
+
+  prove every x: Int {
+    every y: Int {
+      if bears_at(framing.ledgers, framing.beams, x, y) { has_bearer(members, x, y) }
+    }
+  }
+
+  prove every piece in members {
+    if piece.role is :joist {
+      any joist in framing.joists { is_joist_piece(piece.line, joist) }
+    }
+  }
+
+  prove every piece in members {
+    if piece.role is :beam {
+      any beam in framing.beams { is_beam_piece(piece.line, beam) }
     }
   }
 
   members
 }
 
-fn lines(role: Role, design: Design, framing: Framing) -> List<Segment> {
-  longest = design.materials.longest_stock()
-  match role {
-    :ledger => framing.ledgers.flat_map(row => ledger_pieces(row, framing, longest))
-    :joist => framing.joists.flat_map(joist => {
-      joist.run.pieces(longest).map(piece => Segment.at_x(joist.x, piece.from, piece.to))
-    })
-    :rim => rim_lines(framing).flat_map(line => edge_pieces(line, framing, longest))
-    :header => design.rects_of(:stairs)
-      .flat_map(rect => stairs.header_lines(rect, framing.bays))
-      .flat_map(line => edge_pieces(line, framing, longest))
-    :beam => framing.beams.flat_map(beam => beam.run.pieces(longest).flat_map(piece => {
-      List.filled(design.materials.beam.plies, Segment.at_y(beam.y, piece.from, piece.to))
-    }))
-    :post => framing.posts().map(post => Segment { from: post, to: post })
+fn numbered(role: Role, chosen: Materials, lines: [Segment]) -> List<Member> {
+  claim every member in result { member.role == role and lines.has(member.line) }
+  claim every line in lines {
+    any member in result { member.line == line }
   }
+
+  section = match role {
+    :ledger | :joist | :rim | :header => chosen.joist.section
+    :beam => chosen.beam.section
+    :post => chosen.post.section
+  }
+
+  List.filled_by(lines.size, index => {
+    line = lines[index]
+    length = if role is :post { chosen.post_length } else { line.length() }
+    Member { role, number: index + 1, section, line, length }
+  })
+}
+
+spec fn is_joist_piece(line: Segment, joist: Joist) -> Bool {
+  line.from.x == joist.x and line.to.x == joist.x and joist.run.is_piece(line.from.y, line.to.y)
+}
+
+fn joist_lines(framing: Framing, longest: Int) -> List<Segment> {
+  claim every line in result {
+    any joist in framing.joists { is_joist_piece(line, joist) }
+  }
+
+  framing.joists.flat_map(joist => {
+    joist.run.pieces(longest).map(piece => Segment.at_x(joist.x, piece.from, piece.to))
+  })
+}
+
+spec fn is_beam_piece(line: Segment, beam: Beam) -> Bool {
+  line.from.y == beam.y and line.to.y == beam.y and beam.run.is_piece(line.from.x, line.to.x)
+}
+
+fn beam_lines(framing: Framing, longest: Int, plies: Int) -> List<Segment> {
+  require plies > 0
+
+  claim every line in result {
+    any beam in framing.beams { is_beam_piece(line, beam) }
+  }
+
+  claim every beam in framing.beams {
+    every x: Int {
+      if beam.run.extent.has(x) {
+        any line in result { crosses(line, x, beam.y) }
+      }
+    }
+  }
+
+  pieces = framing.beams.flat_map(beam => beam_pieces(beam, longest))
+  prove every beam in framing.beams {
+    every x: Int {
+      if beam.run.extent.has(x) {
+        any line in pieces { crosses(line, x, beam.y) }
+      }
+    }
+  }
+
+  each_repeated(pieces, plies)
+}
+
+fn each_repeated(lines: [Segment], times: Int) -> List<Segment> {
+  require times > 0
+
+  claim every line: Segment { result.has(line) == lines.has(line) }
+
+  var repeated = List<Segment>()
+  for at, next in lines {
+    invariant every line: Segment { repeated.has(line) == lines[..at].has(line) }
+
+    repeated.grow_by(times, next)
+    prove repeated[repeated.size - 1] == next
+  }
+
+  repeated
+}
+
+fn beam_pieces(beam: Beam, longest: Int) -> List<Segment> {
+  claim every line in result { is_beam_piece(line, beam) }
+  claim every x: Int {
+    if beam.run.extent.has(x) {
+      any line in result { crosses(line, x, beam.y) }
+    }
+  }
+
+  beam.run.pieces(longest).map(piece => Segment.at_y(beam.y, piece.from, piece.to))
+}
+
+fn post_lines(framing: Framing) -> List<Segment> {
+  claim every beam in framing.beams {
+    every x in beam.run.supports {
+      any line in result { line.from.x == x and line.from.y == beam.y }
+    }
+  }
+
+  framing.posts().map(post => Segment { from: post, to: post })
+}
+
+fn ledger_lines(framing: Framing, longest: Int) -> List<Segment> {
+  claim every ledger in framing.ledgers {
+    every x: Int {
+      if ledger.along.has(x) {
+        any line in result { crosses(line, x, 0) }
+      }
+    }
+  }
+
+  framing.ledgers.flat_map(row => ledger_pieces(row, framing, longest))
+}
+
+fn header_lines(design: Design, framing: Framing, longest: Int) -> List<Segment> {
+  design.rects_of(:stairs)
+    .flat_map(rect => stairs.header_lines(rect, framing.bays))
+    .flat_map(line => edge_pieces(line, framing, longest))
 }
 
 // A rim caps the ends of the joists everywhere but at the wall.
-fn rim_lines(framing: Framing) -> List<Segment> {
+fn rim_lines(framing: Framing, longest: Int) -> List<Segment> {
   near = framing.bays.filter(bay => bay.y.from > 0).map(bay => Row { y: bay.y.from, along: bay.x })
   far = framing.bays.map(bay => Row { y: bay.y.to, along: bay.x })
   rows = geometry.merged_rows(near) + geometry.merged_rows(far)
-  rows.map(row => Segment.at_y(row.y, row.along.from, row.along.to))
+  rows.flat_map(
+    row => edge_pieces(Segment.at_y(row.y, row.along.from, row.along.to), framing, longest)
+  )
 }
 
 // A ledger's joints go between joists, clear of their hangers.
 fn ledger_pieces(ledger: Row, framing: Framing, longest: Int) -> List<Segment> {
+  claim every x: Int {
+    if ledger.along.has(x) {
+      any line in result { crosses(line, x, 0) }
+    }
+  }
+
   hung = joists_meeting(ledger, framing)
   var gaps = List<Int>()
   for i in 1..hung.size { gaps.push((hung[i - 1] + hung[i]) / 2) }
@@ -95,6 +281,12 @@ fn joists_meeting(row: Row, framing: Framing) -> List<Int> {
 }
 
 fn split(extent: Interval, joints: [Int], longest: Int) -> List<Interval> {
+  claim every at: Int {
+    if extent.has(at) {
+      any piece in result { piece.has(at) }
+    }
+  }
+
   var board = Run.new(extent, extent.from, extent.to)
   for joint in joints { board.add_support(joint) }
   board.pieces(longest)

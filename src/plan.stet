@@ -14,6 +14,9 @@ pub type Plan {
   pub readonly lumber: LumberList,
   pub readonly faults: List<Fault>,
 }
+  // Each drawn piece has two drawn supports, and there's a post wherever two pieces of beam meet.
+  claim members.joists_rest_on_two(@members) and members.beams_rest_on_two(@members)
+  claim members.splices_are_over_posts(@members)
   // The lumber list is for these very members.
   claim every member: Member {
     @lumber.boards.sum(board => board.cuts.count_of(member))

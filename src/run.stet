@@ -136,6 +136,15 @@ spec fn rests_on_two(piece: Interval, supports: [Int]) -> Bool {
   any i in 1..supports.size { piece.from <= supports[i - 1] and supports[i] <= piece.to }
 }
 
+// A board can lie here: it's on two supports, and ends only over a support or where the run does.
+pub spec fn Run.is_piece(self, from: Int, to: Int) -> Bool {
+  (from == @extent.from or @supports.has(from))
+    and (to == @extent.to or @supports.has(to))
+    and any first in @supports {
+      any second in @supports { from <= first < second <= to }
+    }
+}
+
 // Divides the run into pieces that are no longer than `longest`, as far as its supports allow.
 pub fn Run.pieces(self, longest: Int) -> List<Interval> {
   require longest > 0
@@ -151,8 +160,22 @@ pub fn Run.pieces(self, longest: Int) -> List<Interval> {
   // A splice never leaves a piece balanced on one support.
   claim every piece in result { rests_on_two(piece, @supports) }
 
+  // The same, in the forms that callers use.
+  claim every piece in result { @is_piece(piece.from, piece.to) }
+  claim every at: Int {
+    if @extent.has(at) {
+      any piece in result { piece.has(at) }
+    }
+  }
+
   var pieces = List<Interval>(), from = @extent.from, first_support = 0
   while @extent.to - from > longest and first_support + 2 < @supports.size {
+    invariant every at: Int {
+      if @extent.from <= at < from {
+        any piece in pieces { piece.has(at) }
+      }
+    }
+
     joint = @next_joint(from, first_support, longest)
     pieces.push(Interval { from, to: @supports[joint] })
     from = @supports[joint]
