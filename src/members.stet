@@ -1,5 +1,7 @@
 // Breaks a framing into single pieces of lumber. The plans draw this list and the lumber list buys
 // for it, so the two can't disagree.
+part member_rules
+
 import ./design { Design }
 import ./framing { Beam, Framing, Joist, bears_at }
 import ./geometry { Interval, Row, Segment }
@@ -21,64 +23,10 @@ pub data Member { role: Role, number: Int, section: Section, line: Segment, leng
 
 pub fn Member.mark(self) -> Text { "{@role.letter}{@number}" }
 
-pub spec fn has_post(members: [Member], x: Int, y: Int) -> Bool {
-  any post in members {
-    post.role is :post and post.line.from.x == x and post.line.from.y == y
-  }
-}
-
-// Whether a piece of ledger or beam passes through this place.
-spec fn has_bearer(members: [Member], x: Int, y: Int) -> Bool {
-  any bearer in members {
-    bearer.role is :ledger | :beam and crosses(bearer.line, x, y)
-  }
-}
-
-spec fn crosses(line: Segment, x: Int, y: Int) -> Bool {
-  line.from.y == y and line.to.y == y and line.from.x <= x <= line.to.x
-}
-
-pub spec fn joists_rest_on_two(members: [Member]) -> Bool {
-  every piece in members {
-    (from, to) = (piece.line.from, piece.line.to)
-    if piece.role is :joist {
-      from.x == to.x and any near: Int {
-        any far: Int {
-          from.y <= near < far <= to.y
-            and has_bearer(members, from.x, near)
-            and has_bearer(members, from.x, far)
-        }
-      }
-    }
-  }
-}
-
-pub spec fn beams_rest_on_two(members: [Member]) -> Bool {
-  every piece in members {
-    (from, to) = (piece.line.from, piece.line.to)
-    if piece.role is :beam {
-      from.y == to.y and any left: Int {
-        any right: Int {
-          from.x <= left < right <= to.x
-            and has_post(members, left, from.y)
-            and has_post(members, right, from.y)
-        }
-      }
-    }
-  }
-}
-
-pub spec fn splices_are_over_posts(members: [Member]) -> Bool {
-  every left in members {
-    every right in members {
-      if left.role is :beam and right.role is :beam and left.line.to == right.line.from {
-        has_post(members, left.line.to.x, left.line.to.y)
-      }
-    }
-  }
-}
-
 pub fn list(design: Design, framing: Framing) -> List<Member> {
+  claim draws_all_of(result, framing)
+  claim every member in result { member.is_as_chosen(design.materials) }
+  claim marks_differ(result)
   claim joists_rest_on_two(result)
   claim beams_rest_on_two(result)
   claim splices_are_over_posts(result)
@@ -102,18 +50,7 @@ pub fn list(design: Design, framing: Framing) -> List<Member> {
     }
   }
 
-  prove every piece in members {
-    if piece.role is :joist {
-      any joist in framing.joists { is_joist_piece(piece.line, joist) }
-    }
-  }
-
-  prove every piece in members {
-    if piece.role is :beam {
-      any beam in framing.beams { is_beam_piece(piece.line, beam) }
-    }
-  }
-
+  proof pieces_are_held_up(members, framing)
   members
 }
 
@@ -122,6 +59,9 @@ fn numbered(role: Role, chosen: Materials, lines: [Segment]) -> List<Member> {
   claim every line in lines {
     any member in result { member.line == line }
   }
+
+  claim every member in result { member.is_as_chosen(chosen) }
+  claim marks_differ(result)
 
   section = match role {
     :ledger | :joist | :rim | :header => chosen.joist.section
@@ -136,22 +76,31 @@ fn numbered(role: Role, chosen: Materials, lines: [Segment]) -> List<Member> {
   })
 }
 
-spec fn is_joist_piece(line: Segment, joist: Joist) -> Bool {
-  line.from.x == joist.x and line.to.x == joist.x and joist.run.is_piece(line.from.y, line.to.y)
-}
-
 fn joist_lines(framing: Framing, longest: Int) -> List<Segment> {
   claim every line in result {
     any joist in framing.joists { is_joist_piece(line, joist) }
   }
 
-  framing.joists.flat_map(joist => {
-    joist.run.pieces(longest).map(piece => Segment.at_x(joist.x, piece.from, piece.to))
-  })
+  claim every joist in framing.joists {
+    every y: Int {
+      if joist.run.extent.has(y) {
+        any line in result { runs_through(line, joist.x, y) }
+      }
+    }
+  }
+
+  framing.joists.flat_map(joist => joist_pieces(joist, longest))
 }
 
-spec fn is_beam_piece(line: Segment, beam: Beam) -> Bool {
-  line.from.y == beam.y and line.to.y == beam.y and beam.run.is_piece(line.from.x, line.to.x)
+fn joist_pieces(joist: Joist, longest: Int) -> List<Segment> {
+  claim every line in result { is_joist_piece(line, joist) }
+  claim every y: Int {
+    if joist.run.extent.has(y) {
+      any line in result { runs_through(line, joist.x, y) }
+    }
+  }
+
+  joist.run.pieces(longest).map(piece => Segment.at_x(joist.x, piece.from, piece.to))
 }
 
 fn beam_lines(framing: Framing, longest: Int, plies: Int) -> List<Segment> {

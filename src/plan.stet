@@ -14,6 +14,9 @@ pub type Plan {
   pub readonly lumber: LumberList,
   pub readonly faults: List<Fault>,
 }
+  // All of the framing is drawn, in this design's lumber, and each member has a mark of its own.
+  claim members.draws_all_of(@members, @framing) and members.marks_differ(@members)
+  claim every member in @members { member.is_as_chosen(@design.materials) }
   // Each drawn piece has two drawn supports, and there's a post wherever two pieces of beam meet.
   claim members.joists_rest_on_two(@members) and members.beams_rest_on_two(@members)
   claim members.splices_are_over_posts(@members)
@@ -23,6 +26,8 @@ pub type Plan {
         + @lumber.special_orders.count_of(member)
       == @members.count_of(member)
   }
+  // Its boards are of this design's stock.
+  claim every board in @lumber.boards { @design.materials.stock.has(board.length) }
   // The red faults are the spans and overhangs that are beyond this design's table, and no others.
   claim every line: Segment {
     faults.marks_red(@faults, line) == faults.exceeds_table(line, @design, @framing)
