@@ -72,7 +72,30 @@ pub spec fn bears_at(ledgers: [Row], beams: [Beam], x: Int, y: Int) -> Bool {
     }
 }
 
+spec fn Framing.has_post(self, x: Int, y: Int) -> Bool {
+  any beam in @beams { beam.y == y and beam.run.supports.has(x) }
+}
+
 pub fn frame(design: Design) -> Framing {
+  // A held post stands wherever there's a beam over it.
+  claim every held in design.held {
+    every x in held.posts {
+      if bears_at(result.ledgers, result.beams, x, held.row.y) { result.has_post(x, held.row.y) }
+    }
+  }
+
+  // A held beam goes right across each bay that it enters.
+  // - For a bay that lies between two joists, that's only tested.
+  claim every held in design.held {
+    every bay in result.bays {
+      if held.enters(bay) and any joist in result.joists { bay.x.from < joist.x < bay.x.to } {
+        every x: Int {
+          if bay.x.has(x) { bears_at(result.ledgers, result.beams, x, held.row.y) }
+        }
+      }
+    }
+  }
+
   bays = design.bays()
   lines = joist_lines(bays, design.materials.spacing.inches)
   slim_bays = bays.filter(bay => not needs_beams(bay, bays, lines, design.held))
@@ -94,12 +117,27 @@ pub fn frame(design: Design) -> Framing {
     }
   }
 
-  Framing {
-    bays,
-    ledgers: rows.filter(row => row.y == 0),
-    beams: rows.filter(row => row.y != 0).map(row => lay_beam(design, row, joists)),
-    joists,
+  prove every bay in bays {
+    if any joist in joists { bay.x.from < joist.x < bay.x.to } {
+      not slim_bays.has(bay) and any laid in framed { laid.is_laid_for(bay, design.held) }
+    }
   }
+
+  ledgers = rows.filter(row => row.y == 0)
+  beam_rows = rows.filter(row => row.y != 0)
+  beams = beam_rows.map(row => lay_beam(design, row, joists))
+  prove geometry.are_apart(beam_rows)
+  prove every i, beam in beams {
+    beam.y == beam_rows[i].y and beam.run.extent == beam_rows[i].along
+  }
+
+  prove every x: Int {
+    every y: Int {
+      bears_at(ledgers, beams, x, y) == geometry.is_on_a_row(rows, x, y)
+    }
+  }
+
+  Framing { bays, ledgers, beams, joists }
 }
 
 // Joists go on centers from the deck's left edge, and along every edge that runs their way.
@@ -123,7 +161,22 @@ fn needs_beams(bay: Rect, bays: [Rect], lines: [Int], held: [HeldBeam]) -> Bool 
     or not bays.any(right => right.x.from == bay.x.to and right.y.covers(bay.y))
 }
 
+spec fn FramedBay.is_laid_for(self, bay: Rect, held: [HeldBeam]) -> Bool {
+  @width == bay.x and @run.extent == bay.y and every beam in held {
+    if beam.enters(bay) { @run.supports.has(beam.row.y) }
+  }
+}
+
+// Each bay is framed, with a support on each held beam that enters it.
+spec fn are_laid_for(framed: [FramedBay], bays: [Rect], held: [HeldBeam]) -> Bool {
+  every bay in bays {
+    any laid in framed { laid.is_laid_for(bay, held) }
+  }
+}
+
 fn frame_bays(design: Design, bays: [Rect], slim_bays: [Rect]) -> List<FramedBay> {
+  claim are_laid_for(result, bays, design.held)
+
   // Holding a beam where it already lies mustn't disturb the others.
   if not design.is_by_hand {
     unheld = lay_bays(Design { ..design, held: [] }, bays, slim_bays)
@@ -137,8 +190,13 @@ fn frame_bays(design: Design, bays: [Rect], slim_bays: [Rect]) -> List<FramedBay
 
 // The widest bay goes first, and the others line their beams up with those before them.
 fn lay_bays(design: Design, bays: [Rect], slim_bays: [Rect]) -> List<FramedBay> {
+  claim are_laid_for(result, bays, design.held)
+
+  queue = bays.sorted_by(bay => -bay.x.length())
   var framed = List<FramedBay>()
-  for bay in bays.sorted_by(bay => -bay.x.length()) {
+  for at, bay in queue {
+    invariant are_laid_for(framed, queue[..at], design.held)
+
     framed.push(lay_bay(design, bay, framed, passing_beams(bay, framed, [])))
   }
 
@@ -146,13 +204,27 @@ fn lay_bays(design: Design, bays: [Rect], slim_bays: [Rect]) -> List<FramedBay> 
   framed
 }
 
+spec fn are_laid_again(now: [FramedBay], before: [FramedBay], held: [HeldBeam]) -> Bool {
+  now.size == before.size and every i in 0..now.size {
+    every bay: Rect {
+      if before[i].is_laid_for(bay, held) { now[i].is_laid_for(bay, held) }
+    }
+  }
+}
+
 // A bay can't know of the beams that are laid after it, or that come by way of a slim bay. So each
 // is laid again whenever the beams that pass it turn out to be others.
 fn carry_through(design: Design, edit framed: List<FramedBay>, slim_bays: [Rect]) {
+  claim are_laid_again(framed, old framed, design.held)
+
   var rounds = 0, is_settled = false
   while not is_settled {
+    invariant are_laid_again(framed, old framed, design.held)
+
     is_settled = true
     for i in 0..framed.size {
+      invariant are_laid_again(framed, old framed, design.held)
+
       bay = framed[i]
       var passing = passing_beams(bay.rect(), framed, slim_bays)
 
@@ -172,6 +244,8 @@ fn carry_through(design: Design, edit framed: List<FramedBay>, slim_bays: [Rect]
 }
 
 fn lay_bay(design: Design, bay: Rect, framed: [FramedBay], take passing: List<Int>) -> FramedBay {
+  claim result.is_laid_for(bay, design.held)
+
   beside = framed.filter(other => other.width.touches(bay.x) and other.run.extent.overlaps(bay.y))
   leaders = if beside.is_empty() { framed } else { beside }
   request = Request {
@@ -328,6 +402,11 @@ fn bridges(bay: Rect, rows: [Row]) -> List<Row> {
 fn lay_beam(design: Design, row: Row, joists: [Joist]) -> Beam {
   claim result.y == row.y and result.run.extent == row.along
   claim result.has_load_of(joists)
+  claim every held in design.held {
+    every x in held.posts {
+      if held.row.y == row.y and row.along.has(x) { result.run.supports.has(x) }
+    }
+  }
 
   loads =
     joists.filter_map(joist => if row.along.has(joist.x) { joist.run.load_on(row.y) } else { none })

@@ -11,6 +11,8 @@ pub fn is_held(design: Design, post: Point) -> Bool {
 // A post that moves toward or away from the wall takes its whole beam with it. Returns none if `to`
 // isn't under the deck, or there's no post at `from`.
 pub fn moved(design: Design, from: Point, to: Point) -> Design? {
+  claim if result is some(changed) { is_held(changed, to) }
+
   framing = frame(design)
   carried =
     try framing.beams.first_where(beam => beam.y == from.y and beam.run.supports.has(from.x))
@@ -28,6 +30,8 @@ pub fn moved(design: Design, from: Point, to: Point) -> Design? {
 
 // A post that isn't under a beam gets a new one. Returns none if it isn't under the deck.
 pub fn added(design: Design, post: Point) -> Design? {
+  claim if result is some(changed) { is_held(changed, post) }
+
   framing = frame(design)
   bay = try bays_over(framing.bays, post).max_by(bay => bay.x.length())
   over = framing.beams.first_where(beam => beam.row().has(post))
