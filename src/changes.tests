@@ -76,3 +76,18 @@ pub fn any_change(design: Design, edit rng: Rng) -> Change {
     else => :drag(post, near(post, edit rng))
   }
 }
+
+// Many of these are hand work that was laid to another table, so they have plenty that's red.
+pub fn worked_deck(seed: u32) -> Design {
+  var rng = random.new(seed)
+  var design = any_deck(edit rng)
+  if rng.chance(0.4) {
+    design = Design { ..posts.by_hand(design), spans: any_table(edit rng) }
+  }
+
+  for _ in 0..rng.below(7) {
+    design = any_change(design, edit rng).made_to(design) else continue
+  }
+
+  design
+}

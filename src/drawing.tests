@@ -1,3 +1,4 @@
+import ./changes { worked_deck }
 import ./design { Design }
 import ./inspection
 import ./posts
@@ -60,6 +61,17 @@ fn red_cells(frame: Frame) -> Set<(Int, Int)> {
   cells
 }
 
+fn cells_under(lines: [Segment], view: Viewport) -> Set<(Int, Int)> {
+  var cells = Set<(Int, Int)>()
+  for line in lines {
+    for x in line.from.x..=line.to.x {
+      for y in line.from.y..=line.to.y { cells.add(view.cell(at(x, y))) }
+    }
+  }
+
+  cells
+}
+
 // Returns each inch of a member that's in a span or an overhang beyond these figures.
 fn inches_beyond(from: Int, supports: [Int], to: Int, span: Int, overhang: Int) -> List<Int> {
   stops = [from] + supports + [to]
@@ -107,4 +119,14 @@ test "just what's beyond the table is red, whichever layers are shown" (
   }
 
   expect red_cells(frame) == expected
+}
+
+test "on the screen too, red goes by the row and the column of any table" (
+  seed: u32,
+  shown: List<Layer>,
+) {
+  plan = Plan.new(worked_deck(seed))
+  (frame, view) = drawn(plan, (70, 24), shown)
+  expect red_cells(frame)
+    == cells_under(inspection.lines_beyond_table(plan.design, plan.framing), view)
 }

@@ -169,16 +169,5 @@ test "wherever the trees are, a strip has an end beam of its own just if it need
 test "a beam's load is the most joist that it carries" (sketch: Sketch) {
   design = sketch.design()
   framing = frame(design)
-  for beam in framing.beams {
-    var most = 0
-    for joist in framing.joists {
-      if not beam.run.extent.has(joist.x) or not joist.run.extent.has(beam.y) { continue }
-      supports = inspection.supports_under(framing, joist)
-      near = supports.last_where(y => y < beam.y) else joist.run.extent.from
-      far = supports.first_where(y => y > beam.y) else joist.run.extent.to
-      most = max(most, far - near)
-    }
-
-    expect beam.load == most
-  }
+  for beam in framing.beams { expect beam.load == inspection.load_on(framing, beam) }
 }

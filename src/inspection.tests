@@ -1,7 +1,7 @@
 // Inspects a framing by where its members lie, and takes nothing that it says of itself on trust.
 import ./design { Design }
-import ./framing { Framing, Joist }
-import ./geometry { Rect }
+import ./framing { Beam, Framing, Joist }
+import ./geometry { Interval, Rect, Segment }
 
 // Whether there's deck at the middle of the square inch that starts at (x, y).
 pub fn is_decked(design: Design, x: Int, y: Int) -> Bool {
@@ -100,4 +100,56 @@ pub fn expect_right_end(design: Design, framing: Framing, bay: Rect, end: Int) {
     expect 6 * from_end[0] <= min(bay.y.length(), stock)
     expect rows.size == 2 or not would_do[1]
   }
+}
+
+// The most joist that bears on the beam anywhere.
+pub fn load_on(framing: Framing, beam: Beam) -> Int {
+  var most = 0
+  for joist in framing.joists {
+    if not beam.run.extent.has(joist.x) or not joist.run.extent.has(beam.y) { continue }
+    supports = supports_under(framing, joist)
+    near = supports.last_where(y => y < beam.y) else joist.run.extent.from
+    far = supports.first_where(y => y > beam.y) else joist.run.extent.to
+    most = max(most, far - near)
+  }
+
+  most
+}
+
+fn stretches_beyond(
+  extent: Interval,
+  supports: [Int],
+  span: Int,
+  overhang: Int,
+) -> List<(Int, Int)> {
+  stops = [extent.from] + supports + [extent.to]
+  var beyond = List<(Int, Int)>()
+  for i in 1..stops.size {
+    allowed = if i == 1 or i == stops.size - 1 { overhang } else { span }
+    if stops[i] - stops[i - 1] > allowed { beyond.push((stops[i - 1], stops[i])) }
+  }
+
+  beyond
+}
+
+// Returns each span and overhang that ought to be red.
+pub fn lines_beyond_table(design: Design, framing: Framing) -> List<Segment> {
+  var lines = List<Segment>()
+  for joist in framing.joists {
+    row = design.spans.joists[Int(design.materials.joist)]
+    (supports, span) = (supports_under(framing, joist), row.spans[Int(design.materials.spacing)])
+    for (from, to) in stretches_beyond(joist.run.extent, supports, span, row.overhang) {
+      lines.push(Segment.at_x(joist.x, from, to))
+    }
+  }
+
+  for beam in framing.beams {
+    (row, load) = (design.spans.beams[Int(design.materials.beam)], load_on(framing, beam))
+    span = row.spans[[6, 8, 10, 12, 14, 16, 18, 24].find_where(feet => load <= 12 * feet) else 8]
+    for (from, to) in stretches_beyond(beam.run.extent, beam.run.supports, span, row.overhang) {
+      lines.push(Segment.at_y(beam.y, from, to))
+    }
+  }
+
+  lines
 }

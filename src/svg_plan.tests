@@ -1,3 +1,6 @@
+import ./changes { worked_deck }
+import ./design { Design }
+import ./inspection
 import ./posts
 import ./samples { Sketch, at, plain_deck, rect, with_area }
 
@@ -31,4 +34,93 @@ test "posts are measured from the deck's left edge" {
   expect layer_text(draw(Plan.new(design)), "dimensions")
     .replace("&#39;", "'")
     .contains(">8', 11'<")
+}
+
+// A rectangle's left, top, width and height, in quarter inches.
+type Place = (Int, Int, Int, Int)
+
+data Shape { place: Place, fill: Text }
+
+const red = "#e00000"
+
+fn attribute(tag: Str, name: Str) -> Text {
+  rest = tag.cut_text(" {name}='").1 else panic("there's no such attribute")
+  rest.cut('\'').0
+}
+
+fn number(tag: Str, name: Str) -> Int {
+  attribute(tag, name).to_int() else panic("it isn't a number")
+}
+
+fn shapes_in(svg: Str) -> List<Shape> {
+  svg.lines().filter(tag => tag.starts_with("<rect")).map(tag => Shape {
+    place: (number(tag, "x"), number(tag, "y"), number(tag, "width"), number(tag, "height")),
+    fill: attribute(tag, "fill"),
+  })
+}
+
+fn red_places(design: Design) -> List<Place> {
+  shapes_in(draw(Plan.new(design))).filter(shape => shape.fill == red).map(shape => shape.place)
+}
+
+// Where a board of this breadth lies, if it's centered on the line.
+fn along(line: Segment, breadth: Int) -> Place {
+  (x, y, length) = (4 * line.from.x, 4 * line.from.y, 4 * line.length())
+  if length == 0 { return (x - breadth / 2, y - breadth / 2, breadth, breadth) }
+  if line.from.x == line.to.x { return (x - breadth / 2, y, breadth, length) }
+  (x, y - breadth / 2, length, breadth)
+}
+
+test "a joist's span, and each kind of overhang, is red from one inch past the table" {
+  // Its joists span 132 and overhang 12, and its beam overhangs 9.
+  var design = posts.by_hand(plain_deck(192, 144))
+  design.spans.joists[1].spans[1] = 132
+  design.spans.joists[1].overhang = 12
+  design.spans.beams[1].overhang = 9
+  expect red_places(design) == []
+
+  design.spans.joists[1].spans[1] = 131
+  expect red_places(design) == List.filled_by(13, i => (64 * i - 3, 0, 6, 528))
+
+  design.spans.joists[1].spans[1] = 132
+  design.spans.joists[1].overhang = 11
+  expect red_places(design) == List.filled_by(13, i => (64 * i - 3, 528, 6, 48))
+
+  design.spans.joists[1].overhang = 12
+  design.spans.beams[1].overhang = 8
+  expect red_places(design) == [(0, 522, 36, 12), (732, 522, 36, 12)]
+}
+
+test "on any deck, just what's beyond the table is red, and nothing covers it" (seed: u32) {
+  plan = Plan.new(worked_deck(seed))
+  expected = inspection.lines_beyond_table(plan.design, plan.framing)
+    .map(line => along(line, if line.from.x == line.to.x { 6 } else { 12 }))
+  shapes = shapes_in(draw(plan))
+  painted = shapes.filter(shape => shape.fill == red)
+  expect painted.map(shape => shape.place).sorted() == expected.sorted()
+  expect shapes.last_items(painted.size) == painted
+}
+
+test "each member is drawn to scale where it lies, and inside the page" (seed: u32) {
+  plan = Plan.new(worked_deck(seed))
+  (svg, chosen) = (draw(plan), plan.design.materials)
+  var expected = List<Place>(), plies_drawn = Map<Segment, Int>()
+  for member in plan.members {
+    var place = along(member.line, if member.role is :post { 4 * chosen.post.width } else { 6 })
+    if member.role is :beam {
+      place.1 += 6 * (plies_drawn.get(member.line) else 0) - 3 * (chosen.beam.plies - 1)
+      plies_drawn.increment(member.line)
+    }
+
+    expected.push(place)
+  }
+
+  drawn = ["joists", "beams", "posts"].flat_map(name => shapes_in(layer_text(svg, name)))
+  expect drawn.map(shape => shape.place) == expected
+
+  (left, top, width, height) = shapes_in(layer_text(svg, "house"))[0].place
+  expect svg.contains("viewBox=\"{left} {top} {width} {height}\"")
+  for (x, y, breadth, depth) in expected {
+    expect left <= x and x + breadth <= left + width and top <= y and y + depth <= top + height
+  }
 }
