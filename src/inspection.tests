@@ -1,7 +1,7 @@
 // Inspects a framing by where its members lie, and takes nothing that it says of itself on trust.
 import ./design { Design }
 import ./framing { Beam, Framing, Joist }
-import ./geometry { Interval, Rect, Segment }
+import ./geometry { Interval, Point, Rect, Segment }
 
 // Whether there's deck at the middle of the square inch that starts at (x, y).
 pub fn is_decked(design: Design, x: Int, y: Int) -> Bool {
@@ -18,6 +18,12 @@ pub fn is_decked(design: Design, x: Int, y: Int) -> Bool {
         and area.rect.x.from <= x < area.rect.x.to
         and area.rect.y.from <= y < area.rect.y.to
     )
+}
+
+// Every edge of the deck is in line with one of these.
+pub fn landmarks(design: Design) -> List<Point> {
+  corners = design.outline?.corners else return []
+  corners + design.areas.flat_map(area => [area.rect.near_corner(), area.rect.far_corner()])
 }
 
 // The ledger and beams that really cross under this joist.
@@ -44,14 +50,12 @@ pub fn expect_sound(design: Design, framing: Framing) {
 
 // Wherever there's deck, there's a joist on each side, and they're within the spacing.
 pub fn expect_covered(design: Design, framing: Framing) {
-  corners = design.outline?.corners else return
-  landmarks =
-    corners + design.areas.flat_map(area => [area.rect.near_corner(), area.rect.far_corner()])
-  for y in landmarks.flat_map(corner => [corner.y - 1, corner.y]) {
+  corners = landmarks(design)
+  for y in corners.flat_map(corner => [corner.y - 1, corner.y]) {
     lines = framing.joists
       .filter(joist => joist.run.extent.from <= y < joist.run.extent.to)
       .map(joist => joist.x)
-    for x in landmarks.flat_map(corner => [corner.x - 1, corner.x]) + lines {
+    for x in corners.flat_map(corner => [corner.x - 1, corner.x]) + lines {
       if not is_decked(design, x, y) { continue }
       expect lines.last_where(line => line <= x) is some(left)
         and lines.first_where(line => line > x) is some(right)

@@ -195,7 +195,8 @@ fn rim_lines(framing: Framing, longest: Int) -> List<Segment> {
   )
 }
 
-// A ledger's joints go between joists, clear of their hangers.
+// A ledger's joints go between joists, clear of their hangers. Two that are an inch apart have no
+// whole inch between them.
 fn ledger_pieces(ledger: Row, framing: Framing, longest: Int) -> List<Segment> {
   claim every x: Int {
     if ledger.along.has(x) {
@@ -205,7 +206,11 @@ fn ledger_pieces(ledger: Row, framing: Framing, longest: Int) -> List<Segment> {
 
   hung = joists_meeting(ledger, framing)
   var gaps = List<Int>()
-  for i in 1..hung.size { gaps.push((hung[i - 1] + hung[i]) / 2) }
+  for i in 1..hung.size {
+    half = (hung[i] - hung[i - 1]) / 2
+    if half > 0 { gaps.push(hung[i - 1] + half) }
+  }
+
   split(ledger.along, gaps, longest).map(piece => Segment.at_y(0, piece.from, piece.to))
 }
 
