@@ -1,8 +1,9 @@
 import random
+import ./changes { worked_deck }
 import ./faults
 import ./inspection
 import ./plan { Plan }
-import ./samples { Sketch, at, plain_deck, rect, with_area, wooded_deck }
+import ./samples { Sketch, any_deck, at, plain_deck, rect, rectangle, with_area, wooded_deck }
 import ./user { design_after }
 
 // Each beam's distance from the wall, and its two ends.
@@ -170,4 +171,74 @@ test "a beam's load is the most joist that it carries" (sketch: Sketch) {
   design = sketch.design()
   framing = frame(design)
   for beam in framing.beams { expect beam.load == inspection.load_on(framing, beam) }
+}
+
+test "joists are on centers from the left edge and on each edge, and nowhere else" (seed: u32) {
+  design = worked_deck(seed)
+  (joists, corners) = (frame(design).joists, inspection.landmarks(design))
+  depths = Set.of(corners.map(corner => corner.y)).keys()
+  edges =
+    corners.map(corner => corner.x).filter(x => depths.any(y => decked_sides(design, x, y) == 1))
+  (some(left), some(right)) = (edges.min(), edges.max()) else return
+  lines = List
+    .filled_by(right - left + 1, i => left + i)
+    .filter(x => (x - left) % design.materials.spacing.inches == 0 or edges.has(x))
+  for y in depths {
+    crossing = joists.filter(joist => joist.run.extent.from <= y < joist.run.extent.to)
+    expect crossing.map(joist => joist.x) == lines.filter(x => decked_sides(design, x, y) > 0)
+  }
+}
+
+fn decked_sides(design: Design, x: Int, y: Int) -> Int {
+  [x - 1, x].count(side => inspection.is_decked(design, side, y))
+}
+
+fn expect_short_overhangs(run: Run, limits: Limits, stock: Int) {
+  ends = [run.supports[0] - run.extent.from, run.extent.to - run.supports[run.supports.size - 1]]
+  for overhang in ends {
+    expect 4 * overhang <= limits.span and 6 * overhang <= min(run.extent.length(), stock)
+  }
+}
+
+test "the program's own framing has short overhangs, nothing red and no special order" (seed: u32) {
+  var rng = random.new(seed)
+  plan = Plan.new(any_deck(edit rng))
+  (design, chosen) = (plan.design, plan.design.materials)
+  expect inspection.lines_beyond_table(design, plan.framing) == []
+  expect plan.lumber.special_orders.all(member => member.role is :post)
+
+  for beam in plan.framing.beams {
+    limits = design.spans.beam_limits(chosen, beam.load)
+    expect_short_overhangs(beam.run, limits, chosen.longest_stock())
+  }
+
+  // Those in a strip may end on a beam that carries through, which has tests of its own.
+  strips = plan.framing.bays.filter(bay => bay.x.length() <= 48)
+  for joist in plan.framing.joists.filter(joist => not strips.any(bay => bay.x.has(joist.x))) {
+    expect_short_overhangs(joist.run, design.spans.joist_limits(chosen), chosen.longest_stock())
+  }
+}
+
+test "wherever a notch fits between two joists, it only stops the beams that it's in the way of" (
+  seed: u32,
+) {
+  var rng = random.new(seed)
+  (other, depth) = (any_deck(edit rng), rng.between(48, 360))
+  apart = other.materials.spacing.inches
+  design = Design { ..other, outline: rectangle(10 * apart, depth), areas: [] }
+  (joist, near) = (apart * rng.between(2, 7), rng.between(1, depth - 1))
+  (left, far) = (joist + rng.below(apart), near + rng.between(1, 48))
+  right = rng.between(left + 1, joist + apart)
+
+  expected = beam_lines(design).flat_map(((y, from, to)) => {
+    pieces: List<(Int, Int, Int)> = if near < y < far {
+      [(y, from, left), (y, right, to)]
+    } else {
+      [(y, from, to)]
+    }
+
+    pieces
+  })
+
+  expect beam_lines(with_area(design, :notch, rect(left, near, right, far))) == expected
 }

@@ -1,5 +1,5 @@
 import random
-import ./changes { Change, any_change }
+import ./changes { Change, any_change, worked_deck }
 import ./geometry { Interval }
 import ./inspection
 import ./samples { Sketch, any_deck, at, path, plain_deck, rect, with_area }
@@ -194,4 +194,42 @@ test "a placed post stays through any changes to the deck, the table and the lum
   inspection.expect_sound(design, frame(design))
   inspection.expect_covered(design, frame(design))
   if not design.is_by_hand { inspection.expect_unbroken(design, frame(design)) }
+}
+
+test "a post that's dragged in or out takes its whole beam along" (seed: u32, by: i8) {
+  var rng = random.new(seed)
+  design = worked_deck(seed)
+  beam = rng.choice(frame(design).beams) else return
+  (x, y, along) = (beam.run.supports[0], beam.y + by, beam.run.extent)
+  dragged = moved(design, at(x, beam.y), at(x, y))
+  expect (dragged is not none) == (y > 0 and deck_above(design, at(x, y)).has(true))
+
+  rows = beam_rows(dragged else return)
+  for inch in along.from..along.to {
+    if inspection.is_decked(design, inch, y - 1) or inspection.is_decked(design, inch, y) {
+      expect rows.any(row => row.has(at(inch, y)) and row.has(at(inch + 1, y)))
+    }
+  }
+}
+
+test "by hand, a support is added only to give a joist or a beam two" (seed: u32) {
+  design = Design { ..worked_deck(seed), is_by_hand: true }
+  framing = frame(design)
+  for beam in framing.beams {
+    expect beam.run.supports.size == 2 or beam.run.supports.all(x => is_held(design, at(x, beam.y)))
+  }
+
+  for bay in framing.bays {
+    joist = framing.joists.first_where(
+      joist => bay.x.from < joist.x < bay.x.to and joist.run.extent == bay.y
+    ) else continue
+    placed = design.held.filter(beam => beam.row.along.overlaps(bay.x)).map(beam => beam.row.y)
+    expect joist.run.supports.size == 2 or joist.run.supports.all(y => y == 0 or placed.has(y))
+  }
+}
+
+test "going over to hand work moves nothing, whatever was done before" (seed: u32) {
+  design = worked_deck(seed)
+  expect beam_rows(by_hand(design)) == beam_rows(design)
+  expect posts_of(by_hand(design)) == posts_of(design)
 }

@@ -94,3 +94,37 @@ test "left to itself, a run is within the table and can be cut from stock" (
   expect run.overreaches(limits).is_empty()
   expect run.pieces(longest_stock).all(piece => piece.length() <= longest_stock)
 }
+
+test "a support takes the end one's place within a third of a span, unless an inner one is nearer" (
+  length: Length,
+  span: Length,
+  overhang: u8,
+) {
+  free = Request { ..beam(length), limits: Limits { span, overhang }, longest_stock: 1200 }
+  places = free.lay().supports
+  (first, inner, last) = (places[0], places[1..places.size - 1], places[places.size - 1])
+  for at in first + 1..last {
+    supports = Request { ..free, held: [at] }.lay().supports
+    (end, other_end) = if at - first <= last - at { (first, last) } else { (last, first) }
+    distance = (at - end).abs()
+    takes_over = 3 * distance <= span and inner.all(place => distance < (at - place).abs())
+    expect supports.has(other_end) and supports.has(end) != takes_over
+  }
+}
+
+test "wherever supports are held, others are added until every span is within the table" (
+  span: Length,
+  overhang: u8,
+  held: List<Length>,
+  passing: List<Length>,
+  has_ledger: Bool,
+) {
+  supports = Request {
+    ..beam(600, held.map(at => Int(at))),
+    limits: Limits { span, overhang },
+    passing: passing.map(at => Int(at)),
+    has_ledger,
+  }.lay().supports
+
+  for i in 1..supports.size { expect supports[i] - supports[i - 1] <= span }
+}

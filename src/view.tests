@@ -104,6 +104,12 @@ test "posts are added and deleted by hand, and laid afresh" {
   expect user.app.editor.design == deck
 }
 
+test "a new outline lets go of every post, and ends hand work" {
+  placing = each("\t l ", "m")
+  expect design_after(design_after(deck, placing), "o12↓20→\r") == plain_deck(240, 144)
+  expect design_after(deck, "{placing}o→{escape}") == design_after(deck, placing)
+}
+
 test "a tool that can't be used says why" {
   (keys, reason) = each(
     ("4↓4→ ", "There's nothing here"),
