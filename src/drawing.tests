@@ -49,12 +49,15 @@ test "a layer can be shown alone" {
   expect text.contains("■") and not text.contains("│") and not text.contains("━")
 }
 
-fn red_cells(frame: Frame) -> Set<(Int, Int)> {
+const red = Color.numbered(196)
+const purple = Color.numbered(171)
+
+fn cells_in(wanted: Color, frame: Frame) -> Set<(Int, Int)> {
   var cells = Set<(Int, Int)>()
   for row, runs in frame.runs() {
     colors = runs.flat_map(run => List.filled(run.text.char_count(), run.style.color))
     for column, color in colors {
-      if color == beyond_table_color { cells.add((column, row)) }
+      if color == wanted { cells.add((column, row)) }
     }
   }
 
@@ -118,7 +121,7 @@ test "just what's beyond the table is red, whichever layers are shown" (
     }
   }
 
-  expect red_cells(frame) == expected
+  expect cells_in(red, frame) == expected
 }
 
 test "on the screen too, red goes by the row and the column of any table" (
@@ -127,6 +130,33 @@ test "on the screen too, red goes by the row and the column of any table" (
 ) {
   plan = Plan.new(worked_deck(seed))
   (frame, view) = drawn(plan, (70, 24), shown)
-  expect red_cells(frame)
+  expect cells_in(red, frame)
     == cells_under(inspection.lines_beyond_table(plan.design, plan.framing), view)
+}
+
+test "every other fault is purple, whichever layers are shown" (seed: u32, shown: List<Layer>) {
+  plan = Plan.new(worked_deck(seed))
+  (frame, view) = drawn(plan, (70, 24), shown)
+  faulty = cells_under(plan.faults.map(fault => fault.line), view)
+  expect cells_in(purple, frame) == faulty.difference(cells_in(red, frame))
+}
+
+test "each layer shows its members where they lie, and each splice is marked" (seed: u32) {
+  plan = Plan.new(worked_deck(seed))
+  for layer in [Layer.joists, Layer.beams, Layer.posts] {
+    (frame, view) = drawn(plan, (70, 24), [layer])
+    lines = plan.members.filter(member => layer_of(member.role) == layer).map(member => member.line)
+    var inked = Set<(Int, Int)>(), marked = Set<(Int, Int)>()
+    for row, text in frame.text().lines() {
+      for column, glyph in text.char_list() {
+        if glyph != ' ' and not text.contains("HOUSE") { inked.add((column, row)) }
+        if glyph == '◆' { marked.add((column, row)) }
+      }
+    }
+
+    spliced = lines.filter(line => layer is :beams and lines.any(next => next.from == line.to))
+    always_shown = inspection.lines_beyond_table(plan.design, plan.framing)
+    expect inked == cells_under(lines + always_shown, view)
+    expect marked == Set.of(spliced.map(line => view.cell(line.to)))
+  }
 }

@@ -157,3 +157,16 @@ pub fn lines_beyond_table(design: Design, framing: Framing) -> List<Segment> {
 
   lines
 }
+
+// Returns the inches at which the deck touches each side of the stairs: near, far, left and right.
+pub fn contacts(design: Design, flight: Rect) -> List<List<(Int, Int)>> {
+  Rect { x: across, y: out } = flight
+  xs = List.filled_by(across.length(), i => across.from + i)
+  ys = List.filled_by(out.length(), i => out.from + i)
+  [
+    xs.filter(x => is_decked(design, x, out.from - 1)).map(x => (x, out.from)),
+    xs.filter(x => is_decked(design, x, out.to)).map(x => (x, out.to)),
+    ys.filter(y => is_decked(design, across.from - 1, y)).map(y => (across.from, y)),
+    ys.filter(y => is_decked(design, across.to, y)).map(y => (across.to, y)),
+  ]
+}

@@ -1,6 +1,5 @@
 import random
 import ./changes { worked_deck }
-import ./geometry { Rect }
 import ./inspection
 import ./samples { Sketch, any_deck, at, plain_deck, rect, shifted, with_area }
 
@@ -134,19 +133,6 @@ test "a deck has the same members wherever it is along the wall" (sketch: Sketch
     })
 }
 
-// Returns the inches at which the deck touches each side of the stairs: near, far, left and right.
-fn contacts(design: Design, flight: Rect) -> List<List<(Int, Int)>> {
-  Rect { x: across, y: out } = flight
-  xs = List.filled_by(across.length(), i => across.from + i)
-  ys = List.filled_by(out.length(), i => out.from + i)
-  [
-    xs.filter(x => inspection.is_decked(design, x, out.from - 1)).map(x => (x, out.from)),
-    xs.filter(x => inspection.is_decked(design, x, out.to)).map(x => (x, out.to)),
-    ys.filter(y => inspection.is_decked(design, across.from - 1, y)).map(y => (across.from, y)),
-    ys.filter(y => inspection.is_decked(design, across.to, y)).map(y => (across.to, y)),
-  ]
-}
-
 test "a header doubles the longest edge that the stairs touch with no deck opposite" (seed: u32) {
   var rng = random.new(seed), design = any_deck(edit rng)
   design.areas.retain(area => area.kind is not :stairs)
@@ -155,7 +141,7 @@ test "a header doubles the longest edge that the stairs touch with no deck oppos
   flight = rect(x, y, x + 12 * rng.between(1, 10), y + 12 * rng.between(1, 10))
   design = with_area(design, :stairs, flight)
 
-  sides = contacts(design, flight)
+  sides = inspection.contacts(design, flight)
   open = [(0, 1), (1, 0), (2, 3), (3, 2)]
     .filter(((side, opposite)) => not sides[side].is_empty() and sides[opposite].is_empty())
     .map(((side, _)) => sides[side])

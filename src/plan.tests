@@ -1,3 +1,6 @@
+import ./changes { worked_deck }
+import ./faults { Problem }
+import ./inspection
 import ./posts
 import ./samples { Sketch, at, plain_deck, rect, with_area }
 
@@ -44,4 +47,46 @@ test "stairs that miss the deck, and members that no stock covers, are pointed o
 
 test "the program's own framing of any deck is within the table" (sketch: Sketch) {
   expect not Plan.new(sketch.design()).faults.any(fault => fault.is_beyond_table())
+}
+
+fn places_of(problem: Problem, plan: Plan) -> List<Point> {
+  plan.faults.filter(fault => fault.problem == problem).map(fault => fault.line.from)
+}
+
+// The square inches of ground that a post stands on.
+fn footprint(post: Point, width: Int) -> List<Point> {
+  List.filled_by(width * width, i => post.plus(at(i % width - width / 2, i / width - width / 2)))
+}
+
+test "a post is pointed out just if it shares ground with a drain or an earlier post" (seed: u32) {
+  plan = Plan.new(worked_deck(seed))
+  drains = plan.design.rects_of(:drain)
+  var on_drains = List<Point>(), colliding = List<Point>(), taken = Set<Point>()
+  for post in plan.framing.posts() {
+    ground = footprint(post, plan.design.materials.post.width)
+    if drains.any(drain => ground.any(inch => drain.has(inch) and drain.has(inch.plus(at(1, 1))))) {
+      on_drains.push(post)
+    }
+
+    if ground.any(inch => taken.has(inch)) { colliding.push(post) }
+    taken.extend(ground)
+  }
+
+  expect places_of(:post_on_drain, plan) == on_drains
+  expect places_of(:posts_collide, plan) == colliding
+}
+
+test "all stairs that miss the deck are pointed out, and all members that no stock covers" (
+  seed: u32,
+) {
+  plan = Plan.new(worked_deck(seed))
+  adrift = plan.design.rects_of(:stairs)
+    .filter(flight => inspection.contacts(plan.design, flight).all(side => side.is_empty()))
+  expect places_of(:stairs_adrift, plan) == adrift.map(flight => flight.near_corner())
+
+  for member in plan.members {
+    is_too_long = plan.design.materials.stock.all(length => length < member.length)
+    expect plan.faults.has(Fault { line: member.line, problem: :longer_than_stock(member) })
+      == is_too_long
+  }
 }

@@ -1,3 +1,4 @@
+import ./changes { worked_deck }
 import ./posts
 import ./samples { Sketch, plain_deck }
 
@@ -29,4 +30,45 @@ test "each member's mark is printed once, even if no stock is long enough" (sket
   var words = Map<Text, Int>()
   for word in lines(plan).join(" ").words() { words.increment(word) }
   for member in plan.members { expect words.get(member.mark()) == 1 }
+}
+
+// Returns the words on each line under a heading.
+fn rows_under(heading: Str, printed: [Text]) -> List<List<Text>> {
+  start = printed.find_where(line => line == heading) else return []
+  rest = printed[start + 1..]
+  rest[..rest.find_where(line => line.is_empty()) else rest.size].map(
+    line => line.replace(",", "").words().map(word => "{word}")
+  )
+}
+
+fn length_in(word: Str) -> Int { inches.parse(word) else panic("it isn't a length") }
+
+test "going by the printed list alone, every member can be sawn from what's bought" (seed: u32) {
+  plan = Plan.new(worked_deck(seed))
+  printed = lines(plan)
+
+  var bought = List<(Text, Int)>()
+  for row in rows_under("BUY", printed) {
+    [count, size, _, length] = row else panic("it isn't a purchase")
+    expect plan.design.materials.stock.has(length_in(length))
+    bought.grow_by(count.to_int() else panic("it isn't a count"), (size, length_in(length)))
+  }
+
+  var sawn = List<(Text, Int)>(), pieces = List<(Text, Text, Int)>()
+  for row in rows_under("CUT", printed) {
+    (size, length) = (row[0], length_in(row[2]))
+    cuts = row[3..].chunks(2).map(cut => ("{cut[0]}", "{size}", length_in(cut[1])))
+    expect 8 * cuts.sum(cut => cut.2) + cuts.size - 1 <= 8 * length
+    sawn.push((size, length))
+    pieces.append(cuts)
+  }
+
+  for row in rows_under("SPECIAL ORDER", printed) {
+    [size, _, length, mark] = row else panic("it isn't a special order")
+    pieces.push((mark, size, length_in(length)))
+  }
+
+  drawn = plan.members.map(member => (member.mark(), "{member.section.label}", member.length))
+  expect sawn.sorted() == bought.sorted()
+  expect pieces.sorted() == drawn.sorted()
 }

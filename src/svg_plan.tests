@@ -42,6 +42,7 @@ type Place = (Int, Int, Int, Int)
 data Shape { place: Place, fill: Text }
 
 const red = "#e00000"
+const purple = "#a020c0"
 
 fn attribute(tag: Str, name: Str) -> Text {
   rest = tag.cut_text(" {name}='").1 else panic("there's no such attribute")
@@ -99,6 +100,15 @@ test "on any deck, just what's beyond the table is red, and nothing covers it" (
   painted = shapes.filter(shape => shape.fill == red)
   expect painted.map(shape => shape.place).sorted() == expected.sorted()
   expect shapes.last_items(painted.size) == painted
+}
+
+test "every other fault is purple, on a layer apart from the members" (seed: u32) {
+  plan = Plan.new(worked_deck(seed))
+  expected = plan.faults
+    .filter(fault => not fault.is_beyond_table())
+    .map(fault => along(fault.line, if fault.line.from.y == fault.line.to.y { 12 } else { 6 }))
+  painted = shapes_in(layer_text(draw(plan), "faults")).filter(shape => shape.fill == purple)
+  expect painted.map(shape => shape.place) == expected
 }
 
 test "each member is drawn to scale where it lies, and inside the page" (seed: u32) {

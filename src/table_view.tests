@@ -1,10 +1,15 @@
+import ./design { Design }
 import ./materials { Materials }
 import ./run { Limits }
 import ./samples { plain_deck }
-import ./user { design_after, escape, screen_after }
+import ./user { User, design_after, escape, screen_after }
 
 const deck = plain_deck(192, 144)
 const to_posts = "t" + "↓".repeat(10)
+
+const row_titles: List<Text> = [
+  "2x6", "2x8", "2x10", "2x12", "2-2x8", "2-2x10", "2-2x12", "3-2x8", "3-2x10", "3-2x12",
+]
 
 test "the whole table fits on 80 by 24" {
   screen = screen_after(deck, "t")
@@ -37,4 +42,37 @@ test "a figure that's out of range is refused" {
 test "the plan says that it's on sample figures until both rows in use are the user's" {
   expect screen_after(deck, "t↓→12\r{escape}").contains("Sample spans")
   expect not screen_after(deck, "t↓→12↓↓↓↓8\r{escape}").contains("Sample spans")
+}
+
+test "each figure goes into its own place in the table, and is shown there" {
+  for row in 0..10 {
+    columns = if row < 4 { 3 } else { 9 }
+    for column in 0..=columns {
+      var spans = copy deck.spans
+      match (row < 4, column < columns) {
+        (true, true) => spans.joists[row].spans[column] = 307
+        (true, false) => spans.joists[row].overhang = 307
+        (false, true) => spans.beams[row - 4].spans[column] = 307
+        (false, false) => spans.beams[row - 4].overhang = 307
+      }
+
+      var user = User.new(Design {})
+      screen = user.press("t{"↓".repeat(row)}{"→".repeat(column)}25'7\r")
+      expect user.app.editor.design == Design { spans }
+      expect screen.lines().filter(line => line.contains("25'7")) is [line]
+        and line.words().first() == row_titles[row]
+        and line.words().get(column + 1) == `25'7"`
+    }
+  }
+}
+
+test "the columns are headed by the spacings and the loads that they're used for" {
+  headings = screen_after(deck, "t").lines().filter(line => line.contains("overhang"))
+  expect headings.map(line => line.words().list().join(" "))
+    == [`12" 16" 24" overhang`, "6' 8' 10' 12' 14' 16' 18' 24' more overhang"]
+}
+
+test "a figure at the very end of its range is taken" {
+  keys = each("t2\r", "t200\r", "t→→→0\r", "t→→→200\r", "{to_posts}→→1\"\r", "{to_posts}→→24\r")
+  expect design_after(deck, keys) != deck
 }
