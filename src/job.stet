@@ -33,9 +33,16 @@ pub fn encode(design: Design) -> Text { json.pretty(json.encode(design)) + "\n" 
 
 pub fn Job.holds(self, design: Design) -> Bool { design == @saved and not @has_failed_save }
 
+// `holds` goes by what was last saved, but something may have replaced or deleted the file since.
+fn Job.is_intact(self, folder: Path) -> Bool {
+  if not @exists() { return true }
+  found = io.read(deck_file(folder)) catch io.Error { reason: :missing, .. } { return false }
+  @own_contents.has(found)
+}
+
 // Fails with `changed`, and leaves the file alone, if someone else has written it.
 pub fn Job.save(edit self, folder: Path, design: Design) {
-  if @holds(design) { return }
+  if @holds(design) and @is_intact(folder) { return }
   contents = encode(design).into_bytes()
   @own_contents.push_unique(contents)
   @has_failed_save = true

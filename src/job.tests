@@ -61,3 +61,43 @@ test "a failing disk leaves the old deck or the new one, and the next save works
   job.save("smith", small)
   expect read_design("smith") == small
 }
+
+type Window = first | second
+type Event = open(Window) | save(Window, depth: u8) | damage | delete
+
+test "a copy saves unless the file holds something that it hasn't seen" (events: List<Event>) {
+  var jobs = [Job.open("smith"), Job.open("smith")], is_behind = [false, false]
+  for step, event in events.first_items(12) {
+    before = copy Fs.files.get("smith/deck.json")
+    match event {
+      :open(who) => {
+        jobs[Int(who)] = Job.open("smith") catch json.Error(_) {
+          expect before is some(bytes) and bytes == "shopping list"
+          continue
+        }
+
+        is_behind[Int(who)] = false
+      }
+      :save(who, depth) => {
+        design = plain_deck(96 + step, Int(depth) + 1)
+        if is_behind[Int(who)] {
+          expect jobs[Int(who)].save("smith", design) fails io.Error { reason: :changed, .. }
+          expect Fs.files.get("smith/deck.json") == before
+        } else {
+          jobs[Int(who)].save("smith", design)
+          expect read_design("smith") == design
+          is_behind = [who is :second, who is :first]
+        }
+      }
+      :damage => {
+        io.make_folders("smith")
+        io.save("smith/deck.json", "shopping list")
+        is_behind = [true, true]
+      }
+      :delete => {
+        io.remove("smith/deck.json")
+        is_behind = [false, false]
+      }
+    }
+  }
+}

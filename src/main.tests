@@ -1,6 +1,7 @@
 // These tests run the real main on a fake terminal. Time is simulated, so waiting takes no time.
 import sockets { FakeSignals }
 import system { FakeDisk, FakeEnv, FakeLog, FakeStdin, FakeStdout }
+import tasks
 import unix { FakeTerminal }
 import ./samples { plain_deck }
 import ./user { terminal_codes }
@@ -89,4 +90,50 @@ test "a table can be taken from another job"
 test "it says so if there's no terminal" {
   Terminal.attached = false
   expect main() == 1 and has_logged("can't use the terminal")
+}
+
+// Runs main, while something else changes the job's folder two seconds in.
+fn exit_code_despite<E>(meddle: concurrent fn() fails E) -> u8 {
+  tasks.all(
+    () => main(),
+    () => {
+      _ = tasks.sleep(2s)
+      meddle() catch _ { panic("the test couldn't change the folder") }
+    },
+  ).0
+}
+
+test "if something replaces a deck that was saved, quitting says so and prints the deck" {
+  run_as_written()
+  theirs = job.encode(plain_deck(96, 96))
+  Stdin.after(1s, draw_deck)
+  Stdin.after(3s, each("q", "eq"))
+  expect exit_code_despite(() => io.save("smith/deck.json", theirs)) == 1
+  expect has_logged("can't save") and Stdout.out.contains(job.encode(deck))
+  expect io.read_text("smith/deck.json") == theirs and not io.exists("smith/plan.svg")
+}
+
+test "if something deletes a deck that was saved, quitting saves it again" {
+  run_as_written()
+  Stdin.after(1s, draw_deck)
+  Stdin.after(3s, "q")
+  expect exit_code_despite(() => io.remove_tree("smith")) == 0
+  expect job.read_design("smith") == deck
+}
+
+test "the deck is saved even if the terminal can't be put back" {
+  run_as_written()
+  Terminal.set_input_mode.answer_next(:done(:normal))
+  Terminal.set_input_mode.answer_next(:failed(:other))
+  Stdin.after(1s, "{draw_deck}q")
+  expect main() == 0 and job.read_design("smith") == deck
+}
+
+test "a copy that only looked doesn't write its old plan over a newer one" {
+  run_as_written()
+  Fs.files["smith/deck.json"] = job.encode(deck).into_bytes()
+  Fs.files["smith/lumber.txt"] = copy "the newer list".bytes
+  Stdin.after(3s, "q")
+  expect exit_code_despite(() => io.save("smith/deck.json", job.encode(plain_deck(96, 96)))) == 1
+  expect io.read_text("smith/lumber.txt") == "the newer list"
 }
