@@ -62,6 +62,8 @@ fn autosave(folder: Path, edit state: State) {
 
 // The deck is saved first, so that the papers in a folder are never for someone else's deck.
 fn export_if_asked(folder: Path, edit state: State) {
+  claim before job.export(_, _) { Job.save returned _ }
+
   if not replace(edit state.app.wants_export, false) { return }
   state.app.notice = "Wrote plan.svg and lumber.txt in the job's folder."
   {
@@ -90,6 +92,13 @@ fn run_on_screen(folder: Path, edit state: State) -> ui.Ending {
 }
 
 fn close(folder: Path, edit state: State) {
+  claim before job.export(_, _) { Job.save returned _ }
+
+  // The deck is saved, or else it's printed and quitting is a failure.
+  claim Job.save returned _ or (fails and Console.print called)
+  claim before Job.save(_, _, design) { design == (old state).app.editor.design }
+  claim before Console.print(text) { text == job.encode((old state).app.editor.design) }
+
   state.job.save(folder, state.app.editor.design) catch e {
     Console.print(job.encode(state.app.editor.design))
     fail Failure { message: "can't save deck.json, so it's printed above: {e}" }
@@ -102,6 +111,9 @@ fn close(folder: Path, edit state: State) {
 }
 
 fn run(options: Options) -> u8 {
+  // However the user leaves the screen, the job is closed.
+  claim after run_on_screen(_, _) returned _ { close called }
+
   folder = options.job.path()
   var state = open(options)
   if options.export and not state.job.exists() {
