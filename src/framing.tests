@@ -231,7 +231,9 @@ test "wherever a notch fits between two joists, it only stops the beams that it'
   right = rng.between(left + 1, joist + apart)
 
   expected = beam_lines(design).flat_map(((y, from, to)) => {
-    pieces: List<(Int, Int, Int)> = if near < y < far {
+    // A notch that reaches the deck's far edge leaves no deck for a beam on that edge to be under.
+    is_in_the_way = near < y and (y < far or far == depth)
+    pieces: List<(Int, Int, Int)> = if is_in_the_way {
       [(y, from, left), (y, right, to)]
     } else {
       [(y, from, to)]
