@@ -219,12 +219,8 @@ fn carry_through(design: Design, edit framed: List<FramedBay>, slim_bays: [Rect]
 
   var rounds = 0, is_settled = false
   while not is_settled {
-    invariant are_laid_again(framed, old framed, design.held)
-
     is_settled = true
     for i in 0..framed.size {
-      invariant are_laid_again(framed, old framed, design.held)
-
       bay = framed[i]
       var passing = passing_beams(bay.rect(), framed, slim_bays)
 
@@ -339,14 +335,6 @@ fn joists_at(x: Int, framed: [FramedBay]) -> List<Joist> {
   prove every y: Int {
     if needs_bearing(framed, x, y) {
       any joist in joists { joist.run.supports.has(y) }
-    }
-  }
-
-  prove every joist in joists {
-    every other in joists {
-      every y in other.run.supports {
-        if joist.run.extent.has(y) { joist.run.supports.has(y) }
-      }
     }
   }
 

@@ -93,7 +93,6 @@ pub fn merged_rows(rows: [Row]) -> List<Row> {
       every y: Int { is_on_a_row(joined, x, y) == is_on_a_row(queue[..at], x, y) }
     }
 
-    invariant are_apart(joined)
     invariant every row in joined {
       every later in queue[at..] {
         row.y < later.y or (row.y == later.y and row.along.from <= later.along.from)

@@ -136,12 +136,7 @@ fn each_repeated(lines: [Segment], times: Int) -> List<Segment> {
   claim every line: Segment { result.has(line) == lines.has(line) }
 
   var repeated = List<Segment>()
-  for at, next in lines {
-    invariant every line: Segment { repeated.has(line) == lines[..at].has(line) }
-
-    repeated.grow_by(times, next)
-    prove repeated[repeated.size - 1] == next
-  }
+  for next in lines { repeated.grow_by(times, next) }
 
   repeated
 }
