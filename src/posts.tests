@@ -188,6 +188,8 @@ test "a placed post stays through any changes to the deck, the table and the lum
     placed = still_placed(placed, change, design, changed)
     standing = posts_of(changed)
     expect placed.filter(post => not standing.has(post)) == []
+    if change is :drag(from, to) { expect is_held(changed, from) == (from == to) }
+    if change is :release(post) { expect not is_held(changed, post) }
     design = changed
   }
 

@@ -134,3 +134,16 @@ test "each member is drawn to scale where it lies, and inside the page" (seed: u
     expect left <= x and x + breadth <= left + width and top <= y and y + depth <= top + height
   }
 }
+
+test "each post of any deck says where to dig it" (seed: u32) {
+  plan = Plan.new(worked_deck(seed))
+  left = plan.framing.joists.first()?.x else return
+  text = layer_text(draw(plan), "dimensions").replace("&#39;", "'").replace("&quot;", `"`)
+  expect text.count(", ") == plan.framing.posts().size
+  for post in plan.framing.posts() {
+    measures = ">{inches.show(post.x - left)}, {inches.show(post.y)}<"
+    (before, some(_)) = text.cut_text(measures) else panic("a post has no measures")
+    tag = before.cut_last('<').1 else panic("it's in a tag")
+    expect (number(tag, "x"), number(tag, "y")) == (4 * post.x, 4 * post.y + 35)
+  }
+}

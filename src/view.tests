@@ -1,3 +1,4 @@
+import ./changes { worked_deck }
 import ./design { AreaKind, Design }
 import ./inspection
 import ./samples { at, path, plain_deck, rect, with_area }
@@ -85,6 +86,14 @@ test "an overhang shows as soon as a drag makes it, and Esc puts the post back" 
   screen = user.press("\t →→")
   expect screen.contains(`beam overhang 2' > 1'6"`) and screen.contains("╍■")
   expect user.press(escape).contains("Within the table") and user.app.editor.design == deck
+}
+
+test "the screen says that a deck is within the table just when it is" (seed: u32) {
+  var user = User.new(worked_deck(seed))
+  screen = user.look().text()
+  beyond = inspection.lines_beyond_table(user.app.editor.design, user.app.editor.plan.framing)
+  expect screen.contains("Within the table")
+    == (beyond.is_empty() and not user.app.editor.design.bays().is_empty())
 }
 
 test "a post that's picked up and put down isn't held" {
