@@ -34,6 +34,8 @@ pub type Plan {
   }
 
 pub fn Plan.new(take design: Design) -> Plan {
+  claim result.design == old design and result.framing == framing.frame(old design)
+
   framed = framing.frame(design)
   pieces = members.list(design, framed)
   list = lumber.take_off(pieces, design.materials.stock)
