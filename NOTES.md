@@ -16,7 +16,7 @@
 - Lengths are whole inches. The site reaches 200 feet each way along the wall and out from it, a span in the table is at least 2 feet, and stock and posts are at most 24 feet.
 - The house wall is straight, and every edge of the deck is parallel or square to it.
 - Members are measured on their center lines, with nothing taken off for the thickness of what they meet. All posts have the one length that the user enters.
-- Joists run out from the wall, on centers from the deck's left edge, with one more on each edge that runs their way. The ledger counts as a support, and a rim doesn't.
+- Joists run out from the wall, on centers from the deck's left edge, with one more on each edge that runs their way, which goes on through all the deck that's in line with it. The ledger counts as a support, and a rim doesn't.
 - A deck has one size of joist, which its ledger, rims and headers share, one of beam and one of post.
 - A beam's column in the table goes by the most joist that it carries anywhere: the span or overhang on each side, added up, and rounded up to a column.
 - The program's own overhangs are at most a quarter of the allowed span. They're also at most a sixth of the member or of the longest stock, except past a beam that carries through a strip. Short stock brings supports closer, so that there's one to splice on.
@@ -30,8 +30,8 @@
 - A post or a beam that's placed within a third of a span of the end one takes that one's place, even if the overhang turns red, unless it's nearer to an inner one's place. A beam that's only passing through, within a foot of the end one, isn't an inner one.
 - By hand (`m`), supports are added only to give a joist or a beam two, so spans can turn red too. A new outline lets go of every post, and ends hand work.
 - Posts don't avoid drains by themselves. A post on a drain, posts that overlap, stairs that miss the deck and a member that's longer than any stock are shown in purple. That member is listed as a special order.
-- Faults show whichever layers are hidden.
-- Each ply of a beam is a member, and all plies are spliced over the same post. A rim is jointed at a joist, and a ledger between two.
+- Faults show whichever layers are hidden, and red covers purple.
+- Each ply of a beam is a member, and all plies are spliced over the same post. A rim is jointed at a joist, and a ledger between two that are at least 2 inches apart.
 - A saw cut between two pieces takes 1/8 inch, so two 4 foot pieces need a 10 foot board. Decking, railings, footings and hardware aren't listed.
 - A deck.json that's damaged, or that something else has changed, is never overwritten. If a deck can't be saved, the screen says so, and it's printed on quitting.
 - Exporting and quitting look at deck.json again, even if nothing was drawn. If it's gone, it's saved again. If something else has changed it, that's a deck that can't be saved, and plan.svg and lumber.txt are left alone.

@@ -38,18 +38,30 @@ The deck is saved in smith/deck.json as you go. Quitting, or `e`, writes smith/p
 
 ## What's proved
 
-- Every joist rests on at least two supports, and each of them is a ledger or a beam that crosses under it. Every beam stands on at least two posts.
-- A beam is divided into pieces only over its posts, and a joist only over its supports. The pieces make up its whole length, and each has two supports.
-- Given a joist's or a beam's limits, every span and overhang beyond them is found, and none within them is.
-- The boards and special orders hold each member of the plan exactly once, and nothing else. Each board is a length that you stock, of its pieces' size, and long enough for them and the saw cuts. The counts to buy match the boards.
+The screen and both files are made from one list of members, one of faults and one of boards. For any deck and any table, these hold of those lists:
+
+- Each piece of joist has a piece of ledger or beam under it in at least two places, and each piece of beam stands on at least two posts.
+- Wherever one piece of beam ends and another starts, there's a post.
+- The faults that are to be red are just the spans and overhangs that are beyond your table. A joist goes by its size and spacing, and a beam by its size and the column for the most joist that it carries. Every ledger and beam that crosses under a joist counts as its support.
+- No post that was framed is missing from the members, and no inch of a joist, a ledger or a beam. Each member is of the size that you chose, and is as long as its line on the plan, or for a post as long as you said. No two of a kind have the same number.
+- The boards and special orders hold each member exactly once, and nothing else. Each board is a length that you stock, of its pieces' size, and long enough for them and the saw cuts. The counts to buy match the boards.
+
+Two more rules are proved in part:
+
+- A post that you drag or add is recorded where you put it. A recorded post stands there whenever there's a beam over it, and a recorded beam crosses each rectangle of deck that it enters, unless that lies between two joists. That the record lasts through your later changes is only tested.
+- When you leave the screen, the program tries to save the deck. If that fails, it prints the deck and doesn't write the plan or the list. Saving itself is only tested.
 
 ## What's only tested
 
-- Reading the right limits from your table, and painting what was found in red.
-- Turning those pieces into marked members, and then drawing and printing each one once.
+Most of these are tried on generated decks: anywhere along the wall, with any table and stock, and after posts have been dragged or placed by hand.
+
+- Drawing and printing the three lists: each member once and in its place, the red and the purple, on the screen and in plan.svg, and the figures in lumber.txt.
 - That joists cover the whole deck at your spacing, and keep out of notches.
+- That no joist or post is made twice, and a beam has its number of plies. Where ledgers, rims and stair headers go, and the joints of ledgers and rims.
 - That a beam carries on through a strip of deck up to 4 feet wide, and that the strip gets an end beam of its own only where its joists need one.
-- That the program's own framing is within the table, and that a post stays where you put it.
-- The keys, the mouse, undo and saving, including a failing disk and two copies on one job.
+- That the program's own framing is within the table, has short overhangs and can be cut from stock, and how it makes way for a post that you place.
+- Finding the purple faults.
+- That each figure that you type goes into its own place in the table.
+- The keys, the mouse, undo and saving, including a failing disk, two copies on one job, and a deck.json that's replaced or deleted while you work.
 
 An outline, and everything in a saved file, is checked as it comes in. The lumber list is thrifty, but it may not be the cheapest possible.
