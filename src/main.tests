@@ -137,3 +137,16 @@ test "a copy that only looked doesn't write its old plan over a newer one" {
   expect exit_code_despite(() => io.save("smith/deck.json", job.encode(plain_deck(96, 96)))) == 1
   expect io.read_text("smith/lumber.txt") == "the newer list"
 }
+
+test "a copy that opened a blank job doesn't write a blank plan over a later deck's" {
+  run_as_written()
+  Stdin.after(3s, each("eq", "q"))
+  code = exit_code_despite(() => {
+    io.make_folders("smith")
+    io.save("smith/deck.json", job.encode(deck))
+    io.save("smith/lumber.txt", "the other copy's list")
+  })
+
+  expect io.read_text("smith/lumber.txt") == "the other copy's list"
+  expect code == 1 and has_logged("can't save") and job.read_design("smith") == deck
+}
