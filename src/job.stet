@@ -42,6 +42,9 @@ fn Job.is_intact(self, folder: Path) -> Bool {
 
 // Fails with `changed`, and leaves the file alone, if someone else has written it.
 pub fn Job.save(edit self, folder: Path, design: Design) {
+  // It never succeeds from memory alone.
+  claim if succeeds { io.read called or io.update returned _ }
+
   if @holds(design) and @is_intact(folder) { return }
   contents = encode(design).into_bytes()
   @own_contents.push_unique(contents)

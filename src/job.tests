@@ -63,10 +63,10 @@ test "a failing disk leaves the old deck or the new one, and the next save works
 }
 
 type Window = first | second
-type Event = open(Window) | save(Window, depth: u8) | damage | delete
+type Event = open(Window) | save(Window, depth: u8) | save_unchanged(Window) | damage | delete
 
 test "a copy saves unless the file holds something that it hasn't seen" (events: List<Event>) {
-  var jobs = [Job.open("smith"), Job.open("smith")], is_behind = [false, false]
+  var jobs = [Job.open("smith"), Job.open("smith")], seen = [Design {}, Design {}]
   for step, event in events.first_items(12) {
     before = copy Fs.files.get("smith/deck.json")
     match event {
@@ -76,28 +76,25 @@ test "a copy saves unless the file holds something that it hasn't seen" (events:
           continue
         }
 
-        is_behind[Int(who)] = false
+        seen[Int(who)] = if before is none { Design {} } else { read_design("smith") }
       }
-      :save(who, depth) => {
-        design = plain_deck(96 + step, Int(depth) + 1)
-        if is_behind[Int(who)] {
+      :save(who, _) | :save_unchanged(who) => {
+        var design = copy seen[Int(who)]
+        if event is :save(_, depth) { design = plain_deck(96 + step, Int(depth) + 1) }
+        if before is some(bytes) and bytes != encode(seen[Int(who)]) {
           expect jobs[Int(who)].save("smith", design) fails io.Error { reason: :changed, .. }
           expect Fs.files.get("smith/deck.json") == before
         } else {
           jobs[Int(who)].save("smith", design)
-          expect read_design("smith") == design
-          is_behind = [who is :second, who is :first]
+          expect Job.open("smith").design() == design
+          seen[Int(who)] = design
         }
       }
       :damage => {
         io.make_folders("smith")
         io.save("smith/deck.json", "shopping list")
-        is_behind = [true, true]
       }
-      :delete => {
-        io.remove("smith/deck.json")
-        is_behind = [false, false]
-      }
+      :delete => io.remove("smith/deck.json")
     }
   }
 }
