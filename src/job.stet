@@ -33,10 +33,13 @@ pub fn encode(design: Design) -> Text { json.pretty(json.encode(design)) + "\n" 
 
 pub fn Job.holds(self, design: Design) -> Bool { design == @saved and not @has_failed_save }
 
-// `holds` goes by what was last saved, but something may have replaced or deleted the file since.
+// `holds` goes by what was last saved, but something may have made, replaced or deleted the file
+// since.
 fn Job.is_intact(self, folder: Path) -> Bool {
-  if not @exists() { return true }
-  found = io.read(deck_file(folder)) catch io.Error { reason: :missing, .. } { return false }
+  found = io.read(deck_file(folder)) catch io.Error { reason: :missing, .. } {
+    return not @exists()
+  }
+
   @own_contents.has(found)
 }
 
