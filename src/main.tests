@@ -150,3 +150,9 @@ test "a copy that opened a blank job doesn't write a blank plan over a later dec
   expect io.read_text("smith/lumber.txt") == "the other copy's list"
   expect code == 1 and has_logged("can't save") and job.read_design("smith") == deck
 }
+
+test "Ctrl-C says so if it drops an outline that wasn't finished" {
+  run_as_written()
+  Stdin.after(1s, terminal_codes("o12↓16→\x03"))
+  expect main() == 130 and has_logged("wasn't finished") and not io.exists("smith")
+}

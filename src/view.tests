@@ -153,3 +153,10 @@ test "whatever is typed, the plan is sound, and undo leads back to the start" (c
 
   expect user.app.editor.design == deck and user.app.editor.plan.design == deck
 }
+
+test "an outline that's framed on the screen but not finished isn't dropped or left out" {
+  var user = User.new(blank)
+  screen = user.press("d↓→\ru↑←o12↓16→{each("q", "e", "r")}")
+  expect not user.session.has_quit() and not user.app.wants_export
+  expect screen.contains("Finish this first") and screen.contains("┿")
+}
