@@ -99,6 +99,9 @@ fn close(folder: Path, edit state: State) {
   claim before Job.save(_, _, design) { design == (old state).app.editor.design }
   claim before Console.print(text) { text == job.encode((old state).app.editor.design) }
 
+  // A change that's still under way isn't part of that deck, so the user is told.
+  claim if (old state).app.editor.tool is not :idle { Log.line called }
+
   state.job.save(folder, state.app.editor.design) catch e {
     Console.print(job.encode(state.app.editor.design))
     fail Failure { message: "can't save deck.json, so it's printed above: {e}" }

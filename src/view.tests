@@ -1,3 +1,4 @@
+import random
 import ./changes { worked_deck }
 import ./design { AreaKind, Design }
 import ./inspection
@@ -159,4 +160,33 @@ test "an outline that's framed on the screen but not finished isn't dropped or l
   screen = user.press("d↓→\ru↑←o12↓16→{each("q", "e", "r")}")
   expect not user.session.has_quit() and not user.app.wants_export
   expect screen.contains("Finish this first") and screen.contains("┿")
+}
+
+// Every key but Esc and u, which are for giving up a change.
+fn other_keys() -> List<Text> {
+  typed = List.filled_by(95, i => "{Char(u8(32 + i))}").filter(key => key != "u")
+  typed + ["↑", "↓", "←", "→", "\r", "\t", "\x7f", "\x1b[3~", "\x1b[Z"]
+}
+
+test "a change that's under way is kept or goes on, and nothing is written without it" (seed: u32) {
+  var rng = random.new(seed), start = User.new(deck)
+  leaves_a_redo = "mu"
+  _ = start.press(leaves_a_redo + ["o", "n", "s", "d", "\t ", "3↓ "][rng.below(6)])
+  for _ in 0..rng.below(6) {
+    _ = start.press(["↓", "→", "3↓", "3→", "←", "k"][rng.below(6)])
+  }
+
+  if start.app.editor.tool is :idle { return }
+
+  for key in other_keys() {
+    var user = User.new(deck)
+    user.app = start.app
+    _ = user.press(key)
+    is_kept = user.app.editor.tool is :idle
+    if is_kept {
+      expect user.app.editor.design == start.app.editor.plan.design
+    }
+
+    expect is_kept or not (user.session.has_quit() or user.app.wants_export)
+  }
 }
