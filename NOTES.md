@@ -33,5 +33,6 @@
 - Faults show whichever layers are hidden, and red covers purple.
 - Each ply of a beam is a member, and all plies are spliced over the same post. A rim is jointed at a joist, and a ledger between two that are at least 2 inches apart.
 - A saw cut between two pieces takes 1/8 inch, so two 4 foot pieces need a 10 foot board. Decking, railings, footings and hardware aren't listed.
+- An outline, an area or a drag isn't saved until it's finished. Until then, quitting, exporting, redo and the other screens are refused. Esc or undo gives it up, and Ctrl-C or a signal drops it and says so.
 - A deck.json that's damaged, or that something else has changed, is never overwritten. If a deck can't be saved, the screen says so, and it's printed on quitting.
 - Exporting and quitting look at deck.json again, even if nothing was drawn. If it's gone, it's saved again. If something else has changed it, that's a deck that can't be saved, and plan.svg and lumber.txt are left alone.

@@ -32,7 +32,7 @@ pub fn App.reach(self) -> Int { max(2 * @viewport.scale, inches.foot / 2) }
 
 // A screen's key also leads back from it.
 pub fn App.switch_to(edit self, screen: Screen) {
-  if @editor.tool is not :idle { fail Refusal { reason: "Finish this first, or press Esc." } }
+  @editor.check_idle()
   @screen = if @screen == screen { :plan } else { screen }
 }
 

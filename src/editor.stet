@@ -129,6 +129,14 @@ pub fn Editor.finish(edit self) {
   @commit(copy @plan.design)
 }
 
+// A change that's under way looks finished on the screen, but isn't in the design yet. So anything
+// that would drop it, or go on without it, calls this first.
+pub fn Editor.check_idle(self) {
+  if @tool is not :idle {
+    fail Refusal { reason: "Finish this first with Enter, or press Esc." }
+  }
+}
+
 pub fn Editor.cancel(edit self) { @settle_on(@design) }
 
 pub fn Editor.commit(edit self, design: Design) {
@@ -148,6 +156,7 @@ pub fn Editor.undo(edit self) {
 }
 
 pub fn Editor.redo(edit self) {
+  @check_idle()
   later = @undone.pop() else fail Refusal { reason: "There's nothing to redo." }
   @past.push(Frozen.of(@design))
   @settle_on(later.value)

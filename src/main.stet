@@ -102,6 +102,10 @@ fn close(folder: Path, edit state: State) {
   // A change that's still under way isn't part of that deck, so the user is told.
   claim if (old state).app.editor.tool is not :idle { Log.line called }
 
+  if state.app.editor.tool is not :idle {
+    Log.line("deckframer: the last change wasn't finished, so it isn't saved")
+  }
+
   state.job.save(folder, state.app.editor.design) catch e {
     Console.print(job.encode(state.app.editor.design))
     fail Failure { message: "can't save deck.json, so it's printed above: {e}" }

@@ -68,10 +68,16 @@ fn command(edit app: App, key: Key, has_shift: Bool) {
     :char('c') => app.switch_to(:lumber_list)
     :char('?') => app.switch_to(:help)
     :escape if app.screen is not :plan => app.screen = :plan
-    :char('e') => app.wants_export = true
+    :char('e') => {
+      app.editor.check_idle()
+      app.wants_export = true
+    }
     :char('u') => app.editor.undo()
     :char('r') => app.editor.redo()
-    :char('q') => ui.quit()
+    :char('q') => {
+      app.editor.check_idle()
+      ui.quit()
+    }
     else => match app.screen {
       :plan => plan_keys.press(edit app, key, has_shift)
       :span_table => table_view.press(edit app, key)
