@@ -61,6 +61,34 @@ test "a post that slides along a beam through a strip moves no beam" {
   }
 }
 
+fn after_drag(design: Design, from: Point, to: Point) -> Design {
+  moved(design, from, to) else panic("it was refused")
+}
+
+test "a post that slides doesn't put back the far part of a beam that was dragged across a notch" {
+  notched = with_area(plain_deck(216, 132), :notch, rect(168, 96, 204, 120))
+  design = after_drag(notched, at(75, 121), at(75, 109))
+  expect beam_rows(after_drag(design, at(171, 88), at(172, 88))) == beam_rows(design)
+}
+
+test "by hand, a part of a beam that has no placed post stays when another post is worked on" {
+  two_posts = released(by_hand(after_drag(deck, at(96, 132), at(96, 120))), at(183, 120))
+  design = with_area(two_posts, :notch, rect(108, 108, 132, 144))
+  changed = each(
+    after_drag(design, at(9, 120), at(10, 120)),
+    after_drag(design, at(9, 120), at(9, 121)),
+    released(released(design, at(9, 120)), at(96, 120)),
+  )
+  expect beam_rows(changed).has(hold(120, 132, 192, []).row)
+}
+
+test "a post that slides along a beam that was dragged through two strips moves no other beam" {
+  var notched = with_area(plain_deck(312, 108), :notch, rect(264, 36, 288, 84))
+  notched = with_area(notched, :notch, rect(216, 36, 252, 60))
+  design = after_drag(notched, at(204, 99), at(204, 87))
+  expect beam_rows(after_drag(design, at(204, 87), at(205, 87))) == beam_rows(design)
+}
+
 test "a post that slides along its beam moves no beam" (sketch: Sketch, choice: u8) {
   design = sketch.design()
   if posts_of(design).is_empty() { return }
