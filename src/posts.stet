@@ -8,10 +8,18 @@ pub fn is_held(design: Design, post: Point) -> Bool {
   design.held.any(beam => beam.row.y == post.y and beam.posts.has(post.x))
 }
 
+// A beam that's held at any other distance from the wall is held just as it was, with its posts.
+spec fn keeps_other_holds(before: Design, after: Design, from: Int, to: Int) -> Bool {
+  every hold in before.held {
+    if hold.row.y != from and hold.row.y != to { after.held.has(hold) }
+  }
+}
+
 // A post that moves toward or away from the wall takes its whole beam with it. Returns none if `to`
 // isn't under the deck, or there's no post at `from`.
 pub fn moved(design: Design, from: Point, to: Point) -> Design? {
   claim if result is some(changed) { is_held(changed, to) }
+  claim if result is some(changed) { keeps_other_holds(design, changed, from.y, to.y) }
 
   framing = frame(design)
   carried =
@@ -31,6 +39,7 @@ pub fn moved(design: Design, from: Point, to: Point) -> Design? {
 // A post that isn't under a beam gets a new one. Returns none if it isn't under the deck.
 pub fn added(design: Design, post: Point) -> Design? {
   claim if result is some(changed) { is_held(changed, post) }
+  claim if result is some(changed) { keeps_other_holds(design, changed, post.y, post.y) }
 
   framing = frame(design)
   bay = try bays_over(framing.bays, post).max_by(bay => bay.x.length())
@@ -44,6 +53,8 @@ pub fn added(design: Design, post: Point) -> Design? {
 
 // Lets go of a held post, and of its beam if that was the last.
 pub fn released(take design: Design, post: Point) -> Design {
+  claim keeps_other_holds(old design, result, post.y, post.y)
+
   for edit beam in design.held {
     if beam.row.y == post.y { beam.posts.retain(x => x != post.x) }
   }

@@ -2,7 +2,7 @@ import random
 import ./changes { Change, any_change, worked_deck }
 import ./geometry { Interval }
 import ./inspection
-import ./samples { Sketch, any_deck, at, path, plain_deck, rect, with_area }
+import ./samples { Sketch, any_deck, at, path, plain_deck, rect, with_area, wooded_deck }
 
 // Its posts are at (9, 132), (96, 132) and (183, 132).
 const deck = plain_deck(192, 144)
@@ -96,6 +96,55 @@ test "a post that slides along its beam moves no beam" (sketch: Sketch, choice: 
   row = beam_rows(design).first_where(row => row.has(post)) else panic("it has a beam")
   slid = moved(design, post, at(row.along.from, post.y)) else panic("it was refused")
   expect beam_rows(slid) == beam_rows(design)
+}
+
+// Notches cut its placed beams into parts, which other beams have had to make way for.
+fn dragged_wooded_deck(edit rng: random.Rng) -> Design {
+  var design = wooded_deck(edit rng)
+  for _ in 0..rng.between(1, 3) {
+    post = rng.choice(posts_of(design)) else break
+    design = moved(design, post, post.plus(at(0, rng.between(-24, 24)))) else continue
+  }
+
+  if rng.chance(0.7) { return design }
+  post = rng.choice(posts_of(design)) else return design
+  with_area(
+    by_hand(design),
+    :notch,
+    rect(0, 0, 30, 30).shifted(at(post.x - 24, max(post.y - 9, 0))),
+  )
+}
+
+fn other_beams(design: Design, row: Row) -> List<Beam> {
+  frame(design).beams.filter(beam => beam.row() != row)
+}
+
+test "whatever was done before, a post that's slid or added changes only its own beam" (seed: u32) {
+  var rng = random.new(seed)
+  for design in [worked_deck(seed), dragged_wooded_deck(edit rng)] {
+    for beam in rng.sample(frame(design).beams, min(frame(design).beams.size, 6)) {
+      (row, from) = (beam.row(), at(beam.run.supports[0], beam.y))
+      to = at(rng.between(row.along.from, row.along.to), row.y)
+      for changed in [after_drag(design, from, to), added(design, to) else panic("it has a beam")] {
+        expect beam_rows(changed).has(row) and other_beams(changed, row) == other_beams(design, row)
+      }
+    }
+  }
+}
+
+test "by hand, dragging or deleting a post takes no other placed beam away" (seed: u32, by: i8) {
+  var rng = random.new(seed)
+  design = Design { ..dragged_wooded_deck(edit rng), is_by_hand: true }
+  post = rng.choice(posts_of(design)) else return
+  placed = beam_rows(design).filter(
+    row => not row.has(post)
+      and design.held.any(other => other.row.y == row.y and other.row.along.covers(row.along))
+  )
+
+  for changed in [moved(design, post, post.plus(at(0, by))) else design, released(design, post)] {
+    rows = beam_rows(changed)
+    expect placed.all(row => rows.any(now => now.y == row.y and now.along.covers(row.along)))
+  }
 }
 
 fn hold(y: Int, from: Int, to: Int, take posts: List<Int>) -> HeldBeam {
