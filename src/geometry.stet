@@ -65,6 +65,8 @@ pub fn Row.is_on_site(self) -> Bool {
 
 pub fn Row.has(self, point: Point) -> Bool { point.y == @y and @along.has(point.x) }
 
+pub fn Row.touches(self, other: Row) -> Bool { @y == other.y and @along.touches(other.along) }
+
 pub spec fn is_on_a_row(rows: [Row], x: Int, y: Int) -> Bool {
   any row in rows { row.y == y and row.along.from <= x <= row.along.to }
 }

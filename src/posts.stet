@@ -26,14 +26,16 @@ pub fn moved(design: Design, from: Point, to: Point) -> Design? {
     try framing.beams.first_where(beam => beam.y == from.y and beam.run.supports.has(from.x))
   along = carried.run.extent
   bay = try bays_over(framing.bays, to).min_by(bay => not bay.x.overlaps(along))
+  row = Row { y: to.y, along: along.hull(bay.x) }
+  if to.y == from.y { return with_post(without_post(design, from), row, to.x) }
 
-  var held = still_held(design, framing.beams.filter(beam => beam.row() != carried.row()))
-  held.push(HeldBeam {
-    row: Row { y: to.y, along: along.hull(bay.x) },
+  var changed = without_beam(design, carried.row(), framing.beams)
+  changed.held.push(HeldBeam {
+    row,
     posts: design.held_posts(carried.row()).filter(x => x != from.x and x != to.x) + [to.x],
   })
 
-  Design { ..design, held }
+  changed
 }
 
 // A post that isn't under a beam gets a new one. Returns none if it isn't under the deck.
@@ -44,23 +46,17 @@ pub fn added(design: Design, post: Point) -> Design? {
   framing = frame(design)
   bay = try bays_over(framing.bays, post).max_by(bay => bay.x.length())
   over = framing.beams.first_where(beam => beam.row().has(post))
-  row = Row { y: post.y, along: over?.run.extent else bay.x }
-
-  var held = still_held(design, framing.beams.filter(beam => beam.row() != row))
-  held.push(HeldBeam { row, posts: design.held_posts(row).filter(x => x != post.x) + [post.x] })
-  Design { ..design, held }
+  with_post(design, Row { y: post.y, along: over?.run.extent else bay.x }, post.x)
 }
 
 // Lets go of a held post, and of its beam if that was the last.
-pub fn released(take design: Design, post: Point) -> Design {
-  claim keeps_other_holds(old design, result, post.y, post.y)
+pub fn released(design: Design, post: Point) -> Design {
+  claim keeps_other_holds(design, result, post.y, post.y)
 
-  for edit beam in design.held {
-    if beam.row.y == post.y { beam.posts.retain(x => x != post.x) }
-  }
-
-  design.held.retain(beam => not beam.posts.is_empty())
-  design
+  (changed, beams) = (without_post(design, post), frame(design).beams)
+  over = beams.first_where(beam => beam.row().has(post)) else return changed
+  if not changed.held_posts(over.row()).is_empty() { return changed }
+  without_beam(changed, over.row(), beams)
 }
 
 // Holds every post where it is, and stops adding more to suit the table.
@@ -76,8 +72,50 @@ fn bays_over(bays: [Rect], post: Point) -> List<Rect> {
   bays.filter(bay => post.y > 0 and bay.has(post))
 }
 
-// Restates the holds by the beams as they now lie, since a later notch may have cut one in two.
-fn still_held(design: Design, beams: [Beam]) -> List<HeldBeam> {
-  holds = beams.map(beam => HeldBeam { row: beam.row(), posts: design.held_posts(beam.row()) })
-  holds.filter(hold => not hold.posts.is_empty())
+// Holds a post, and the beam on this row unless that's held already.
+fn with_post(take design: Design, row: Row, x: Int) -> Design {
+  claim is_held(result, Point { x, y: row.y })
+  claim keeps_other_holds(old design, result, row.y, row.y)
+
+  if design.held.find_where(hold => hold.row.y == row.y and hold.row.along.covers(row.along))
+      is some(at) {
+    design.held[at].posts.push_unique(x)
+  } else {
+    design.held.push(HeldBeam { row, posts: [x] })
+  }
+
+  design
+}
+
+// The post's beam is still held.
+fn without_post(take design: Design, post: Point) -> Design {
+  claim keeps_other_holds(old design, result, post.y, post.y)
+
+  for edit hold in design.held {
+    if hold.row.y == post.y { hold.posts.retain(x => x != post.x) }
+  }
+
+  design
+}
+
+// Lets go of the beam on this row, which is one of `beams`.
+fn without_beam(design: Design, row: Row, beams: [Beam]) -> Design {
+  claim keeps_other_holds(design, result, row.y, row.y)
+
+  others = beams.map(beam => beam.row()).filter(other => other != row)
+  held = design.held.flat_map(hold => if hold.row.touches(row) {
+    parts_of(hold, others, design.is_by_hand)
+  } else {
+    [hold]
+  })
+
+  Design { ..design, held }
+}
+
+// Notches may have cut a held beam into several. One with no held post is kept only in hand work.
+fn parts_of(hold: HeldBeam, rows: [Row], is_by_hand: Bool) -> List<HeldBeam> {
+  rows
+    .filter(row => row.touches(hold.row))
+    .map(row => HeldBeam { row, posts: hold.posts.filter(x => row.along.has(x)) })
+    .filter(part => is_by_hand or not part.posts.is_empty())
 }
