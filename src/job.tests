@@ -65,8 +65,15 @@ test "a failing disk leaves the old deck or the new one, and the next save works
 type Window = first | second
 type Event = open(Window) | save(Window, depth: u8) | save_unchanged(Window) | damage | delete
 
+fn deck_files() -> List<List<u8>> {
+  if Fs.files.get("smith/deck.json") is some(bytes) { [bytes] } else { [] }
+}
+
 test "a copy saves unless the file holds something that it hasn't seen" (events: List<Event>) {
-  var jobs = [Job.open("smith"), Job.open("smith")], seen = [Design {}, Design {}]
+  var jobs = [Job.open("smith"), Job.open("smith")]
+
+  // What each copy last found or left in the file, and what it has tried to write there since.
+  var seen = [List<List<u8>>(), List<List<u8>>()]
   for step, event in events.first_items(12) {
     before = copy Fs.files.get("smith/deck.json")
     match event {
@@ -76,18 +83,19 @@ test "a copy saves unless the file holds something that it hasn't seen" (events:
           continue
         }
 
-        seen[Int(who)] = if before is none { Design {} } else { read_design("smith") }
+        seen[Int(who)] = deck_files()
       }
       :save(who, _) | :save_unchanged(who) => {
-        var design = copy seen[Int(who)]
+        var design = jobs[Int(who)].design()
         if event is :save(_, depth) { design = plain_deck(96 + step, Int(depth) + 1) }
-        if before is some(bytes) and bytes != encode(seen[Int(who)]) {
+        seen[Int(who)].push(encode(design).into_bytes())
+        if before is some(bytes) and not seen[Int(who)].has(bytes) {
           expect jobs[Int(who)].save("smith", design) fails io.Error { reason: :changed, .. }
           expect Fs.files.get("smith/deck.json") == before
         } else {
           jobs[Int(who)].save("smith", design)
           expect Job.open("smith").design() == design
-          seen[Int(who)] = design
+          seen[Int(who)] = deck_files()
         }
       }
       :damage => {
