@@ -27,6 +27,8 @@
 - Where strips side by side would undo each other's beams forever, a beam that was carried through stays, and counts as carrying through even if it no longer comes to both sides.
 - Stairs that overlap the deck are cut out of it. Their header doubles the longest edge that they touch which has no deck opposite it. Stringers and treads are neither drawn nor listed.
 - A post that's dragged toward or away from the wall takes its whole beam along. Other posts and beams are then respaced, and added where a span needs them.
+- A post that's slid along its beam, or added under one, moves no beam and no other beam's posts.
+- A beam that I've placed stays where it is on both sides of a notch that cuts it, even where it has no placed post. Moving a part of it, or deleting that part's last placed post, also lets go of any other part that has none, except by hand.
 - A post or a beam that's placed within a third of a span of the end one takes that one's place, even if the overhang turns red, unless it's nearer to an inner one's place. A beam that's only passing through, within a foot of the end one, isn't an inner one.
 - By hand (`m`), supports are added only to give a joist or a beam two, so spans can turn red too. A new outline lets go of every post, and ends hand work.
 - Posts don't avoid drains by themselves. A post on a drain, posts that overlap, stairs that miss the deck and a member that's longer than any stock are shown in purple. That member is listed as a special order.

@@ -25,6 +25,7 @@ pub fn HeldBeam.enters(self, bay: Rect) -> Bool { @row.along.overlaps(bay.x) and
 pub data Design {
   outline: Outline? = none,
   areas: List<Area> = [],
+  // The oldest comes first.
   held: List<HeldBeam> = [],
   // If so, supports are added only where a joist or a beam would have fewer than two.
   is_by_hand: Bool = false,

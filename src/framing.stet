@@ -174,18 +174,21 @@ spec fn are_laid_for(framed: [FramedBay], bays: [Rect], held: [HeldBeam]) -> Boo
   }
 }
 
+// Holding a beam where it already lies mustn't disturb the others. So the bays are laid to as few
+// of the holds, from the oldest on, as will put every held beam in its place.
 fn frame_bays(design: Design, bays: [Rect], slim_bays: [Rect]) -> List<FramedBay> {
   claim are_laid_for(result, bays, design.held)
 
-  // Holding a beam where it already lies mustn't disturb the others.
-  if not design.is_by_hand {
-    unheld = lay_bays(Design { ..design, held: [] }, bays, slim_bays)
-    if unheld.all(bay => design.held_beams(bay.rect()).all(y => bay.run.supports.has(y))) {
-      return unheld
+  var earlier = copy design
+  if not design.is_by_hand { earlier.held.clear() }
+  loop {
+    framed = lay_bays(earlier, bays, slim_bays)
+    if framed.all(bay => design.held_beams(bay.rect()).all(y => bay.run.supports.has(y))) {
+      return framed
     }
-  }
 
-  lay_bays(design, bays, slim_bays)
+    earlier.held.push(design.held[earlier.held.size])
+  }
 }
 
 // The widest bay goes first, and the others line their beams up with those before them.
