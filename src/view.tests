@@ -181,6 +181,7 @@ test "a change that's under way is kept or goes on, and nothing is written witho
   for key in other_keys() {
     var user = User.new(deck)
     user.app = start.app
+    user.session.resize((8, 4))  // Nobody looks at it, and a small one is quick to draw.
     _ = user.press(key)
     is_kept = user.app.editor.tool is :idle
     if is_kept {
