@@ -2,6 +2,9 @@
 
 ## Open questions
 - Should a sliver of deck beyond a tree line up with the long beams? For now, one that's narrower than the strip lines up with the strip's own beams where it can, so the long beam comes to only one side and stops. On a 14' by 19' deck with a notch from 1' to 4' along and 3' to 5' out, the beam at 18' out starts at 4' along, and the first 4 feet have one at 17'9".
+- Should the warning about sample spans stay until I've typed every figure that the deck uses? For now it goes once any figure differs from the sample in both the joist's row and the beam's row, even one that the deck doesn't use. Going figure by figure would mean recording which I've typed, since one of mine may equal the sample.
+- Should members that lie in each other's way be purple? For now only posts are. On a 19'6" by 25'8" deck with joists at 12", 3-2x8 beams and a notch from 12'3" to 13'8" along and 9'2" to 9'11" out, a strip's own beam is at 11'10" out and the long one at 12', with no warning. Nor is there one for a post that's so near the wall that it's partly in it, or for two flights of stairs that overlap, which each get a header.
+- Should `--table-from` refuse a job that already exists? For now it replaces that job's table and lumber without asking. `u` brings them back until I quit, but nothing does after `--export`.
 
 ## Rules that must always hold
 1. Every joist rests on at least two supports.
@@ -27,6 +30,8 @@
 - Where strips side by side would undo each other's beams forever, a beam that was carried through stays, and counts as carrying through even if it no longer comes to both sides.
 - Stairs that overlap the deck are cut out of it. Their header doubles the longest edge that they touch which has no deck opposite it. Stringers and treads are neither drawn nor listed.
 - A post that's dragged toward or away from the wall takes its whole beam along. Other posts and beams are then respaced, and added where a span needs them.
+- A post that's added within a row of the screen, or 6 inches, of a beam goes under that beam.
+- A placed post that lost the deck above it comes back if the deck does, unless I've since moved or let go of its beam.
 - A post that's slid along its beam, or added under one, moves no beam and no other beam's posts.
 - A beam that I've placed stays where it is on both sides of a notch that cuts it, even where it has no placed post. Moving a part of it, or deleting that part's last placed post, also lets go of any other part that has none, except by hand.
 - A post or a beam that's placed within a third of a span of the end one takes that one's place, even if the overhang turns red, unless it's nearer to an inner one's place. A beam that's only passing through, within a foot of the end one, isn't an inner one.

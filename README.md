@@ -48,8 +48,8 @@ The screen and both files are made from one list of members, one of faults and o
 
 Two more rules are proved in part:
 
-- A post that you drag or add is recorded where you put it. A recorded post stands there whenever there's a beam over it, and a recorded beam crosses each rectangle of deck that it enters, unless that lies between two joists. That the record lasts through your later changes is only tested.
-- When you leave the screen, the program tries to save the deck. If that fails, it prints the deck and doesn't write the plan or the list. Saving itself is only tested.
+- When a post's move or addition is accepted, the post is recorded at its new place. Moving, adding or deleting a post leaves the record of every beam at another distance from the wall as it was, with its posts. A recorded post stands there whenever there's a beam over it, and a recorded beam crosses each rectangle of deck that it enters, unless that lies between two joists. Which moves are accepted, and that the record lasts through your other changes, are only tested.
+- When you leave the screen, the program tries to save the deck. If that fails, it prints the deck and doesn't write the plan or the list. It prints a message if a change was unfinished, and a save never succeeds without going to the disk. What a save reads and writes there is only tested.
 
 ## What's only tested
 
@@ -60,8 +60,10 @@ Most of these are tried on generated decks: anywhere along the wall, with any ta
 - That no joist or post is made twice, and a beam has its number of plies. Where ledgers, rims and stair headers go, and the joints of ledgers and rims.
 - That a beam carries on through a strip of deck up to 4 feet wide, and that the strip gets an end beam of its own only where its joists need one.
 - That the program's own framing is within the table, has short overhangs and can be cut from stock, and how it makes way for a post that you place.
+- That sliding a post along its beam, or adding one under it, changes no other beam.
 - Finding the purple faults.
 - That each figure that you type goes into its own place in the table.
-- The keys, the mouse, undo and saving, including a failing disk, two copies on one job, and a deck.json that's replaced or deleted while you work.
+- The keys, the mouse, undo and saving, including a failing disk, two copies on one job, and a deck.json that's made, replaced or deleted while you work.
+- That no key but Esc, `u` or Ctrl-C drops a change that's under way, and that none exports without it.
 
 An outline, and everything in a saved file, is checked as it comes in. The lumber list is thrifty, but it may not be the cheapest possible.

@@ -22,7 +22,8 @@ pub const load_columns: List<Int> = [6, 8, 10, 12, 14, 16, 18, 24].map(feet => f
 // There's a row for each JoistSize and each BeamSize.
 pub data SpanTable { joists: [JoistRow; 4], beams: [BeamRow; 6] }
 
-// These figures are only here to be typed over, and the screen says so until they are.
+// These figures are only here to be typed over. The screen says so while a row that's in use is
+// untouched.
 pub const sample = SpanTable {
   joists: [
     JoistRow { spans: [114, 108, 90], overhang: 12 },
