@@ -1,7 +1,10 @@
 import ./design { Design }
 import ./materials { Materials }
+import ./plan { Plan }
+import ./report
 import ./run { Limits }
 import ./samples { plain_deck }
+import ./svg_plan
 import ./user { User, design_after, escape, screen_after }
 
 const deck = plain_deck(192, 144)
@@ -75,4 +78,21 @@ test "the columns are headed by the spacings and the loads that they're used for
 test "a figure at the very end of its range is taken" {
   keys = each("t2\r", "t200\r", "t→→→0\r", "t→→→200\r", "{to_posts}→→1\"\r", "{to_posts}→→24\r")
   expect design_after(deck, keys) != deck
+}
+
+// Whether there's a warning on the screen, in plan.svg and in lumber.txt.
+fn sample_warnings(design: Design) -> List<Bool> {
+  plan = Plan.new(design)
+  [
+    screen_after(design, "").contains("Sample spans"),
+    svg_plan.draw(plan).contains("sample spans"),
+    report.lines(plan).any(line => line.contains("sample spans")),
+  ]
+}
+
+// Enters 9' for a 2x8 at 24", and 3' for a 2-2x10 under "more".
+const unused_figures = "t↓→→9↓↓↓↓→→→→→→3\r"
+
+test "entering figures that the deck doesn't use leaves the warning about samples" {
+  expect sample_warnings(design_after(deck, unused_figures)) == [true, true, true]
 }
