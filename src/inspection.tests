@@ -120,6 +120,12 @@ pub fn load_on(framing: Framing, beam: Beam) -> Int {
   most
 }
 
+// The column of the table that the beam is read from.
+pub fn column_of(framing: Framing, beam: Beam) -> Int {
+  load = load_on(framing, beam)
+  [6, 8, 10, 12, 14, 16, 18, 24].find_where(feet => load <= 12 * feet) else 8
+}
+
 fn stretches_beyond(
   extent: Interval,
   supports: [Int],
@@ -148,8 +154,8 @@ pub fn lines_beyond_table(design: Design, framing: Framing) -> List<Segment> {
   }
 
   for beam in framing.beams {
-    (row, load) = (design.spans.beams[Int(design.materials.beam)], load_on(framing, beam))
-    span = row.spans[[6, 8, 10, 12, 14, 16, 18, 24].find_where(feet => load <= 12 * feet) else 8]
+    row = design.spans.beams[Int(design.materials.beam)]
+    span = row.spans[column_of(framing, beam)]
     for (from, to) in stretches_beyond(beam.run.extent, beam.run.supports, span, row.overhang) {
       lines.push(Segment.at_y(beam.y, from, to))
     }

@@ -1,4 +1,11 @@
+import json
+import random
+import ./changes { worked_deck }
 import ./design { Design }
+import ./framing { frame }
+import ./inches
+import ./inspection
+import ./job
 import ./materials { Materials }
 import ./plan { Plan }
 import ./report
@@ -95,4 +102,77 @@ const unused_figures = "t↓→→9↓↓↓↓→→→→→→3\r"
 
 test "entering figures that the deck doesn't use leaves the warning about samples" {
   expect sample_warnings(design_after(deck, unused_figures)) == [true, true, true]
+}
+
+// A figure's row and column on the screen.
+type Place = (Int, Int)
+
+fn length_at(design: Design, place: Place) -> Int {
+  match place {
+    (0..=3, 3) => design.spans.joists[place.0].overhang
+    (0..=3, column) => design.spans.joists[place.0].spans[column]
+    (row, 9) => design.spans.beams[row - 4].overhang
+    (row, column) => design.spans.beams[row - 4].spans[column]
+  }
+}
+
+fn all_places() -> List<Place> {
+  List.filled_by(100, i => (i / 10, i % 10)).filter(((row, column)) => row >= 4 or column <= 3)
+}
+
+fn used_places(design: Design) -> List<Place> {
+  (chosen, framing) = (design.materials, frame(design))
+  (joist, beam) = (Int(chosen.joist), 4 + Int(chosen.beam))
+  read = framing.beams.map(laid => (beam, inspection.column_of(framing, laid)))
+  Set.of(read + [(joist, Int(chosen.spacing)), (joist, 3), (beam, 9)]).keys()
+}
+
+fn press_at(edit user: User, place: Place, keys: Str) {
+  user.app.field = table_form.rows[place.0].fields[place.1]
+  _ = user.press(keys)
+}
+
+test "whatever is entered, chosen or undone, a deck warns just if it uses a figure that wasn't" (
+  seed: u32,
+) {
+  var rng = random.new(seed)
+  var user = User.new(Design { ..worked_deck(seed), spans: span_table.sample })
+  if user.app.editor.plan.members.is_empty() { return }
+  _ = user.press("t")
+
+  // What has been entered as of each step that can be undone or redone.
+  var history: List<List<Place>> = [[]], now = 0
+  for _ in 0..14 {
+    (before, action) = (copy user.app.editor.design, rng.below(12))
+    var entered = copy history[now]
+    anywhere = rng.choice(all_places()) else panic("there are figures")
+    wanted = rng.choice(used_places(before).filter(place => not entered.has(place))) else anywhere
+    match action {
+      0 => {
+        _ = user.press("u")
+        now = max(now - 1, 0)
+      }
+      1 => {
+        _ = user.press("r")
+        now = min(now + 1, history.size - 1)
+      }
+      2 => press_at(edit user, anywhere, " ")
+      else => {
+        place = if action == 3 { anywhere } else { wanted }
+        length = length_at(Design {}, place) + [0, 0, 1][rng.below(3)]
+        press_at(edit user, place, "{inches.show(length)}\r")
+        entered.push_unique(place)
+      }
+    }
+
+    design = user.app.editor.design
+    if action > 1 and (design != before or entered != history[now]) {
+      history = history[..now + 1] + [entered]
+      now += 1
+    }
+
+    reopened = json.decode_saved<Design>(job.encode(design))
+    uses_sample = used_places(design).any(place => not history[now].has(place))
+    expect sample_warnings(reopened) == [uses_sample, uses_sample, uses_sample]
+  }
 }
