@@ -2,7 +2,6 @@
 
 ## Open questions
 - Should a sliver of deck beyond a tree line up with the long beams? For now, one that's narrower than the strip lines up with the strip's own beams where it can, so the long beam comes to only one side and stops. On a 14' by 19' deck with a notch from 1' to 4' along and 3' to 5' out, the beam at 18' out starts at 4' along, and the first 4 feet have one at 17'9".
-- Should the warning about sample spans stay until I've typed every figure that the deck uses? For now it goes once any figure differs from the sample in both the joist's row and the beam's row, even one that the deck doesn't use. Going figure by figure would mean recording which I've typed, since one of mine may equal the sample.
 - Should members that lie in each other's way be purple? For now only posts are. On a 19'6" by 25'8" deck with joists at 12", 3-2x8 beams and a notch from 12'3" to 13'8" along and 9'2" to 9'11" out, a strip's own beam is at 11'10" out and the long one at 12', with no warning. Nor is there one for a post that's so near the wall that it's partly in it, or for two flights of stairs that overlap, which each get a header.
 - Should `--table-from` refuse a job that already exists? For now it replaces that job's table and lumber without asking. `u` brings them back until I quit, but nothing does after `--export`.
 
@@ -14,6 +13,7 @@
 5. I can really saw the listed pieces out of the boards that I'm told to buy.
 6. A post stays where I put it, with a beam over it, until I move that beam or take away the deck above it.
 7. I never lose a drawing without being told.
+8. A deck that's framed to any figure that I didn't enter says so, on the screen and in both files.
 
 ## Other rules
 - Lengths are whole inches. The site reaches 200 feet each way along the wall and out from it, a span in the table is at least 2 feet, and stock and posts are at most 24 feet.
@@ -22,6 +22,8 @@
 - Joists run out from the wall, on centers from the deck's left edge, with one more on each edge that runs their way, which goes on through all the deck that's in line with it. The ledger counts as a support, and a rim doesn't.
 - A deck has one size of joist, which its ledger, rims and headers share, one of beam and one of post.
 - A beam's column in the table goes by the most joist that it carries anywhere: the span or overhang on each side, added up, and rounded up to a column.
+- A deck uses the joist span for its size and spacing, the joist overhang, the beam overhang, and the beam span in each column that one of its beams is read from. With no deck yet, that's every column.
+- A figure of the table is mine once I enter it, even if it equals the sample, and so is any that differs from the sample. Choosing lumber enters none. Which are mine is saved, follows undo and redo, and goes along with `--table-from`.
 - The program's own overhangs are at most a quarter of the allowed span. They're also at most a sixth of the member or of the longest stock, except past a beam that carries through a strip. Short stock brings supports closer, so that there's one to splice on.
 - Joists that a notch cuts short get beams and posts, and never hang from headers. A notch that fits between two joists adds no beam.
 - A beam that comes to both sides of a strip of deck up to 4 feet wide carries on through it, however near to either end of the strip's joists it passes. It stops at a notch that's in its way, but runs along a notch's very edge. Hand work is left as it is.

@@ -31,6 +31,7 @@ test "a file with an impossible design is refused" {
     (`"posts":[9`, `"posts":[-9`),
     (`[114,`, `[0,`),
     (`"stock":[96,120,144,168,192]`, `"stock":[]`),
+    (`"confirmed":[]`, `"confirmed":[{"beam_span":["double_ten",9]}]`),
     (`"areas"`, `"railings"`),
   )
   design = posts.by_hand(with_area(large, :drain, rect(20, 20, 30, 40)))

@@ -6,6 +6,7 @@ import ./framing { Framing }
 import ./geometry { Point, Segment }
 import ./lumber { LumberList }
 import ./members { Member }
+import ./span_table { Figure, column_for, column_of, load_columns }
 
 pub type Plan {
   pub readonly design: Design,
@@ -51,6 +52,40 @@ pub fn Plan.beam_splices(self) -> List<Point> {
 
 pub fn Plan.held_posts(self) -> List<Point> {
   @framing.beams.flat_map(beam => @design.held_posts(beam.row()).map(x => Point { x, y: beam.y }))
+}
+
+// Until there's a deck, its beams may be read from any column.
+pub fn Plan.figures_used(self) -> List<Figure> {
+  chosen = @design.materials
+  columns = if @framing.beams.is_empty() {
+    List.filled_by(load_columns.size + 1, column => column)
+  } else {
+    @framing.beams.map(beam => Int(column_of(beam.load)))
+  }
+
+  columns.map(column => Figure.beam_span(chosen.beam, column)) + [
+    Figure.beam_overhang(chosen.beam),
+    Figure.joist_span(chosen.joist, chosen.spacing),
+    Figure.joist_overhang(chosen.joist),
+  ]
+}
+
+pub fn Plan.uses_sample(self) -> Bool {
+  spec spans = @design.spans
+  spec chosen = @design.materials
+
+  // These are the very figures that the red faults go by.
+  claim if not @framing.beams.is_empty() {
+    result
+      == (spans.is_sample(:joist_span(chosen.joist, chosen.spacing))
+        or spans.is_sample(:joist_overhang(chosen.joist))
+        or spans.is_sample(:beam_overhang(chosen.beam))
+        or any beam in @framing.beams {
+          spans.is_sample(:beam_span(chosen.beam, column_for(beam.load)))
+        })
+  }
+
+  @figures_used().any(figure => @design.spans.is_sample(figure))
 }
 
 pub data Finding { text: Text, is_beyond_table: Bool }

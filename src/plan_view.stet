@@ -53,7 +53,7 @@ fn sidebar(app: App) {
   if plan.members.is_empty() { return }
   ui.separator()
   if plan.design.is_by_hand { ui.label("Posts placed by hand") }
-  if plan.design.spans.is_sample_for(plan.design.materials) {
+  if plan.uses_sample() {
     ui.label("Sample spans: t for yours", style: Style { color: :yellow })
   }
 

@@ -14,7 +14,7 @@ pub fn lines(plan: Plan) -> List<Text> {
     plan.design.materials.summary(),
     member_counts(plan.members),
   ]
-  if plan.design.spans.is_sample_for(plan.design.materials) { text.push(sample_warning) }
+  if plan.uses_sample() { text.push(sample_warning) }
 
   text
     + section("PROBLEMS", plan.findings().map(finding => "  {finding.text}"))

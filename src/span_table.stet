@@ -1,7 +1,7 @@
 // The user's own table of how far joists and beams may reach.
 import ./geometry { site_reach }
 import ./inches { foot }
-import ./materials { Materials }
+import ./materials { BeamSize, JoistSize, Materials, Spacing }
 import ./run { Limits }
 
 pub const shortest_span = 2 * foot
@@ -19,11 +19,25 @@ pub data BeamRow { spans: [Span; 9], overhang: Overhang }
 // up.
 pub const load_columns: List<Int> = [6, 8, 10, 12, 14, 16, 18, 24].map(feet => feet * foot)
 
-// There's a row for each JoistSize and each BeamSize.
-pub data SpanTable { joists: [JoistRow; 4], beams: [BeamRow; 6] }
+pub type Column = Int where 0 <= it <= 8
 
-// These figures are only here to be typed over. The screen says so while a row that's in use is
-// untouched.
+// A place in the table.
+pub type Figure =
+  | joist_span(JoistSize, Spacing)
+  | joist_overhang(JoistSize)
+  | beam_span(BeamSize, Column)
+  | beam_overhang(BeamSize)
+
+// There's a row for each JoistSize and each BeamSize.
+pub data SpanTable {
+  joists: [JoistRow; 4],
+  beams: [BeamRow; 6],
+  // The figures that the user has entered at the sample's own length. One that differs from the
+  // sample needs no record to show that it's his.
+  confirmed: List<Figure> = [],
+}
+
+// These figures are only here to be typed over.
 pub const sample = SpanTable {
   joists: [
     JoistRow { spans: [114, 108, 90], overhang: 12 },
@@ -41,9 +55,43 @@ pub const sample = SpanTable {
   ],
 }
 
-pub fn SpanTable.is_sample_for(self, chosen: Materials) -> Bool {
-  (joist, beam) = (Int(chosen.joist), Int(chosen.beam))
-  @joists[joist] == sample.joists[joist] or @beams[beam] == sample.beams[beam]
+pub fn SpanTable.length(self, figure: Figure) -> Int {
+  match figure {
+    :joist_span(size, spacing) => @joists[Int(size)].spans[Int(spacing)]
+    :joist_overhang(size) => @joists[Int(size)].overhang
+    :beam_span(size, column) => @beams[Int(size)].spans[column]
+    :beam_overhang(size) => @beams[Int(size)].overhang
+  }
+}
+
+pub fn SpanTable.is_sample(self, figure: Figure) -> Bool {
+  @length(figure) == sample.length(figure) and not @confirmed.has(figure)
+}
+
+pub fn Figure.least_length(self) -> Int {
+  if self is :joist_span(_, _) | :beam_span(_, _) { shortest_span } else { 0 }
+}
+
+pub fn SpanTable.enter(edit self, figure: Figure, length: Int) {
+  require figure.least_length() <= length <= site_reach
+
+  // It's the user's now, whatever its length, and no other figure is touched.
+  claim @length(figure) == length and not @is_sample(figure)
+  claim every other: Figure {
+    if other != figure {
+      @length(other) == (old self).length(other)
+        and @is_sample(other) == (old self).is_sample(other)
+    }
+  }
+
+  match figure {
+    :joist_span(size, spacing) => @joists[Int(size)].spans[Int(spacing)] = length
+    :joist_overhang(size) => @joists[Int(size)].overhang = length
+    :beam_span(size, column) => @beams[Int(size)].spans[column] = length
+    :beam_overhang(size) => @beams[Int(size)].overhang = length
+  }
+
+  if length == sample.length(figure) { @confirmed.push_unique(figure) }
 }
 
 pub fn SpanTable.joist_limits(self, chosen: Materials) -> Limits {
@@ -68,12 +116,18 @@ pub spec fn column_for(load: Int) -> Int {
 }
 
 // A load between two columns is read from the heavier one.
+pub fn column_of(load: Int) -> Column {
+  claim result == column_for(load)
+
+  load_columns.count(column => column < load)
+}
+
 pub fn SpanTable.beam_limits(self, chosen: Materials, load: Int) -> Limits {
   claim result.span == @beams[Int(chosen.beam)].spans[column_for(load)]
   claim result.overhang == @beams[Int(chosen.beam)].overhang
 
   row = @beams[Int(chosen.beam)]
-  Limits { span: row.spans[load_columns.count(column => column < load)], overhang: row.overhang }
+  Limits { span: row.spans[column_of(load)], overhang: row.overhang }
 }
 
 test "a joist's limits come from its size and spacing" {

@@ -69,7 +69,7 @@ fn caption(plan: Plan) -> List<Text> {
     plan.design.materials.summary(),
     "Each post is measured from the deck's left edge, and then from the wall.",
   ]
-  if plan.design.spans.is_sample_for(plan.design.materials) { notes.push(report.sample_warning) }
+  if plan.uses_sample() { notes.push(report.sample_warning) }
   notes + plan.findings().map(finding => finding.text)
 }
 

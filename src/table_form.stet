@@ -6,16 +6,9 @@ import ./inches
 import ./materials {
   BeamSize, JoistSize, PostLength, PostSize, Spacing, longest_post, stock_choices,
 }
-import ./span_table { Overhang, Span, load_columns, shortest_span }
+import ./span_table { Figure, load_columns }
 
-pub type Field =
-  | joist_span(JoistSize, Spacing)
-  | joist_overhang(JoistSize)
-  | beam_span(size: BeamSize, column: Int)
-  | beam_overhang(BeamSize)
-  | post_size(PostSize)
-  | post_length
-  | stock(Int)
+pub type Field = figure(Figure) | post_size(PostSize) | post_length | stock(Int)
 
 pub data FormRow { label: Text, fields: List<Field> }
 
@@ -30,13 +23,13 @@ pub const rows: List<FormRow> = JoistSize.all.map(size => joist_row(size))
   ]
 
 fn joist_row(size: JoistSize) -> FormRow {
-  spans = Spacing.all.map(spacing => Field.joist_span(size, spacing))
-  FormRow { label: size.section.label, fields: spans + [Field.joist_overhang(size)] }
+  spans = Spacing.all.map(spacing => Field.figure(:joist_span(size, spacing)))
+  FormRow { label: size.section.label, fields: spans + [Field.figure(:joist_overhang(size))] }
 }
 
 fn beam_row(size: BeamSize) -> FormRow {
-  spans = List.filled_by(load_columns.size + 1, column => Field.beam_span(size, column))
-  FormRow { label: size.label(), fields: spans + [Field.beam_overhang(size)] }
+  spans = List.filled_by(load_columns.size + 1, column => Field.figure(:beam_span(size, column)))
+  FormRow { label: size.label(), fields: spans + [Field.figure(:beam_overhang(size))] }
 }
 
 pub fn Field.neighbor(self, heading: Point) -> Field {
@@ -48,10 +41,7 @@ pub fn Field.neighbor(self, heading: Point) -> Field {
 
 pub fn Field.text(self, design: Design) -> Text {
   match self {
-    :joist_span(size, spacing) => inches.show(design.spans.joists[Int(size)].spans[Int(spacing)])
-    :joist_overhang(size) => inches.show(design.spans.joists[Int(size)].overhang)
-    :beam_span(size, column) => inches.show(design.spans.beams[Int(size)].spans[column])
-    :beam_overhang(size) => inches.show(design.spans.beams[Int(size)].overhang)
+    :figure(figure) => inches.show(design.spans.length(figure))
     :post_size(size) => size.section.label
     :post_length => "{inches.show(design.materials.post_length)} long"
     :stock(length) => inches.show(length)
@@ -61,9 +51,9 @@ pub fn Field.text(self, design: Design) -> Text {
 pub fn Field.is_in_use(self, design: Design) -> Bool {
   chosen = design.materials
   match self {
-    :joist_span(size, spacing) => chosen.joist == size and chosen.spacing == spacing
-    :joist_overhang(size) => chosen.joist == size
-    :beam_span(size, _) | :beam_overhang(size) => chosen.beam == size
+    :figure(:joist_span(size, spacing)) => chosen.joist == size and chosen.spacing == spacing
+    :figure(:joist_overhang(size)) => chosen.joist == size
+    :figure(:beam_span(size, _) | :beam_overhang(size)) => chosen.beam == size
     :post_size(size) => chosen.post == size
     :post_length => true
     :stock(length) => chosen.stock.has(length)
@@ -72,11 +62,13 @@ pub fn Field.is_in_use(self, design: Design) -> Bool {
 
 // Returns the design with this field's lumber put to use, or its stock length turned on or off.
 pub fn Field.chosen(self, take design: Design) -> Design {
+  claim if succeeds { result.spans == (old design).spans }  // Choosing enters no figure.
+
   edit chosen = design.materials
   match self {
-    :joist_span(size, spacing) => { (chosen.joist, chosen.spacing) = (size, spacing) }
-    :joist_overhang(size) => chosen.joist = size
-    :beam_span(size, _) | :beam_overhang(size) => chosen.beam = size
+    :figure(:joist_span(size, spacing)) => { (chosen.joist, chosen.spacing) = (size, spacing) }
+    :figure(:joist_overhang(size)) => chosen.joist = size
+    :figure(:beam_span(size, _) | :beam_overhang(size)) => chosen.beam = size
     :post_size(size) => chosen.post = size
     :post_length => fail Refusal { reason: "Type the length of the posts, and then Enter." }
     :stock(length) => if not chosen.toggle_stock(length) {
@@ -89,10 +81,11 @@ pub fn Field.chosen(self, take design: Design) -> Design {
 
 pub fn Field.filled(self, take design: Design, length: Int) -> Design {
   match self {
-    :joist_span(size, spacing) => design.spans.joists[Int(size)].spans[Int(spacing)] = span(length)
-    :joist_overhang(size) => design.spans.joists[Int(size)].overhang = overhang(length)
-    :beam_span(size, column) => design.spans.beams[Int(size)].spans[column] = span(length)
-    :beam_overhang(size) => design.spans.beams[Int(size)].overhang = overhang(length)
+    :figure(figure) => {
+      least = figure.least_length()
+      if not least <= length <= site_reach { fail out_of_range(least, site_reach) }
+      design.spans.enter(figure, length)
+    }
     :post_length =>
       design.materials.post_length = PostLength.of(length) else fail out_of_range(1, longest_post)
     :post_size(_) | :stock(_) => fail Refusal {
@@ -102,12 +95,6 @@ pub fn Field.filled(self, take design: Design, length: Int) -> Design {
 
   design
 }
-
-fn span(length: Int) -> Span {
-  Span.of(length) else fail out_of_range(shortest_span, site_reach)
-}
-
-fn overhang(length: Int) -> Overhang { Overhang.of(length) else fail out_of_range(0, site_reach) }
 
 fn out_of_range(least: Int, most: Int) -> Refusal {
   Refusal { reason: "That has to be from {inches.show(least)} to {inches.show(most)}." }

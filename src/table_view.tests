@@ -11,8 +11,9 @@ import ./plan { Plan }
 import ./report
 import ./run { Limits }
 import ./samples { plain_deck }
+import ./span_table { JoistRow }
 import ./svg_plan
-import ./user { User, design_after, escape, screen_after }
+import ./user { User, design_after, escape, own_figures, screen_after, unused_figures }
 
 const deck = plain_deck(192, 144)
 const to_posts = "t" + "↓".repeat(10)
@@ -47,11 +48,6 @@ test "a figure that's out of range is refused" {
   keys = each("t23\"\r", "t201\r", "t→→→201\r", "{to_posts}→→0\r", "{to_posts}→→25\r")
   expect screen_after(deck, keys).contains("That has to be from")
     and design_after(deck, keys) == deck
-}
-
-test "the plan says that it's on sample figures until both rows in use are the user's" {
-  expect screen_after(deck, "t↓→12\r{escape}").contains("Sample spans")
-  expect not screen_after(deck, "t↓→12↓↓↓↓8\r{escape}").contains("Sample spans")
 }
 
 test "each figure goes into its own place in the table, and is shown there" {
@@ -97,11 +93,42 @@ fn sample_warnings(design: Design) -> List<Bool> {
   ]
 }
 
-// Enters 9' for a 2x8 at 24", and 3' for a 2-2x10 under "more".
-const unused_figures = "t↓→→9↓↓↓↓→→→→→→3\r"
-
 test "entering figures that the deck doesn't use leaves the warning about samples" {
   expect sample_warnings(design_after(deck, unused_figures)) == [true, true, true]
+}
+
+test "the warning goes with the last figure in use, even if they all equal the samples" {
+  var user = User.new(deck)
+  expect user.press("t↓→11'6→→2↓↓↓↓7'3\r{escape}").contains("Sample spans")
+  expect not user.press("t→→→→→→1'6\r{escape}").contains("Sample spans")
+  expect user.press("u").contains("Sample spans")
+  expect not user.press("r").contains("Sample spans")
+
+  reopened = json.decode_saved<Design>(job.encode(user.app.editor.design))
+  expect sample_warnings(reopened) == [false, false, false]
+  expect Plan.new(reopened).members == Plan.new(deck).members
+}
+
+test "the warning comes back if the deck comes to use another sample" {
+  own = design_after(deck, own_figures)
+  expect sample_warnings(own) == [false, false, false]
+
+  shallower = design_after(own, "o10↓16→\r")
+  expect frame(shallower).beams.map(beam => beam.y) == [110]
+  expect sample_warnings(shallower) == [true, true, true]
+  expect sample_warnings(design_after(shallower, "t↓↓↓↓↓→→8\r")) == [false, false, false]
+}
+
+test "in a job with no record of what was entered, a figure that isn't the sample is the user's" {
+  (overhang, warns) = each((12, false), (18, true))
+  var design = copy deck
+  design.spans.joists[1] = JoistRow { spans: [156, 132, 114], overhang: 18 }
+  design.spans.beams[1].spans[3] = 84
+  design.spans.beams[1].overhang = overhang
+
+  older = json.encode(design).replace(`,"confirmed":[]`, "")
+  expect not older.contains("confirmed")
+  expect sample_warnings(json.decode_saved<Design>(older)) == [warns, warns, warns]
 }
 
 // A figure's row and column on the screen.

@@ -7,6 +7,12 @@ import ./view
 
 pub const escape = "\x1b"
 
+// Enters the four figures that a 16' by 12' deck uses, all the same as the samples.
+pub const own_figures = "t↓→11'6→→2↓↓↓↓7'3→→→→→→1'6\r"
+
+// Enters 9' for a 2x8 at 24", and 3' for a 2-2x10 under "more".
+pub const unused_figures = "t↓→→9↓↓↓↓→→→→→→3\r"
+
 pub data User { app: App, session: ui.Session }
 
 pub fn User.new(design: Design) -> User {
