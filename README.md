@@ -12,7 +12,7 @@ Draw a deck against a house wall in your terminal, and watch its joists, beams a
             └─═══════─┴─┴─┴─┴─┴─┴─┴─┴─┴─┘
               ≡≡≡≡≡≡≡        24'
 
-**The spans that it starts with are only samples.** Press `t` and enter your own before you build. It checks a deck against that table, and knows no building code.
+**The spans that it starts with are only samples.** Press `t` and enter your own before you build. There, `*` marks each sample, and the figures that your deck uses are highlighted. The screen and both files warn you until you've entered all of those. It checks a deck against that table, and knows no building code.
 
 ## Running it
 

@@ -6,9 +6,12 @@ import ./inches
 import ./materials {
   BeamSize, JoistSize, PostLength, PostSize, Spacing, longest_post, stock_choices,
 }
+import ./plan { Plan }
 import ./span_table { Figure, load_columns }
 
 pub type Field = figure(Figure) | post_size(PostSize) | post_length | stock(Int)
+
+pub const sample_mark = "*"
 
 pub data FormRow { label: Text, fields: List<Field> }
 
@@ -41,19 +44,20 @@ pub fn Field.neighbor(self, heading: Point) -> Field {
 
 pub fn Field.text(self, design: Design) -> Text {
   match self {
-    :figure(figure) => inches.show(design.spans.length(figure))
+    :figure(figure) => {
+      mark = if design.spans.is_sample(figure) { sample_mark } else { "" }
+      mark + inches.show(design.spans.length(figure))
+    }
     :post_size(size) => size.section.label
     :post_length => "{inches.show(design.materials.post_length)} long"
     :stock(length) => inches.show(length)
   }
 }
 
-pub fn Field.is_in_use(self, design: Design) -> Bool {
-  chosen = design.materials
+pub fn Field.is_in_use(self, plan: Plan) -> Bool {
+  chosen = plan.design.materials
   match self {
-    :figure(:joist_span(size, spacing)) => chosen.joist == size and chosen.spacing == spacing
-    :figure(:joist_overhang(size)) => chosen.joist == size
-    :figure(:beam_span(size, _) | :beam_overhang(size)) => chosen.beam == size
+    :figure(figure) => plan.figures_used().has(figure)
     :post_size(size) => chosen.post == size
     :post_length => true
     :stock(length) => chosen.stock.has(length)

@@ -7,7 +7,7 @@ import ./materials { JoistSize, BeamSize, Spacing }
 import ./plan_keys { heading_of }
 import ./plan_view { heading_style }
 import ./span_table { load_columns }
-import ./table_form { FormRow }
+import ./table_form { FormRow, sample_mark }
 
 const cell_width = 7
 
@@ -26,6 +26,8 @@ pub fn show(app: App) {
 
   ui.label("")
   for row in table_form.rows[first_other..] { form_row(app, row) }
+  ui.label("")
+  ui.label("{sample_mark} marks a sample. Enter your own figure over it, even if it's the same.")
   ui.spacer()
 }
 
@@ -36,7 +38,7 @@ fn column_titles(titles: [Text]) {
 
 fn form_row(app: App, row: FormRow) {
   cells = row.fields.map(field => {
-    is_in_use = field.is_in_use(app.editor.design)
+    is_in_use = field.is_in_use(app.editor.plan.value)
     Run {
       text: " {field.text(app.editor.design)}".pad_start(cell_width),
       style: Style {

@@ -25,6 +25,7 @@ const row_titles: List<Text> = [
 test "the whole table fits on 80 by 24" {
   screen = screen_after(deck, "t")
   expect screen.contains("Stock") and screen.contains("more overhang") and not screen.contains("…")
+  expect screen.contains("* marks a sample") and screen.contains(hint)
 }
 
 test "a figure is entered by Enter or by moving on, and the deck is framed to it" {
@@ -154,6 +155,39 @@ fn used_places(design: Design) -> List<Place> {
   Set.of(read + [(joist, Int(chosen.spacing)), (joist, 3), (beam, 9)]).keys()
 }
 
+// Returns the figures whose text and style on the table's screen pass the check.
+fn places_shown(edit user: User, is_wanted: fn(Str, Style) -> Bool) -> List<Place> {
+  lines = user.look()
+    .runs()
+    .map(runs => runs.flat_map(run => run.text.words().map(word => ("{word}", run.style))))
+  all_places().filter(((row, column)) => {
+    words = lines.first_where(line => line.size > 0 and line[0].0 == row_titles[row])
+      else panic("the row isn't shown")
+    is_wanted(words[column + 1].0, words[column + 1].1)
+  })
+}
+
+fn marked(edit user: User) -> List<Place> {
+  places_shown(edit user, (text, _) => text.starts_with("*"))
+}
+
+fn highlighted(edit user: User) -> List<Place> {
+  places_shown(edit user, (_, style) => style.bold and style.color is :green)
+}
+
+test "the samples are marked, and just the figures that the deck uses are highlighted" {
+  var user = User.new(deck)
+  _ = user.press(unused_figures)
+  expect marked(edit user) == all_places().filter(place => place != (1, 2) and place != (5, 8))
+  expect highlighted(edit user) == [(1, 1), (1, 3), (5, 3), (5, 9)]
+}
+
+test "until there's a deck, the beam's whole row is highlighted" {
+  var user = User.new(Design {})
+  _ = user.press("t")
+  expect highlighted(edit user) == [(1, 1), (1, 3)] + List.filled_by(10, column => (5, column))
+}
+
 fn press_at(edit user: User, place: Place, keys: Str) {
   user.app.field = table_form.rows[place.0].fields[place.1]
   _ = user.press(keys)
@@ -201,5 +235,7 @@ test "whatever is entered, chosen or undone, a deck warns just if it uses a figu
     reopened = json.decode_saved<Design>(job.encode(design))
     uses_sample = used_places(design).any(place => not history[now].has(place))
     expect sample_warnings(reopened) == [uses_sample, uses_sample, uses_sample]
+    expect marked(edit user) == all_places().filter(place => not history[now].has(place))
+    expect highlighted(edit user) == used_places(design).sorted()
   }
 }
