@@ -4,7 +4,7 @@ import system { FakeDisk, FakeEnv, FakeLog, FakeStdin, FakeStdout }
 import tasks
 import unix { FakeTerminal }
 import ./samples { plain_deck }
-import ./user { terminal_codes }
+import ./user { design_after, own_figures, terminal_codes, unused_figures }
 
 with Env = FakeEnv { vars: Map(), arguments: ["smith"] },
   Fs, Disk, FileInfo, FileControl = FakeDisk.new(),
@@ -85,6 +85,36 @@ test "a table can be taken from another job"
   Fs.files["jones/deck.json"] = job.encode(other).into_bytes()
   Stdin.after(1s, "q")
   expect main() == 0 and job.read_design("smith") == Design { spans: other.spans }
+}
+
+// Saves a job with its plan and its lumber list.
+fn make_job(folder: Path, design: Design) {
+  var made = Job.open(folder)
+  made.save(folder, design)
+  job.export(folder, Plan.new(design))
+}
+
+fn smith_files() -> List<Text> {
+  [
+    io.read_text("smith/deck.json"),
+    io.read_text("smith/plan.svg"),
+    io.read_text("smith/lumber.txt"),
+  ]
+}
+
+fn take_table_from_jones(exports: Bool) -> u8 {
+  Env.arguments = ["smith", "--table-from", "jones"]
+  if exports { Env.arguments.push("--export") } else { Stdin.after(1s, "q") }
+  main()
+}
+
+test "a job that has figures of its own refuses another's table, and no file changes" {
+  run_as_written()
+  make_job("smith", design_after(deck, unused_figures))
+  make_job("jones", design_after(deck, own_figures))
+  before = smith_files()
+  expect take_table_from_jones(each(true, false)) == 1 and has_logged("figures of your own")
+  expect smith_files() == before
 }
 
 test "it says so if there's no terminal" {
