@@ -10,6 +10,7 @@ import ./app { App }
 import ./design { Design }
 import ./job { Job }
 import ./plan { Plan }
+import ./span_table { Figure }
 import ./view
 
 // Frames a deck as you draw it, and keeps it in the folder JOB.
@@ -31,6 +32,15 @@ type Failure { message: LogLine }
 type State { app: App, job: Job }
 
 fn open(options: Options) -> State {
+  // Whatever the options, each figure that the user entered in the job is still there and his.
+  claim if succeeds {
+    (saved, shown) = (result.job.design().spans, result.app.editor.design.spans)
+    every figure: Figure {
+      saved.is_sample(figure)
+        or (shown.length(figure) == saved.length(figure) and not shown.is_sample(figure))
+    }
+  }
+
   opened = Job.open(options.job.path()) catch e {
     fail Failure { message: "can't open the job: {e}" }
   }

@@ -3,7 +3,9 @@ import sockets { FakeSignals }
 import system { FakeDisk, FakeEnv, FakeLog, FakeStdin, FakeStdout }
 import tasks
 import unix { FakeTerminal }
+import ./materials { BeamSize, Materials }
 import ./samples { plain_deck }
+import ./span_table { Figure }
 import ./user { design_after, own_figures, terminal_codes, unused_figures }
 
 with Env = FakeEnv { vars: Map(), arguments: ["smith"] },
@@ -115,6 +117,31 @@ test "a job that has figures of its own refuses another's table, and no file cha
   before = smith_files()
   expect take_table_from_jones(each(true, false)) == 1 and has_logged("figures of your own")
   expect smith_files() == before
+}
+
+test "a job takes another's table and lumber just if no figure was entered in it" (
+  entered: Figure?,
+  is_changed: Bool,
+  beam: BeamSize,
+  exports: Bool,
+) {
+  run_as_written()
+  var design = Design { ..deck, materials: Materials { beam, post_length: 60 } }
+  if entered is some(figure) {
+    design.spans.enter(figure, design.spans.length(figure) + if is_changed { 1 } else { 0 })
+  }
+
+  other = design_after(deck, own_figures)
+  make_job("smith", design)
+  make_job("jones", other)
+  before = smith_files()
+  code = take_table_from_jones(exports)
+  if entered is none {
+    expect code == 0 and job.read_design("smith") == other
+    expect smith_files().all(text => not text.contains("sample"))
+  } else {
+    expect code == 1 and smith_files() == before
+  }
 }
 
 test "it says so if there's no terminal" {
