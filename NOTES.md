@@ -3,7 +3,7 @@
 ## Open questions
 - Should a sliver of deck beyond a tree line up with the long beams? For now, one that's narrower than the strip lines up with the strip's own beams where it can, so the long beam comes to only one side and stops. On a 14' by 19' deck with a notch from 1' to 4' along and 3' to 5' out, the beam at 18' out starts at 4' along, and the first 4 feet have one at 17'9".
 - Should members that lie in each other's way be purple? For now only posts are. On a 19'6" by 25'8" deck with joists at 12", 3-2x8 beams and a notch from 12'3" to 13'8" along and 9'2" to 9'11" out, a strip's own beam is at 11'10" out and the long one at 12', with no warning. Nor is there one for a post that's so near the wall that it's partly in it, or for two flights of stairs that overlap, which each get a header.
-- Should `--table-from` refuse a job that already exists? For now it replaces that job's table and lumber without asking. `u` brings them back until I quit, but nothing does after `--export`.
+- Is the length of the posts a figure of mine? For now it counts as lumber, so `--table-from` replaces it in a job whose spans and overhangs are all samples.
 
 ## Rules that must always hold
 1. Every joist rests on at least two supports.
@@ -14,6 +14,7 @@
 6. A post stays where I put it, with a beam over it, until I move that beam or take away the deck above it.
 7. I never lose a drawing without being told.
 8. A deck that's framed to any figure that I didn't enter says so, on the screen and in both files.
+9. `--table-from` never costs me a figure that I entered.
 
 ## Other rules
 - Lengths are whole inches. The site reaches 200 feet each way along the wall and out from it, a span in the table is at least 2 feet, and stock and posts are at most 24 feet.

@@ -36,6 +36,8 @@ The deck is saved in smith/deck.json as you go. Quitting, or `e`, writes smith/p
     tmp/main jones --table-from smith    # start a job with another's table and lumber
     tmp/main smith --export              # write the two files, without the screen
 
+`--table-from` refuses a job whose table has any figure of yours, and changes no file.
+
 ## What's proved
 
 The screen and both files are made from one list of members, one of faults and one of boards. For any deck and any table, these hold of those lists:

@@ -16,7 +16,7 @@ import ./view
 // Frames a deck as you draw it, and keeps it in the folder JOB.
 data Options {
   job: cli.File,
-  table_from: cli.File?,  // take the span table and the lumber choices from another job
+  table_from: cli.File?,  // take another job's span table and lumber, if JOB has only samples
   export: Bool,           // just write plan.svg and lumber.txt, without opening the screen
 }
 
@@ -47,6 +47,12 @@ fn open(options: Options) -> State {
 
   var app = App.new(opened.design())
   if options.table_from is some(folder) {
+    if opened.design().spans.has_own_figure() {
+      fail Failure {
+        message: "this job's table has figures of your own, which --table-from would replace",
+      }
+    }
+
     other = job.read_design(folder.path()) catch e {
       fail Failure { message: "can't read the other job's table: {e}" }
     }

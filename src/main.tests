@@ -119,6 +119,15 @@ test "a job that has figures of its own refuses another's table, and no file cha
   expect smith_files() == before
 }
 
+test "a new job that takes a table knows which of its figures were entered" {
+  run_as_written()
+  make_job("jones", design_after(deck, own_figures))
+  (depth, warns) = each((12, false), (10, true))
+  Env.arguments = ["smith", "--table-from", "jones"]
+  Stdin.after(1s, terminal_codes("o{depth}↓16→\rq"))
+  expect main() == 0 and io.read_text("smith/lumber.txt").contains("sample spans") == warns
+}
+
 test "a job takes another's table and lumber just if no figure was entered in it" (
   entered: Figure?,
   is_changed: Bool,

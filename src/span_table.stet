@@ -68,6 +68,8 @@ pub fn SpanTable.is_sample(self, figure: Figure) -> Bool {
   @length(figure) == sample.length(figure) and not @confirmed.has(figure)
 }
 
+pub fn SpanTable.has_own_figure(self) -> Bool { self != sample }
+
 pub fn Figure.least_length(self) -> Int {
   if self is :joist_span(_, _) | :beam_span(_, _) { shortest_span } else { 0 }
 }
