@@ -160,3 +160,17 @@ test "each layer shows its members where they lie, and each splice is marked" (s
     expect marked == Set.of(spliced.map(line => view.cell(line.to)))
   }
 }
+
+test "both of two posts that collide are purple" {
+  design = posts.added(posts.by_hand(plain_deck(192, 144)), at(91, 132)) else panic("it's refused")
+  (frame, view) = drawn(Plan.new(design), (70, 24), Layer.all)
+  expect cells_in(purple, frame) == Set.of([view.cell(at(91, 132)), view.cell(at(96, 132))])
+}
+
+test "a purple fault can be seen with every layer hidden" {
+  design = with_area(plain_deck(192, 144), :drain, rect(90, 126, 102, 138))
+  expect picture(design, [])
+      .lines()
+      .count(line => not line.is_blank() and not line.contains("HOUSE"))
+    == 1
+}

@@ -1,6 +1,7 @@
 import ./changes { worked_deck }
 import ./faults { Problem }
 import ./inspection
+import ./materials { BeamSize, PostSize }
 import ./posts
 import ./samples { Sketch, at, plain_deck, rect, with_area }
 
@@ -35,6 +36,43 @@ test "posts collide if they're closer than their width" {
   design = posts.by_hand(deck)
   expect found(posts.added(design, at(91, 132))) == "posts collide"
   expect found(posts.added(design, at(90, 132))) == ""
+}
+
+test "a strip's own beam that overlaps the long one is pointed out" {
+  var design = with_area(plain_deck(234, 308), :notch, rect(147, 110, 164, 119))
+  (design.materials.spacing, design.materials.beam) = (:twelve, :triple_eight)
+  expect Set.of(framing.frame(design).beams.map(beam => beam.y)).has_all(Set.of([142, 144]))
+  expect found(design).contains("beams overlap")
+}
+
+test "beams overlap if they're nearer than one is thick" {
+  (beam, apart, overlaps) = each(
+    (BeamSize.double_ten, 2, true),
+    (BeamSize.double_ten, 3, false),
+    (BeamSize.triple_eight, 4, true),
+    (BeamSize.triple_eight, 5, false),
+  )
+  var design = posts.by_hand(deck)
+  design.materials.beam = beam
+  expect found(posts.added(design, at(50, 132 - apart))).contains("beams overlap") == overlaps
+}
+
+test "a post is in the wall if its center is less than half its width out" {
+  (post, out, expected) = each(
+    (PostSize.six_by_six, 2, "post in the wall (x2)"),
+    (PostSize.six_by_six, 3, ""),
+    (PostSize.four_by_four, 1, "post in the wall (x2)"),
+    (PostSize.four_by_four, 2, ""),
+  )
+  var design = with_area(deck, :notch, rect(72, out, 108, 36))
+  design.materials.post = post
+  expect found(design) == expected
+}
+
+test "stairs overlap if they share some area, and not if they only touch" {
+  design = with_area(deck, :stairs, rect(48, 144, 96, 180))
+  expect found(with_area(design, :stairs, rect(72, 144, 120, 180))) == "stairs overlap"
+  expect found(with_area(design, :stairs, rect(96, 144, 144, 180))) == ""
 }
 
 test "stairs that miss the deck, and members that no stock covers, are pointed out" {
