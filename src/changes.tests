@@ -91,3 +91,21 @@ pub fn worked_deck(seed: u32) -> Design {
 
   design
 }
+
+// Has posts within inches of the wall and of other beams, and stairs that meet or just fail to.
+pub fn crowded_deck(seed: u32) -> Design {
+  var rng = random.new(seed), design = worked_deck(seed)
+  for _ in 0..rng.below(4) {
+    post = one_of(frame(design).posts(), edit rng)
+    y = if rng.chance(0.3) { rng.between(1, 3) } else { post.y + rng.between(-5, 5) }
+    design = posts.added(design, at(post.x + any_offset(edit rng), y)) else continue
+  }
+
+  corner = design.bounds().far_corner()
+  for _ in 0..rng.below(4) {
+    offset = at([0, 20, 35, 36][rng.below(4)], [0, 0, 35, 36][rng.below(4)])
+    design = with_area(design, :stairs, rect(-72, 0, -36, 36).shifted(corner.plus(offset)))
+  }
+
+  design
+}

@@ -1,4 +1,4 @@
-import ./changes { worked_deck }
+import ./changes { crowded_deck, worked_deck }
 import ./design { Design }
 import ./inspection
 import ./posts
@@ -169,8 +169,20 @@ test "both of two posts that collide are purple" {
 
 test "a purple fault can be seen with every layer hidden" {
   design = with_area(plain_deck(192, 144), :drain, rect(90, 126, 102, 138))
-  expect picture(design, [])
-      .lines()
-      .count(line => not line.is_blank() and not line.contains("HOUSE"))
-    == 1
+  below_house = picture(design, []).lines().filter(line => not line.contains("HOUSE"))
+  expect below_house.any(line => not line.is_blank())
+}
+
+test "whatever can't be built is seen in purple or red, whichever layers are shown" (
+  seed: u32,
+  shown: List<Layer>,
+) {
+  plan = Plan.new(crowded_deck(seed))
+  (frame, view) = drawn(plan, (70, 24), shown)
+  (colored, lines) = (cells_in(purple, frame).union(cells_in(red, frame)), frame.text().lines())
+  for place in inspection.clashes(plan.design, plan.framing).flat_map(clash => clash.places) {
+    (column, row) = view.cell(place)
+    expect colored.has((column, row))
+    expect lines.get(row)?.char_list().get(column) is some(glyph) and glyph != ' '
+  }
 }

@@ -176,3 +176,68 @@ pub fn contacts(design: Design, flight: Rect) -> List<List<(Int, Int)>> {
     ys.filter(y => is_decked(design, across.to, y)).map(y => (across.to, y)),
   ]
 }
+
+// Something that can't be built, and the places that have to show it.
+pub data Clash { name: Text, places: List<Point> }
+
+// The ground under a member, in quarter inches. `half` is how far it reaches from its center line.
+fn ground(near: Point, far: Point, half: Point) -> Rect {
+  Rect {
+    x: Interval { from: 4 * near.x - half.x, to: 4 * far.x + half.x },
+    y: Interval { from: 4 * near.y - half.y, to: 4 * far.y + half.y },
+  }
+}
+
+// Returns the corners and the middle of what two rectangles share, if that has any area.
+fn shared_places(a: Rect, b: Rect) -> List<Point> {
+  (left, right) = (max(a.x.from, b.x.from), min(a.x.to, b.x.to))
+  (near, far) = (max(a.y.from, b.y.from), min(a.y.to, b.y.to))
+  if left >= right or near >= far { return [] }
+  [
+    (left, near),
+    (right, near),
+    (left, far),
+    (right, far),
+    ((left + right) / 2, (near + far) / 2),
+  ].map(((x, y)) => Point { x, y })
+}
+
+pub fn clashes(design: Design, framing: Framing) -> List<Clash> {
+  var found = List<Clash>()
+  half_beam = Point { x: 0, y: 3 * design.materials.beam.plies }
+  beams = framing.beams.map(
+    beam => ground(
+      Point { x: beam.run.extent.from, y: beam.y },
+      Point { x: beam.run.extent.to, y: beam.y },
+      half_beam,
+    )
+  )
+  for i, beam in framing.beams {
+    for j, other in beams {
+      places = shared_places(beams[i], other).map(place => Point { x: place.x / 4, y: beam.y })
+      if i != j and not places.is_empty() { found.push(Clash { name: "beams overlap", places }) }
+    }
+  }
+
+  half_post = Point { x: 2 * design.materials.post.width, y: 2 * design.materials.post.width }
+  posts = framing.posts().map(post => ground(post, post, half_post))
+  for i, post in framing.posts() {
+    if posts[i].y.from < 0 {
+      found.push(Clash { name: "post in the wall", places: [post] })
+    }
+
+    if posts.count(other => other.x.overlaps(posts[i].x) and other.y.overlaps(posts[i].y)) > 1 {
+      found.push(Clash { name: "posts collide", places: [post] })
+    }
+  }
+
+  flights = design.rects_of(:stairs)
+  for i, flight in flights {
+    for other in flights[..i] {
+      places = shared_places(flight, other)
+      if not places.is_empty() { found.push(Clash { name: "stairs overlap", places }) }
+    }
+  }
+
+  found
+}

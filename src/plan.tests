@@ -1,4 +1,4 @@
-import ./changes { worked_deck }
+import ./changes { crowded_deck, worked_deck }
 import ./faults { Problem }
 import ./inspection
 import ./materials { BeamSize, PostSize }
@@ -126,5 +126,14 @@ test "all stairs that miss the deck are pointed out, and all members that no sto
     is_too_long = plan.design.materials.stock.all(length => length < member.length)
     expect plan.faults.has(Fault { line: member.line, problem: :longer_than_stock(member) })
       == is_too_long
+  }
+}
+
+test "each kind of clash is named just if the deck has one" (seed: u32) {
+  plan = Plan.new(crowded_deck(seed))
+  clashes = inspection.clashes(plan.design, plan.framing)
+  for name in ["beams overlap", "post in the wall", "posts collide", "stairs overlap"] {
+    expect plan.findings().any(finding => finding.text.starts_with(name))
+      == clashes.any(clash => clash.name == name)
   }
 }

@@ -1,4 +1,4 @@
-import ./changes { worked_deck }
+import ./changes { crowded_deck, worked_deck }
 import ./design { Design }
 import ./inspection
 import ./posts
@@ -109,6 +109,22 @@ test "every other fault is purple, on a layer apart from the members" (seed: u32
     .map(fault => along(fault.line, if fault.line.from.y == fault.line.to.y { 12 } else { 6 }))
   painted = shapes_in(layer_text(draw(plan), "faults")).filter(shape => shape.fill == purple)
   expect painted.map(shape => shape.place) == expected
+}
+
+test "whatever can't be built is purple, and named in both files" (seed: u32) {
+  plan = Plan.new(crowded_deck(seed))
+  (svg, list) = (draw(plan), report.lines(plan))
+  painted = shapes_in(layer_text(svg, "faults")).filter(shape => shape.fill == purple)
+  for clash in inspection.clashes(plan.design, plan.framing) {
+    expect layer_text(svg, "notes").contains(clash.name)
+    expect list.any(line => line.contains(clash.name))
+    for place in clash.places {
+      expect painted.any(shape => {
+        (x, y, width, height) = shape.place
+        x <= 4 * place.x <= x + width and y <= 4 * place.y <= y + height
+      })
+    }
+  }
 }
 
 test "each member is drawn to scale where it lies, and inside the page" (seed: u32) {
