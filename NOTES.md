@@ -2,7 +2,6 @@
 
 ## Open questions
 - Should a sliver of deck beyond a tree line up with the long beams? For now, one that's narrower than the strip lines up with the strip's own beams where it can, so the long beam comes to only one side and stops. On a 14' by 19' deck with a notch from 1' to 4' along and 3' to 5' out, the beam at 18' out starts at 4' along, and the first 4 feet have one at 17'9".
-- Should members that lie in each other's way be purple? For now only posts are. On a 19'6" by 25'8" deck with joists at 12", 3-2x8 beams and a notch from 12'3" to 13'8" along and 9'2" to 9'11" out, a strip's own beam is at 11'10" out and the long one at 12', with no warning. Nor is there one for a post that's so near the wall that it's partly in it, or for two flights of stairs that overlap, which each get a header.
 - Is the length of the posts a figure of mine? For now it counts as lumber, so `--table-from` replaces it in a job whose spans and overhangs are all samples.
 
 ## Rules that must always hold
@@ -15,6 +14,7 @@
 7. I never lose a drawing without being told.
 8. A deck that's framed to any figure that I didn't enter says so, on the screen and in both files.
 9. `--table-from` never costs me a figure that I entered.
+10. Overlapping beams, posts or stairs, and a post in the wall, are always purple unless red covers them.
 
 ## Other rules
 - Lengths are whole inches. The site reaches 200 feet each way along the wall and out from it, a span in the table is at least 2 feet, and stock and posts are at most 24 feet.
@@ -40,6 +40,7 @@
 - A post or a beam that's placed within a third of a span of the end one takes that one's place, even if the overhang turns red, unless it's nearer to an inner one's place. A beam that's only passing through, within a foot of the end one, isn't an inner one.
 - By hand (`m`), supports are added only to give a joist or a beam two, so spans can turn red too. A new outline lets go of every post, and ends hand work.
 - Posts don't avoid drains by themselves. A post on a drain, posts that overlap, stairs that miss the deck and a member that's longer than any stock are shown in purple. That member is listed as a special order.
+- Two beams overlap if they share some length along the wall and their center lines are nearer than a beam is thick, at 1 1/2 inches a ply. Two flights of stairs overlap if they share some area. What they share is purple. A post is in the wall if its center is less than half its width out. None of these moves, adds or removes a member.
 - Faults show whichever layers are hidden, and red covers purple.
 - Each ply of a beam is a member, and all plies are spliced over the same post. A rim is jointed at a joist, and a ledger between two that are at least 2 inches apart.
 - A saw cut between two pieces takes 1/8 inch, so two 4 foot pieces need a 10 foot board. Decking, railings, footings and hardware aren't listed.

@@ -38,6 +38,8 @@ The deck is saved in smith/deck.json as you go. Quitting, or `e`, writes smith/p
 
 `--table-from` refuses a job whose table has any figure of yours, and changes no file.
 
+Red is beyond your table, and purple is any other problem, such as beams, posts or stairs that overlap, or a post in the wall. The program doesn't move members out of each other's way, so **its own posts may collide in a very shallow strip of deck,** such as the few inches between a notch and the deck's edge. That's always purple. Move the notch, or the posts.
+
 ## What's proved
 
 The screen and both files are made from one list of members, one of faults and one of boards. For any deck and any table, these hold of those lists:

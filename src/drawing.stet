@@ -130,9 +130,16 @@ fn Sheet.draw_dimension(edit self, dimension: Dimension) {
   @write(start, row + dimension.outward.y, dimension.text, ink_color)
 }
 
-// What's beyond the table is dashed as well as red, for a terminal that has no color.
 fn Sheet.draw_fault(edit self, fault: Fault) {
-  @paint(fault.line.from, fault.line.to, (edit cell, _, _) => {
+  for line in fault.lines() { @mark(line.from, line.to, fault) }
+  if fault.problem is :stairs_overlap(shared) {
+    @mark(shared.near_corner(), shared.far_corner(), fault)
+  }
+}
+
+// What's beyond the table is dashed as well as red, for a terminal that has no color.
+fn Sheet.mark(edit self, near: Point, far: Point, fault: Fault) {
+  @paint(near, far, (edit cell, _, _) => {
     cell.color = if fault.is_beyond_table() { beyond_table_color } else { warning_color }
     if fault.is_beyond_table() and cell.glyph != post_glyph and cell.glyph != splice_glyph {
       cell.glyph = if fault.line.is_along_wall() { '╍' } else { '╏' }

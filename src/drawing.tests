@@ -134,11 +134,22 @@ test "on the screen too, red goes by the row and the column of any table" (
     == cells_under(inspection.lines_beyond_table(plan.design, plan.framing), view)
 }
 
+fn faulty_cells(plan: Plan, view: Viewport) -> Set<(Int, Int)> {
+  var lines = List<Segment>()
+  for fault in plan.faults {
+    lines.append([fault.line] + fault.others)
+    if fault.problem is :stairs_overlap(Rect { x, y }) {
+      for out in y.from..=y.to { lines.push(Segment.at_y(out, x.from, x.to)) }
+    }
+  }
+
+  cells_under(lines, view)
+}
+
 test "every other fault is purple, whichever layers are shown" (seed: u32, shown: List<Layer>) {
-  plan = Plan.new(worked_deck(seed))
+  plan = Plan.new(each(worked_deck(seed), crowded_deck(seed)))
   (frame, view) = drawn(plan, (70, 24), shown)
-  faulty = cells_under(plan.faults.map(fault => fault.line), view)
-  expect cells_in(purple, frame) == faulty.difference(cells_in(red, frame))
+  expect cells_in(purple, frame) == faulty_cells(plan, view).difference(cells_in(red, frame))
 }
 
 test "each layer shows its members where they lie, and each splice is marked" (seed: u32) {

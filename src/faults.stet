@@ -11,11 +11,17 @@ import ./stairs
 pub type Problem =
   | beyond_table(Role, Reach)
   | post_on_drain
+  | post_in_wall
   | posts_collide
+  | beams_overlap
+  | stairs_overlap(shared: Rect)
   | stairs_adrift
   | longer_than_stock(Member)
 
-pub data Fault { line: Segment, problem: Problem }
+// If members are in each other's way, `line` is on one and `others` are on the rest.
+pub data Fault { line: Segment, problem: Problem, others: List<Segment> = [] }
+
+pub fn Fault.lines(self) -> List<Segment> { [@line] + @others }
 
 // Red is kept for these, and the rest are warnings.
 pub fn Fault.is_beyond_table(self) -> Bool { @problem is :beyond_table(_, _) }
@@ -24,7 +30,10 @@ pub fn Fault.message(self) -> Text {
   match @problem {
     :beyond_table(role, reach) => "{role.name} {reach.kind.name} {inches.show(reach.to - reach.from)} > {inches.show(reach.allowed)}"
     :post_on_drain => "post on a drain"
+    :post_in_wall => "post in the wall"
     :posts_collide => "posts collide"
+    :beams_overlap => "beams overlap"
+    :stairs_overlap(_) => "stairs overlap"
     :stairs_adrift => "stairs miss the deck"
     :longer_than_stock(member) => "no stock for {inches.show(member.length)} {member.role.name}"
   }
@@ -97,7 +106,10 @@ pub fn warnings(design: Design, framing: Framing, special_orders: [Member]) -> L
   adrift =
     design.rects_of(:stairs).filter(rect => stairs.header_lines(rect, framing.bays).is_empty())
   on_drains.map(post => fault_at(post, :post_on_drain))
+    + posts.filter(post => 2 * post.y < width).map(post => fault_at(post, :post_in_wall))
     + colliding(posts, width).map(post => fault_at(post, :posts_collide))
+    + overlapping_beams(framing.beams, design.materials.beam.plies)
+    + overlapping_stairs(design.rects_of(:stairs))
     + adrift.map(rect => fault_at(rect.near_corner(), :stairs_adrift))
     + special_orders.map(member => Fault { line: member.line, problem: :longer_than_stock(member) })
 }
@@ -110,6 +122,36 @@ fn stands_on(post: Point, width: Int, drain: Rect) -> Bool {
   half = width / 2
   drain.x.from - half < post.x < drain.x.to + half
     and drain.y.from - half < post.y < drain.y.to + half
+}
+
+// A ply is 1 1/2 inches thick. Each fault is on the length that the two beams share.
+fn overlapping_beams(beams: [Beam], plies: Int) -> List<Fault> {
+  var found = List<Fault>()
+  for at, beam in beams {
+    for earlier in beams[..at] {
+      if 2 * (beam.y - earlier.y).abs() >= 3 * plies { continue }
+      shared = beam.run.extent.shared(earlier.run.extent) else continue
+      found.push(Fault {
+        line: Segment.at_y(beam.y, shared.from, shared.to),
+        problem: :beams_overlap,
+        others: [Segment.at_y(earlier.y, shared.from, shared.to)],
+      })
+    }
+  }
+
+  found
+}
+
+fn overlapping_stairs(flights: [Rect]) -> List<Fault> {
+  var found = List<Fault>()
+  for at, flight in flights {
+    for earlier in flights[..at] {
+      shared = flight.shared(earlier) else continue
+      found.push(fault_at(shared.middle(), :stairs_overlap(shared)))
+    }
+  }
+
+  found
 }
 
 // Returns each post that overlaps an earlier one. They're filed in squares of a post's width, so

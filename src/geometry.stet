@@ -120,6 +120,11 @@ pub fn Rect.between(a: Point, b: Point) -> Rect? {
 
 pub fn Rect.has(self, point: Point) -> Bool { @x.has(point.x) and @y.has(point.y) }
 
+// Returns none for two that only touch.
+pub fn Rect.shared(self, other: Rect) -> Rect? {
+  Rect { x: try @x.shared(other.x), y: try @y.shared(other.y) }
+}
+
 pub fn Rect.near_corner(self) -> Point { Point { x: @x.from, y: @y.from } }
 
 pub fn Rect.far_corner(self) -> Point { Point { x: @x.to, y: @y.to } }

@@ -46,7 +46,8 @@ pub fn draw(plan: Plan) -> Text {
     label(scaled(Point { x: plan.design.bounds().middle().x, y: -6 }), "HOUSE", 18),
   ]
   groups = Layer.all.map(layer => group(layer.name, layer_shapes(plan, layer)))
-  faults = plan.faults.sorted_by(fault => fault.is_beyond_table()).map(fault => fault_shape(fault))
+  faults =
+    plan.faults.sorted_by(fault => fault.is_beyond_table()).flat_map(fault => fault_shapes(fault))
   note_lines = List.filled_by(notes.size, i => {
     label(
       Point { x: left + line_height, y: notes_top + i * line_height },
@@ -135,12 +136,12 @@ fn post_labels(plan: Plan) -> List<Html> {
   })
 }
 
-fn fault_shape(fault: Fault) -> Html {
+fn fault_shapes(fault: Fault) -> List<Html> {
   color = if fault.is_beyond_table() { beyond_table_color } else { warning_color }
-  patch(
-    board(fault.line, if fault.line.is_along_wall() { 2 * thickness } else { thickness }),
-    color,
-  )
+  breadth = if fault.line.is_along_wall() { 2 * thickness } else { thickness }
+  var shapes = fault.lines().map(line => board(line, breadth))
+  if fault.problem is :stairs_overlap(shared) { shapes.push(scaled_rect(shared)) }
+  shapes.map(shape => patch(shape, color))
 }
 
 fn scaled(point: Point) -> Point { Point { x: point.x * unit, y: point.y * unit } }

@@ -103,10 +103,18 @@ test "on any deck, just what's beyond the table is red, and nothing covers it" (
 }
 
 test "every other fault is purple, on a layer apart from the members" (seed: u32) {
-  plan = Plan.new(worked_deck(seed))
-  expected = plan.faults
-    .filter(fault => not fault.is_beyond_table())
-    .map(fault => along(fault.line, if fault.line.from.y == fault.line.to.y { 12 } else { 6 }))
+  plan = Plan.new(each(worked_deck(seed), crowded_deck(seed)))
+  var expected = List<Place>()
+  for fault in plan.faults.filter(fault => not fault.is_beyond_table()) {
+    for line in [fault.line] + fault.others {
+      expected.push(along(line, if line.from.y == line.to.y { 12 } else { 6 }))
+    }
+
+    if fault.problem is :stairs_overlap(Rect { x, y }) {
+      expected.push((4 * x.from, 4 * y.from, 4 * x.length(), 4 * y.length()))
+    }
+  }
+
   painted = shapes_in(layer_text(draw(plan), "faults")).filter(shape => shape.fill == purple)
   expect painted.map(shape => shape.place) == expected
 }
