@@ -143,6 +143,8 @@ fn Sheet.mark(edit self, near: Point, far: Point, fault: Fault) {
     cell.color = if fault.is_beyond_table() { beyond_table_color } else { warning_color }
     if fault.is_beyond_table() and cell.glyph != post_glyph and cell.glyph != splice_glyph {
       cell.glyph = if fault.line.is_along_wall() { '╍' } else { '╏' }
+    } else if cell.glyph == ' ' {
+      cell.glyph = '×'  // Its layer is hidden, and a blank has no color to see.
     }
   })
 }

@@ -166,8 +166,8 @@ test "each layer shows its members where they lie, and each splice is marked" (s
     }
 
     spliced = lines.filter(line => layer is :beams and lines.any(next => next.from == line.to))
-    always_shown = inspection.lines_beyond_table(plan.design, plan.framing)
-    expect inked == cells_under(lines + always_shown, view)
+    beyond = inspection.lines_beyond_table(plan.design, plan.framing)
+    expect inked == cells_under(lines + beyond, view).union(faulty_cells(plan, view))
     expect marked == Set.of(spliced.map(line => view.cell(line.to)))
   }
 }

@@ -107,7 +107,7 @@ pub fn warnings(design: Design, framing: Framing, special_orders: [Member]) -> L
     design.rects_of(:stairs).filter(rect => stairs.header_lines(rect, framing.bays).is_empty())
   on_drains.map(post => fault_at(post, :post_on_drain))
     + posts.filter(post => 2 * post.y < width).map(post => fault_at(post, :post_in_wall))
-    + colliding(posts, width).map(post => fault_at(post, :posts_collide))
+    + colliding(posts, width)
     + overlapping_beams(framing.beams, design.materials.beam.plies)
     + overlapping_stairs(design.rects_of(:stairs))
     + adrift.map(rect => fault_at(rect.near_corner(), :stairs_adrift))
@@ -154,18 +154,24 @@ fn overlapping_stairs(flights: [Rect]) -> List<Fault> {
   found
 }
 
-// Returns each post that overlaps an earlier one. They're filed in squares of a post's width, so
-// only the nine squares around one have to be searched.
-fn colliding(posts: [Point], width: Int) -> List<Point> {
-  var squares = Map<(Int, Int), List<Point>>(), found = List<Point>()
+// Returns a fault for each post that overlaps earlier ones. They're filed in squares of a post's
+// width, so only the nine squares around one have to be searched.
+fn colliding(posts: [Point], width: Int) -> List<Fault> {
+  var squares = Map<(Int, Int), List<Point>>(), found = List<Fault>()
   for post in posts {
     (column, row) = (post.x.floor_div(width), post.y.floor_div(width))
+    var others = List<Segment>()
     for near in 0..9 {
-      others = squares.get((column - 1 + near % 3, row - 1 + near / 3)) else continue
-      if others.any(other => max((other.x - post.x).abs(), (other.y - post.y).abs()) < width) {
-        found.push(post)
-        break
+      filed = squares.get((column - 1 + near % 3, row - 1 + near / 3)) else continue
+      for other in filed {
+        if max((other.x - post.x).abs(), (other.y - post.y).abs()) < width {
+          others.push(Segment { from: other, to: other })
+        }
       }
+    }
+
+    if not others.is_empty() {
+      found.push(Fault { ..fault_at(post, :posts_collide), others })
     }
 
     squares.get_or_insert((column, row), []).push(post)

@@ -16,4 +16,4 @@ FILES    The deck is saved as you go. e or q writes plan.svg and lumber.txt.
 LEGEND   │ joist      ─ ledger or rim      ═ stair header      ━ beam
          ■ post, green if you placed it    ◆ beam spliced over a post
          ♣ notch      ≡ stairs             ░ drain
-         ╏ ╍ in red: beyond your table     in purple: some other problem
+         ╏ ╍ in red: beyond your table     × in purple: some other problem
