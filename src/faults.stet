@@ -97,21 +97,64 @@ fn beam_faults(beam: Beam, design: Design) -> List<Fault> {
   })
 }
 
+// Each post that reaches past the wall has a fault on it.
+pub spec fn marks_posts_in_wall(faults: [Fault], beams: [Beam], width: Int) -> Bool {
+  every beam in beams {
+    every x in beam.run.supports {
+      if 2 * beam.y < width {
+        any fault in faults {
+          fault.problem is :post_in_wall and fault.line.from.x == x and fault.line.from.y == beam.y
+        }
+      }
+    }
+  }
+}
+
+spec fn is_on_both(fault: Fault, beam: Beam, other: Beam) -> Bool {
+  (from, to) = (fault.line.from.x, fault.line.to.x)
+  fault.problem is :beams_overlap
+    and from == max(beam.run.extent.from, other.run.extent.from)
+    and to == min(beam.run.extent.to, other.run.extent.to)
+    and fault.line == Segment.at_y(beam.y, from, to)
+    and fault.others.has(Segment.at_y(other.y, from, to))
+}
+
+// If two beams take up some of the same room, there's a fault on both. Each ply widens a beam by 3
+// quarter inches on each side.
+spec fn marks_overlap(faults: [Fault], a: Beam, b: Beam, plies: Int) -> Bool {
+  if 4 * max(a.y, b.y) - 3 * plies < 4 * min(a.y, b.y) + 3 * plies
+      and max(a.run.extent.from, b.run.extent.from) < min(a.run.extent.to, b.run.extent.to) {
+    any fault in faults { is_on_both(fault, a, b) }
+  } else {
+    true
+  }
+}
+
+pub spec fn marks_overlapping_beams(faults: [Fault], beams: [Beam], plies: Int) -> Bool {
+  every j in 0..beams.size {
+    every i in 0..j { marks_overlap(faults, beams[j], beams[i], plies) }
+  }
+}
+
 pub fn warnings(design: Design, framing: Framing, special_orders: [Member]) -> List<Fault> {
   claim every fault in result { not fault.is_beyond_table() }
+  claim marks_posts_in_wall(result, framing.beams, design.materials.post.width)
+  claim marks_overlapping_beams(result, framing.beams, design.materials.beam.plies)
 
   (width, drains) = (design.materials.post.width, design.rects_of(:drain))
   posts = framing.posts()
   on_drains = posts.filter(post => drains.any(drain => stands_on(post, width, drain)))
   adrift =
     design.rects_of(:stairs).filter(rect => stairs.header_lines(rect, framing.bays).is_empty())
-  on_drains.map(post => fault_at(post, :post_on_drain))
-    + posts.filter(post => 2 * post.y < width).map(post => fault_at(post, :post_in_wall))
+  rest = on_drains.map(post => fault_at(post, :post_on_drain))
     + colliding(posts, width)
-    + overlapping_beams(framing.beams, design.materials.beam.plies)
     + overlapping_stairs(design.rects_of(:stairs))
     + adrift.map(rect => fault_at(rect.near_corner(), :stairs_adrift))
     + special_orders.map(member => Fault { line: member.line, problem: :longer_than_stock(member) })
+
+  posts_in_wall(framing, width)
+    + overlapping_beams(framing.beams, design.materials.beam.plies)
+    + rest
 }
 
 fn fault_at(place: Point, problem: Problem) -> Fault {
@@ -124,11 +167,26 @@ fn stands_on(post: Point, width: Int, drain: Rect) -> Bool {
     and drain.y.from - half < post.y < drain.y.to + half
 }
 
+fn posts_in_wall(framing: Framing, width: Int) -> List<Fault> {
+  claim every fault in result { fault.problem is :post_in_wall }
+  claim marks_posts_in_wall(result, framing.beams, width)
+
+  framing.posts().filter(post => 2 * post.y < width).map(post => fault_at(post, :post_in_wall))
+}
+
 // A ply is 1 1/2 inches thick. Each fault is on the length that the two beams share.
 fn overlapping_beams(beams: [Beam], plies: Int) -> List<Fault> {
+  claim every fault in result { fault.problem is :beams_overlap }
+  claim marks_overlapping_beams(result, beams, plies)
+
   var found = List<Fault>()
   for at, beam in beams {
-    for earlier in beams[..at] {
+    invariant marks_overlapping_beams(found, beams[..at], plies)
+
+    for done, earlier in beams[..at] {
+      invariant marks_overlapping_beams(found, beams[..at], plies)
+      invariant every i in 0..done { marks_overlap(found, beam, beams[i], plies) }
+
       if 2 * (beam.y - earlier.y).abs() >= 3 * plies { continue }
       shared = beam.run.extent.shared(earlier.run.extent) else continue
       found.push(Fault {
@@ -143,6 +201,8 @@ fn overlapping_beams(beams: [Beam], plies: Int) -> List<Fault> {
 }
 
 fn overlapping_stairs(flights: [Rect]) -> List<Fault> {
+  claim every fault in result { fault.problem is :stairs_overlap(_) }
+
   var found = List<Fault>()
   for at, flight in flights {
     for earlier in flights[..at] {
@@ -157,6 +217,8 @@ fn overlapping_stairs(flights: [Rect]) -> List<Fault> {
 // Returns a fault for each post that overlaps earlier ones. They're filed in squares of a post's
 // width, so only the nine squares around one have to be searched.
 fn colliding(posts: [Point], width: Int) -> List<Fault> {
+  claim every fault in result { fault.problem is :posts_collide }
+
   var squares = Map<(Int, Int), List<Point>>(), found = List<Fault>()
   for post in posts {
     (column, row) = (post.x.floor_div(width), post.y.floor_div(width))
