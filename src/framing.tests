@@ -89,6 +89,15 @@ test "a beam carries through a strip that's wider than the deck beside it" {
   expect beam_lines(design) == [(44, left, left + 36), (89, left, left + 36), (132, 0, 192)]
 }
 
+test "the long beams carry on across a sliver of deck beyond a tree" {
+  deep = with_area(plain_deck(168, 228), :notch, rect(12, 36, 48, 60))
+  expect beam_lines(deep).filter(line => line.0 > 96) == [(108, 0, 168), (216, 0, 168)]
+
+  shallow = with_area(plain_deck(156, 132), :notch, rect(60, 48, 108, 72))
+  expect beam_lines(shallow).filter(line => line.0 > 96) == [(121, 0, 156)]
+  expect is_faultless(deep) and is_faultless(shallow)
+}
+
 test "a beam carries through a strip whose joists have two lengths" {
   var design = with_area(plain_deck(192, 144), :notch, rect(72, 48, 108, 72))
   design = with_area(design, :notch, rect(90, 48, 108, 96))
