@@ -176,6 +176,36 @@ test "wherever the trees are, a strip has an end beam of its own just if it need
   }
 }
 
+// Draws a rectangle with this many trees, each up to 4 feet wide and with deck on both sides. Also
+// returns where its widest side is.
+fn deck_with_sides(trees: Int, edit rng: random.Rng) -> (Design, Interval) {
+  depth = rng.between(24, 360)
+  var notches = List<Rect>(), sides = List<Interval>(), x = 0
+  for i in 0..=trees {
+    if i > 0 {
+      (width, near) = (rng.between(1, 48), max(rng.between(-12, depth - 1), 0))
+      notches.push(rect(x, near, x + width, near + rng.between(1, 60)))
+      x += width
+    }
+
+    sides.push(Interval { from: x, to: x + rng.between(1, [12, 48, 200][rng.below(3)]) })
+    x = sides[i].to
+  }
+
+  var design = Design { ..any_deck(edit rng), outline: rectangle(x, depth), areas: [] }
+  for notch in notches { design = with_area(design, :notch, notch) }
+  widest = sides.max_by(side => side.length()) else panic("there are two or more")
+  (design, widest)
+}
+
+test "each beam of the widest side runs on until a tree is in its way" (seed: u32) {
+  var rng = random.new(seed)
+  for trees in [1, 1, 1, 1, 1, 1, 2, 2, 3, 4] {
+    (design, widest) = deck_with_sides(trees, edit rng)
+    inspection.expect_run_through(design, frame(design), widest)
+  }
+}
+
 test "a beam's load is the most joist that it carries" (sketch: Sketch) {
   design = sketch.design()
   framing = frame(design)

@@ -77,6 +77,15 @@ pub fn expect_unbroken(design: Design, framing: Framing) {
   }
 }
 
+// Each beam that crosses this side goes on both ways until there's no deck for it to be under.
+pub fn expect_run_through(design: Design, framing: Framing, side: Interval) {
+  for beam in framing.beams.filter(beam => beam.run.extent.covers(side)) {
+    for beyond in [beam.run.extent.from - 1, beam.run.extent.to] {
+      expect not is_decked(design, beyond, beam.y - 1) and not is_decked(design, beyond, beam.y)
+    }
+  }
+}
+
 // The joists of a narrow bay end on a beam that carries through whenever they may, and only then.
 pub fn expect_right_end(design: Design, framing: Framing, bay: Rect, end: Int) {
   limits = design.spans.joist_limits(design.materials)
