@@ -1,7 +1,7 @@
 # Notes
 
 ## Open questions
-- Should a sliver of deck beyond a tree line up with the long beams? For now, one that's narrower than the strip lines up with the strip's own beams where it can, so the long beam comes to only one side and stops. On a 14' by 19' deck with a notch from 1' to 4' along and 3' to 5' out, the beam at 18' out starts at 4' along, and the first 4 feet have one at 17'9".
+- Should a wing that's over 4 feet wide, and of another depth, take the long beams from beyond a tree even if it needs fewer? For now it doesn't, since that costs a row of posts. A 12' deep wing beside a 19' deep deck keeps its one beam at 11' out, and the deck's beam at 9' stops at the tree's strip.
 - Is the length of the posts a figure of mine? For now it counts as lumber, so `--table-from` replaces it in a job whose spans and overhangs are all samples.
 
 ## Rules that must always hold
@@ -28,6 +28,7 @@
 - The program's own overhangs are at most a quarter of the allowed span. They're also at most a sixth of the member or of the longest stock, except past a beam that carries through a strip. Short stock brings supports closer, so that there's one to splice on.
 - Joists that a notch cuts short get beams and posts, and never hang from headers. A notch that fits between two joists adds no beam.
 - A beam that comes to both sides of a strip of deck up to 4 feet wide carries on through it, however near to either end of the strip's joists it passes. It stops at a notch that's in its way, but runs along a notch's very edge. Hand work is left as it is.
+- The deck beyond a notch up to 4 feet wide lines up with each beam of the wider side that passes clear of the notch, and so on along a row of notches. A sliver up to 4 feet wide takes those beams even if it needs fewer, and a wider part only if that costs it no more beams. One is left out if it would be within 6 inches of another, or beyond the end support of a strip between two trees. A side of another depth is followed only if it's over 4 feet wide.
 - A beam that carries through is the end support of the strip's joists if their overhang past it is within my table, at most a quarter of the allowed span and at most half of the span behind it, and they can still be cut from stock. The strip then gets no other beam at that end. Otherwise it gets its own end beam as well, and the long beam still carries through. That goes for a long beam that I've moved, too.
 - A strip's own end beam goes under the very ends of its joists if its usual place isn't beyond the long beam.
 - Where strips side by side would undo each other's beams forever, a beam that was carried through stays, and counts as carrying through even if it no longer comes to both sides.

@@ -60,10 +60,18 @@ pub fn Framing.posts(self) -> List<Point> {
   @beams.flat_map(beam => beam.run.supports.map(x => Point { x, y: beam.y }))
 }
 
-// A bay, the run that each joist in it makes, and the beams that it was laid to let through.
-data FramedBay { width: Interval, run: Run, passing: List<Int> }
+// A bay, the run that each joist in it makes, and the beams that it was laid to let through and to
+// line up with.
+data FramedBay { width: Interval, run: Run, passing: List<Int>, leading: List<Int> }
 
 fn FramedBay.rect(self) -> Rect { Rect { x: @width, y: @run.extent } }
+
+// If it follows long beams, any others that pass through it are the short ones of strips.
+fn FramedBay.own_beams(self) -> List<Int> {
+  @run.supports.filter(
+    y => y > 0 and (@leading.is_empty() or @leading.has(y) or not @passing.has(y))
+  )
+}
 
 pub spec fn bears_at(ledgers: [Row], beams: [Beam], x: Int, y: Int) -> Bool {
   (any ledger in ledgers { y == 0 and ledger.along.from <= x <= ledger.along.to })
@@ -195,15 +203,19 @@ fn frame_bays(design: Design, bays: [Rect], slim_bays: [Rect]) -> List<FramedBay
 fn lay_bays(design: Design, bays: [Rect], slim_bays: [Rect]) -> List<FramedBay> {
   claim are_laid_for(result, bays, design.held)
 
-  queue = bays.sorted_by(bay => -bay.x.length())
+  (queue, deck) = (bays.sorted_by(bay => -bay.x.length()), bays + slim_bays)
   var framed = List<FramedBay>()
   for at, bay in queue {
     invariant are_laid_for(framed, queue[..at], design.held)
 
-    framed.push(lay_bay(design, bay, framed, passing_beams(bay, framed, [])))
+    leading = if design.is_by_hand { [] } else { long_beams(bay, framed, deck) }
+
+    // The strips on each side may give up their own beams once they see the long ones come through.
+    passing = if leading.is_empty() { passing_beams(bay, framed, []) } else { [] }
+    framed.push(lay_bay(design, bay, framed, passing, leading))
   }
 
-  if not design.is_by_hand { carry_through(design, edit framed, slim_bays) }
+  if not design.is_by_hand { carry_through(design, edit framed, slim_bays, deck) }
   framed
 }
 
@@ -216,8 +228,8 @@ spec fn are_laid_again(now: [FramedBay], before: [FramedBay], held: [HeldBeam]) 
 }
 
 // A bay can't know of the beams that are laid after it, or that come by way of a slim bay. So each
-// is laid again whenever the beams that pass it turn out to be others.
-fn carry_through(design: Design, edit framed: List<FramedBay>, slim_bays: [Rect]) {
+// is laid again whenever the beams that pass it or lead it turn out to be others.
+fn carry_through(design: Design, edit framed: List<FramedBay>, slim_bays: [Rect], deck: [Rect]) {
   claim are_laid_again(framed, old framed, design.held)
 
   var rounds = 0, is_settled = false
@@ -229,20 +241,35 @@ fn carry_through(design: Design, edit framed: List<FramedBay>, slim_bays: [Rect]
 
       // Bays can undo each other forever, so in the end they only gain beams, which has to stop.
       if rounds >= rounds_to_settle { passing = Set.of(passing + bay.passing).keys().sorted() }
-      if passing == bay.passing { continue }
+      leading = if bay.leading.is_empty() { [] } else { long_beams(bay.rect(), framed[..i], deck) }
+      if passing == bay.passing and leading == bay.leading { continue }
+      is_settled = false
+
+      // The strips on each side get a round in which to take up the long beams that it has.
+      if rounds == 0 and not leading.is_empty() { continue }
 
       // A bay that gains no beam keeps to the places that it has.
       gains = passing.any(y => not bay.run.supports.has(y))
-      framed[i] =
-        lay_bay(design, bay.rect(), if gains { framed[..] } else { framed[i..i + 1] }, passing)
-      is_settled = false
+      framed[i] = lay_bay(
+        design,
+        bay.rect(),
+        if gains { framed[..] } else { framed[i..i + 1] },
+        passing,
+        leading,
+      )
     }
 
     rounds += 1
   }
 }
 
-fn lay_bay(design: Design, bay: Rect, framed: [FramedBay], take passing: List<Int>) -> FramedBay {
+fn lay_bay(
+  design: Design,
+  bay: Rect,
+  framed: [FramedBay],
+  take passing: List<Int>,
+  take leading: List<Int>,
+) -> FramedBay {
   claim result.is_laid_for(bay, design.held)
 
   beside = framed.filter(other => other.width.touches(bay.x) and other.run.extent.overlaps(bay.y))
@@ -258,7 +285,48 @@ fn lay_bay(design: Design, bay: Rect, framed: [FramedBay], take passing: List<In
     is_by_hand: design.is_by_hand,
   }
 
-  FramedBay { width: bay.x, run: request.lay(), passing }
+  var run = request.lay()
+  if leading.any(y => not run.supports.has(y)) {
+    // A sliver takes the long beams even if it needs fewer, but that would be waste in a wide bay.
+    lined_up = Request { ..request, leading: leading.filter(y => not request.held.has(y)) }.lay()
+    if bay.x.length() <= widest_crossing or lined_up.supports.size <= run.supports.size {
+      run = lined_up
+    }
+  }
+
+  FramedBay { width: bay.x, run, passing, leading }
+}
+
+// Returns the beams that could come to the bay from beyond a tree, those of the wider side first. A
+// narrow bay of another depth isn't such a side, as it may be a strip with short beams of its own.
+fn long_beams(bay: Rect, wider: [FramedBay], deck: [Rect]) -> List<Int> {
+  sides = wider.filter(
+    side => side.run.extent == bay.y
+      or (side.width.length() > widest_crossing and side.run.extent.overlaps(bay.y))
+  )
+  left = sides.filter(side => side.width.to <= bay.x.from).max_by(side => side.width.to)?.width
+  right = sides.filter(side => bay.x.to <= side.width.from).min_by(side => side.width.from)?.width
+  sides
+    .filter(side => side.width == left or side.width == right)
+    .flat_map(side => beams_past_trees(side, bay, deck))
+}
+
+// Returns the side's beams that have deck all the way to the bay. There are none unless the two are
+// parted by narrow strips alone, or by a row of those with more of that side between them.
+fn beams_past_trees(side: FramedBay, bay: Rect, deck: [Rect]) -> List<Int> {
+  gap = Interval.between(min(side.width.to, bay.x.to), max(side.width.from, bay.x.from))
+    else return []
+  depth = side.run.extent.shared(bay.y) else return []
+  between = deck.filter(other => other.x.overlaps(gap) and other.y.touches(depth))
+
+  var strips: List<Interval> = [gap]
+  for other in between.filter(other => other.y.covers(depth)) {
+    if other.y != side.run.extent or other.x.touches(bay.x) { return [] }
+    strips = geometry.without(strips, other.x)
+  }
+
+  if strips.any(strip => strip.length() > widest_crossing) { return [] }
+  side.own_beams().filter(y => depth.has(y) and is_under(between, Row { y, along: gap }))
 }
 
 // A beam that comes to both sides of a narrow strip of deck goes on through it, needed or not,

@@ -2,8 +2,9 @@ import random
 import ./changes { worked_deck }
 import ./faults
 import ./inspection
+import ./outline { Outline }
 import ./plan { Plan }
-import ./samples { Sketch, any_deck, at, plain_deck, rect, rectangle, with_area, wooded_deck }
+import ./samples { Sketch, any_deck, at, path, plain_deck, rect, rectangle, with_area, wooded_deck }
 import ./user { design_after }
 
 // Each beam's distance from the wall, and its two ends.
@@ -98,6 +99,35 @@ test "the long beams carry on across a sliver of deck beyond a tree" {
   expect is_faultless(deep) and is_faultless(shallow)
 }
 
+test "the short beams between two trees in a row don't go on into the sliver beyond them" {
+  var design = with_area(plain_deck(216, 144), :notch, rect(12, 48, 48, 84))
+  design = with_area(design, :notch, rect(72, 48, 108, 84))
+  expect beam_lines(design) == [(44, 12, 108), (89, 12, 108), (132, 0, 216)]
+}
+
+test "a sliver lines up with the strip where the tree stops the long beam, or is over 4 feet wide" {
+  in_the_way = with_area(plain_deck(168, 228), :notch, rect(12, 96, 48, 120))
+  expect beam_lines(in_the_way).filter(line => line.1 == 0) == [(88, 0, 48), (216, 0, 168)]
+
+  too_wide = with_area(plain_deck(168, 228), :notch, rect(12, 36, 61, 60))
+  expect beam_lines(too_wide).filter(line => line.1 == 0) == [(75, 0, 61), (213, 0, 61)]
+}
+
+// It's 19 feet deep as far as the tree, and has a wing of this size beyond it.
+fn winged_deck(width: Int, depth: Int) -> Design {
+  end = 156 + width
+  corners = path([(0, 0), (0, 228), (156, 228), (156, depth), (end, depth), (end, 0)])
+  with_area(Design { outline: Outline { corners } }, :notch, rect(120, 36, 156, 60))
+}
+
+test "a sliver of another depth takes the long beams, needed or not, and a wide wing only if needed" {
+  expect beam_lines(winged_deck(12, 232)).filter(line => line.2 == 168)
+    == [(108, 0, 168), (216, 0, 168)]
+  expect beam_lines(winged_deck(48, 144)).filter(line => line.2 == 204)
+    == [(108, 0, 204), (132, 156, 204)]
+  expect beam_lines(winged_deck(49, 144)).filter(line => line.2 == 205) == [(132, 156, 205)]
+}
+
 test "a beam carries through a strip whose joists have two lengths" {
   var design = with_area(plain_deck(192, 144), :notch, rect(72, 48, 108, 72))
   design = with_area(design, :notch, rect(90, 48, 108, 96))
@@ -176,33 +206,52 @@ test "wherever the trees are, a strip has an end beam of its own just if it need
   }
 }
 
-// Draws a rectangle with this many trees, each up to 4 feet wide and with deck on both sides. Also
-// returns where its widest side is.
-fn deck_with_sides(trees: Int, edit rng: random.Rng) -> (Design, Interval) {
+// Draws a rectangle with sides of these widths, and between each two a tree up to 4 feet wide. Also
+// returns where the widest side is.
+fn deck_with_sides(widths: [Int], edit rng: random.Rng) -> (Design, Interval) {
   depth = rng.between(24, 360)
   var notches = List<Rect>(), sides = List<Interval>(), x = 0
-  for i in 0..=trees {
-    if i > 0 {
-      (width, near) = (rng.between(1, 48), max(rng.between(-12, depth - 1), 0))
-      notches.push(rect(x, near, x + width, near + rng.between(1, 60)))
-      x += width
+  for width in widths {
+    if not sides.is_empty() {
+      (strip, near) = (rng.between(1, 48), max(rng.between(-12, depth - 1), 0))
+      notches.push(rect(x, near, x + strip, near + rng.between(1, 60)))
+      x += strip
     }
 
-    sides.push(Interval { from: x, to: x + rng.between(1, [12, 48, 200][rng.below(3)]) })
-    x = sides[i].to
+    sides.push(Interval { from: x, to: x + width })
+    x += width
   }
 
   var design = Design { ..any_deck(edit rng), outline: rectangle(x, depth), areas: [] }
   for notch in notches { design = with_area(design, :notch, notch) }
-  widest = sides.max_by(side => side.length()) else panic("there are two or more")
-  (design, widest)
+  (design, sides.max_by(side => side.length()) else panic("there are two or more"))
 }
 
+fn any_width(edit rng: random.Rng) -> Int { rng.between(1, [12, 48, 200][rng.below(3)]) }
+
+// A side that's between two trees and under 4 feet wide is a strip, and has a test of its own.
 test "each beam of the widest side runs on until a tree is in its way" (seed: u32) {
   var rng = random.new(seed)
   for trees in [1, 1, 1, 1, 1, 1, 2, 2, 3, 4] {
-    (design, widest) = deck_with_sides(trees, edit rng)
+    between = List.filled_by(trees - 1, _ => 48 + any_width(edit rng))
+    widths = [any_width(edit rng)] + between + [any_width(edit rng)]
+    (design, widest) = deck_with_sides(widths, edit rng)
     inspection.expect_run_through(design, frame(design), widest)
+  }
+}
+
+test "however close the trees, a long beam that's clear of them all runs the whole width" (
+  seed: u32,
+) {
+  var rng = random.new(seed)
+  for trees in [2, 2, 2, 3, 3, 4] {
+    var widths = List.filled_by(trees + 1, _ => any_width(edit rng))
+    widths[rng.below(widths.size)] += 48
+    (design, widest) = deck_with_sides(widths, edit rng)
+    for beam in frame(design).beams.filter(beam => beam.run.extent.covers(widest)) {
+      if design.rects_of(:notch).any(notch => notch.y.has(beam.y)) { continue }
+      expect beam.run.extent == Interval { from: 0, to: design.outline?.bounds().x.to else 0 }
+    }
   }
 }
 

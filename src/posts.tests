@@ -2,6 +2,7 @@ import random
 import ./changes { Change, any_change, worked_deck }
 import ./geometry { Interval }
 import ./inspection
+import ./plan { Plan }
 import ./samples { Sketch, any_deck, at, path, plain_deck, rect, with_area, wooded_deck }
 
 // Its posts are at (9, 132), (96, 132) and (183, 132).
@@ -157,6 +158,24 @@ test "a post that's been placed behind a tree keeps its beam, and the long one c
   design = Design { ..with_area(deck, :notch, notch), held: [short] }
   expect beam_rows(design).filter(row => row.y >= 132) == beam_rows(deck) + [short.row]
   expect posts_of(design).has(at(80, 136))
+}
+
+test "a post that was placed on either part of a stepped beam stays, with its beam" {
+  notched = with_area(plain_deck(168, 228), :notch, rect(12, 36, 48, 60))
+  placed = each(hold(213, 0, 48, [10]), hold(216, 48, 168, [60]), hold(75, 0, 48, [5]))
+  design = Design { ..notched, held: [placed] }
+  expect posts_of(design).has(at(placed.posts[0], placed.row.y))
+  expect beam_rows(design).any(row => row.y == placed.row.y and row.along.covers(placed.row.along))
+  expect Plan.new(design).faults == []
+}
+
+test "a sliver beyond a tree keeps just the long beams, wherever one is dragged" {
+  design = with_area(plain_deck(168, 228), :notch, rect(12, 36, 48, 60))
+  post = posts_of(design).last() else panic("it has posts")
+  for y in 61..=228 {
+    rows = beam_rows(after_drag(design, post, at(post.x, y)))
+    expect rows.filter(row => row.along.from == 0) == rows.filter(row => row.along.to == 168)
+  }
 }
 
 test "a beam that's dragged carries through, and the strip gets an end beam once it needs one" {

@@ -2,7 +2,10 @@
 // posts under a beam.
 import ./geometry { Interval }
 import ./inches { foot }
+import ./materials { PostSize }
 import ./run { Limits, Run }
+
+const widest_post = PostSize.six_by_six.width
 
 pub data Request {
   extent: Interval,
@@ -14,6 +17,9 @@ pub data Request {
   held: List<Int> = [],
   // Beams that carry through under the run, wherever they cross it.
   passing: List<Int> = [],
+  // Long beams that aren't held, which the run takes whether it needs them or not. If two are too
+  // close, the first wins.
+  leading: List<Int> = [],
   // Places to use where they'll do, so that beams line up from one bay to the next.
   preferred: List<Int> = [],
   // A run that's laid by hand gets supports added only until it has two.
@@ -129,15 +135,26 @@ fn Request.end_places(self) -> (Int, Int) {
   needed = (@extent.length() - spans * @working_span()).ceil_div(free_ends)
   overhang = max(needed, longest / 2)
   least = max(needed, 0)
-  near = @choose(@extent.from + overhang, @extent.from + least, @extent.from + longest)
-  far = @choose(@extent.to - overhang, @extent.to - longest, @extent.to - least)
+  near = @leading.first_where(at => 0 <= at - @extent.from <= longest)
+    else @choose(@extent.from + overhang, @extent.from + least, @extent.from + longest)
+  far = @leading.first_where(at => 0 <= @extent.to - at <= longest)
+    else @choose(@extent.to - overhang, @extent.to - longest, @extent.to - least)
   (if @has_ledger { @extent.from } else { near }, far)
 }
 
-// Returns the fewest supports that bring the gaps between these ones within the table.
+// Returns the leading beams that have room between these supports, and then the fewest others that
+// bring the gaps within the table.
 fn Request.infill(self, supports: [Int]) -> List<Int> {
-  var places = List<Int>()
-  for i in 1..supports.size { places.append(@places_between(supports[i - 1], supports[i])) }
+  var places = List<Int>(), stops = copy supports
+  for at in @leading {
+    next = stops.find_where(stop => stop > at) else continue
+    if next > 0 and min(at - stops[next - 1], stops[next] - at) >= widest_post {
+      stops.insert(next, at)
+      places.push(at)
+    }
+  }
+
+  for i in 1..stops.size { places.append(@places_between(stops[i - 1], stops[i])) }
   places
 }
 

@@ -72,6 +72,17 @@ test "a passing beam doesn't take the ledger's place" {
   expect Request { ..beam(96), has_ledger: true, passing: [10] }.lay().supports == [0, 10, 88]
 }
 
+test "a leading beam is the end support if its overhang is short enough, and else an inner one" {
+  expect Request { ..beam(192), leading: [168] }.lay().supports == [12, 90, 168]
+  expect Request { ..beam(192), leading: [167] }.lay().supports == [12, 89, 167, 180]
+}
+
+test "a leading beam is left out if its posts could run into those of another" {
+  expect Request { ..beam(192, [96]), leading: [90] }.lay().supports == [12, 90, 96, 180]
+  expect Request { ..beam(192, [96]), leading: [91] }.lay().supports == [12, 96, 180]
+  expect Request { ..beam(192), leading: [100, 95] }.lay().supports == [12, 100, 180]
+}
+
 type Length = Int where 1 <= it <= 600
 
 test "left to itself, a run is within the table and can be cut from stock" (
@@ -81,6 +92,7 @@ test "left to itself, a run is within the table and can be cut from stock" (
   longest_stock: Length,
   has_ledger: Bool,
   preferred: List<Length>,
+  leading: List<Length>,
 ) {
   limits = Limits { span, overhang }
   run = Request {
@@ -88,6 +100,7 @@ test "left to itself, a run is within the table and can be cut from stock" (
     limits,
     longest_stock,
     has_ledger,
+    leading: leading.map(at => Int(at)),
     preferred: preferred.map(at => Int(at)),
   }.lay()
 
