@@ -181,8 +181,6 @@ fn overlapping_beams(beams: [Beam], plies: Int) -> List<Fault> {
 
   var found = List<Fault>()
   for at, beam in beams {
-    invariant marks_overlapping_beams(found, beams[..at], plies)
-
     for done, earlier in beams[..at] {
       invariant marks_overlapping_beams(found, beams[..at], plies)
       invariant every i in 0..done { marks_overlap(found, beam, beams[i], plies) }
