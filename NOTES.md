@@ -1,12 +1,11 @@
 # Notes
 
 ## Open questions
-- Should a wing that's over 4 feet wide, and of another depth, take the long beams from beyond a tree even if it needs fewer? For now it doesn't, since that costs a row of posts. A 12' deep wing beside a 19' deep deck keeps its one beam at 11' out, and the deck's beam at 9' stops at the tree's strip.
-- Is the length of the posts a figure of mine? For now it counts as lumber, so `--table-from` replaces it in a job whose spans and overhangs are all samples.
+- Does a notch have to keep 6 inches from a beam that ends beside it, and crosses none of its width? For now it doesn't. Only the two beams of its span count.
 
 ## Rules that must always hold
 1. Every joist rests on at least two supports.
-2. Any span or overhang beyond my table is shown in red, and none that's within it is.
+2. Any span, overhang, notch header or trimmer beyond my table is shown in red, and none that's within it is.
 3. Beams are spliced only over posts.
 4. The lumber list accounts for each drawn member exactly once.
 5. I can really saw the listed pieces out of the boards that I'm told to buy.
@@ -15,18 +14,24 @@
 8. A deck that's framed to any figure that I didn't enter says so, on the screen and in both files.
 9. `--table-from` never costs me a figure that I entered.
 10. Overlapping beams, posts or stairs, and a post in the wall, are always purple unless red covers them.
+11. A boxed notch leaves every beam and post as if it weren't there.
+12. Every notch header hangs between two doubled joists, and every trimmer rests on a ledger or a beam at both ends.
 
 ## Other rules
-- Lengths are whole inches. The site reaches 200 feet each way along the wall and out from it, a span in the table is at least 2 feet, and stock and posts are at most 24 feet.
+- Lengths are whole inches. The site reaches 200 feet each way along the wall and out from it, a joist's or a beam's span in the table is at least 2 feet, and stock and posts are at most 24 feet.
 - The house wall is straight, and every edge of the deck is parallel or square to it.
 - Members are measured on their center lines, with nothing taken off for the thickness of what they meet. All posts have the one length that the user enters.
-- Joists run out from the wall, on centers from the deck's left edge, with one more on each edge that runs their way, which goes on through all the deck that's in line with it. The ledger counts as a support, and a rim doesn't.
-- A deck has one size of joist, which its ledger, rims and headers share, one of beam and one of post.
-- A beam's column in the table goes by the most joist that it carries anywhere: the span or overhang on each side, added up, and rounded up to a column.
-- A deck uses the joist span for its size and spacing, the joist overhang, the beam overhang, and the beam span in each column that one of its beams is read from. With no deck yet, that's every column.
-- A figure of the table is mine once I enter it, even if it equals the sample, and so is any that differs from the sample. Choosing lumber enters none. Which are mine is saved, follows undo and redo, and goes along with `--table-from`.
+- Joists run out from the wall, on centers from the deck's left edge, with one more on each edge that runs their way, which goes on through all the deck that's in line with it. The ledger counts as a support, and so does a notch's header for the joists that it cuts. A rim or a stair header doesn't.
+- A deck has one size of joist, which its ledger, rims, headers and trimmers share, one of beam and one of post.
+- A beam's column in the table goes by the most joist that it carries anywhere: the span or overhang on each side, added up, and rounded up to a column. That's reckoned with the boxed notches deleted.
+- A deck uses the joist span for its size and spacing, the joist overhang, the beam overhang, and the beam span in each column that one of its beams is read from. With no deck yet, that's every column. While a notch is boxed, it also uses the longest header and the longest trimmer for its joist size.
+- A figure of the table is mine once I enter it, even if it equals the sample, and so is any that differs from the sample. Choosing lumber enters none, and the length of the posts is lumber. Which are mine is saved, follows undo and redo, and goes along with `--table-from`.
 - The program's own overhangs are at most a quarter of the allowed span. They're also at most a sixth of the member or of the longest stock, except past a beam that carries through a strip. Short stock brings supports closer, so that there's one to splice on.
-- Joists that a notch cuts short get beams and posts, and never hang from headers. A notch that fits between two joists adds no beam.
+- Joists that a notch cuts short get beams and posts, unless it's boxed. A notch that fits between two joists adds no beam.
+- `b` marks the notch under the cursor to be boxed, or unmarks it. Of several there, it takes the newest. The mark is saved, follows undo and redo, and goes with a dragged notch. A new notch has none.
+- A boxed notch has a two-ply header in place of the rim on its near and far edges, as long as the notch is wide. Against the wall it has only the far one, and the ledger stops at it. The joist on each side gets a trimmer, from the ledger or beam before the notch to the beam beyond it. Neither is ever spliced, and one that's beyond my table stays boxed, with no beam moved or added.
+- A marked notch is boxed if, on the deck framed without it, it lies between the ledger or a beam and the next beam, both cross its whole width, and no other beam crosses any of its width between them. It may touch the wall, but is at least 6 inches from those beams' center lines. All along that span there's deck just outside both of its sides, and nothing else is cut out between them. Another boxed notch counts as cut out.
+- A marked notch that can't be boxed is framed as if unmarked, and is purple and named with the reason. It's boxed as soon as any change allows.
 - A beam that comes to both sides of a strip of deck up to 4 feet wide carries on through it, however near to either end of the strip's joists it passes. It stops at a notch that's in its way, but runs along a notch's very edge. Hand work is left as it is.
 - The deck beyond a notch up to 4 feet wide lines up with each beam of the wider side that passes clear of the notch, and so on along a row of notches. A sliver up to 4 feet wide takes those beams even if it needs fewer, and a wider part only if that costs it no more beams. One is left out if it would be within 6 inches of another, or beyond the end support of a strip between two trees. A side of another depth is followed only if it's over 4 feet wide.
 - A beam that carries through is the end support of the strip's joists if their overhang past it is within my table, at most a quarter of the allowed span and at most half of the span behind it, and they can still be cut from stock. The strip then gets no other beam at that end. Otherwise it gets its own end beam as well, and the long beam still carries through. That goes for a long beam that I've moved, too.
