@@ -112,7 +112,8 @@ fn take_table_from_jones(exports: Bool) -> u8 {
 
 test "a job that has figures of its own refuses another's table, and no file changes" {
   run_as_written()
-  make_job("smith", design_after(deck, unused_figures))
+  only_a_header = "t↓→→→→4\r"
+  make_job("smith", design_after(deck, each(unused_figures, only_a_header)))
   make_job("jones", design_after(deck, own_figures))
   before = smith_files()
   expect take_table_from_jones(each(true, false)) == 1 and has_logged("figures of your own")

@@ -1,4 +1,4 @@
-// The user's own table of how far joists and beams may reach.
+// The user's own table of how far joists, beams, headers and trimmers may reach.
 import ./geometry { site_reach }
 import ./inches { foot }
 import ./materials { BeamSize, JoistSize, Materials, Spacing }
@@ -8,9 +8,13 @@ pub const shortest_span = 2 * foot
 
 pub type Span = Int where shortest_span <= it <= site_reach
 pub type Overhang = Int where 0 <= it <= site_reach
+pub type Length = Int where 0 <= it <= site_reach
 
 // There's a span for each Spacing.
 pub data JoistRow { spans: [Span; 3], overhang: Overhang }
+
+// The longest header and the longest trimmer around a boxed notch.
+pub data BoxRow { header: Length, trimmer: Length }
 
 // There's a span for each of `load_columns`, and a last one for any greater load.
 pub data BeamRow { spans: [Span; 9], overhang: Overhang }
@@ -25,6 +29,8 @@ pub type Column = Int where 0 <= it <= 8
 pub type Figure =
   | joist_span(JoistSize, Spacing)
   | joist_overhang(JoistSize)
+  | header(JoistSize)
+  | trimmer(JoistSize)
   | beam_span(BeamSize, Column)
   | beam_overhang(BeamSize)
 
@@ -32,6 +38,13 @@ pub type Figure =
 pub data SpanTable {
   joists: [JoistRow; 4],
   beams: [BeamRow; 6],
+  // By JoistSize. These are the samples, which a job that was saved without them gets too.
+  boxes: [BoxRow; 4] = [
+    BoxRow { header: 36, trimmer: 96 },
+    BoxRow { header: 48, trimmer: 132 },
+    BoxRow { header: 60, trimmer: 156 },
+    BoxRow { header: 72, trimmer: 180 },
+  ],
   // The figures that the user has entered at the sample's own length. One that differs from the
   // sample needs no record to show that it's his.
   confirmed: List<Figure> = [],
@@ -59,6 +72,8 @@ pub fn SpanTable.length(self, figure: Figure) -> Int {
   match figure {
     :joist_span(size, spacing) => @joists[Int(size)].spans[Int(spacing)]
     :joist_overhang(size) => @joists[Int(size)].overhang
+    :header(size) => @boxes[Int(size)].header
+    :trimmer(size) => @boxes[Int(size)].trimmer
     :beam_span(size, column) => @beams[Int(size)].spans[column]
     :beam_overhang(size) => @beams[Int(size)].overhang
   }
@@ -89,6 +104,8 @@ pub fn SpanTable.enter(edit self, figure: Figure, length: Int) {
   match figure {
     :joist_span(size, spacing) => @joists[Int(size)].spans[Int(spacing)] = length
     :joist_overhang(size) => @joists[Int(size)].overhang = length
+    :header(size) => @boxes[Int(size)].header = length
+    :trimmer(size) => @boxes[Int(size)].trimmer = length
     :beam_span(size, column) => @beams[Int(size)].spans[column] = length
     :beam_overhang(size) => @beams[Int(size)].overhang = length
   }

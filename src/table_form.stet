@@ -27,7 +27,8 @@ pub const rows: List<FormRow> = JoistSize.all.map(size => joist_row(size))
 
 fn joist_row(size: JoistSize) -> FormRow {
   spans = Spacing.all.map(spacing => Field.figure(:joist_span(size, spacing)))
-  FormRow { label: size.section.label, fields: spans + [Field.figure(:joist_overhang(size))] }
+  others = [Figure.joist_overhang(size), Figure.header(size), Figure.trimmer(size)]
+  FormRow { label: size.section.label, fields: spans + others.map(figure => Field.figure(figure)) }
 }
 
 fn beam_row(size: BeamSize) -> FormRow {
@@ -71,7 +72,7 @@ pub fn Field.chosen(self, take design: Design) -> Design {
   edit chosen = design.materials
   match self {
     :figure(:joist_span(size, spacing)) => { (chosen.joist, chosen.spacing) = (size, spacing) }
-    :figure(:joist_overhang(size)) => chosen.joist = size
+    :figure(:joist_overhang(size) | :header(size) | :trimmer(size)) => chosen.joist = size
     :figure(:beam_span(size, _) | :beam_overhang(size)) => chosen.beam = size
     :post_size(size) => chosen.post = size
     :post_length => fail Refusal { reason: "Type the length of the posts, and then Enter." }

@@ -11,12 +11,18 @@ import ./table_form { FormRow, sample_mark }
 
 const cell_width = 7
 
+// These columns are wider, to come out under their titles.
+const box_cell_width = 9
+
 pub const hint = "Arrows move   type 11'6 or 18\" and Enter to change a figure   Space use it"
 
 pub fn show(app: App) {
   (first_beam, first_other) = (JoistSize.all.size, JoistSize.all.size + BeamSize.all.size)
-  ui.label("Longest joist span, by spacing", style: heading_style)
-  column_titles(Spacing.all.map(spacing => "{spacing.inches}\""))
+  ui.label(
+    "Longest joist span, by spacing, and longest header and trimmer at a notch",
+    style: heading_style,
+  )
+  column_titles(Spacing.all.map(spacing => "{spacing.inches}\""), " header  trimmer")
   for row in table_form.rows[..first_beam] { form_row(app, row) }
 
   ui.label("")
@@ -31,16 +37,17 @@ pub fn show(app: App) {
   ui.spacer()
 }
 
-fn column_titles(titles: [Text]) {
+fn column_titles(titles: [Text], after_overhang: Str = "") {
   cells = titles.map(title => title.pad_start(cell_width)).join("")
-  ui.label(" ".repeat(cell_width) + "{cells} overhang", style: Style { dim: true })
+  ui.label(" ".repeat(cell_width) + "{cells} overhang{after_overhang}", style: Style { dim: true })
 }
 
 fn form_row(app: App, row: FormRow) {
   cells = row.fields.map(field => {
     is_in_use = field.is_in_use(app.editor.plan.value)
+    width = if field is :figure(:header(_) | :trimmer(_)) { box_cell_width } else { cell_width }
     Run {
-      text: " {field.text(app.editor.design)}".pad_start(cell_width),
+      text: " {field.text(app.editor.design)}".pad_start(width),
       style: Style {
         color: if is_in_use { :green } else { :usual },
         bold: is_in_use,

@@ -53,14 +53,15 @@ test "a figure that's out of range is refused" {
 
 test "each figure goes into its own place in the table, and is shown there" {
   for row in 0..10 {
-    columns = if row < 4 { 3 } else { 9 }
-    for column in 0..=columns {
+    for column in 0..if row < 4 { 6 } else { 10 } {
       var spans = copy deck.spans
-      match (row < 4, column < columns) {
-        (true, true) => spans.joists[row].spans[column] = 307
-        (true, false) => spans.joists[row].overhang = 307
-        (false, true) => spans.beams[row - 4].spans[column] = 307
-        (false, false) => spans.beams[row - 4].overhang = 307
+      match (row < 4, column) {
+        (true, 3) => spans.joists[row].overhang = 307
+        (true, 4) => spans.boxes[row].header = 307
+        (true, 5) => spans.boxes[row].trimmer = 307
+        (true, _) => spans.joists[row].spans[column] = 307
+        (false, 9) => spans.beams[row - 4].overhang = 307
+        (false, _) => spans.beams[row - 4].spans[column] = 307
       }
 
       var user = User.new(Design {})
@@ -76,7 +77,7 @@ test "each figure goes into its own place in the table, and is shown there" {
 test "the columns are headed by the spacings and the loads that they're used for" {
   headings = screen_after(deck, "t").lines().filter(line => line.contains("overhang"))
   expect headings.map(line => line.words().list().join(" "))
-    == [`12" 16" 24" overhang`, "6' 8' 10' 12' 14' 16' 18' 24' more overhang"]
+    == [`12" 16" 24" overhang header trimmer`, "6' 8' 10' 12' 14' 16' 18' 24' more overhang"]
 }
 
 test "a figure at the very end of its range is taken" {
@@ -132,12 +133,28 @@ test "in a job with no record of what was entered, a figure that isn't the sampl
   expect sample_warnings(json.decode_saved<Design>(older)) == [warns, warns, warns]
 }
 
+test "a job that was saved with no header or trimmer figures gets them as samples" {
+  (before, some(rest)) = json.encode(deck).cut_text(`"boxes":`) else panic("they're saved")
+  older = json.decode_saved<Design>(before + (rest.cut_text("],").1 else panic("they end")))
+  rows = screen_after(older, "t").lines().filter(line => line.starts_with("2x")).first_items(4)
+  expect rows.map(line => line.words().list().last_items(2).join(" "))
+    == ["*3' *8'", "*4' *11'", "*5' *13'", "*6' *15'"]
+  expect older == deck and not older.spans.has_own_figure()
+}
+
+test "Space on a header or a trimmer chooses that size of joist" {
+  chosen = design_after(deck, "t↓↓→→→→{each("", "→")} ")
+  expect chosen == Design { ..deck, materials: Materials { joist: :two_by_ten } }
+}
+
 // A figure's row and column on the screen.
 type Place = (Int, Int)
 
 fn length_at(design: Design, place: Place) -> Int {
   match place {
     (0..=3, 3) => design.spans.joists[place.0].overhang
+    (0..=3, 4) => design.spans.boxes[place.0].header
+    (0..=3, 5) => design.spans.boxes[place.0].trimmer
     (0..=3, column) => design.spans.joists[place.0].spans[column]
     (row, 9) => design.spans.beams[row - 4].overhang
     (row, column) => design.spans.beams[row - 4].spans[column]
@@ -145,7 +162,7 @@ fn length_at(design: Design, place: Place) -> Int {
 }
 
 fn all_places() -> List<Place> {
-  List.filled_by(100, i => (i / 10, i % 10)).filter(((row, column)) => row >= 4 or column <= 3)
+  List.filled_by(100, i => (i / 10, i % 10)).filter(((row, column)) => row >= 4 or column <= 5)
 }
 
 fn used_places(design: Design) -> List<Place> {
