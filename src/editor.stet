@@ -9,7 +9,7 @@ import ./pen { Pen }
 import ./plan { Plan }
 import ./posts
 
-pub type Tool = idle | tracing(Pen) | boxing(kind: AreaKind, corner: Point) | dragging(Grip)
+pub type Tool = idle | tracing(Pen) | sizing(kind: AreaKind, corner: Point) | dragging(Grip)
 
 // Why something can't be done, in words for the user.
 pub data Refusal { reason: Text }
@@ -55,10 +55,10 @@ pub fn Editor.move_to(edit self, to: Point) {
   match @tool {
     :idle => {}
     :tracing(pen) => @trace_to(pen, to)
-    :boxing(kind, corner) => {
-      var boxed = copy @design
-      if Rect.between(corner, to) is some(rect) { boxed.areas.push(Area { kind, rect }) }
-      @preview(boxed)
+    :sizing(kind, corner) => {
+      var drawn = copy @design
+      if Rect.between(corner, to) is some(rect) { drawn.areas.push(Area { kind, rect }) }
+      @preview(drawn)
     }
     :dragging(held) => @preview(held.dragged(@design, to))
   }
@@ -75,7 +75,7 @@ fn Editor.trace_to(edit self, take pen: Pen, to: Point) {
   if pen.is_back_at_wall() { @finish() }
 }
 
-pub fn Editor.start_area(edit self, kind: AreaKind) { @tool = :boxing(kind, @cursor) }
+pub fn Editor.start_area(edit self, kind: AreaKind) { @tool = :sizing(kind, @cursor) }
 
 fn Editor.grip(self, reach: Int) -> Grip {
   Grip.find(@plan.value, @cursor, reach)
@@ -122,7 +122,7 @@ pub fn Editor.finish(edit self) {
     fail Refusal { reason: "Going straight to the wall from here wouldn't make a deck." }
   }
 
-  if @tool is :boxing(_, corner) and Rect.between(corner, @cursor) is none {
+  if @tool is :sizing(_, corner) and Rect.between(corner, @cursor) is none {
     fail Refusal { reason: "Move to the opposite corner first." }
   }
 
@@ -177,7 +177,7 @@ pub fn Editor.tool_lines(self) -> List<Segment> {
   match @tool {
     :idle | :dragging(_) => []
     :tracing(pen) => pen.sides()
-    :boxing(_, corner) => outline.path_sides([
+    :sizing(_, corner) => outline.path_sides([
       corner,
       Point { ..corner, x: @cursor.x },
       @cursor,

@@ -19,7 +19,7 @@ pub fn handle(edit app: App, event: MouseEvent) {
     }
     :release(_) => {
       was_dragging = replace(edit app.button, :up) is :dragging
-      if was_dragging and app.editor.tool is :dragging(_) | :boxing(_, _) { app.editor.finish() }
+      if was_dragging and app.editor.tool is :dragging(_) | :sizing(_, _) { app.editor.finish() }
     }
     :scroll_up => app.viewport.zoom_in(app.editor.cursor)
     :scroll_down => app.viewport.zoom_out(app.editor.cursor)
@@ -46,6 +46,6 @@ fn pointed_at(app: App, event: MouseEvent) -> Point {
       x: point.x,
     }
     :tracing(_) => Point { ..cursor, y: point.y }
-    :boxing(_, _) | :dragging(_) => point
+    :sizing(_, _) | :dragging(_) => point
   }
 }

@@ -79,7 +79,7 @@ pub fn hint(app: App) -> Str {
     :idle if app.editor.design.outline is none =>
       "Press o to draw the deck's outline, starting at the wall."
     :idle => "o outline  n notch  s stairs  d drain  Tab next post  Space drag  x delete"
-    :boxing(_, _) => "Arrows go to the opposite corner   Enter done   Esc cancel"
+    :sizing(_, _) => "Arrows go to the opposite corner   Enter done   Esc cancel"
     :dragging(_) => "Arrows drag by the foot, h j k l by the inch   Space drop   Esc put back"
     :tracing(_) => "Arrows draw, or type 12'6 and an arrow   Enter back to the wall   Esc cancel"
   }

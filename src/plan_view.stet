@@ -81,7 +81,7 @@ pub fn status(app: App) -> Text {
     :tracing(pen) if pen.sides().last() is some(side) =>
       "{place}   this side {inches.show(side.length())}"
     :tracing(_) => place
-    :boxing(kind, corner) => "{place}   {kind.name} {extents(editor.cursor.minus(corner))}"
+    :sizing(kind, corner) => "{place}   {kind.name} {extents(editor.cursor.minus(corner))}"
     :dragging(held) => "{place}   moved {extents(editor.cursor.minus(held.at))}"
     :idle => "{place}   {member_near(editor.plan.value, editor.cursor, app.reach())}"
   }
