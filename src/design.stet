@@ -12,7 +12,10 @@ pub table AreaKind | cuts_deck: Bool {
   drain            | false
 }
 
-pub data Area { kind: AreaKind, rect: Rect } where rect.is_on_site(), "must be on the site"
+// A notch that's marked is boxed with headers and trimmers, whenever it can be.
+pub data Area { kind: AreaKind, rect: Rect, is_marked: Bool = false }
+  where rect.is_on_site() and (kind is :notch or not is_marked),
+    "must be on the site, and only a notch can be marked"
 
 // A beam that the user has placed, with those of its posts that he has placed too. It goes right
 // across each bay that its row enters.

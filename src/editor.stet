@@ -89,6 +89,16 @@ pub fn Editor.grab(edit self, reach: Int) {
 
 pub fn Editor.delete(edit self, reach: Int) { @commit(@grip(reach).deleted(@design)) }
 
+// Marks the notch under the cursor to be boxed, or unmarks it.
+pub fn Editor.toggle_mark(edit self) {
+  @check_idle()
+  var areas = copy @design.areas
+  index = areas.find_last_where(area => area.kind is :notch and area.rect.has(@cursor))
+    else fail Refusal { reason: "Only a notch can be boxed. Put the cursor on one first." }
+  areas[index].is_marked = not areas[index].is_marked
+  @commit(Design { ..@design, areas })
+}
+
 // The post goes under a beam if there's one within reach.
 pub fn Editor.add_post(edit self, reach: Int) {
   beams = @plan.framing.beams.filter(

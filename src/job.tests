@@ -2,7 +2,7 @@ import sim
 import system { FakeDisk }
 import tasks
 import ./posts
-import ./samples { Sketch, plain_deck, rect, with_area }
+import ./samples { Sketch, plain_deck, rect, with_area, with_marked }
 
 with Fs, Disk, FileInfo, FileControl = FakeDisk.new()
 
@@ -21,6 +21,15 @@ test "any design reads back as it was saved" (sketch: Sketch) {
   expect Job.open("smith").design() == design
 }
 
+test "a notch's mark is saved, and a notch that was saved without one is unmarked" {
+  notch = rect(72, 48, 108, 84)
+  _ = save_new(with_marked(large, notch))
+  expect read_design("smith") == with_marked(large, notch)
+
+  older = json.encode(with_marked(large, notch)).replace(`,"is_marked":true`, "")
+  expect json.decode_saved<Design>(older) == with_area(large, :notch, notch)
+}
+
 test "a file with an impossible design is refused" {
   (good, bad) = each(
     (`"x":192,"y":144`, `"x":190,"y":144`),
@@ -32,6 +41,7 @@ test "a file with an impossible design is refused" {
     (`[114,`, `[0,`),
     (`"stock":[96,120,144,168,192]`, `"stock":[]`),
     (`"confirmed":[]`, `"confirmed":[{"beam_span":["double_ten",9]}]`),
+    (`"is_marked":false`, `"is_marked":true`),
     (`"areas"`, `"railings"`),
   )
   design = posts.by_hand(with_area(large, :drain, rect(20, 20, 30, 40)))

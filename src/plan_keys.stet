@@ -36,6 +36,7 @@ pub fn press(edit app: App, key: Key, has_shift: Bool) {
     :char('+' | '=') => app.viewport.zoom_in(app.editor.cursor)
     :char('-') => app.viewport.zoom_out(app.editor.cursor)
     :char('f') => app.viewport = Viewport.new()
+    :char('b') => app.editor.toggle_mark()
     :escape => app.editor.cancel()
     _ if app.editor.tool is :idle => start_tool(edit app, key, has_shift)
     :enter | :char(' ') => app.editor.finish()
@@ -78,7 +79,7 @@ pub fn hint(app: App) -> Str {
   match app.editor.tool {
     :idle if app.editor.design.outline is none =>
       "Press o to draw the deck's outline, starting at the wall."
-    :idle => "o outline  n notch  s stairs  d drain  Tab next post  Space drag  x delete"
+    :idle => "o outline  n notch  b box  s stairs  d drain  Tab post  Space drag  x delete"
     :sizing(_, _) => "Arrows go to the opposite corner   Enter done   Esc cancel"
     :dragging(_) => "Arrows drag by the foot, h j k l by the inch   Space drop   Esc put back"
     :tracing(_) => "Arrows draw, or type 12'6 and an arrow   Enter back to the wall   Esc cancel"

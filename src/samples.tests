@@ -25,6 +25,11 @@ pub fn with_area(take design: Design, kind: AreaKind, rect: Rect) -> Design {
   design
 }
 
+pub fn with_marked(take design: Design, rect: Rect) -> Design {
+  design.areas.push(Area { kind: :notch, rect, is_marked: true })
+  design
+}
+
 // Slides the outline and the areas along the wall.
 pub fn shifted(take design: Design, by: Int) -> Design {
   if design.outline is some(drawn) {

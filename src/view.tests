@@ -2,7 +2,7 @@ import random
 import ./changes { worked_deck }
 import ./design { AreaKind, Design }
 import ./inspection
-import ./samples { at, path, plain_deck, rect, with_area }
+import ./samples { at, path, plain_deck, rect, with_area, with_marked }
 import ./user { User, design_after, escape, screen_after }
 
 const blank = Design {}
@@ -73,6 +73,36 @@ test "a notch, stairs or a drain is drawn from corner to corner, and can be drag
   expect design_after(deck, "{drawn}x") == deck
 }
 
+test "b marks a notch and unmarks it, and the mark follows undo, redo and a drag" {
+  (drawn, notch) = ("6→4↓n3→3↓\r", rect(72, 48, 108, 84))
+  expect design_after(deck, drawn + each("b", "←↑b", "bbu", "bur")) == with_marked(deck, notch)
+  expect design_after(deck, drawn + each("", "bb", "bu")) == with_area(deck, :notch, notch)
+  expect design_after(deck, "{drawn}b←↑ → ") == with_marked(deck, rect(84, 48, 120, 84))
+}
+
+test "b goes to the newest notch under the cursor, past any post or drain" {
+  var design = with_area(deck, :notch, rect(0, 120, 24, 144))
+  design = with_area(design, :notch, rect(0, 120, 36, 144))
+  design = with_area(design, :drain, rect(0, 120, 36, 144))
+  expect design_after(design, "→11↓b").areas.map(area => area.is_marked) == [false, true, false]
+
+  at_a_post = with_area(deck, :notch, rect(72, 84, 108, 132))
+  expect design_after(at_a_post, "8→11↓b").areas[0].is_marked
+}
+
+test "anywhere but on a notch, b says why it does nothing" {
+  (keys, reason) = each(
+    ("", "Only a notch can be boxed"),
+    ("n→↓\rl", "Only a notch can be boxed"),
+    ("s→↓\r", "Only a notch can be boxed"),
+    ("d→↓\r", "Only a notch can be boxed"),
+    ("n→↓", "Finish this first"),
+    ("n→↓\r →", "Finish this first"),
+  )
+  expect screen_after(deck, "{keys}b").contains(reason)
+  expect design_after(deck, "{keys}b") == design_after(deck, keys)
+}
+
 test "a post is dragged off a drain, and the framing adjusts" {
   var user = User.new(deck)
   expect user.press("7'6→10'6↓d1→1↓\r").contains("post on a drain")
@@ -139,7 +169,7 @@ test "a whole drag is undone at once, and a new change ends what can be redone" 
   expect screen_after(deck, "\t l umr").contains("nothing to redo")
 }
 
-const plan_keys_to_try = "↑↓←→↓→↓→hjkl 345\r\t\tonsdpxmaur+-f\x1b".char_list()
+const plan_keys_to_try = "↑↓←→↓→↓→hjkl 345\r\t\tonbsdpxmaur+-f\x1b".char_list()
 
 test "whatever is typed, the plan is sound, and undo leads back to the start" (choices: List<u8>) {
   var user = User.new(deck)
