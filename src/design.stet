@@ -42,9 +42,13 @@ pub fn Design.rects_of(self, kind: AreaKind) -> List<Rect> {
   @areas.filter(area => area.kind == kind).map(area => area.rect)
 }
 
+pub fn Design.cutouts(self) -> List<Rect> {
+  @areas.filter(area => area.kind.cuts_deck).map(area => area.rect)
+}
+
 pub fn Design.bays(self) -> List<Rect> {
   drawn = @outline else return []
-  drawn.bays(@areas.filter(area => area.kind.cuts_deck).map(area => area.rect))
+  drawn.bays(@cutouts())
 }
 
 // Returns the distance from the wall of each held beam that crosses the bay.
