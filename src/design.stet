@@ -42,6 +42,15 @@ pub fn Design.rects_of(self, kind: AreaKind) -> List<Rect> {
   @areas.filter(area => area.kind == kind).map(area => area.rect)
 }
 
+pub fn Design.marked_notches(self) -> List<Rect> {
+  @areas.filter(area => area.is_marked).map(area => area.rect)
+}
+
+// Returns the design with these marked notches deleted.
+pub fn Design.without_marked(self, notches: [Rect]) -> Design {
+  Design { ..self, areas: @areas.filter(area => not (area.is_marked and notches.has(area.rect))) }
+}
+
 pub fn Design.cutouts(self) -> List<Rect> {
   @areas.filter(area => area.kind.cuts_deck).map(area => area.rect)
 }

@@ -1,8 +1,11 @@
 // Lays the joists, beams and posts of a design. Joists run out from the wall, and beams cross
 // beneath them.
+part boxing
+
 import ./design { Design, HeldBeam }
 import ./geometry { Interval, Point, Rect, Row }
 import ./inches { foot }
+import ./opening { CutDeck, Obstacle, Opening }
 import ./run { Limits, Run }
 import ./spacing { Request }
 
@@ -34,6 +37,8 @@ pub type Framing {
   pub readonly ledgers: List<Row>,
   pub readonly joists: List<Joist>,
   pub readonly beams: List<Beam>,
+  pub readonly openings: List<Opening> = [],
+  pub readonly misfits: List<Misfit> = [],
 }
   // A run has two supports or more, and each of a joist's is a ledger or a beam that's really
   // there.
@@ -84,7 +89,8 @@ spec fn Framing.has_post(self, x: Int, y: Int) -> Bool {
   any beam in @beams { beam.y == y and beam.run.supports.has(x) }
 }
 
-pub fn frame(design: Design) -> Framing {
+// Frames the deck with no notch boxed, whatever is marked.
+pub fn frame_around(design: Design) -> Framing {
   // A held post stands wherever there's a beam over it.
   claim every held in design.held {
     every x in held.posts {

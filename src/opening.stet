@@ -24,13 +24,14 @@ pub table Obstacle | reason: Str {
   no_span          | "it isn't in a joist span"
   no_deck_beside   | "a side of it lacks deck"
   other_cutout     | "its span has another cutout"
+  undoes_another   | "it would unbox another"
 }
 
 // The deck as it really is, with all of its notches and stairs cut out.
 pub data CutDeck { bays: List<Rect>, cutouts: List<Rect> }
 
 // Whether there's deck just outside both sides of the notch, all along this depth.
-fn CutDeck.flanks(self, notch: Rect, depth: Interval) -> Bool {
+pub fn CutDeck.flanks(self, notch: Rect, depth: Interval) -> Bool {
   @bays.any(left => left.x.to == notch.x.from and left.y.covers(depth))
     and @bays.any(right => right.x.from == notch.x.to and right.y.covers(depth))
 }

@@ -1,0 +1,101 @@
+import ./design { Design }
+import ./framing { frame }
+import ./samples { at, plain_deck, rect, with_area, with_marked }
+import ./opening { Obstacle }
+
+const deck = plain_deck(192, 144)
+const tree = rect(72, 48, 108, 84)
+
+// Its beams are at 108 and 216.
+const deep_deck = plain_deck(168, 228)
+
+// Each joist on this line: its two ends, and its supports.
+fn joists_on(x: Int, design: Design) -> List<(Int, Int, List<Int>)> {
+  frame(design).joists
+    .filter(joist => joist.x == x)
+    .map(joist => (joist.run.extent.from, joist.run.extent.to, joist.run.supports))
+}
+
+fn obstacles(design: Design) -> List<Obstacle> {
+  frame(design).misfits.map(misfit => misfit.obstacle)
+}
+
+fn unmarked(take design: Design) -> Design {
+  for edit area in design.areas { area.is_marked = false }
+  design
+}
+
+fn expect_as_if_unmarked(design: Design) {
+  (marked, plain) = (frame(design), frame(unmarked(design)))
+  expect marked.joists == plain.joists and marked.ledgers == plain.ledgers
+  expect marked.beams == plain.beams and marked.openings == []
+}
+
+test "a boxed notch costs no posts, and its cut joists hang from the headers" {
+  design = with_marked(deck, tree)
+  expect frame(unmarked(design)).posts().size == 7
+  expect frame(design).posts() == [at(9, 132), at(96, 132), at(183, 132)]
+  expect joists_on(each(80, 96), design) == [(0, 48, [0, 48]), (84, 144, [84, 132])]
+  expect joists_on(each(72, 108), design) == [(0, 144, [0, 132])]
+}
+
+test "two notches in line are boxed in their own spans" {
+  design = with_marked(with_marked(deep_deck, rect(48, 144, 84, 180)), rect(48, 36, 84, 72))
+  expect frame(design).beams == frame(deep_deck).beams and frame(design).posts().size == 6
+  expect joists_on(each(64, 80), design)
+    == [(0, 36, [0, 36]), (72, 144, [72, 108, 144]), (180, 228, [180, 216])]
+}
+
+test "a notch that can't be boxed is framed as if unmarked" {
+  (design, obstacle, posts) = each(
+    (with_marked(deep_deck, rect(48, 96, 84, 120)), Obstacle.beam_in_the_way, 11),
+    (with_marked(deck, rect(156, 108, 192, 144)), Obstacle.no_deck_beside, 5),
+  )
+  expect obstacles(design) == [obstacle] and frame(design).posts().size == posts
+  expect_as_if_unmarked(design)
+}
+
+test "two notches in one span are boxed only if there's deck between their sides" {
+  first = with_marked(deck, rect(72, 24, 108, 48))
+  staggered = with_marked(first, rect(84, 72, 120, 96))
+  expect obstacles(staggered) == [:other_cutout, :other_cutout]
+  expect frame(staggered).posts().size == 11
+  expect_as_if_unmarked(staggered)
+
+  expect obstacles(with_marked(first, rect(108, 72, 156, 96))) == [:no_deck_beside, :no_deck_beside]
+
+  apart = with_marked(first, rect(each(109, 132), 72, 156, 96))
+  expect frame(apart).openings.size == 2 and frame(apart).beams == frame(deck).beams
+}
+
+test "two notches are both boxed if only the beams for each were in the other's way" {
+  (plain, near, far) = (plain_deck(180, 168), rect(72, 24, 132, 36), rect(24, 96, 84, 120))
+  expect_as_if_unmarked(with_area(with_marked(plain, near), :notch, far))
+  expect_as_if_unmarked(with_area(with_marked(plain, far), :notch, near))
+  expect frame(with_marked(with_marked(plain, near), far)).openings.size == 2
+}
+
+test "a notch is judged with the beams for another that can't be boxed" {
+  notch = rect(24, 60, 72, 84)
+  alone = with_marked(plain_deck(144, 168), notch)
+  expect obstacles(alone) == [:beam_in_the_way]
+  expect frame(with_marked(alone, rect(24, 132, 84, 168))).openings.map(it => it.notch) == [notch]
+}
+
+test "a notch isn't boxed if that would unbox another" {
+  trees = [rect(69, 207, 87, 227), rect(59, 132, 119, 166), rect(95, 41, 136, 64)]
+  var design = plain_deck(139, 270)
+  for notch in trees { design = with_marked(design, notch) }
+  expect frame(design).openings.map(opening => opening.notch) == [trees[2]]
+  expect obstacles(design) == [:undoes_another, :beam_in_the_way]
+}
+
+test "a notch that's drawn twice isn't boxed" {
+  once = with_marked(deck, tree)
+  expect_as_if_unmarked(each(with_marked(once, tree), with_area(once, :notch, tree)))
+}
+
+test "a side joist stops where it would have one support, beyond a notch between two joists" {
+  design = with_area(deep_deck, :notch, rect(50, 150, 60, 170))
+  expect joists_on(55, with_marked(design, rect(55, 36, 90, 72))) == [(0, 150, [0, 108])]
+}
