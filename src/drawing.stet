@@ -15,6 +15,7 @@ const deck_color = Color.numbered(236)
 const house_color = Color.numbered(244)
 const ink_color = Color.numbered(253)
 const joist_color = Color.numbered(180)
+const doubled_color = Color.numbered(214)
 const beam_color = Color.numbered(75)
 const held_color = Color.numbered(48)
 const stairs_color = Color.numbered(222)
@@ -111,6 +112,8 @@ fn Sheet.draw_member(edit self, member: Member) {
   match member.role {
     :ledger | :joist | :rim => @rule(member.line, joist_color)
     :header => @stamp(from, to, if member.line.is_along_wall() { '═' } else { '║' }, stairs_color)
+    :notch_header => @stamp(from, to, '═', doubled_color)
+    :trimmer => @stamp(from, to, '║', doubled_color)
     :beam => @paint(from, to, (edit cell, _, _) => {
       cell.glyph = if (cell.arms & (up_arm | down_arm)) == 0 { '━' } else { '┿' }
       cell.color = beam_color

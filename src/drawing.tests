@@ -2,7 +2,7 @@ import ./changes { crowded_deck, worked_deck }
 import ./design { Design }
 import ./inspection
 import ./posts
-import ./samples { Sketch, at, plain_deck, rect, with_area }
+import ./samples { Sketch, at, plain_deck, rect, with_area, with_marked }
 
 fn drawn(plan: Plan, size: (Int, Int), shown: [Layer]) -> (Frame, Viewport) {
   var frame = Frame.new(size), view = Viewport.new()
@@ -37,6 +37,28 @@ test "a deck with a tree and stairs" {
               ≡≡≡≡≡≡≡        24'
               ≡≡≡≡≡≡≡
     """
+}
+
+test "a boxed notch has double lines around it, on the joists layer" {
+  boxed = with_marked(plain_deck(192, 144), rect(72, 48, 108, 84))
+  expect picture(boxed, Layer.all).trim_end() == """
+    ▒▒▒▒▒▒▒▒▒▒▒▒▒▒▒▒▒▒▒▒▒▒▒ HOUSE ▒▒▒▒▒▒▒▒▒▒▒▒▒▒▒▒▒▒▒▒▒▒
+              ┌──┬─┬──┬──┬║┬──┬─║┬─┬──┬──┬─┬──┐
+              │  │ │  │  │║│  │ ║│ │  │  │ │  │
+              │  │ │  │  │║│  │ ║│ │  │  │ │  │
+              │  │ │  │  │║│  │ ║│ │  │  │ │  │
+              │  │ │  │  │║═════║│ │  │  │ │  │
+              │  │ │  │  │║     ║│ │  │  │ │  │
+          12' │  │ │  │  │║  ♣  ║│ │  │  │ │  │ 12'
+              │  │ │  │  │║═════║│ │  │  │ │  │
+              │  │ │  │  │║│  │ ║│ │  │  │ │  │
+              │  │ │  │  │║│  │ ║│ │  │  │ │  │
+              │  │ │  │  │║│  │ ║│ │  │  │ │  │
+              ┿━■┿━┿━━┿━━┿┿┿━━■━┿┿━┿━━┿━━┿━┿━■┿
+              └──┴─┴──┴──┴┴┴──┴─┴┴─┴──┴──┴─┴──┘
+                             16'
+    """
+  expect picture(boxed, [:joists]).contains("║═════║")
 }
 
 test "a dimension keeps clear of the stairs" {

@@ -35,7 +35,7 @@ pub fn Fault.message(self) -> Text {
     :beams_overlap => "beams overlap"
     :stairs_overlap(_) => "stairs overlap"
     :stairs_adrift => "stairs miss the deck"
-    :longer_than_stock(member) => "no stock for {inches.show(member.length)} {member.role.name}"
+    :longer_than_stock(member) => "no stock for {inches.show(member.length)} {member.role.label}"
   }
 }
 

@@ -63,6 +63,8 @@ pub fn Row.is_on_site(self) -> Bool {
   [@along.from, @along.to].all(x => Point { x, y: @y }.is_on_site())
 }
 
+pub fn Row.line(self) -> Segment { Segment.at_y(@y, @along.from, @along.to) }
+
 pub fn Row.has(self, point: Point) -> Bool { point.y == @y and @along.has(point.x) }
 
 pub fn Row.touches(self, other: Row) -> Bool { @y == other.y and @along.touches(other.along) }

@@ -7,9 +7,9 @@ import ./members { Role }
 pub type Layer = deck | joists | beams | posts | dimensions
 
 pub table layer_of(role: Role) -> Layer {
-  :ledger or :joist or :rim or :header => :joists
-  :beam                                => :beams
-  :post                                => :posts
+  :ledger or :joist or :rim or :header or :notch_header or :trimmer => :joists
+  :beam => :beams
+  :post => :posts
 }
 
 // The length of a side, to be written beside a point on it. `outward` is one inch long.

@@ -9,16 +9,22 @@ import ./materials { Materials, Section }
 import ./run { Run }
 import ./stairs
 
-pub table Role | letter: Str {
-  ledger       | "L"
-  joist        | "J"
-  rim          | "R"
-  header       | "H"
-  beam         | "B"
-  post         | "P"
+// A plain `header` is the one that stairs hang from.
+pub table Role | letter: Str | label: Str {
+  ledger       | "L"         | "ledger"
+  joist        | "J"         | "joist"
+  rim          | "R"         | "rim"
+  header       | "H"         | "header"
+  notch_header | "N"         | "notch header"
+  trimmer      | "T"         | "trimmer"
+  beam         | "B"         | "beam"
+  post         | "P"         | "post"
 }
 
-// Each ply of a beam is a member, and they share a line. A post's line is a single point.
+pub const header_plies = 2
+
+// Each ply of a beam or a notch header is a member, and they share a line. A post's line is a
+// single point.
 pub data Member { role: Role, number: Int, section: Section, line: Segment, length: Int }
 
 pub fn Member.mark(self) -> Text { "{@role.letter}{@number}" }
@@ -36,9 +42,11 @@ pub fn list(design: Design, framing: Framing) -> List<Member> {
   joists = numbered(:joist, chosen, joist_lines(framing, longest))
   rims = numbered(:rim, chosen, rim_lines(framing, longest))
   headers = numbered(:header, chosen, header_lines(design, framing, longest))
+  notch_headers = numbered(:notch_header, chosen, notch_header_lines(framing))
+  trimmers = numbered(:trimmer, chosen, framing.openings.flat_map(opening => opening.trimmers()))
   beams = numbered(:beam, chosen, beam_lines(framing, longest, chosen.beam.plies))
   posts = numbered(:post, chosen, post_lines(framing))
-  members = ledgers + joists + rims + headers + beams + posts
+  members = ledgers + joists + rims + headers + notch_headers + trimmers + beams + posts
 
   prove every beam in framing.beams {
     every x in beam.run.supports { has_post(members, x, beam.y) }
@@ -64,7 +72,7 @@ fn numbered(role: Role, chosen: Materials, lines: [Segment]) -> List<Member> {
   claim marks_differ(result)
 
   section = match role {
-    :ledger | :joist | :rim | :header => chosen.joist.section
+    :ledger | :joist | :rim | :header | :notch_header | :trimmer => chosen.joist.section
     :beam => chosen.beam.section
     :post => chosen.post.section
   }
@@ -180,14 +188,18 @@ fn header_lines(design: Design, framing: Framing, longest: Int) -> List<Segment>
     .flat_map(line => edge_pieces(line, framing, longest))
 }
 
-// A rim caps the ends of the joists everywhere but at the wall.
+fn notch_header_lines(framing: Framing) -> List<Segment> {
+  each_repeated(framing.headers().map(row => row.line()), header_plies)
+}
+
+// A rim caps the ends of the joists everywhere but at the wall and at a boxed notch.
 fn rim_lines(framing: Framing, longest: Int) -> List<Segment> {
   near = framing.bays.filter(bay => bay.y.from > 0).map(bay => Row { y: bay.y.from, along: bay.x })
   far = framing.bays.map(bay => Row { y: bay.y.to, along: bay.x })
-  rows = geometry.merged_rows(near) + geometry.merged_rows(far)
-  rows.flat_map(
-    row => edge_pieces(Segment.at_y(row.y, row.along.from, row.along.to), framing, longest)
-  )
+  (rows, headers) = (geometry.merged_rows(near) + geometry.merged_rows(far), framing.headers())
+  rows
+    .filter(row => not headers.has(row))
+    .flat_map(row => edge_pieces(row.line(), framing, longest))
 }
 
 // A ledger's joints go between joists, clear of their hangers. Two that are an inch apart have no
@@ -209,7 +221,7 @@ fn ledger_pieces(ledger: Row, framing: Framing, longest: Int) -> List<Segment> {
   split(ledger.along, gaps, longest).map(piece => Segment.at_y(0, piece.from, piece.to))
 }
 
-// A rim or a header is jointed only where a joist or a beam meets it.
+// A rim or a stair header is jointed only where a joist or a beam meets it.
 fn edge_pieces(line: Segment, framing: Framing, longest: Int) -> List<Segment> {
   if line.is_along_wall() {
     row = Row { y: line.from.y, along: Interval { from: line.from.x, to: line.to.x } }

@@ -1,7 +1,8 @@
 import random
 import ./changes { worked_deck }
 import ./inspection
-import ./samples { Sketch, any_deck, at, plain_deck, rect, shifted, with_area }
+import ./posts
+import ./samples { Sketch, any_deck, at, plain_deck, rect, shifted, with_area, with_marked }
 
 fn members_of(design: Design, role: Role) -> List<Member> {
   list(design, framing.frame(design)).filter(member => member.role == role)
@@ -17,8 +18,49 @@ test "a small deck with stairs" {
   expect lengths(design, :joist) == List.filled(13, 144)
   expect lengths(design, :header) == [48]
   expect lengths(design, :beam) == [192, 192] and lengths(design, :post) == [36, 36, 36]
-  expect Role.all.map(role => members_of(design, role)[0].section.label).join(" ")
-    == "2x8 2x8 2x8 2x8 2x10 6x6"
+  boxed = with_marked(design, rect(72, 48, 108, 84))
+  expect Role.all.map(role => members_of(boxed, role)[0].section.label).join(" ")
+    == "2x8 2x8 2x8 2x8 2x8 2x8 2x10 6x6"
+}
+
+fn lines(design: Design, role: Role) -> List<Segment> {
+  members_of(design, role).map(member => member.line)
+}
+
+test "a boxed notch has two-ply headers in place of its rims, and a trimmer on each side" {
+  design = with_marked(plain_deck(192, 144), rect(72, 48, 108, 84))
+  expect list(design, framing.frame(design)).size == 30
+  expect lengths(design, :ledger) == [192] and lengths(design, :rim) == [192]
+  expect lengths(design, :joist).sorted() == [48, 48, 60, 60] + List.filled(13, 144)
+  expect lines(design, :notch_header) == [48, 48, 84, 84].map(y => Segment.at_y(y, 72, 108))
+  expect lines(design, :trimmer) == [72, 108].map(x => Segment.at_x(x, 0, 132))
+  expect lengths(design, :beam) == [192, 192] and lengths(design, :post).size == 3
+}
+
+test "a boxed notch against the wall has one header, and the ledger stops at it" {
+  design = with_marked(plain_deck(192, 144), rect(72, 0, 120, 24))
+  expect lengths(design, :ledger) == [72, 72] and lengths(design, :rim) == [192]
+  expect lines(design, :notch_header) == List.filled(2, Segment.at_y(24, 72, 120))
+  expect lengths(design, :joist).filter(length => length < 144) == [120, 120, 120]
+  expect lengths(design, :trimmer) == [132, 132]
+  expect lines(design, :post) == lines(plain_deck(192, 144), :post)
+}
+
+test "each boxed notch has trimmers of its own, across its own span" {
+  one = with_marked(plain_deck(168, 228), rect(48, 144, 84, 180))
+  expect lines(one, :trimmer) == [48, 84].map(x => Segment.at_x(x, 108, 216))
+
+  two = with_marked(one, rect(48, 36, 84, 72))
+  expect lengths(two, :trimmer) == List.filled(4, 108) and lengths(two, :notch_header).size == 8
+  expect lines(two, :joist).filter(line => line.from.x == 64)
+    == [(0, 36), (72, 144), (180, 228)].map(((from, to)) => Segment.at_x(64, from, to))
+}
+
+test "a header or a trimmer isn't spliced, even if no stock is long enough" {
+  var design = posts.by_hand(with_marked(plain_deck(192, 144), rect(12, 48, 180, 84)))
+  design.materials.stock = [96]
+  expect lengths(design, :notch_header) == List.filled(4, 168)
+  expect lengths(design, :trimmer) == [132, 132]
 }
 
 test "a deck that's wider than the stock is spliced" {

@@ -96,5 +96,5 @@ fn member_near(plan: Plan, cursor: Point, reach: Int) -> Text {
   near = plan.members.filter(member => member.line.nearest(cursor).distance(cursor) <= reach)
   member = near.min_by(member => (member.line.nearest(cursor).distance(cursor), -Int(member.role)))
     else return ""
-  "{member.role.name} {member.mark()}, {member.section.label} x {inches.show(member.length)}"
+  "{member.role.label} {member.mark()}, {member.section.label} x {inches.show(member.length)}"
 }

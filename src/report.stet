@@ -31,7 +31,7 @@ fn section(title: Str, body: List<Text>) -> List<Text> {
 fn member_counts(members: [Member]) -> Text {
   counts = Role.all.filter_map(role => {
     count = members.count(member => member.role == role)
-    if count == 0 { none } else { count.with_noun(role.name, "{role.name}s") }
+    if count == 0 { none } else { count.with_noun(role.label, "{role.label}s") }
   })
 
   "{members.size.with_commas()} pieces: {counts.join(", ")}"

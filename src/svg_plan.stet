@@ -4,7 +4,7 @@ import ./design { Area }
 import ./faults { Fault }
 import ./geometry { Point, Rect, Segment }
 import ./layers { Dimension, Layer, layer_of }
-import ./members { Member, Role }
+import ./members { Member, Role, header_plies }
 import ./plan { Plan }
 import ./report
 import ./inches
@@ -21,11 +21,12 @@ const warning_color = "#a020c0"
 const ink_color = "#222222"
 
 table color_of(role: Role) -> Str {
-  :joist          => "#d9b57c"
-  :ledger or :rim => "#b98a48"
-  :header         => "#e0c020"
-  :beam           => "#6f9fd8"
-  :post           => "#333333"
+  :joist                    => "#d9b57c"
+  :ledger or :rim           => "#b98a48"
+  :header                   => "#e0c020"
+  :notch_header or :trimmer => "#e8892c"
+  :beam                     => "#6f9fd8"
+  :post                     => "#333333"
 }
 
 // A rectangle in the file's units.
@@ -105,10 +106,20 @@ fn member_shapes(plan: Plan, member: Member) -> List<Html> {
       mark_at.y += shape.height / 2 + 11
     }
     :beam => {
-      // The plies of a piece are numbered in a row, and lie side by side.
-      offset = 2 * ((member.number - 1) % chosen.beam.plies) - (chosen.beam.plies - 1)
+      offset = ply_offset(member, chosen.beam.plies)
       shape.corner.y += offset * thickness / 2
       mark_at = mark_at.plus(Point { x: offset * 15, y: -17 })
+    }
+    :notch_header => {
+      offset = ply_offset(member, header_plies)
+      shape.corner.y += offset * thickness / 2
+      mark_at.y += offset * 13 + 4
+    }
+    // It lies against its joist, on the side away from the notch. Each left one has an odd number.
+    :trimmer => {
+      outward = if member.number % 2 == 1 { -1 } else { 1 }
+      shape.corner.x += outward * thickness
+      mark_at = Point { x: mark_at.x + outward * 22, y: scaled(member.line.from).y + 40 }
     }
     :header if member.line.is_along_wall() => mark_at.y += 16
     :header => mark_at.x -= 18
@@ -121,6 +132,10 @@ fn member_shapes(plan: Plan, member: Member) -> List<Html> {
 
   [patch(shape, color_of(member.role), outline: ink_color), label(mark_at, member.mark(), 11)]
 }
+
+// The plies of a piece are numbered in a row, and lie side by side. Returns how many half
+// thicknesses this one is from their center line.
+fn ply_offset(member: Member, plies: Int) -> Int { 2 * ((member.number - 1) % plies) - (plies - 1) }
 
 fn dimension_label(dimension: Dimension) -> Html {
   clearance = Point { x: dimension.outward.x * 68, y: dimension.outward.y * 32 + 7 }

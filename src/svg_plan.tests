@@ -2,7 +2,7 @@ import ./changes { crowded_deck, worked_deck }
 import ./design { Design }
 import ./inspection
 import ./posts
-import ./samples { Sketch, at, plain_deck, rect, with_area }
+import ./samples { Sketch, at, plain_deck, rect, with_area, with_marked }
 
 fn layer_text(svg: Str, name: Str) -> Text {
   rest = svg.cut_text("<g id='{name}'").1 else panic("there's no such layer")
@@ -70,6 +70,15 @@ fn along(line: Segment, breadth: Int) -> Place {
   if length == 0 { return (x - breadth / 2, y - breadth / 2, breadth, breadth) }
   if line.from.x == line.to.x { return (x - breadth / 2, y, breadth, length) }
   (x, y - breadth / 2, length, breadth)
+}
+
+test "a header's plies lie side by side, and a trimmer beside its joist, in a color of their own" {
+  plan = Plan.new(with_marked(plain_deck(192, 144), rect(72, 48, 108, 84)))
+  text = layer_text(draw(plan), "joists")
+  doubled = shapes_in(text).filter(shape => shape.fill == color_of(:trimmer))
+  expect doubled.map(shape => shape.place)
+    == [186, 192, 330, 336].map(y => (288, y, 144, 6)) + [(279, 0, 6, 528), (435, 0, 6, 528)]
+  for mark in ["N1", "N2", "N3", "N4", "T1", "T2"] { expect text.count(">{mark}<") == 1 }
 }
 
 test "a joist's span, and each kind of overhang, is red from one inch past the table" {
