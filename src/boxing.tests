@@ -1,5 +1,10 @@
 import ./design { Design }
 import ./framing { frame }
+import ./plan { Plan }
+import ./posts
+import ./report
+import ./svg_plan
+import ./user { User, design_after, screen_after }
 import ./samples { at, plain_deck, rect, with_area, with_marked }
 import ./opening { Obstacle }
 
@@ -98,4 +103,67 @@ test "a notch that's drawn twice isn't boxed" {
 test "a side joist stops where it would have one support, beyond a notch between two joists" {
   design = with_area(deep_deck, :notch, rect(50, 150, 60, 170))
   expect joists_on(55, with_marked(design, rect(55, 36, 90, 72))) == [(0, 150, [0, 108])]
+}
+
+fn problems(design: Design) -> Text {
+  Plan.new(design).findings().map(finding => finding.text).join("; ")
+}
+
+// Whether it's said on the screen, in plan.svg and in lumber.txt.
+fn is_said_everywhere(design: Design, words: Str) -> Bool {
+  plan = Plan.new(design)
+  svg = svg_plan.draw(plan).replace("&#39;", "'").replace("&quot;", `"`).replace("&gt;", ">")
+  [screen_after(design, ""), svg, report.lines(plan).join("\n")].all(text => text.contains(words))
+}
+
+test "b boxes a notch with nothing red or purple, b brings the posts back, and u takes them away" {
+  var user = User.new(Design {})
+  for (keys, posts) in [("o12↓16→\r10←8↑n3→3↓\r", 7), ("b", 3), ("b", 7), ("u", 3)] {
+    _ = user.press(keys)
+    expect user.app.editor.plan.framing.posts().size == posts and user.app.editor.plan.faults == []
+  }
+}
+
+test "a header is red from one inch past the table, and stays boxed" {
+  expect problems(with_marked(deck, rect(72, 48, 120, 84))) == ""
+
+  wide = with_marked(deck, rect(72, 48, 121, 84))
+  expect problems(wide) == `notch header 4'1" > 4' (x2)` and frame(wide).posts().size == 3
+  expect is_said_everywhere(wide, `notch header 4'1" > 4'`)
+  expect problems(design_after(wide, "t↓→→→→4'1\r")) == ""
+}
+
+test "a trimmer that's too long is red until the beam is dragged in" {
+  design = with_marked(plain_deck(192, 150), tree)
+  expect problems(design) == `trimmer 11'6" > 11' (x2)`
+  expect is_said_everywhere(design, `trimmer 11'6" > 11'`)
+
+  dragged = design_after(design, "\t 6\"↑ ")
+  expect problems(dragged) == "" and frame(dragged).openings[0].span.length() == 132
+}
+
+test "a cut joist goes by the joist's figures, from its header" {
+  var design = posts.by_hand(with_marked(deck, rect(72, 12, 108, 24)))
+  design.spans.joists[1].spans[1] = 107
+  expect problems(design) == `joist span 11' > 8'11" (x13); joist span 9' > 8'11" (x2)`
+}
+
+test "a notch on a beam says so, until it's dragged 6 inches clear" {
+  design = with_marked(deep_deck, rect(48, 96, 84, 120))
+  expect problems(design) == "marked notch isn't boxed: a beam is in the way"
+  expect is_said_everywhere(design, "a beam is in the way")
+
+  grab = "5'6→9↓ "
+  expect problems(design_after(design, "{grab}1'5↓ ")).contains("a beam is in the way")
+  clear = design_after(design, "{grab}1'6↓ ")
+  expect problems(clear) == "" and frame(clear).posts().size == 6
+}
+
+test "a notch is boxed as soon as the beam is dragged clear of it" {
+  design = with_marked(deep_deck, rect(48, 96, 84, 120))
+  post = frame(design).posts().first_where(post => post.y == 108) else panic("there's such a beam")
+  for (y, is_boxed) in [(125, false), (126, true), (91, false), (90, true)] {
+    dragged = posts.moved(design, post, at(post.x, y)) else panic("it was refused")
+    expect frame(dragged).misfits.is_empty() == is_boxed
+  }
 }

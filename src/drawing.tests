@@ -1,6 +1,7 @@
 import ./changes { crowded_deck, worked_deck }
 import ./design { Design }
 import ./inspection
+import ./outline
 import ./posts
 import ./samples { Sketch, at, plain_deck, rect, with_area, with_marked }
 
@@ -198,6 +199,14 @@ test "both of two posts that collide are purple" {
   design = posts.added(posts.by_hand(plain_deck(192, 144)), at(91, 132)) else panic("it's refused")
   (frame, view) = drawn(Plan.new(design), (70, 24), Layer.all)
   expect cells_in(purple, frame) == Set.of([view.cell(at(91, 132)), view.cell(at(96, 132))])
+}
+
+test "a marked notch that can't be boxed is purple, in its middle and all around" {
+  notch = rect(156, 108, 192, 144)
+  (frame, view) = drawn(Plan.new(with_marked(plain_deck(192, 144), notch)), (70, 24), Layer.all)
+  corners = [at(156, 108), at(192, 108), at(192, 144), at(156, 144), at(156, 108)]
+  around = cells_under(outline.path_sides(corners), view)
+  expect cells_in(purple, frame) == around.union(Set.of([view.cell(at(174, 126))]))
 }
 
 test "a purple fault can be seen with every layer hidden" {

@@ -1,9 +1,10 @@
 // What's wrong with a framing.
 import ./design { Design }
-import ./framing { Beam, Framing, Joist }
-import ./geometry { Point, Rect, Segment }
+import ./framing { Beam, Framing, Joist, Misfit }
+import ./geometry { Interval, Point, Rect, Segment }
 import ./inches
 import ./members { Member, Role }
+import ./opening { Obstacle, Opening }
 import ./run { Reach }
 import ./span_table { column_for }
 import ./stairs
@@ -17,8 +18,10 @@ pub type Problem =
   | stairs_overlap(shared: Rect)
   | stairs_adrift
   | longer_than_stock(Member)
+  | not_boxed(Obstacle)
 
-// If members are in each other's way, `line` is on one and `others` are on the rest.
+// If members are in each other's way, `line` is on one and `others` are on the rest. For a notch,
+// they're its middle and its sides.
 pub data Fault { line: Segment, problem: Problem, others: List<Segment> = [] }
 
 pub fn Fault.lines(self) -> List<Segment> { [@line] + @others }
@@ -28,7 +31,10 @@ pub fn Fault.is_beyond_table(self) -> Bool { @problem is :beyond_table(_, _) }
 
 pub fn Fault.message(self) -> Text {
   match @problem {
-    :beyond_table(role, reach) => "{role.name} {reach.kind.name} {inches.show(reach.to - reach.from)} > {inches.show(reach.allowed)}"
+    :beyond_table(role, reach) => {
+      what = if role is :joist | :beam { "{role.label} {reach.kind.name}" } else { "{role.label}" }
+      "{what} {inches.show(reach.to - reach.from)} > {inches.show(reach.allowed)}"
+    }
     :post_on_drain => "post on a drain"
     :post_in_wall => "post in the wall"
     :posts_collide => "posts collide"
@@ -36,6 +42,7 @@ pub fn Fault.message(self) -> Text {
     :stairs_overlap(_) => "stairs overlap"
     :stairs_adrift => "stairs miss the deck"
     :longer_than_stock(member) => "no stock for {inches.show(member.length)} {member.role.label}"
+    :not_boxed(obstacle) => "marked notch isn't boxed: {obstacle.reason}"
   }
 }
 
@@ -75,6 +82,21 @@ pub fn beyond_table(design: Design, framing: Framing) -> List<Fault> {
 
   framing.beams.flat_map(beam => beam_faults(beam, design))
     + framing.joists.flat_map(joist => joist_faults(joist, design))
+    + framing.openings.flat_map(opening => opening_faults(opening, design))
+}
+
+fn opening_faults(opening: Opening, design: Design) -> List<Fault> {
+  row = design.spans.boxes[Int(design.materials.joist)]
+  headers = opening.headers().map(header => header.line())
+  too_long(:notch_header, headers, opening.notch.x, row.header)
+    + too_long(:trimmer, opening.trimmers(), opening.span, row.trimmer)
+}
+
+// Each of the lines is as long as `extent`.
+fn too_long(role: Role, lines: [Segment], extent: Interval, allowed: Int) -> List<Fault> {
+  if extent.length() <= allowed { return [] }
+  reach = Reach { kind: :span, from: extent.from, to: extent.to, allowed }
+  lines.map(line => Fault { line, problem: :beyond_table(role, reach) })
 }
 
 fn joist_faults(joist: Joist, design: Design) -> List<Fault> {
@@ -149,6 +171,7 @@ pub fn warnings(design: Design, framing: Framing, special_orders: [Member]) -> L
   rest = on_drains.map(post => fault_at(post, :post_on_drain))
     + colliding(posts, width)
     + overlapping_stairs(design.rects_of(:stairs))
+    + framing.misfits.map(misfit => not_boxed(misfit))
     + adrift.map(rect => fault_at(rect.near_corner(), :stairs_adrift))
     + special_orders.map(member => Fault { line: member.line, problem: :longer_than_stock(member) })
 
@@ -159,6 +182,13 @@ pub fn warnings(design: Design, framing: Framing, special_orders: [Member]) -> L
 
 fn fault_at(place: Point, problem: Problem) -> Fault {
   Fault { line: Segment { from: place, to: place }, problem }
+}
+
+fn not_boxed(misfit: Misfit) -> Fault {
+  Fault {
+    ..fault_at(misfit.notch.middle(), :not_boxed(misfit.obstacle)),
+    others: misfit.notch.sides(),
+  }
 }
 
 fn stands_on(post: Point, width: Int, drain: Rect) -> Bool {

@@ -133,6 +133,11 @@ pub fn Rect.far_corner(self) -> Point { Point { x: @x.to, y: @y.to } }
 
 pub fn Rect.middle(self) -> Point { Segment { from: @near_corner(), to: @far_corner() }.middle() }
 
+pub fn Rect.sides(self) -> List<Segment> {
+  [@y.from, @y.to].map(y => Segment.at_y(y, @x.from, @x.to))
+    + [@x.from, @x.to].map(x => Segment.at_x(x, @y.from, @y.to))
+}
+
 pub fn Rect.distance(self, point: Point) -> Int {
   point.distance(Point { x: point.x.clamp(@x.from, @x.to), y: point.y.clamp(@y.from, @y.to) })
 }
