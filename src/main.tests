@@ -4,7 +4,7 @@ import system { FakeDisk, FakeEnv, FakeLog, FakeStdin, FakeStdout }
 import tasks
 import unix { FakeTerminal }
 import ./materials { BeamSize, Materials }
-import ./samples { plain_deck }
+import ./samples { plain_deck, rect, with_marked }
 import ./span_table { Figure }
 import ./user { design_after, own_figures, terminal_codes, unused_figures }
 
@@ -29,6 +29,19 @@ test "q saves and quits, the terminal is put back, and the deck is there next ti
 
   Stdin.after(1s, "\t l q")
   expect main() == 0 and job.read_design("smith").held.size == 1
+}
+
+test "a boxed notch is still boxed when the job is opened again" {
+  run_as_written()
+  Stdin.after(1s, draw_deck + terminal_codes("10←8↑n3→3↓\rbq"))
+  expect main() == 0 and job.read_design("smith") == with_marked(deck, rect(72, 48, 108, 84))
+  before = smith_files()
+  expect before[2].contains(
+    "30 pieces: 1 ledger, 17 joists, 1 rim, 4 notch headers, 2 trimmers, 2 beams, 3 posts"
+  )
+
+  Stdin.after(1s, "q")
+  expect main() == 0 and smith_files() == before
 }
 
 test "e writes the plan and the lumber list, and quitting brings them up to date" {

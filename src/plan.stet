@@ -66,11 +66,16 @@ pub fn Plan.figures_used(self) -> List<Figure> {
     @framing.beams.map(beam => Int(column_of(beam.load)))
   }
 
-  columns.map(column => Figure.beam_span(chosen.beam, column)) + [
+  var used = columns.map(column => Figure.beam_span(chosen.beam, column)) + [
     Figure.beam_overhang(chosen.beam),
     Figure.joist_span(chosen.joist, chosen.spacing),
     Figure.joist_overhang(chosen.joist),
   ]
+  if not @framing.openings.is_empty() {
+    used.extend([Figure.header(chosen.joist), Figure.trimmer(chosen.joist)])
+  }
+
+  used
 }
 
 pub fn Plan.uses_sample(self) -> Bool {
@@ -83,6 +88,8 @@ pub fn Plan.uses_sample(self) -> Bool {
       == (spans.is_sample(:joist_span(chosen.joist, chosen.spacing))
         or spans.is_sample(:joist_overhang(chosen.joist))
         or spans.is_sample(:beam_overhang(chosen.beam))
+        or (not @framing.openings.is_empty()
+          and (spans.is_sample(:header(chosen.joist)) or spans.is_sample(:trimmer(chosen.joist))))
         or any beam in @framing.beams {
           spans.is_sample(:beam_span(chosen.beam, column_for(beam.load)))
         })

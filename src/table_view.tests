@@ -10,7 +10,7 @@ import ./materials { Materials }
 import ./plan { Plan }
 import ./report
 import ./run { Limits }
-import ./samples { plain_deck }
+import ./samples { plain_deck, rect, with_area, with_marked }
 import ./span_table { JoistRow }
 import ./svg_plan
 import ./user { User, design_after, escape, own_figures, screen_after, unused_figures }
@@ -121,6 +121,14 @@ test "the warning comes back if the deck comes to use another sample" {
   expect sample_warnings(design_after(shallower, "t↓↓↓↓↓→→8\r")) == [false, false, false]
 }
 
+test "boxing a notch brings the warning back, until both the header and the trimmer are entered" {
+  boxed = with_marked(design_after(deck, own_figures), rect(72, 48, 108, 84))
+  (header, trimmer) = ("t↓→→→→4\r", "t↓→→→→→11\r")
+  expect sample_warnings(design_after(boxed, each("", header, trimmer))) == [true, true, true]
+  expect sample_warnings(design_after(boxed, "{header}→11\r")) == [false, false, false]
+  expect sample_warnings(design_after(boxed, "{header}→11\ru")) == [true, true, true]
+}
+
 test "in a job with no record of what was entered, a figure that isn't the sample is the user's" {
   (overhang, warns) = each((12, false), (18, true))
   var design = copy deck
@@ -169,7 +177,9 @@ fn used_places(design: Design) -> List<Place> {
   (chosen, framing) = (design.materials, frame(design))
   (joist, beam) = (Int(chosen.joist), 4 + Int(chosen.beam))
   read = framing.beams.map(laid => (beam, inspection.column_of(framing, laid)))
-  Set.of(read + [(joist, Int(chosen.spacing)), (joist, 3), (beam, 9)]).keys()
+  var boxes = List<Place>()
+  if not framing.openings.is_empty() { boxes = [(joist, 4), (joist, 5)] }
+  Set.of(read + boxes + [(joist, Int(chosen.spacing)), (joist, 3), (beam, 9)]).keys()
 }
 
 // Returns the figures whose text and style on the table's screen pass the check.
@@ -197,6 +207,20 @@ test "the samples are marked, and just the figures that the deck uses are highli
   _ = user.press(unused_figures)
   expect marked(edit user) == all_places().filter(place => place != (1, 2) and place != (5, 8))
   expect highlighted(edit user) == [(1, 1), (1, 3), (5, 3), (5, 9)]
+}
+
+test "the header and the trimmer are in use only while a notch is boxed" {
+  (tree, on_the_beam) = (rect(72, 48, 108, 84), rect(72, 100, 108, 136))
+  (design, is_used) = each(
+    (with_marked(deck, tree), true),
+    (with_area(deck, :notch, tree), false),
+    (with_marked(deck, on_the_beam), false),
+  )
+  var user = User.new(design)
+  _ = user.press("t")
+  expect highlighted(edit user).filter(((row, column)) => row < 4 and column > 3).size
+    == if is_used { 2 } else { 0 }
+  expect highlighted(edit user).has((1, each(4, 5))) == is_used
 }
 
 test "until there's a deck, the beam's whole row is highlighted" {
