@@ -22,8 +22,6 @@ fn Trial.new(design: Design, deck: CutDeck, notches: [Rect]) -> Trial {
   Trial { whole, openings, misfits }
 }
 
-fn Trial.boxed(self) -> List<Rect> { @openings.map(opening => opening.notch) }
-
 pub fn frame(design: Design) -> Framing {
   marked = design.marked_notches()
   if marked.is_empty() { return frame_around(design) }
@@ -32,14 +30,14 @@ pub fn frame(design: Design) -> Framing {
   // at the deck's edge can never be boxed, so it has no say in that.
   deck = CutDeck { bays: design.bays(), cutouts: design.cutouts() }
   var chosen = Trial(design, deck, marked.filter(notch => deck.flanks(notch, notch.y)))
-  while not chosen.misfits.is_empty() { chosen = Trial(design, deck, chosen.boxed()) }
+  while not chosen.misfits.is_empty() { chosen = Trial(design, deck, notches_of(chosen.openings)) }
 
   // Each that was left out moved some beams, so the others are tried again until none is gained.
   loop {
     var misfits = List<Misfit>(), has_gained = false
     for notch in marked {
-      if chosen.boxed().has(notch) { continue }
-      trial = Trial(design, deck, chosen.boxed() + [notch])
+      if notches_of(chosen.openings).has(notch) { continue }
+      trial = Trial(design, deck, notches_of(chosen.openings) + [notch])
       if trial.misfits.is_empty() {
         (chosen, has_gained) = (trial, true)
       } else {

@@ -5,7 +5,7 @@ part boxing
 import ./design { Design, HeldBeam }
 import ./geometry { Interval, Point, Rect, Row }
 import ./inches { foot }
-import ./opening { CutDeck, Obstacle, Opening }
+import ./opening { CutDeck, Obstacle, Opening, notches_of }
 import ./run { Limits, Run }
 import ./spacing { Request }
 

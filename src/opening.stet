@@ -8,6 +8,8 @@ const beam_clearance = 6
 // A notch that's boxed. `span` goes from the ledger or beam before it to the beam beyond it.
 pub data Opening { notch: Rect, span: Interval }
 
+pub fn notches_of(openings: [Opening]) -> List<Rect> { openings.map(opening => opening.notch) }
+
 // Against the wall there's only the far one.
 pub fn Opening.headers(self) -> List<Row> {
   (near, far) = (Row { y: @notch.y.from, along: @notch.x }, Row { y: @notch.y.to, along: @notch.x })

@@ -1,8 +1,9 @@
 // What the user can do to the posts. Each function returns a new design, which is framed afresh
 // around the posts that it holds.
 import ./design { Design, HeldBeam }
-import ./framing { Beam, frame }
+import ./framing { Beam, Framing, frame }
 import ./geometry { Point, Rect, Row }
+import ./opening { notches_of }
 
 pub fn is_held(design: Design, post: Point) -> Bool {
   design.held.any(beam => beam.row.y == post.y and beam.posts.has(post.x))
@@ -25,7 +26,7 @@ pub fn moved(design: Design, from: Point, to: Point) -> Design? {
   carried =
     try framing.beams.first_where(beam => beam.y == from.y and beam.run.supports.has(from.x))
   along = carried.run.extent
-  bay = try bays_over(framing.bays, to).min_by(bay => not bay.x.overlaps(along))
+  bay = try bays_over(design, framing, to).min_by(bay => not bay.x.overlaps(along))
   row = Row { y: to.y, along: along.hull(bay.x) }
   if to.y == from.y { return with_post(without_post(design, from), row, to.x) }
 
@@ -44,7 +45,7 @@ pub fn added(design: Design, post: Point) -> Design? {
   claim if result is some(changed) { keeps_other_holds(design, changed, post.y, post.y) }
 
   framing = frame(design)
-  bay = try bays_over(framing.bays, post).max_by(bay => bay.x.length())
+  bay = try bays_over(design, framing, post).max_by(bay => bay.x.length())
   over = framing.beams.first_where(beam => beam.row().has(post))
   with_post(design, Row { y: post.y, along: over?.run.extent else bay.x }, post.x)
 }
@@ -67,9 +68,11 @@ pub fn by_hand(design: Design) -> Design {
 
 pub fn laid_afresh(design: Design) -> Design { Design { ..design, held: [], is_by_hand: false } }
 
-// The ledger is at the wall, so no post can be.
-fn bays_over(bays: [Rect], post: Point) -> List<Rect> {
-  bays.filter(bay => post.y > 0 and bay.has(post))
+// The ledger is at the wall, so no post can be. Nor can one be in a boxed notch, but beams are laid
+// without those, so they don't divide the bays that this returns.
+fn bays_over(design: Design, framing: Framing, post: Point) -> List<Rect> {
+  if post.y <= 0 or not framing.bays.any(bay => bay.has(post)) { return [] }
+  design.without_marked(notches_of(framing.openings)).bays().filter(bay => bay.has(post))
 }
 
 // Holds a post, and the beam on this row unless that's held already.

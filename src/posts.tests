@@ -3,7 +3,9 @@ import ./changes { Change, any_change, worked_deck }
 import ./geometry { Interval }
 import ./inspection
 import ./plan { Plan }
-import ./samples { Sketch, any_deck, at, path, plain_deck, rect, with_area, wooded_deck }
+import ./samples {
+  Sketch, any_deck, at, path, plain_deck, rect, with_area, with_marked, wooded_deck,
+}
 
 // Its posts are at (9, 132), (96, 132) and (183, 132).
 const deck = plain_deck(192, 144)
@@ -30,6 +32,15 @@ test "a post can't leave the deck, stand at the wall or stand in a notch" {
   notched = with_area(deck, :notch, rect(98, 36, 110, 48))
   place = each(at(193, 132), at(96, 145), at(96, 0), at(100, 40))
   expect moved(notched, at(96, 132), place) is none and added(notched, place) is none
+}
+
+test "a post can't stand in a boxed notch, but is otherwise placed as if that weren't there" {
+  boxed = with_marked(deck, rect(72, 48, 108, 84))
+  expect moved(boxed, at(96, 132), at(96, 60)) is none and added(boxed, at(96, 60)) is none
+
+  place = each(at(30, 24), at(96, 24), at(96, 100))
+  expect added(boxed, place)?.held == added(deck, place)?.held
+  expect moved(boxed, at(96, 132), place)?.held == moved(deck, at(96, 132), place)?.held
 }
 
 test "a post that's let go returns to its place" {
