@@ -1,4 +1,8 @@
+import ./changes { marked_deck }
 import ./design { Design }
+import ./geometry { Interval, Point, Rect, Segment }
+import ./inspection
+import ./members { Member, Role }
 import ./framing { frame }
 import ./plan { Plan }
 import ./posts
@@ -6,7 +10,7 @@ import ./report
 import ./svg_plan
 import ./user { User, design_after, screen_after }
 import ./samples { at, plain_deck, rect, with_area, with_marked }
-import ./opening { Obstacle }
+import ./opening { Obstacle, notches_of }
 
 const deck = plain_deck(192, 144)
 const tree = rect(72, 48, 108, 84)
@@ -165,5 +169,67 @@ test "a notch is boxed as soon as the beam is dragged clear of it" {
   for (y, is_boxed) in [(125, false), (126, true), (91, false), (90, true)] {
     dragged = posts.moved(design, post, at(post.x, y)) else panic("it was refused")
     expect frame(dragged).misfits.is_empty() == is_boxed
+  }
+}
+
+test "any deck has the beams and posts that it would without its boxed notches, and is sound" (
+  seed: u32,
+) {
+  design = marked_deck(seed)
+  framing = frame(design)
+  expect framing.beams == inspection.framed_without(design, notches_of(framing.openings)).beams
+  inspection.expect_sound(design, framing)
+  inspection.expect_covered(design, framing)
+  if framing.openings.is_empty() { expect_as_if_unmarked(design) }
+}
+
+// The span in which each can be boxed, if they all are.
+fn spans_together(design: Design, notches: [Rect]) -> List<Interval?> {
+  whole = inspection.framed_without(design, notches)
+  notches.map(notch => inspection.span_to_box(design, notch, whole))
+}
+
+test "each marked notch is boxed, unless it can't be or that would unbox another" (seed: u32) {
+  design = marked_deck(seed)
+  (framing, marked) = (frame(design), design.marked_notches())
+  boxed = notches_of(framing.openings)
+  for i, span in spans_together(design, boxed) { expect span == framing.openings[i].span }
+
+  expect framing.misfits.map(misfit => misfit.notch) == marked.filter(notch => not boxed.has(notch))
+  for misfit in framing.misfits {
+    spans = spans_together(design, [misfit.notch] + boxed)
+    expect spans.has(none) and (misfit.obstacle is :undoes_another) == (spans[0] is not none)
+  }
+
+  if not spans_together(design, marked).has(none) { expect framing.misfits == [] }
+}
+
+fn lines_of(members: [Member], roles: [Role]) -> List<Segment> {
+  members.filter(member => roles.has(member.role)).map(member => member.line)
+}
+
+fn meets(lines: [Segment], place: Point) -> Bool { lines.any(line => line.nearest(place) == place) }
+
+test "going by the members alone, each header, trimmer and piece of joist is held up" (seed: u32) {
+  plan = Plan.new(marked_deck(seed))
+  (headers, trimmers) =
+    (lines_of(plan.members, [:notch_header]), lines_of(plan.members, [:trimmer]))
+  (joists, bearers) = (lines_of(plan.members, [:joist]), lines_of(plan.members, [:ledger, :beam]))
+  for header in headers {
+    expect headers.count(other => other == header) == 2
+    expect meets(trimmers, header.from) and meets(trimmers, header.to)
+  }
+
+  expect trimmers.size == 2 * plan.framing.openings.size
+  for trimmer in trimmers {
+    expect meets(bearers, trimmer.from) and meets(bearers, trimmer.to)
+    beside = joists.filter(joist => joist.from.x == trimmer.from.x)
+    for y in trimmer.from.y..=trimmer.to.y { expect meets(beside, at(trimmer.from.x, y)) }
+  }
+
+  for joist in joists {
+    hung_from = headers.filter(header => header.from.x < joist.from.x < header.to.x)
+    beneath = (bearers + hung_from).filter(support => support.touches(joist))
+    expect Set.of(beneath.map(support => support.from.y)).size >= 2
   }
 }

@@ -5,7 +5,7 @@ import ./framing { frame }
 import ./geometry { Point, Rect }
 import ./materials { Materials }
 import ./posts
-import ./samples { any_deck, any_table, at, rect, with_area }
+import ./samples { any_deck, any_table, at, rect, with_area, with_marked }
 import ./span_table { SpanTable }
 
 pub type Change =
@@ -105,6 +105,37 @@ pub fn crowded_deck(seed: u32) -> Design {
   for _ in 0..rng.below(4) {
     offset = at([0, 20, 35, 36][rng.below(4)], [0, 0, 35, 36][rng.below(4)])
     design = with_area(design, :stairs, rect(-72, 0, -36, 36).shifted(corner.plus(offset)))
+  }
+
+  design
+}
+
+// Returns a notch in one of the deck's spans, which is often only just clear of a beam, or not.
+fn notch_in_a_span(design: Design, edit rng: Rng) -> Rect? {
+  joist = try rng.choice(frame(design).joists)
+  (supports, index) = (joist.run.supports, rng.between(1, joist.run.supports.size - 1))
+  gaps =
+    List.filled_by(2, _ => [0, 5, 6, 6, 7, rng.between(6, 48), rng.between(6, 48)][rng.below(7)])
+  (from, to) = (supports[index - 1] + gaps[0], supports[index] - gaps[1])
+  left = joist.x + any_offset(edit rng)
+  if from >= to { return none }
+  rect(left, from, left + rng.between(1, 60), to)
+}
+
+// Has marked notches, and about half of these decks have one that's boxed.
+pub fn marked_deck(seed: u32) -> Design {
+  var rng = random.new(seed), design = worked_deck(seed)
+  for edit row in design.spans.boxes {
+    (row.header, row.trimmer) = (rng.between(0, 60), rng.between(0, 200))
+  }
+
+  for edit area in design.areas { area.is_marked = area.kind is :notch and rng.chance(0.5) }
+  for _ in 0..rng.between(1, 5) {
+    design = with_marked(design, notch_in_a_span(design, edit rng) else continue)
+  }
+
+  for _ in 0..rng.below(3) {
+    design = any_change(design, edit rng).made_to(design) else continue
   }
 
   design

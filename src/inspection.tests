@@ -1,7 +1,8 @@
 // Inspects a framing by where its members lie, and takes nothing that it says of itself on trust.
 import ./design { Design }
-import ./framing { Beam, Framing, Joist }
+import ./framing { Beam, Framing, Joist, frame }
 import ./geometry { Interval, Point, Rect, Segment }
+import ./opening { Opening }
 
 // Whether there's deck at the middle of the square inch that starts at (x, y).
 pub fn is_decked(design: Design, x: Int, y: Int) -> Bool {
@@ -26,11 +27,14 @@ pub fn landmarks(design: Design) -> List<Point> {
   corners + design.areas.flat_map(area => [area.rect.near_corner(), area.rect.far_corner()])
 }
 
-// The ledger and beams that really cross under this joist.
+// The ledger and beams that really cross under this joist, and the headers that it hangs from.
 pub fn supports_under(framing: Framing, joist: Joist) -> List<Int> {
   ledgers = framing.ledgers.filter(ledger => ledger.along.has(joist.x)).map(_ => 0)
   beams = framing.beams.filter(beam => beam.run.extent.has(joist.x)).map(beam => beam.y)
-  (ledgers + beams).filter(y => joist.run.extent.has(y)).sorted()
+  headers = framing.openings
+    .filter(opening => opening.notch.x.from < joist.x < opening.notch.x.to)
+    .flat_map(opening => [opening.notch.y.from, opening.notch.y.to])
+  (ledgers + beams + headers).filter(y => joist.run.extent.has(y)).sorted()
 }
 
 pub fn expect_sound(design: Design, framing: Framing) {
@@ -115,6 +119,44 @@ pub fn expect_right_end(design: Design, framing: Framing, bay: Rect, end: Int) {
   }
 }
 
+// Frames the deck with these notches deleted, and no other marked.
+pub fn framed_without(design: Design, notches: [Rect]) -> Framing {
+  var areas = design.areas.filter(area => not area.is_marked or not notches.has(area.rect))
+  for edit area in areas { area.is_marked = false }
+  frame(Design { ..design, areas })
+}
+
+// Beams go by the joists of this framing.
+pub fn without_boxed(design: Design, framing: Framing) -> Framing {
+  if framing.openings.is_empty() { return framing }
+  framed_without(design, framing.openings.map(opening => opening.notch))
+}
+
+// Returns the span in which the notch can be boxed, on a deck that was framed without it.
+pub fn span_to_box(design: Design, notch: Rect, whole: Framing) -> Interval? {
+  inches = List.filled_by(notch.x.length(), i => notch.x.from + i)
+  rows = (whole.ledgers + whole.beams.map(beam => beam.row())).filter(
+    row => inches.any(x => row.along.from <= x < row.along.to)
+  )
+  near = try rows.filter(row => row.y <= notch.y.from).map(row => row.y).max()
+  far = try rows.filter(row => row.y > notch.y.from).map(row => row.y).min()
+  for y in [near, far] {
+    if not rows.any(row => row.y == y and row.along.covers(notch.x)) { return none }
+  }
+
+  if (near > 0 and notch.y.from - near < 6) or far - notch.y.to < 6 { return none }
+
+  var others = copy design
+  others.areas.remove(try design.areas.find_where(area => area.is_marked and area.rect == notch))
+  for x in notch.x.from - 1..=notch.x.to {
+    for y in near..far {
+      if not is_decked(others, x, y) { return none }
+    }
+  }
+
+  Interval { from: near, to: far }
+}
+
 // The most joist that bears on the beam anywhere.
 pub fn load_on(framing: Framing, beam: Beam) -> Int {
   var most = 0
@@ -151,9 +193,22 @@ fn stretches_beyond(
   beyond
 }
 
-// Returns each span and overhang that ought to be red.
+// Returns each span, overhang, header and trimmer that ought to be red.
 pub fn lines_beyond_table(design: Design, framing: Framing) -> List<Segment> {
   var lines = List<Segment>()
+  for Opening { notch, span } in framing.openings {
+    row = design.spans.boxes[Int(design.materials.joist)]
+    for y in [notch.y.from, notch.y.to] {
+      if y > 0 and notch.x.length() > row.header {
+        lines.push(Segment.at_y(y, notch.x.from, notch.x.to))
+      }
+    }
+
+    for x in [notch.x.from, notch.x.to] {
+      if span.length() > row.trimmer { lines.push(Segment.at_x(x, span.from, span.to)) }
+    }
+  }
+
   for joist in framing.joists {
     row = design.spans.joists[Int(design.materials.joist)]
     (supports, span) = (supports_under(framing, joist), row.spans[Int(design.materials.spacing)])
@@ -162,9 +217,10 @@ pub fn lines_beyond_table(design: Design, framing: Framing) -> List<Segment> {
     }
   }
 
+  whole = without_boxed(design, framing)
   for beam in framing.beams {
     row = design.spans.beams[Int(design.materials.beam)]
-    span = row.spans[column_of(framing, beam)]
+    span = row.spans[column_of(whole, beam)]
     for (from, to) in stretches_beyond(beam.run.extent, beam.run.supports, span, row.overhang) {
       lines.push(Segment.at_y(beam.y, from, to))
     }
