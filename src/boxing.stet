@@ -57,8 +57,14 @@ fn boxed_in(design: Design, deck: CutDeck, chosen: Trial, take misfits: List<Mis
   ledgers = geometry.merged_rows(at_wall)
   bearers = ledgers + whole.beams.map(beam => beam.row())
   headers = openings.flat_map(opening => opening.headers())
-  joists = joist_lines(deck.bays, design.materials.spacing.inches)
-    .flat_map(x => joists_over(x, deck.bays, supports_at(x, bearers, headers)))
+  (spacing, limits) = (design.materials.spacing.inches, design.spans.joist_limits(design.materials))
+  lines = joist_lines(whole.bays, spacing)
+  slim_bays = whole.bays.filter(bay => not needs_beams(bay, whole.bays, lines, design.held))
+  joists = joist_lines(deck.bays, spacing).flat_map(x => {
+    supports = supports_at(x, bearers, headers)
+    depths_at(x, deck.bays).filter_map(depth => joist_over(x, depth, supports, slim_bays, limits))
+  })
+
   Framing { bays: deck.bays, ledgers, joists, beams: whole.beams, openings, misfits }
 }
 
@@ -68,17 +74,29 @@ fn supports_at(x: Int, bearers: [Row], headers: [Row]) -> List<Int> {
     + headers.filter(row => row.along.from < x < row.along.to).map(row => row.y)
 }
 
-// The line of a boxed notch's side may go on through a slim bay, which has no beams of its own. It
-// gets no joist where it would have fewer than two supports, and that bay needs none.
-fn joists_over(x: Int, bays: [Rect], supports: [Int]) -> List<Joist> {
-  depths_at(x, bays).filter_map(extent => {
-    under = supports.filter(y => extent.has(y))
-    (first, last) = (try under.min(), try under.max())
-    if first == last { return none }
-    var run = Run.new(extent, first, last)
-    for y in under { run.add_support(y) }
-    Joist { x, run }
-  })
+// The line of a boxed notch's side may go on through a slim bay, which has no beams of its own and
+// needs no joist. There it stops at a beam rather than overhang too far, and is left out if it
+// would have fewer than two supports.
+fn joist_over(
+  x: Int,
+  depth: Interval,
+  supports: [Int],
+  slim_bays: [Rect],
+  limits: Limits,
+) -> Joist? {
+  under = supports.filter(y => depth.has(y))
+  (first, last) = (try under.min(), try under.max())
+  if first == last { return none }
+
+  is_spare = slim_bays.any(bay => bay.x.from < x < bay.x.to and bay.y.covers(depth))
+  extent = Interval {
+    from: if is_spare and first - depth.from > limits.overhang { first } else { depth.from },
+    to: if is_spare and depth.to - last > limits.overhang { last } else { depth.to },
+  }
+
+  var run = Run.new(extent, first, last)
+  for y in under { run.add_support(y) }
+  Joist { x, run }
 }
 
 // Returns where this line has deck on either side of it.

@@ -104,9 +104,13 @@ test "a notch that's drawn twice isn't boxed" {
   expect_as_if_unmarked(each(with_marked(once, tree), with_area(once, :notch, tree)))
 }
 
-test "a side joist stops where it would have one support, beyond a notch between two joists" {
-  design = with_area(deep_deck, :notch, rect(50, 150, 60, 170))
-  expect joists_on(55, with_marked(design, rect(55, 36, 90, 72))) == [(0, 150, [0, 108])]
+test "in line with a notch between two joists, a side joist goes only as far as it's held up" {
+  (small_tree, end) = each((132, 132), (133, 108))
+  design = with_area(deep_deck, :notch, rect(50, small_tree, 60, 170))
+  expect joists_on(55, with_marked(design, rect(55, 36, 90, 72))) == [(0, end, [0, 108])]
+
+  behind = with_area(deep_deck, :notch, rect(50, 40, 60, 60))
+  expect joists_on(55, with_marked(behind, rect(55, 144, 90, 180))) == [(108, 228, [108, 216])]
 }
 
 fn problems(design: Design) -> Text {
