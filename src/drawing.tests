@@ -1,4 +1,4 @@
-import ./changes { crowded_deck, worked_deck }
+import ./changes { crowded_deck, marked_deck, worked_deck }
 import ./design { Design }
 import ./inspection
 import ./outline
@@ -151,7 +151,7 @@ test "on the screen too, red goes by the row and the column of any table" (
   seed: u32,
   shown: List<Layer>,
 ) {
-  plan = Plan.new(worked_deck(seed))
+  plan = Plan.new(each(worked_deck(seed), marked_deck(seed)))
   (frame, view) = drawn(plan, (70, 24), shown)
   expect cells_in(red, frame)
     == cells_under(inspection.lines_beyond_table(plan.design, plan.framing), view)
@@ -170,13 +170,13 @@ fn faulty_cells(plan: Plan, view: Viewport) -> Set<(Int, Int)> {
 }
 
 test "every other fault is purple, whichever layers are shown" (seed: u32, shown: List<Layer>) {
-  plan = Plan.new(each(worked_deck(seed), crowded_deck(seed)))
+  plan = Plan.new(each(worked_deck(seed), marked_deck(seed), crowded_deck(seed)))
   (frame, view) = drawn(plan, (70, 24), shown)
   expect cells_in(purple, frame) == faulty_cells(plan, view).difference(cells_in(red, frame))
 }
 
 test "each layer shows its members where they lie, and each splice is marked" (seed: u32) {
-  plan = Plan.new(worked_deck(seed))
+  plan = Plan.new(each(worked_deck(seed), marked_deck(seed)))
   for layer in [Layer.joists, Layer.beams, Layer.posts] {
     (frame, view) = drawn(plan, (70, 24), [layer])
     lines = plan.members.filter(member => layer_of(member.role) == layer).map(member => member.line)

@@ -1,5 +1,5 @@
 import random
-import ./changes { worked_deck }
+import ./changes { marked_deck, worked_deck }
 import ./inspection
 import ./posts
 import ./samples { Sketch, any_deck, at, plain_deck, rect, shifted, with_area, with_marked }
@@ -116,8 +116,10 @@ fn inches_of(members: [Member]) -> List<(Int, Int)> {
     .sorted()
 }
 
-test "each edge that's parallel to the wall has one ledger or one rim" (seed: u32) {
-  design = worked_deck(seed)
+test "each edge that's parallel to the wall has one ledger, one rim or one notch header" (
+  seed: u32,
+) {
+  design = each(worked_deck(seed), marked_deck(seed))
   bounds = design.bounds()
   var edges = List<(Int, Int)>()
   for y in Set.of(inspection.landmarks(design).map(corner => corner.y)) {
@@ -129,11 +131,13 @@ test "each edge that's parallel to the wall has one ledger or one rim" (seed: u3
   }
 
   expect inches_of(members_of(design, :ledger)) == edges.filter(((_, y)) => y == 0).sorted()
-  expect inches_of(members_of(design, :rim)) == edges.filter(((_, y)) => y > 0).sorted()
+  first_plies = members_of(design, :notch_header).filter(ply => ply.number % 2 == 1)
+  expect inches_of(members_of(design, :rim) + first_plies)
+    == edges.filter(((_, y)) => y > 0).sorted()
 }
 
 test "a joist is drawn once, and a beam once for each ply, with the same splices" (seed: u32) {
-  design = worked_deck(seed)
+  design = each(worked_deck(seed), marked_deck(seed))
   (framed, plies) = (framing.frame(design), design.materials.beam.plies)
   expect lengths(design, :joist).sum() == framed.joists.sum(joist => joist.run.extent.length())
   expect lengths(design, :post).size == framed.beams.sum(beam => beam.run.supports.size)
@@ -154,7 +158,7 @@ fn joints_at_joists(design: Design, role: Role) -> List<Bool> {
 }
 
 test "a rim is jointed at a joist, and a ledger between two" (seed: u32) {
-  design = worked_deck(seed)
+  design = each(worked_deck(seed), marked_deck(seed))
   expect not joints_at_joists(design, :rim).has(false)
   expect not joints_at_joists(design, :ledger).has(true)
 }

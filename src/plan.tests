@@ -1,4 +1,4 @@
-import ./changes { crowded_deck, worked_deck }
+import ./changes { crowded_deck, marked_deck, worked_deck }
 import ./faults { Problem }
 import ./inspection
 import ./materials { BeamSize, PostSize }
@@ -117,7 +117,7 @@ test "a post is pointed out just if it shares ground with a drain or an earlier 
 test "all stairs that miss the deck are pointed out, and all members that no stock covers" (
   seed: u32,
 ) {
-  plan = Plan.new(worked_deck(seed))
+  plan = Plan.new(each(worked_deck(seed), marked_deck(seed)))
   adrift = plan.design.rects_of(:stairs)
     .filter(flight => inspection.contacts(plan.design, flight).all(side => side.is_empty()))
   expect places_of(:stairs_adrift, plan) == adrift.map(flight => flight.near_corner())

@@ -1,4 +1,4 @@
-import ./changes { worked_deck }
+import ./changes { marked_deck, worked_deck }
 import ./posts
 import ./samples { Sketch, plain_deck }
 
@@ -44,7 +44,7 @@ fn rows_under(heading: Str, printed: [Text]) -> List<List<Text>> {
 fn length_in(word: Str) -> Int { inches.parse(word) else panic("it isn't a length") }
 
 test "going by the printed list alone, every member can be sawn from what's bought" (seed: u32) {
-  plan = Plan.new(worked_deck(seed))
+  plan = Plan.new(each(worked_deck(seed), marked_deck(seed)))
   printed = lines(plan)
 
   var bought = List<(Text, Int)>()

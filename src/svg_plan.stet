@@ -153,8 +153,8 @@ fn post_labels(plan: Plan) -> List<Html> {
 
 fn fault_shapes(fault: Fault) -> List<Html> {
   color = if fault.is_beyond_table() { beyond_table_color } else { warning_color }
-  breadth = if fault.line.is_along_wall() { 2 * thickness } else { thickness }
-  var shapes = fault.lines().map(line => board(line, breadth))
+  var shapes = fault.lines()
+    .map(line => board(line, if line.is_along_wall() { 2 * thickness } else { thickness }))
   if fault.problem is :stairs_overlap(shared) { shapes.push(scaled_rect(shared)) }
   shapes.map(shape => patch(shape, color))
 }

@@ -1,4 +1,4 @@
-import ./changes { crowded_deck, worked_deck }
+import ./changes { crowded_deck, marked_deck, worked_deck }
 import ./design { Design }
 import ./inspection
 import ./posts
@@ -102,7 +102,7 @@ test "a joist's span, and each kind of overhang, is red from one inch past the t
 }
 
 test "on any deck, just what's beyond the table is red, and nothing covers it" (seed: u32) {
-  plan = Plan.new(worked_deck(seed))
+  plan = Plan.new(each(worked_deck(seed), marked_deck(seed)))
   expected = inspection.lines_beyond_table(plan.design, plan.framing)
     .map(line => along(line, if line.from.x == line.to.x { 6 } else { 12 }))
   shapes = shapes_in(draw(plan))
@@ -112,7 +112,7 @@ test "on any deck, just what's beyond the table is red, and nothing covers it" (
 }
 
 test "every other fault is purple, on a layer apart from the members" (seed: u32) {
-  plan = Plan.new(each(worked_deck(seed), crowded_deck(seed)))
+  plan = Plan.new(each(worked_deck(seed), marked_deck(seed), crowded_deck(seed)))
   var expected = List<Place>()
   for fault in plan.faults.filter(fault => not fault.is_beyond_table()) {
     for line in [fault.line] + fault.others {
@@ -145,14 +145,23 @@ test "whatever can't be built is purple, and named in both files" (seed: u32) {
 }
 
 test "each member is drawn to scale where it lies, and inside the page" (seed: u32) {
-  plan = Plan.new(worked_deck(seed))
+  plan = Plan.new(each(worked_deck(seed), marked_deck(seed)))
   (svg, chosen) = (draw(plan), plan.design.materials)
   var expected = List<Place>(), plies_drawn = Map<Segment, Int>()
   for member in plan.members {
     var place = along(member.line, if member.role is :post { 4 * chosen.post.width } else { 6 })
-    if member.role is :beam {
-      place.1 += 6 * (plies_drawn.get(member.line) else 0) - 3 * (chosen.beam.plies - 1)
+    if member.role is :beam | :notch_header {
+      plies = if member.role is :beam { chosen.beam.plies } else { 2 }
+      place.1 += 6 * (plies_drawn.get(member.line) else 0) - 3 * (plies - 1)
       plies_drawn.increment(member.line)
+    }
+
+    if member.role is :trimmer {
+      Segment { from, to } = member.line
+      has_notch_on_right = plan.framing.openings.any(
+        opening => opening.notch.x.from == from.x and from.y <= opening.notch.y.from < to.y
+      )
+      place.0 += if has_notch_on_right { -6 } else { 6 }
     }
 
     expected.push(place)

@@ -1,6 +1,6 @@
 import json
 import random
-import ./changes { worked_deck }
+import ./changes { marked_deck, worked_deck }
 import ./design { Design }
 import ./framing { frame }
 import ./inches
@@ -176,7 +176,8 @@ fn all_places() -> List<Place> {
 fn used_places(design: Design) -> List<Place> {
   (chosen, framing) = (design.materials, frame(design))
   (joist, beam) = (Int(chosen.joist), 4 + Int(chosen.beam))
-  read = framing.beams.map(laid => (beam, inspection.column_of(framing, laid)))
+  whole = inspection.without_boxed(design, framing)
+  read = framing.beams.map(laid => (beam, inspection.column_of(whole, laid)))
   var boxes = List<Place>()
   if not framing.openings.is_empty() { boxes = [(joist, 4), (joist, 5)] }
   Set.of(read + boxes + [(joist, Int(chosen.spacing)), (joist, 3), (beam, 9)]).keys()
@@ -238,7 +239,8 @@ test "whatever is entered, chosen or undone, a deck warns just if it uses a figu
   seed: u32,
 ) {
   var rng = random.new(seed)
-  var user = User.new(Design { ..worked_deck(seed), spans: span_table.sample })
+  var user =
+    User.new(Design { ..each(worked_deck(seed), marked_deck(seed)), spans: span_table.sample })
   if user.app.editor.plan.members.is_empty() { return }
   _ = user.press("t")
 

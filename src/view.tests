@@ -1,5 +1,5 @@
 import random
-import ./changes { worked_deck }
+import ./changes { marked_deck, worked_deck }
 import ./design { AreaKind, Design }
 import ./inspection
 import ./samples { at, path, plain_deck, rect, with_area, with_marked }
@@ -120,7 +120,7 @@ test "an overhang shows as soon as a drag makes it, and Esc puts the post back" 
 }
 
 test "the screen says that a deck is within the table just when it is" (seed: u32) {
-  var user = User.new(worked_deck(seed))
+  var user = User.new(each(worked_deck(seed), marked_deck(seed)))
   screen = user.look().text()
   beyond = inspection.lines_beyond_table(user.app.editor.design, user.app.editor.plan.framing)
   expect screen.contains("Within the table")
