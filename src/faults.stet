@@ -3,7 +3,7 @@ import ./design { Design }
 import ./framing { Beam, Framing, Joist, Misfit }
 import ./geometry { Interval, Point, Rect, Segment }
 import ./inches
-import ./members { Member, Role }
+import ./members { Member, Role, is_header_of, is_trimmer_of }
 import ./opening { Obstacle, Opening }
 import ./run { Reach }
 import ./span_table { column_for }
@@ -69,10 +69,18 @@ spec fn is_long_beam(beam: Beam, line: Segment, design: Design) -> Bool {
     and beam.run.is_beyond(line.from.x, line.to.x, row.spans[column_for(beam.load)], row.overhang)
 }
 
-// Whether the line is a span or an overhang that's longer than the design's own table allows.
+spec fn is_long_in_box(opening: Opening, line: Segment, design: Design) -> Bool {
+  row = design.spans.boxes[Int(design.materials.joist)]
+  (is_header_of(line, opening) and line.to.x - line.from.x > row.header)
+    or (is_trimmer_of(line, opening) and line.to.y - line.from.y > row.trimmer)
+}
+
+// Whether the line is a span, an overhang, a notch header or a trimmer that's longer than the
+// design's own table allows.
 pub spec fn exceeds_table(line: Segment, design: Design, framing: Framing) -> Bool {
   (any joist in framing.joists { is_long_joist(joist, line, design) })
-    or any beam in framing.beams { is_long_beam(beam, line, design) }
+    or (any beam in framing.beams { is_long_beam(beam, line, design) })
+    or any opening in framing.openings { is_long_in_box(opening, line, design) }
 }
 
 pub fn beyond_table(design: Design, framing: Framing) -> List<Fault> {
@@ -86,6 +94,10 @@ pub fn beyond_table(design: Design, framing: Framing) -> List<Fault> {
 }
 
 fn opening_faults(opening: Opening, design: Design) -> List<Fault> {
+  claim every line: Segment {
+    marks_red(result, line) == is_long_in_box(opening, line, design)
+  }
+
   row = design.spans.boxes[Int(design.materials.joist)]
   headers = opening.headers().map(header => header.line())
   too_long(:notch_header, headers, opening.notch.x, row.header)

@@ -1,11 +1,11 @@
 // Lays the joists, beams and posts of a design. Joists run out from the wall, and beams cross
 // beneath them.
-part boxing
+part boxing, boxed_joists
 
 import ./design { Design, HeldBeam }
 import ./geometry { Interval, Point, Rect, Row }
 import ./inches { foot }
-import ./opening { CutDeck, Obstacle, Opening, notches_of }
+import ./opening { CutDeck, Obstacle, Opening, hangs_at, notches_of }
 import ./run { Limits, Run }
 import ./spacing { Request }
 
@@ -40,16 +40,20 @@ pub type Framing {
   pub readonly openings: List<Opening> = [],
   pub readonly misfits: List<Misfit> = [],
 }
-  // A run has two supports or more, and each of a joist's is a ledger or a beam that's really
-  // there.
+  // A run has two supports or more, and each of a joist's is a ledger, a beam or a header that's
+  // really there.
   claim every joist in @joists {
-    every y in joist.run.supports { bears_at(@ledgers, @beams, joist.x, y) }
+    every y in joist.run.supports {
+      bears_at(@ledgers, @beams, joist.x, y) or hangs_at(@openings, joist.x, y)
+    }
   }
-  // No ledger or beam crosses under a joist without counting as its support, or else spans would
+  // None of those crosses a joist without counting as its support, or else spans would
   // be misjudged and loads left out.
   claim every joist in @joists {
     every y in joist.run.extent.from..=joist.run.extent.to {
-      if bears_at(@ledgers, @beams, joist.x, y) { joist.run.supports.has(y) }
+      if bears_at(@ledgers, @beams, joist.x, y) or hangs_at(@openings, joist.x, y) {
+        joist.run.supports.has(y)
+      }
     }
   }
   // Two beams never meet, as that would be a splice with no post under it.
@@ -58,8 +62,18 @@ pub type Framing {
       @beams[i].y != @beams[j].y or @beams[i].run.extent.to < @beams[j].run.extent.from
     }
   }
-  // Each beam's load is the greatest that any joist puts on it.
-  claim every beam in @beams { beam.has_load_of(@joists) }
+  // Each beam's load is the greatest that any joist puts on it. Boxing a notch changes no beam.
+  claim if @openings.is_empty() {
+    every beam in @beams { beam.has_load_of(@joists) }
+  }
+  claim every ledger in @ledgers { ledger.y == 0 }
+  // A boxed notch has a joist along each side, from a ledger or a beam before it to one beyond it.
+  claim every opening in @openings {
+    opening.span.covers(opening.notch.y)
+      and opening.rests_on(@ledgers, @beams)
+      and runs_along(@joists, opening.notch.x.from, opening.span)
+      and runs_along(@joists, opening.notch.x.to, opening.span)
+  }
 
 pub fn Framing.posts(self) -> List<Point> {
   @beams.flat_map(beam => beam.run.supports.map(x => Point { x, y: beam.y }))
@@ -87,18 +101,27 @@ pub spec fn bears_at(ledgers: [Row], beams: [Beam], x: Int, y: Int) -> Bool {
     }
 }
 
+pub spec fn runs_along(joists: [Joist], x: Int, span: Interval) -> Bool {
+  any joist in joists { joist.x == x and joist.run.extent.covers(span) }
+}
+
 spec fn Framing.has_post(self, x: Int, y: Int) -> Bool {
   any beam in @beams { beam.y == y and beam.run.supports.has(x) }
 }
 
-// Frames the deck with no notch boxed, whatever is marked.
-pub fn frame_around(design: Design) -> Framing {
-  // A held post stands wherever there's a beam over it.
-  claim every held in design.held {
+// A held post stands wherever there's a beam over it.
+spec fn Framing.has_posts_of(self, holds: [HeldBeam]) -> Bool {
+  every held in holds {
     every x in held.posts {
-      if bears_at(result.ledgers, result.beams, x, held.row.y) { result.has_post(x, held.row.y) }
+      if bears_at(@ledgers, @beams, x, held.row.y) { @has_post(x, held.row.y) }
     }
   }
+}
+
+// Frames the deck with no notch boxed, whatever is marked.
+fn frame_around(design: Design) -> Framing {
+  claim result.openings.is_empty()
+  claim result.has_posts_of(design.held)
 
   // A held beam goes right across each bay that it enters.
   // - For a bay that lies between two joists, that's only tested.
@@ -158,6 +181,8 @@ pub fn frame_around(design: Design) -> Framing {
 
 // Joists go on centers from the deck's left edge, and along every edge that runs their way.
 fn joist_lines(bays: [Rect], spacing: Int) -> List<Int> {
+  claim every bay in bays { result.has(bay.x.from) and result.has(bay.x.to) }
+
   var lines = bays.flat_map(bay => [bay.x.from, bay.x.to])
   (some(left), some(right)) = (lines.min(), lines.max()) else return []
   for x in left..right by spacing { lines.push(x) }

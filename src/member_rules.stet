@@ -14,6 +14,13 @@ spec fn has_bearer(members: [Member], x: Int, y: Int) -> Bool {
   }
 }
 
+// A joist may also hang from a notch header, anywhere but at the header's own ends.
+spec fn has_support(members: [Member], x: Int, y: Int) -> Bool {
+  has_bearer(members, x, y) or any ply in members {
+    ply.role is :notch_header and crosses(ply.line, x, y) and ply.line.from.x < x < ply.line.to.x
+  }
+}
+
 spec fn crosses(line: Segment, x: Int, y: Int) -> Bool {
   line.from.y == y and line.to.y == y and line.from.x <= x <= line.to.x
 }
@@ -26,8 +33,8 @@ pub spec fn joists_rest_on_two(members: [Member]) -> Bool {
       from.x == to.x and any near: Int {
         any far: Int {
           from.y <= near < far <= to.y
-            and has_bearer(members, from.x, near)
-            and has_bearer(members, from.x, far)
+            and has_support(members, from.x, near)
+            and has_support(members, from.x, far)
         }
       }
     }
@@ -67,6 +74,69 @@ spec fn runs_through(line: Segment, x: Int, y: Int) -> Bool {
 
 spec fn has_joist(members: [Member], x: Int, y: Int) -> Bool {
   any piece in members { piece.role is :joist and runs_through(piece.line, x, y) }
+}
+
+spec fn has_trimmer(members: [Member], x: Int, y: Int) -> Bool {
+  any piece in members { piece.role is :trimmer and runs_through(piece.line, x, y) }
+}
+
+pub spec fn headers_hang_from_trimmers(members: [Member]) -> Bool {
+  opaque
+  every ply in members {
+    (from, to) = (ply.line.from, ply.line.to)
+    if ply.role is :notch_header {
+      from.y == to.y
+        and from.x < to.x
+        and has_trimmer(members, from.x, from.y)
+        and has_trimmer(members, to.x, to.y)
+    }
+  }
+}
+
+// Each has a joist all along it, and a ledger or a beam under both of its ends.
+pub spec fn trimmers_double_and_rest(members: [Member]) -> Bool {
+  opaque
+  every piece in members {
+    (from, to) = (piece.line.from, piece.line.to)
+    if piece.role is :trimmer {
+      from.x == to.x
+        and from.y < to.y
+        and has_bearer(members, from.x, from.y)
+        and has_bearer(members, to.x, to.y)
+        and every y: Int {
+          if from.y <= y <= to.y { has_joist(members, from.x, y) }
+        }
+    }
+  }
+}
+
+pub spec fn is_header_of(line: Segment, opening: Opening) -> Bool {
+  line.from.x == opening.notch.x.from
+    and line.to.x == opening.notch.x.to
+    and line.from.y == line.to.y
+    and opening.has_header_at(line.from.y)
+}
+
+pub spec fn is_trimmer_of(line: Segment, opening: Opening) -> Bool {
+  line.from.x == line.to.x
+    and (line.from.x == opening.notch.x.from or line.from.x == opening.notch.x.to)
+    and line.from.y == opening.span.from
+    and line.to.y == opening.span.to
+}
+
+// Whether the members with this role lie on just the lines that the boxed notches call for.
+spec fn draws_headers(members: [Member], openings: [Opening]) -> Bool {
+  every line: Segment {
+    (any ply in members { ply.role is :notch_header and ply.line == line })
+      == any opening in openings { is_header_of(line, opening) }
+  }
+}
+
+spec fn draws_trimmers(members: [Member], openings: [Opening]) -> Bool {
+  every line: Segment {
+    (any piece in members { piece.role is :trimmer and piece.line == line })
+      == any opening in openings { is_trimmer_of(line, opening) }
+  }
 }
 
 // No post is left out, and no inch of a joist, a ledger or a beam.
@@ -118,6 +188,7 @@ spec fn is_beam_piece(line: Segment, beam: Beam) -> Bool {
 
 proof fn pieces_are_held_up(members: [Member], framing: Framing) {
   require draws_all_of(members, framing)
+  require draws_headers(members, framing.openings) and draws_trimmers(members, framing.openings)
   require every piece in members {
     if piece.role is :joist {
       any joist in framing.joists { is_joist_piece(piece.line, joist) }
@@ -133,4 +204,28 @@ proof fn pieces_are_held_up(members: [Member], framing: Framing) {
   claim joists_rest_on_two(members)
   claim beams_rest_on_two(members)
   claim splices_are_over_posts(members)
+  claim headers_hang_from_trimmers(members)
+  claim trimmers_double_and_rest(members)
+
+  prove every opening in framing.openings {
+    every y: Int {
+      if opening.has_header_at(y) {
+        line = Segment.at_y(y, opening.notch.x.from, opening.notch.x.to)
+        is_header_of(line, opening)
+          and any ply in members { ply.role is :notch_header and ply.line == line }
+      }
+    }
+  }
+
+  prove every joist in framing.joists {
+    every y in joist.run.supports { has_support(members, joist.x, y) }
+  }
+
+  prove every opening in framing.openings {
+    every x in [opening.notch.x.from, opening.notch.x.to] {
+      line = Segment.at_x(x, opening.span.from, opening.span.to)
+      is_trimmer_of(line, opening)
+        and any piece in members { piece.role is :trimmer and piece.line == line }
+    }
+  }
 }

@@ -6,6 +6,7 @@ import ./design { Design }
 import ./framing { Beam, Framing, Joist, bears_at }
 import ./geometry { Interval, Row, Segment }
 import ./materials { Materials, Section }
+import ./opening { Opening }
 import ./run { Run }
 import ./stairs
 
@@ -36,6 +37,8 @@ pub fn list(design: Design, framing: Framing) -> List<Member> {
   claim joists_rest_on_two(result)
   claim beams_rest_on_two(result)
   claim splices_are_over_posts(result)
+  claim draws_headers(result, framing.openings) and draws_trimmers(result, framing.openings)
+  claim headers_hang_from_trimmers(result) and trimmers_double_and_rest(result)
 
   (chosen, longest) = (design.materials, design.materials.longest_stock())
   ledgers = numbered(:ledger, chosen, ledger_lines(framing, longest))
@@ -43,7 +46,7 @@ pub fn list(design: Design, framing: Framing) -> List<Member> {
   rims = numbered(:rim, chosen, rim_lines(framing, longest))
   headers = numbered(:header, chosen, header_lines(design, framing, longest))
   notch_headers = numbered(:notch_header, chosen, notch_header_lines(framing))
-  trimmers = numbered(:trimmer, chosen, framing.openings.flat_map(opening => opening.trimmers()))
+  trimmers = numbered(:trimmer, chosen, trimmer_lines(framing))
   beams = numbered(:beam, chosen, beam_lines(framing, longest, chosen.beam.plies))
   posts = numbered(:post, chosen, post_lines(framing))
   members = ledgers + joists + rims + headers + notch_headers + trimmers + beams + posts
@@ -188,7 +191,19 @@ fn header_lines(design: Design, framing: Framing, longest: Int) -> List<Segment>
     .flat_map(line => edge_pieces(line, framing, longest))
 }
 
+fn trimmer_lines(framing: Framing) -> List<Segment> {
+  claim every line: Segment {
+    result.has(line) == any opening in framing.openings { is_trimmer_of(line, opening) }
+  }
+
+  framing.openings.flat_map(opening => opening.trimmers())
+}
+
 fn notch_header_lines(framing: Framing) -> List<Segment> {
+  claim every line: Segment {
+    result.has(line) == any opening in framing.openings { is_header_of(line, opening) }
+  }
+
   each_repeated(framing.headers().map(row => row.line()), header_plies)
 }
 

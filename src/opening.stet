@@ -1,5 +1,5 @@
 // Decides whether one notch can be boxed, and says where its headers and trimmers go.
-import ./framing { Framing }
+import ./framing { Beam, Framing, bears_at }
 import ./geometry { Interval, Rect, Row, Segment }
 
 // How far a notch has to be from a beam's center line.
@@ -10,8 +10,23 @@ pub data Opening { notch: Rect, span: Interval }
 
 pub fn notches_of(openings: [Opening]) -> List<Rect> { openings.map(opening => opening.notch) }
 
+pub spec fn Opening.has_header_at(self, y: Int) -> Bool {
+  y == @notch.y.to or (y == @notch.y.from and y != 0)
+}
+
+// Whether a header passes through this place. Its ends don't count, as those hang from the joists.
+pub spec fn hangs_at(openings: [Opening], x: Int, y: Int) -> Bool {
+  any opening in openings {
+    opening.notch.x.from < x < opening.notch.x.to and opening.has_header_at(y)
+  }
+}
+
 // Against the wall there's only the far one.
 pub fn Opening.headers(self) -> List<Row> {
+  claim every row: Row {
+    result.has(row) == (row.along == @notch.x and @has_header_at(row.y))
+  }
+
   (near, far) = (Row { y: @notch.y.from, along: @notch.x }, Row { y: @notch.y.to, along: @notch.x })
   if near.y == 0 { [far] } else { [near, far] }
 }
@@ -38,8 +53,26 @@ pub fn CutDeck.flanks(self, notch: Rect, depth: Interval) -> Bool {
     and @bays.any(right => right.x.from == notch.x.to and right.y.covers(depth))
 }
 
+// The span takes in the notch, with a ledger or a beam at each end and deck along each side.
+pub spec fn Opening.fits(self, deck: CutDeck, framed: Framing) -> Bool {
+  (left, right) = (@notch.x.from, @notch.x.to)
+  @span.covers(@notch.y)
+    and (any bay in deck.bays { bay.x.to == left and bay.y.covers(@span) })
+    and (any bay in deck.bays { bay.x.from == right and bay.y.covers(@span) })
+    and @rests_on(framed.ledgers, framed.beams)
+}
+
+pub spec fn Opening.rests_on(self, ledgers: [Row], beams: [Beam]) -> Bool {
+  bears_at(ledgers, beams, @notch.x.from, @span.from)
+    and bears_at(ledgers, beams, @notch.x.to, @span.from)
+    and bears_at(ledgers, beams, @notch.x.from, @span.to)
+    and bears_at(ledgers, beams, @notch.x.to, @span.to)
+}
+
 // The notch is one of the deck's cutouts, and `framed` was laid without it.
 pub fn Opening.around(notch: Rect, deck: CutDeck, framed: Framing) -> Opening {
+  claim if succeeds { result.notch == notch and result.fits(deck, framed) }
+
   if not deck.flanks(notch, notch.y) { fail Obstacle.no_deck_beside }
 
   beams = framed.beams.map(beam => beam.row()).filter(row => row.along.overlaps(notch.x))
@@ -51,6 +84,10 @@ pub fn Opening.around(notch: Rect, deck: CutDeck, framed: Framing) -> Opening {
   near = across.filter(y => y <= notch.y.from).max() else fail Obstacle.no_span
   far = across.filter(y => y >= notch.y.to).min() else fail Obstacle.no_span
   span = Interval { from: near, to: far }
+  prove every y in across {
+    bears_at(framed.ledgers, framed.beams, notch.x.from, y)
+      and bears_at(framed.ledgers, framed.beams, notch.x.to, y)
+  }
 
   if deck.cutouts.count(cutout => cutout.x.overlaps(notch.x) and cutout.y.overlaps(span)) > 1 {
     fail Obstacle.other_cutout

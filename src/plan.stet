@@ -21,6 +21,8 @@ pub type Plan {
   // Each drawn piece has two drawn supports, and there's a post wherever two pieces of beam meet.
   claim members.joists_rest_on_two(@members) and members.beams_rest_on_two(@members)
   claim members.splices_are_over_posts(@members)
+  // Each notch header hangs between two doubled joists, whose trimmers are held up at both ends.
+  claim members.headers_hang_from_trimmers(@members) and members.trimmers_double_and_rest(@members)
   // The lumber list is for these very members.
   claim every member: Member {
     @lumber.boards.sum(board => board.cuts.count_of(member))
@@ -29,7 +31,7 @@ pub type Plan {
   }
   // Its boards are of this design's stock.
   claim every board in @lumber.boards { @design.materials.stock.has(board.length) }
-  // The red faults are the spans and overhangs that are beyond this design's table, and no others.
+  // The red faults are just what's beyond this design's table.
   claim every line: Segment {
     faults.marks_red(@faults, line) == faults.exceeds_table(line, @design, @framing)
   }
