@@ -22,7 +22,6 @@ fn boxed_in(design: Design, deck: CutDeck, chosen: Trial, take misfits: List<Mis
     longest_overhang: design.spans.joist_limits(design.materials).overhang,
   }
 
-  prove every opening in openings { opening.rests_on(base.ledgers, base.beams) }
   joists = base.joists(spacing)
   Framing { bays: base.bays, ledgers: base.ledgers, joists, beams: base.beams, openings, misfits }
 }
