@@ -141,9 +141,22 @@ test "in a job with no record of what was entered, a figure that isn't the sampl
   expect sample_warnings(json.decode_saved<Design>(older)) == [warns, warns, warns]
 }
 
+// Reads the design back from what was saved for it before notches could be boxed.
+fn from_older_job(design: Design) -> Design {
+  saved = json.encode(design).replace(`,"is_marked":false`, "")
+  (before, some(rest)) = saved.cut_text(`"boxes":`) else panic("they're saved")
+  json.decode_saved<Design>(before + (rest.cut_text("],").1 else panic("they end")))
+}
+
+test "an older job with a notch has its members, and warns just if it did before" {
+  (keys, warns) = each(("", true), ("{own_figures}←←←←←←←←←10→9→8\r", false))
+  design = design_after(with_area(deck, :notch, rect(72, 48, 108, 84)), keys)
+  expect from_older_job(design) == design and frame(design).posts().size == 7
+  expect sample_warnings(from_older_job(design)) == [warns, warns, warns]
+}
+
 test "a job that was saved with no header or trimmer figures gets them as samples" {
-  (before, some(rest)) = json.encode(deck).cut_text(`"boxes":`) else panic("they're saved")
-  older = json.decode_saved<Design>(before + (rest.cut_text("],").1 else panic("they end")))
+  older = from_older_job(deck)
   rows = screen_after(older, "t").lines().filter(line => line.starts_with("2x")).first_items(4)
   expect rows.map(line => line.words().list().last_items(2).join(" "))
     == ["*3' *8'", "*4' *11'", "*5' *13'", "*6' *15'"]

@@ -4,22 +4,40 @@ set -e
 
 joist='{"spans":[24,24,24],"overhang":0}'
 beam='{"spans":[24,24,24,24,24,24,24,24,24],"overhang":0}'
-mkdir largest
-cat > largest/deck.json <<END
+
+# Exports the job $1, which has the areas $2.
+check() {
+  mkdir "$1"
+  cat > "$1/deck.json" <<END
 {
   "outline": {"corners": [{"x":-2400,"y":0}, {"x":-2400,"y":2400}, {"x":2400,"y":2400}, {"x":2400,"y":0}]},
+  "areas": [$2],
   "materials": {"spacing": "twelve", "beam": "triple_eight", "stock": [96]},
   "spans": {"joists": [$joist,$joist,$joist,$joist], "beams": [$beam,$beam,$beam,$beam,$beam,$beam]}
 }
 END
-"$PROGRAM" largest --export
+  "$PROGRAM" "$1" --export
 
-# There are 100 beams of 201 posts, and the plan and the list have the same marks, each once.
-grep -q ' 20,100 posts' largest/lumber.txt
-grep -oE '>[LJRHBP][0-9]+<' largest/plan.svg | tr -d '<>' | sort > drawn
-grep -oE '[LJRHBP][0-9]+' largest/lumber.txt | sort > listed
-cmp drawn listed
-test -z "$(uniq -d listed)"
-tr -d , < largest/lumber.txt | grep "^$(wc -l < listed | tr -d ' ') pieces"
+  # There are 100 beams of 201 posts, and the plan and the list have the same marks, each once.
+  grep -q ' 20,100 posts' "$1/lumber.txt"
+  grep -oE '>[LJRHNTBP][0-9]+<' "$1/plan.svg" | tr -d '<>' | sort > drawn
+  grep -oE '[LJRHNTBP][0-9]+' "$1/lumber.txt" | sort > listed
+  cmp drawn listed
+  test -z "$(uniq -d listed)"
+  tr -d , < "$1/lumber.txt" | grep "^$(wc -l < listed | tr -d ' ') pieces"
+}
+
+check largest ''
+
+# A boxed notch in each of the 100 spans adds no post.
+notches=
+for span in $(seq 0 99); do
+  x=$((47 * span - 2390))
+  y=$((24 * span + 6))
+  rect="{\"x\":{\"from\":$x,\"to\":$((x + 30))},\"y\":{\"from\":$y,\"to\":$((y + 12))}}"
+  notches="$notches${notches:+,}{\"kind\":\"notch\",\"rect\":$rect,\"is_marked\":true}"
+done
+check boxed "$notches"
+grep -q ' 400 notch headers, 200 trimmers' boxed/lumber.txt
 
 if "$PROGRAM" missing --export 2> /dev/null; then exit 1; fi
