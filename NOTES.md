@@ -2,6 +2,7 @@
 
 ## Open questions
 - Does a notch have to keep 6 inches from a beam that ends beside it, and crosses none of its width? For now it doesn't. Only the two beams of its span count.
+- Should `b` let go of posts that I placed around the notch, or that hand work holds there? For now they stay, so their beams are usually in the way, and the notch is purple until I let go of them or press `a`.
 
 ## Rules that must always hold
 1. Every joist rests on at least two supports.
@@ -31,7 +32,9 @@
 - `b` marks the notch under the cursor to be boxed, or unmarks it. Of several there, it takes the newest. The mark is saved, follows undo and redo, and goes with a dragged notch. A new notch has none.
 - A boxed notch has a two-ply header in place of the rim on its near and far edges, as long as the notch is wide. Against the wall it has only the far one, and the ledger stops at it. The joist on each side gets a trimmer, from the ledger or beam before the notch to the beam beyond it. Neither is ever spliced, and one that's beyond my table stays boxed, with no beam moved or added.
 - A marked notch is boxed if, on the deck framed without it, it lies between the ledger or a beam and the next beam, both cross its whole width, and no other beam crosses any of its width between them. It may touch the wall, but is at least 6 inches from those beams' center lines. All along that span there's deck just outside both of its sides, and nothing else is cut out between them. Another boxed notch counts as cut out.
-- A marked notch that can't be boxed is framed as if unmarked, and is purple and named with the reason. It's boxed as soon as any change allows.
+- A marked notch that can't be boxed is framed as if unmarked, and is purple and named with the reason. It's boxed as soon as any change allows. Even sliding a post, or going over to hand work, can do that or undo it, since a placed beam goes right across the deck that's framed without the notch.
+- A boxed notch's side joist may run in line with a notch that fits between two joists, where there are no beams for it. There it stops at its last beam if its overhang would be beyond my table, and is left out if it would have fewer than two supports.
+- A post can't be put in a boxed notch.
 - A beam that comes to both sides of a strip of deck up to 4 feet wide carries on through it, however near to either end of the strip's joists it passes. It stops at a notch that's in its way, but runs along a notch's very edge. Hand work is left as it is.
 - The deck beyond a notch up to 4 feet wide lines up with each beam of the wider side that passes clear of the notch, and so on along a row of notches. A sliver up to 4 feet wide takes those beams even if it needs fewer, and a wider part only if that costs it no more beams. One is left out if it would be within 6 inches of another, or beyond the end support of a strip between two trees. A side of another depth is followed only if it's over 4 feet wide.
 - A beam that carries through is the end support of the strip's joists if their overhang past it is within my table, at most a quarter of the allowed span and at most half of the span behind it, and they can still be cut from stock. The strip then gets no other beam at that end. Otherwise it gets its own end beam as well, and the long beam still carries through. That goes for a long beam that I've moved, too.
