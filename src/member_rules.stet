@@ -125,14 +125,14 @@ pub spec fn is_trimmer_of(line: Segment, opening: Opening) -> Bool {
 }
 
 // Whether the members with this role lie on just the lines that the boxed notches call for.
-spec fn draws_headers(members: [Member], openings: [Opening]) -> Bool {
+pub spec fn draws_headers(members: [Member], openings: [Opening]) -> Bool {
   every line: Segment {
     (any ply in members { ply.role is :notch_header and ply.line == line })
       == any opening in openings { is_header_of(line, opening) }
   }
 }
 
-spec fn draws_trimmers(members: [Member], openings: [Opening]) -> Bool {
+pub spec fn draws_trimmers(members: [Member], openings: [Opening]) -> Bool {
   every line: Segment {
     (any piece in members { piece.role is :trimmer and piece.line == line })
       == any opening in openings { is_trimmer_of(line, opening) }

@@ -17,6 +17,8 @@ pub type Plan {
 }
   // All of the framing is drawn, in this design's lumber, and each member has a mark of its own.
   claim members.draws_all_of(@members, @framing) and members.marks_differ(@members)
+  claim members.draws_headers(@members, @framing.openings)
+  claim members.draws_trimmers(@members, @framing.openings)
   claim every member in @members { member.is_as_chosen(@design.materials) }
   // Each drawn piece has two drawn supports, and there's a post wherever two pieces of beam meet.
   claim members.joists_rest_on_two(@members) and members.beams_rest_on_two(@members)
