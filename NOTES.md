@@ -1,8 +1,7 @@
 # Notes
 
 ## Open questions
-- Does a notch have to keep 6 inches from a beam that ends beside it, and crosses none of its width? For now it doesn't. Only the two beams of its span count.
-- Should `b` let go of posts that I placed around the notch, or that hand work holds there? For now they stay, so their beams are usually in the way, and the notch is purple until I let go of them or press `a`.
+- What should happen where a beam has no post to stagger a splice on? A plain 18' by 12' deck has just one inner post, and with short stock every post may have a splice already. A splice has to be over a post, no post may be added and no piece may outgrow the stock, so for now the second ply is spliced with the first there, at as few posts as can be. The beam is still cut clean through at those. Should that be purple? For now it isn't.
 
 ## Rules that must always hold
 1. Every joist rests on at least two supports.
@@ -17,6 +16,8 @@
 10. Overlapping beams, posts or stairs, and a post in the wall, are always purple unless red covers them.
 11. A boxed notch leaves every beam and post as if it weren't there.
 12. Every notch header hangs between two doubled joists, and every trimmer rests on a ledger or a beam at both ends.
+13. Each ply runs the whole length of its beam, with no gap and no overlap.
+14. Staggering moves no post or beam, and changes nothing that's red.
 
 ## Other rules
 - Lengths are whole inches. The site reaches 200 feet each way along the wall and out from it, a joist's or a beam's span in the table is at least 2 feet, and stock and posts are at most 24 feet.
@@ -29,9 +30,9 @@
 - A figure of the table is mine once I enter it, even if it equals the sample, and so is any that differs from the sample. Choosing lumber enters none, and the length of the posts is lumber. Which are mine is saved, follows undo and redo, and goes along with `--table-from`.
 - The program's own overhangs are at most a quarter of the allowed span. They're also at most a sixth of the member or of the longest stock, except past a beam that carries through a strip. Short stock brings supports closer, so that there's one to splice on.
 - Joists that a notch cuts short get beams and posts, unless it's boxed. A notch that fits between two joists adds no beam.
-- `b` marks the notch under the cursor to be boxed, or unmarks it. Of several there, it takes the newest. The mark is saved, follows undo and redo, and goes with a dragged notch. A new notch has none.
+- `b` marks the notch under the cursor to be boxed, or unmarks it. Of several there, it takes the newest. The mark is saved, follows undo and redo, and goes with a dragged notch. A new notch has none. `b` lets go of no post.
 - A boxed notch has a two-ply header in place of the rim on its near and far edges, as long as the notch is wide. Against the wall it has only the far one, and the ledger stops at it. The joist on each side gets a trimmer, from the ledger or beam before the notch to the beam beyond it. Neither is ever spliced, and one that's beyond my table stays boxed, with no beam moved or added.
-- A marked notch is boxed if, on the deck framed without it, it lies between the ledger or a beam and the next beam, both cross its whole width, and no other beam crosses any of its width between them. It may touch the wall, but is at least 6 inches from those beams' center lines. All along that span there's deck just outside both of its sides, and nothing else is cut out between them. Another boxed notch counts as cut out.
+- A marked notch is boxed if, on the deck framed without it, it lies between the ledger or a beam and the next beam, both cross its whole width, and no other beam crosses any of its width between them. It may touch the wall, but is at least 6 inches from those beams' center lines. A beam that only ends beside it doesn't count. All along that span there's deck just outside both of its sides, and nothing else is cut out between them. Another boxed notch counts as cut out.
 - A marked notch that can't be boxed is framed as if unmarked, and is purple and named with the reason. It's boxed as soon as any change allows. Even sliding a post, or going over to hand work, can do that or undo it, since a placed beam goes right across the deck that's framed without the notch.
 - A boxed notch's side joist may run in line with a notch that fits between two joists, where there are no beams for it. There it stops at its last beam if its overhang would be beyond my table, and is left out if it would have fewer than two supports.
 - A post can't be put in a boxed notch.
@@ -51,7 +52,11 @@
 - Posts don't avoid drains by themselves. A post on a drain, posts that overlap, stairs that miss the deck and a member that's longer than any stock are shown in purple. That member is listed as a special order.
 - Two beams overlap if they share some length along the wall and their center lines are nearer than a beam is thick, at 1 1/2 inches a ply. Two flights of stairs overlap if they share some area. What they share is purple. A post is in the wall if its center is less than half its width out. None of these moves, adds or removes a member.
 - Faults show whichever layers are hidden, and red covers purple.
-- Each ply of a beam is a member, and all plies are spliced over the same post. A rim is jointed at a joist, and a ledger between two that are at least 2 inches apart.
+- Each piece of each ply of a beam is a member, and stands on at least two posts, so no ply is spliced over a beam's end post. The ply nearest the wall is cut into nearly even pieces, and a third ply is cut the same.
+- Each splice in the second ply is at least 2 feet from every splice in the first, and it has as few pieces as that allows. Where the posts don't allow that, it shares as few of the first ply's splices as it can, and never has a shorter lap. That goes for placed beams and hand work too.
+- Staggering leaves a one-piece beam whole, and makes no piece longer than my longest stock. A piece of the first ply that's already longer is the same in every ply.
+- The screen has a `◆` wherever any ply is spliced. plan.svg draws each piece in its own ply, with its own ends and mark.
+- A rim is jointed at a joist, and a ledger between two that are at least 2 inches apart.
 - A saw cut between two pieces takes 1/8 inch, so two 4 foot pieces need a 10 foot board. Decking, railings, footings and hardware aren't listed.
 - An outline, an area or a drag isn't saved until it's finished. Until then, quitting, exporting, redo and the other screens are refused. Esc or undo gives it up, and Ctrl-C or a signal drops it and says so.
 - A deck.json that's damaged, or that something else has changed, is never overwritten. If a deck can't be saved, the screen says so, and it's printed on quitting.
