@@ -8,7 +8,7 @@ Draw a deck against a house wall in your terminal, and watch its joists, beams a
             │ │ │ │ │ │ │ │ │ │ │ │ │ │ │ │ │ │ │
         12' │ │ │ │ │ │ │ │ │ │ │ │ │ │ ┿■┿━┿━┿■┿ 12'
             │ │ │ │ │ │ │ │ │ │ │ │ │ │ │   ♣
-            ┿■┿━┿━┿━┿━■━┿━┿━┿━◆━┿━┿━┿━┿■┿
+            ┿■┿━┿━┿━┿━◆━┿━┿━┿━◆━┿━┿━┿━┿■┿
             └─═══════─┴─┴─┴─┴─┴─┴─┴─┴─┴─┘
               ≡≡≡≡≡≡≡        24'
 

@@ -33,7 +33,7 @@ test "a deck with a tree and stairs" {
         12' │ │ │ │ │ │ │ │ │ │ │ │ │ │ ┿■┿━┿━┿■┿ 12'
             │ │ │ │ │ │ │ │ │ │ │ │ │ │ │
             │ │ │ │ │ │ │ │ │ │ │ │ │ │ │   ♣
-            ┿■┿━┿━┿━┿━■━┿━┿━┿━◆━┿━┿━┿━┿■┿
+            ┿■┿━┿━┿━┿━◆━┿━┿━┿━◆━┿━┿━┿━┿■┿
             └─═══════─┴─┴─┴─┴─┴─┴─┴─┴─┴─┘
               ≡≡≡≡≡≡≡        24'
               ≡≡≡≡≡≡≡

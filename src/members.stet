@@ -8,6 +8,7 @@ import ./geometry { Interval, Row, Segment }
 import ./materials { Materials, Section }
 import ./opening { Opening }
 import ./run { Run }
+import ./stagger
 import ./stairs
 
 // A plain `header` is the one that stairs hang from.
@@ -24,9 +25,17 @@ pub table Role | letter: Str | label: Str {
 
 pub const header_plies = 2
 
-// Each ply of a beam or a notch header is a member, and they share a line. A post's line is a
-// single point.
-pub data Member { role: Role, number: Int, section: Section, line: Segment, length: Int }
+// The plies of a beam or a notch header are separate members, which all have their lines on its
+// center line. A post's line is a single point.
+pub data Member {
+  role: Role,
+  number: Int,
+  section: Section,
+  line: Segment,
+  length: Int,
+  // Only a beam's plies are counted here, from the one nearest the wall.
+  ply: Int = 0,
+}
 
 pub fn Member.mark(self) -> Text { "{@role.letter}{@number}" }
 
@@ -47,7 +56,7 @@ pub fn list(design: Design, framing: Framing) -> List<Member> {
   headers = numbered(:header, chosen, header_lines(design, framing, longest))
   notch_headers = numbered(:notch_header, chosen, notch_header_lines(framing))
   trimmers = numbered(:trimmer, chosen, trimmer_lines(framing))
-  beams = numbered(:beam, chosen, beam_lines(framing, longest, chosen.beam.plies))
+  beams = beam_members(framing, chosen, longest)
   posts = numbered(:post, chosen, post_lines(framing))
   members = ledgers + joists + rims + headers + notch_headers + trimmers + beams + posts
 
@@ -114,31 +123,26 @@ fn joist_pieces(joist: Joist, longest: Int) -> List<Segment> {
   joist.run.pieces(longest).map(piece => Segment.at_x(joist.x, piece.from, piece.to))
 }
 
-fn beam_lines(framing: Framing, longest: Int, plies: Int) -> List<Segment> {
-  require plies > 0
+data BeamPiece { line: Segment, ply: Int }
 
-  claim every line in result {
-    any beam in framing.beams { is_beam_piece(line, beam) }
-  }
+fn beam_members(framing: Framing, chosen: Materials, longest: Int) -> List<Member> {
+  pieces = framing.beams.flat_map(beam => beam_pieces(beam, chosen.beam.plies, longest))
+  members = numbered(:beam, chosen, pieces.map(piece => piece.line))
+  List.filled_by(members.size, i => Member { ..members[i], ply: pieces[i].ply })
+}
 
-  claim every beam in framing.beams {
-    every x: Int {
-      if beam.run.extent.has(x) {
-        any line in result { crosses(line, x, beam.y) }
-      }
+// Returns them from left to right, and from the wall outward where they start together.
+fn beam_pieces(beam: Beam, plies: Int, longest: Int) -> List<BeamPiece> {
+  first = beam.run.pieces(longest)
+  second = stagger.second_ply(beam.run, first, longest)
+  var pieces = List<BeamPiece>()
+  for ply in 0..plies {
+    for piece in if ply == 1 { second } else { first } {
+      pieces.push(BeamPiece { line: Segment.at_y(beam.y, piece.from, piece.to), ply })
     }
   }
 
-  pieces = framing.beams.flat_map(beam => beam_pieces(beam, longest))
-  prove every beam in framing.beams {
-    every x: Int {
-      if beam.run.extent.has(x) {
-        any line in pieces { crosses(line, x, beam.y) }
-      }
-    }
-  }
-
-  each_repeated(pieces, plies)
+  pieces.sorted_by(piece => piece.line.from.x)
 }
 
 fn each_repeated(lines: [Segment], times: Int) -> List<Segment> {
@@ -150,17 +154,6 @@ fn each_repeated(lines: [Segment], times: Int) -> List<Segment> {
   for next in lines { repeated.grow_by(times, next) }
 
   repeated
-}
-
-fn beam_pieces(beam: Beam, longest: Int) -> List<Segment> {
-  claim every line in result { is_beam_piece(line, beam) }
-  claim every x: Int {
-    if beam.run.extent.has(x) {
-      any line in result { crosses(line, x, beam.y) }
-    }
-  }
-
-  beam.run.pieces(longest).map(piece => Segment.at_y(beam.y, piece.from, piece.to))
 }
 
 fn post_lines(framing: Framing) -> List<Segment> {

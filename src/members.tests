@@ -66,7 +66,7 @@ test "a header or a trimmer isn't spliced, even if no stock is long enough" {
 test "a deck that's wider than the stock is spliced" {
   design = plain_deck(288, 144)
   expect lengths(design, :ledger) == [152, 136] and lengths(design, :rim) == [144, 144]
-  expect lengths(design, :beam) == [187, 187, 101, 101]
+  expect lengths(design, :beam) == [187, 100, 188, 101]
 }
 
 test "a piece of beam ends only on a post or at the beam's end" (sketch: Sketch) {
@@ -136,7 +136,7 @@ test "each edge that's parallel to the wall has one ledger, one rim or one notch
     == edges.filter(((_, y)) => y > 0).sorted()
 }
 
-test "a joist is drawn once, and a beam once for each ply, with the same splices" (seed: u32) {
+test "a joist is drawn once, and a beam once for each ply" (seed: u32) {
   design = each(worked_deck(seed), marked_deck(seed))
   (framed, plies) = (framing.frame(design), design.materials.beam.plies)
   expect lengths(design, :joist).sum() == framed.joists.sum(joist => joist.run.extent.length())
@@ -145,7 +145,22 @@ test "a joist is drawn once, and a beam once for each ply, with the same splices
   pieces = members_of(design, :beam)
   expect pieces.sum(piece => piece.length)
     == plies * framed.beams.sum(beam => beam.run.extent.length())
-  for _, side_by_side in pieces.group_by(piece => piece.line) { expect side_by_side.size == plies }
+}
+
+test "each ply runs the length of its beam, and only the second is spliced apart" (seed: u32) {
+  design = each(worked_deck(seed), marked_deck(seed))
+  (drawn, longest) = (members_of(design, :beam), design.materials.longest_stock())
+  for beam in framing.frame(design).beams {
+    first = beam.run.pieces(longest)
+    for ply in 0..design.materials.beam.plies {
+      pieces = drawn
+        .filter(piece => piece.ply == ply and piece.line.touches(beam.row().line()))
+        .map(piece => Interval { from: piece.line.from.x, to: piece.line.to.x })
+      expect [beam.run.extent.from] + pieces.map(piece => piece.to)
+        == pieces.map(piece => piece.from) + [beam.run.extent.to]
+      expect pieces == if ply == 1 { stagger.second_ply(beam.run, first, longest) } else { first }
+    }
+  }
 }
 
 // For each joint between members of this role, whether a joist meets it there.

@@ -91,10 +91,12 @@ fn extents(offset: Point) -> Text {
   "{inches.show(offset.x.abs())} x {inches.show(offset.y.abs())}"
 }
 
-// Where members cross, this names the lowest: a post before its beam, a beam before a joist.
+// Where members cross, this names the lowest: a post before its beam, a beam before a joist. Of a
+// beam, it names the ply nearest the wall.
 fn member_near(plan: Plan, cursor: Point, reach: Int) -> Text {
   near = plan.members.filter(member => member.line.nearest(cursor).distance(cursor) <= reach)
-  member = near.min_by(member => (member.line.nearest(cursor).distance(cursor), -Int(member.role)))
-    else return ""
+  member = near.min_by(
+    member => (member.line.nearest(cursor).distance(cursor), -Int(member.role), member.ply)
+  ) else return ""
   "{member.role.label} {member.mark()}, {member.section.label} x {inches.show(member.length)}"
 }

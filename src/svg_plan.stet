@@ -106,12 +106,13 @@ fn member_shapes(plan: Plan, member: Member) -> List<Html> {
       mark_at.y += shape.height / 2 + 11
     }
     :beam => {
-      offset = ply_offset(member, chosen.beam.plies)
+      offset = ply_offset(member.ply, chosen.beam.plies)
       shape.corner.y += offset * thickness / 2
       mark_at = mark_at.plus(Point { x: offset * 15, y: -17 })
     }
+    // Its plies are numbered in a row.
     :notch_header => {
-      offset = ply_offset(member, header_plies)
+      offset = ply_offset((member.number - 1) % header_plies, header_plies)
       shape.corner.y += offset * thickness / 2
       mark_at.y += offset * 13 + 4
     }
@@ -133,9 +134,8 @@ fn member_shapes(plan: Plan, member: Member) -> List<Html> {
   [patch(shape, color_of(member.role), outline: ink_color), label(mark_at, member.mark(), 11)]
 }
 
-// The plies of a piece are numbered in a row, and lie side by side. Returns how many half
-// thicknesses this one is from their center line.
-fn ply_offset(member: Member, plies: Int) -> Int { 2 * ((member.number - 1) % plies) - (plies - 1) }
+// Plies lie side by side. Returns how many half thicknesses this one is from their center line.
+fn ply_offset(ply: Int, plies: Int) -> Int { 2 * ply - (plies - 1) }
 
 fn dimension_label(dimension: Dimension) -> Html {
   clearance = Point { x: dimension.outward.x * 68, y: dimension.outward.y * 32 + 7 }

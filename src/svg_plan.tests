@@ -150,9 +150,9 @@ test "each member is drawn to scale where it lies, and inside the page" (seed: u
   var expected = List<Place>(), plies_drawn = Map<Segment, Int>()
   for member in plan.members {
     var place = along(member.line, if member.role is :post { 4 * chosen.post.width } else { 6 })
-    if member.role is :beam | :notch_header {
-      plies = if member.role is :beam { chosen.beam.plies } else { 2 }
-      place.1 += 6 * (plies_drawn.get(member.line) else 0) - 3 * (plies - 1)
+    if member.role is :beam { place.1 += 6 * member.ply - 3 * (chosen.beam.plies - 1) }
+    if member.role is :notch_header {
+      place.1 += 6 * (plies_drawn.get(member.line) else 0) - 3
       plies_drawn.increment(member.line)
     }
 
