@@ -1,7 +1,7 @@
 # Notes
 
 ## Open questions
-- What should happen where a beam has no post to stagger a splice on? A plain 18' by 12' deck has just one inner post, and with short stock every post may have a splice already. A splice has to be over a post, no post may be added and no piece may outgrow the stock, so for now the second ply is spliced with the first there, at as few posts as can be. The beam is still cut clean through at those. Should that be purple? For now it isn't.
+- What should happen where a beam has no post to stagger a splice on? The beam of a plain 17' by 12' deck has just one inner post, and with short stock every post may have a splice already. A splice has to be over a post, no post may be added and no piece may outgrow the stock, so for now the second ply is spliced with the first there, at as few posts as can be. The beam is still cut clean through at those. Should that be purple? For now it isn't.
 
 ## Rules that must always hold
 1. Every joist rests on at least two supports.

@@ -79,9 +79,12 @@ fn layer_shapes(plan: Plan, layer: Layer) -> List<Html> {
   match layer {
     :deck => plan.framing.bays.map(bay => patch(scaled_rect(bay), "#faf3e3"))
       + plan.design.areas.flat_map(area => area_shapes(area))
-    :joists | :beams | :posts => plan.members
-      .filter(member => layer_of(member.role) == layer)
-      .flat_map(member => member_shapes(plan, member))
+    :joists | :beams | :posts => {
+      lapped = lapped_lines(plan)
+      plan.members
+        .filter(member => layer_of(member.role) == layer)
+        .flat_map(member => member_shapes(plan, member, lapped))
+    }
     :dimensions => layers.dimensions(plan.design).map(dimension => dimension_label(dimension))
       + post_labels(plan)
   }
@@ -97,9 +100,21 @@ fn area_shapes(area: Area) -> List<Html> {
   [patch(scaled_rect(area.rect), color), label(scaled(area.rect.middle()), area.kind.name, 14)]
 }
 
-fn member_shapes(plan: Plan, member: Member) -> List<Html> {
+// Returns the lines of the pieces of beam whose ends aren't those of the piece beside them.
+fn lapped_lines(plan: Plan) -> Set<Segment> {
+  pieces = plan.members.filter(member => member.role is :beam)
+  var lines = Set<Segment>()
+  for line, alike in pieces.group_by(piece => piece.line) {
+    if alike.size < plan.design.materials.beam.plies { lines.add(line) }
+  }
+
+  lines
+}
+
+fn member_shapes(plan: Plan, member: Member, lapped: Set<Segment>) -> List<Html> {
   chosen = plan.design.materials
   var shape = board(member.line, thickness), mark_at = scaled(member.line.middle())
+  var brackets = List<Html>()
   match member.role {
     :post => {
       shape = board(member.line, chosen.post.width * unit)
@@ -108,7 +123,14 @@ fn member_shapes(plan: Plan, member: Member) -> List<Html> {
     :beam => {
       offset = ply_offset(member.ply, chosen.beam.plies)
       shape.corner.y += offset * thickness / 2
-      mark_at = mark_at.plus(Point { x: offset * 15, y: -17 })
+      mark_at.y -= 17
+      if lapped.has(member.line) {
+        // Each ply has a row of marks, and a bracket shows the ends that the posts hide.
+        mark_at.y -= (chosen.beam.plies - 1 - member.ply) * 13
+        brackets.push(bracket(shape, mark_at.y + 2))
+      } else {
+        mark_at.x += offset * 15
+      }
     }
     // Its plies are numbered in a row.
     :notch_header => {
@@ -132,6 +154,7 @@ fn member_shapes(plan: Plan, member: Member) -> List<Html> {
   }
 
   [patch(shape, color_of(member.role), outline: ink_color), label(mark_at, member.mark(), 11)]
+    + brackets
 }
 
 // Plies lie side by side. Returns how many half thicknesses this one is from their center line.
@@ -187,6 +210,12 @@ fn board(line: Segment, breadth: Int) -> Patch {
 fn patch(shape: Patch, color: Str, outline: Str = "none") -> Html {
   Patch { corner, width, height } = shape
   "<rect x='{corner.x}' y='{corner.y}' width='{width}' height='{height}' fill='{color}' stroke='{outline}'/>\n"
+}
+
+// Draws a thin line at `y`, as wide as the shape, with its ends turned up.
+fn bracket(shape: Patch, y: Int) -> Html {
+  (left, right) = (shape.corner.x + 2, shape.corner.x + shape.width - 2)
+  "<polyline points='{left},{y - 7} {left},{y} {right},{y} {right},{y - 7}' fill='none' stroke='{color_of(:beam)}'/>\n"
 }
 
 fn label(at: Point, text: Str, size: Int, anchor: Str = "middle") -> Html {

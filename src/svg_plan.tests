@@ -1,6 +1,7 @@
 import ./changes { crowded_deck, marked_deck, worked_deck }
 import ./design { Design }
 import ./inspection
+import ./materials { BeamSize }
 import ./posts
 import ./samples { Sketch, at, plain_deck, rect, with_area, with_marked }
 
@@ -79,6 +80,59 @@ test "a header's plies lie side by side, and a trimmer beside its joist, in a co
   expect doubled.map(shape => shape.place)
     == [186, 192, 330, 336].map(y => (288, y, 144, 6)) + [(279, 0, 6, 528), (435, 0, 6, 528)]
   for mark in ["N1", "N2", "N3", "N4", "T1", "T2"] { expect text.count(">{mark}<") == 1 }
+}
+
+// Returns each mark on the layer, with the middle of its baseline.
+fn marks_in(layer: Str) -> List<(Text, Int, Int)> {
+  layer.lines().filter(tag => tag.starts_with("<text")).map(tag => {
+    rest = tag.cut('>').1 else panic("it's a whole tag")
+    ("{rest.cut('<').0}", number(tag, "x"), number(tag, "y"))
+  })
+}
+
+fn brackets_in(layer: Str) -> List<Text> {
+  layer.lines().filter(tag => tag.starts_with("<polyline")).map(tag => attribute(tag, "points"))
+}
+
+test "lapped plies lie side by side, and each has a row of marks that shows its splices" {
+  text = layer_text(draw(Plan.new(plain_deck(240, 144))), "beams")
+  expect shapes_in(text).map(shape => shape.place)
+    == [(0, 522, 628, 6), (0, 528, 332, 6), (332, 528, 628, 6), (628, 522, 332, 6)]
+  expect marks_in(text) == [("B1", 312, 498), ("B2", 164, 511), ("B3", 644, 511), ("B4", 792, 498)]
+  expect brackets_in(text) == [
+    "2,493 2,500 626,500 626,493",
+    "2,506 2,513 330,513 330,506",
+    "334,506 334,513 958,513 958,506",
+    "630,493 630,500 958,500 958,493",
+  ]
+}
+
+test "a second ply is drawn between the first and the third" {
+  var design = plain_deck(288, 144)
+  design.materials.beam = :triple_ten
+  places = shapes_in(layer_text(draw(Plan.new(design)), "beams")).map(shape => shape.place)
+  expect [519, 525, 531].map(y => places.filter(place => place.1 == y).map(place => place.2 / 4))
+    == [[188, 100], [99, 189], [188, 100]]
+}
+
+test "a beam in one piece has its marks in one row" {
+  text = layer_text(draw(Plan.new(plain_deck(192, 144))), "beams")
+  expect shapes_in(text).map(shape => shape.place) == [(0, 522, 768, 6), (0, 528, 768, 6)]
+  expect marks_in(text) == [("B1", 369, 511), ("B2", 399, 511)] and brackets_in(text) == []
+}
+
+test "the marks of a plain deck's beam are clear of each other, however it's lapped" (
+  width: u8,
+  beam: BeamSize,
+) {
+  var design = plain_deck(2 * Int(width) + 96, 144)
+  (design.materials.beam, design.materials.stock) = (beam, [each(96, 144, 192, 288)])
+  marks = marks_in(layer_text(draw(Plan.new(design)), "beams"))
+  for i, (mark, x, y) in marks {
+    for (_, other_x, other_y) in marks[..i] {
+      expect (x - other_x).abs() >= 8 * mark.size or (y - other_y).abs() >= 11
+    }
+  }
 }
 
 test "a joist's span, and each kind of overhang, is red from one inch past the table" {
