@@ -68,6 +68,42 @@ pub spec fn splices_are_over_posts(members: [Member]) -> Bool {
   }
 }
 
+// Whether this line takes in the inch along the wall that starts at (x, y).
+spec fn spans_inch(line: Segment, x: Int, y: Int) -> Bool {
+  line.from.y == y and line.from.x <= x < line.to.x
+}
+
+spec fn has_inch(beams: [Beam], x: Int, y: Int) -> Bool {
+  any beam in beams {
+    beam.y == y and beam.run.extent.from <= x < beam.run.extent.to
+  }
+}
+
+// Each inch of a beam has just one piece in each of its plies, and there's no piece anywhere else.
+pub spec fn plies_fill(members: [Member], beams: [Beam], plies: Int) -> Bool {
+  opaque
+  every ply: Int {
+    every x: Int {
+      every y: Int {
+        members.count(
+          piece => piece.role is :beam and piece.ply == ply and spans_inch(piece.line, x, y)
+        ) == if 0 <= ply < plies and has_inch(beams, x, y) { 1 } else { 0 }
+      }
+    }
+  }
+}
+
+// Each post among the members is one that was framed.
+pub spec fn adds_no_post(members: [Member], beams: [Beam]) -> Bool {
+  every post in members {
+    if post.role is :post {
+      any beam in beams {
+        beam.y == post.line.from.y and beam.run.supports.has(post.line.from.x)
+      }
+    }
+  }
+}
+
 spec fn runs_through(line: Segment, x: Int, y: Int) -> Bool {
   line.from.x == x and line.to.x == x and line.from.y <= y <= line.to.y
 }
@@ -180,6 +216,45 @@ pub spec fn marks_differ(members: [Member]) -> Bool {
 
 spec fn is_joist_piece(line: Segment, joist: Joist) -> Bool {
   line.from.x == joist.x and line.to.x == joist.x and joist.run.is_piece(line.from.y, line.to.y)
+}
+
+spec fn times_laid(pieces: [BeamPiece], ply: Int, x: Int, y: Int) -> Int {
+  pieces.count(piece => piece.ply == ply and spans_inch(piece.line, x, y))
+}
+
+spec fn pieces_fill(pieces: [BeamPiece], beams: [Beam], plies: Int) -> Bool {
+  every ply: Int {
+    every x: Int {
+      every y: Int {
+        times_laid(pieces, ply, x, y)
+          == if 0 <= ply < plies and has_inch(beams, x, y) { 1 } else { 0 }
+      }
+    }
+  }
+}
+
+proof fn plies_are_kept(members: [Member], pieces: [BeamPiece], beams: [Beam], plies: Int) {
+  require pieces_fill(pieces, beams, plies) and members.size == pieces.size
+  require every i, member in members {
+    member.role is :beam and member.line == pieces[i].line and member.ply == pieces[i].ply
+  }
+
+  claim plies_fill(members, beams, plies)
+
+  prove pieces == members.map(member => BeamPiece { line: member.line, ply: member.ply })
+}
+
+proof fn others_fill_no_ply(
+  before: [Member],
+  members: [Member],
+  after: [Member],
+  beams: [Beam],
+  plies: Int,
+) {
+  require plies_fill(members, beams, plies)
+  require every member in before + after { member.role is not :beam }
+
+  claim plies_fill(before + members + after, beams, plies)
 }
 
 spec fn is_beam_piece(line: Segment, beam: Beam) -> Bool {

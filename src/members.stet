@@ -46,6 +46,8 @@ pub fn list(design: Design, framing: Framing) -> List<Member> {
   claim joists_rest_on_two(result)
   claim beams_rest_on_two(result)
   claim splices_are_over_posts(result)
+  claim plies_fill(result, framing.beams, design.materials.beam.plies)
+  claim adds_no_post(result, framing.beams)
   claim draws_headers(result, framing.openings) and draws_trimmers(result, framing.openings)
   claim headers_hang_from_trimmers(result) and trimmers_double_and_rest(result)
 
@@ -58,7 +60,15 @@ pub fn list(design: Design, framing: Framing) -> List<Member> {
   trimmers = numbered(:trimmer, chosen, trimmer_lines(framing))
   beams = beam_members(framing, chosen, longest)
   posts = numbered(:post, chosen, post_lines(framing))
+  spec joist_level = ledgers + joists + rims + headers + notch_headers + trimmers
+  proof others_fill_no_ply(joist_level, beams, posts, framing.beams, chosen.beam.plies)
   members = ledgers + joists + rims + headers + notch_headers + trimmers + beams + posts
+
+  prove every joist in framing.joists {
+    every y: Int {
+      if joist.run.extent.has(y) { has_joist(members, joist.x, y) }
+    }
+  }
 
   prove every beam in framing.beams {
     every x in beam.run.supports { has_post(members, x, beam.y) }
@@ -76,6 +86,7 @@ pub fn list(design: Design, framing: Framing) -> List<Member> {
 
 fn numbered(role: Role, chosen: Materials, lines: [Segment]) -> List<Member> {
   claim every member in result { member.role == role and lines.has(member.line) }
+  claim result.size == lines.size and every i, member in result { member.line == lines[i] }
   claim every line in lines {
     any member in result { member.line == line }
   }
@@ -126,23 +137,98 @@ fn joist_pieces(joist: Joist, longest: Int) -> List<Segment> {
 data BeamPiece { line: Segment, ply: Int }
 
 fn beam_members(framing: Framing, chosen: Materials, longest: Int) -> List<Member> {
-  pieces = framing.beams.flat_map(beam => beam_pieces(beam, chosen.beam.plies, longest))
-  members = numbered(:beam, chosen, pieces.map(piece => piece.line))
-  List.filled_by(members.size, i => Member { ..members[i], ply: pieces[i].ply })
+  claim every member in result {
+    member.role is :beam
+      and member.is_as_chosen(chosen)
+      and any beam in framing.beams { is_beam_piece(member.line, beam) }
+  }
+
+  claim every beam in framing.beams {
+    every x: Int {
+      if beam.run.extent.has(x) {
+        any member in result { crosses(member.line, x, beam.y) }
+      }
+    }
+  }
+
+  claim plies_fill(result, framing.beams, chosen.beam.plies)
+  claim marks_differ(result)
+
+  pieces = beam_pieces(framing, chosen.beam.plies, longest)
+  lines = numbered(:beam, chosen, pieces.map(piece => piece.line))
+  members = List.filled_by(pieces.size, i => Member { ..lines[i], ply: pieces[i].ply })
+  proof plies_are_kept(members, pieces, framing.beams, chosen.beam.plies)
+  members
+}
+
+fn beam_pieces(framing: Framing, plies: Int, longest: Int) -> List<BeamPiece> {
+  require plies > 0
+
+  claim every piece in result {
+    any beam in framing.beams { is_beam_piece(piece.line, beam) }
+  }
+
+  claim every beam in framing.beams {
+    every x: Int {
+      if beam.run.extent.has(x) {
+        any piece in result { crosses(piece.line, x, beam.y) }
+      }
+    }
+  }
+
+  claim pieces_fill(result, framing.beams, plies)
+
+  var pieces = List<BeamPiece>()
+  for done, beam in framing.beams {
+    invariant pieces_fill(pieces, framing.beams[..done], plies)
+
+    pieces.append(lapped_pieces(beam, plies, longest))
+  }
+
+  pieces
 }
 
 // Returns them from left to right, and from the wall outward where they start together.
-fn beam_pieces(beam: Beam, plies: Int, longest: Int) -> List<BeamPiece> {
+fn lapped_pieces(beam: Beam, plies: Int, longest: Int) -> List<BeamPiece> {
+  require plies > 0
+
+  claim every piece in result { is_beam_piece(piece.line, beam) }
+  claim every x: Int {
+    if beam.run.extent.has(x) {
+      any piece in result { crosses(piece.line, x, beam.y) }
+    }
+  }
+
+  claim pieces_fill(result, [beam], plies)
+
   first = beam.run.pieces(longest)
   second = stagger.second_ply(beam.run, first, longest)
   var pieces = List<BeamPiece>()
   for ply in 0..plies {
-    for piece in if ply == 1 { second } else { first } {
-      pieces.push(BeamPiece { line: Segment.at_y(beam.y, piece.from, piece.to), ply })
+    invariant pieces_fill(pieces, [beam], ply)
+    invariant every x: Int {
+      if ply > 0 and beam.run.extent.has(x) {
+        any piece in pieces { crosses(piece.line, x, beam.y) }
+      }
     }
+
+    pieces.append(in_ply(if ply == 1 { second } else { first }, ply, beam.y))
   }
 
   pieces.sorted_by(piece => piece.line.from.x)
+}
+
+fn in_ply(pieces: [Interval], ply: Int, y: Int) -> List<BeamPiece> {
+  claim every other: Int {
+    every x: Int {
+      every out: Int {
+        times_laid(result, other, x, out)
+          == if other == ply and out == y { run.times_covered(pieces, x) } else { 0 }
+      }
+    }
+  }
+
+  pieces.map(piece => BeamPiece { line: Segment.at_y(y, piece.from, piece.to), ply })
 }
 
 fn each_repeated(lines: [Segment], times: Int) -> List<Segment> {
@@ -157,6 +243,10 @@ fn each_repeated(lines: [Segment], times: Int) -> List<Segment> {
 }
 
 fn post_lines(framing: Framing) -> List<Segment> {
+  claim every line in result {
+    any beam in framing.beams { beam.y == line.from.y and beam.run.supports.has(line.from.x) }
+  }
+
   claim every beam in framing.beams {
     every x in beam.run.supports {
       any line in result { line.from.x == x and line.from.y == beam.y }

@@ -23,6 +23,10 @@ pub type Plan {
   // Each drawn piece has two drawn supports, and there's a post wherever two pieces of beam meet.
   claim members.joists_rest_on_two(@members) and members.beams_rest_on_two(@members)
   claim members.splices_are_over_posts(@members)
+  // Each ply runs the whole length of its beam, and the beams and posts are just those of the
+  // framing.
+  claim members.plies_fill(@members, @framing.beams, @design.materials.beam.plies)
+  claim members.adds_no_post(@members, @framing.beams)
   // Each notch header hangs between two doubled joists, whose trimmers are held up at both ends.
   claim members.headers_hang_from_trimmers(@members) and members.trimmers_double_and_rest(@members)
   // The lumber list is for these very members.

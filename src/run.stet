@@ -145,6 +145,18 @@ pub spec fn Run.is_piece(self, from: Int, to: Int) -> Bool {
     }
 }
 
+// How many of the pieces take in the inch that starts here.
+pub spec fn times_covered(pieces: [Interval], at: Int) -> Int {
+  pieces.count(piece => piece.from <= at < piece.to)
+}
+
+// The pieces fill this stretch with no gap and no overlap, and don't go beyond it.
+pub spec fn fill(pieces: [Interval], from: Int, to: Int) -> Bool {
+  every at: Int {
+    times_covered(pieces, at) == if from <= at < to { 1 } else { 0 }
+  }
+}
+
 // Divides the run into pieces that are no longer than `longest`, as far as its supports allow.
 pub fn Run.pieces(self, longest: Int) -> List<Interval> {
   require longest > 0
@@ -162,6 +174,7 @@ pub fn Run.pieces(self, longest: Int) -> List<Interval> {
 
   // The same, in the forms that callers use.
   claim every piece in result { @is_piece(piece.from, piece.to) }
+  claim fill(result, @extent.from, @extent.to)
   claim every at: Int {
     if @extent.has(at) {
       any piece in result { piece.has(at) }
@@ -170,6 +183,7 @@ pub fn Run.pieces(self, longest: Int) -> List<Interval> {
 
   var pieces = List<Interval>(), from = @extent.from, first_support = 0
   while @extent.to - from > longest and first_support + 2 < @supports.size {
+    invariant fill(pieces, @extent.from, from)
     invariant every at: Int {
       if @extent.from <= at < from {
         any piece in pieces { piece.has(at) }
