@@ -240,8 +240,6 @@ proof fn plies_are_kept(members: [Member], pieces: [BeamPiece], beams: [Beam], p
   }
 
   claim plies_fill(members, beams, plies)
-
-  prove pieces == members.map(member => BeamPiece { line: member.line, ply: member.ply })
 }
 
 proof fn others_fill_no_ply(

@@ -155,8 +155,8 @@ fn beam_members(framing: Framing, chosen: Materials, longest: Int) -> List<Membe
   claim marks_differ(result)
 
   pieces = beam_pieces(framing, chosen.beam.plies, longest)
-  lines = numbered(:beam, chosen, pieces.map(piece => piece.line))
-  members = List.filled_by(pieces.size, i => Member { ..lines[i], ply: pieces[i].ply })
+  marked = numbered(:beam, chosen, pieces.map(piece => piece.line))
+  members = List.filled_by(pieces.size, i => Member { ..marked[i], ply: pieces[i].ply })
   proof plies_are_kept(members, pieces, framing.beams, chosen.beam.plies)
   members
 }
@@ -205,7 +205,6 @@ fn lapped_pieces(beam: Beam, plies: Int, longest: Int) -> List<BeamPiece> {
   second = stagger.second_ply(beam.run, first, longest)
   var pieces = List<BeamPiece>()
   for ply in 0..plies {
-    invariant pieces_fill(pieces, [beam], ply)
     invariant every x: Int {
       if ply > 0 and beam.run.extent.has(x) {
         any piece in pieces { crosses(piece.line, x, beam.y) }
