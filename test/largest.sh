@@ -18,8 +18,13 @@ check() {
 END
   "$PROGRAM" "$1" --export
 
-  # There are 100 beams of 201 posts, and the plan and the list have the same marks, each once.
+  # There are 100 beams of 201 posts.
   grep -q ' 20,100 posts' "$1/lumber.txt"
+
+  # In each, two plies are 50 whole boards, and the one that's lapped between them has 51 pieces.
+  grep -q ' 15,100 beams' "$1/lumber.txt"
+
+  # The plan and the list have the same marks, each once.
   grep -oE '>[LJRHNTBP][0-9]+<' "$1/plan.svg" | tr -d '<>' | sort > drawn
   grep -oE '[LJRHNTBP][0-9]+' "$1/lumber.txt" | sort > listed
   cmp drawn listed
