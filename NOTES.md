@@ -55,7 +55,7 @@
 - Each piece of each ply of a beam is a member, and stands on at least two posts, so no ply is spliced over a beam's end post. The ply nearest the wall is cut into nearly even pieces, and a third ply is cut the same.
 - Each splice in the second ply is at least 2 feet from every splice in the first, and it has as few pieces as that allows. Where the posts don't allow that, it shares as few of the first ply's splices as it can, and never has a shorter lap. That goes for placed beams and hand work too.
 - Staggering leaves a one-piece beam whole, and makes no piece longer than my longest stock. A piece of the first ply that's already longer is the same in every ply.
-- The screen has a `◆` wherever any ply is spliced. plan.svg draws each piece in its own ply, with its own ends and mark.
+- The screen has a `◆` wherever any ply is spliced, and its status line names the piece in the ply nearest the wall. plan.svg draws each piece in its own ply, with its own ends and mark. A beam's pieces are numbered by their left ends, and then from the wall outward.
 - A rim is jointed at a joist, and a ledger between two that are at least 2 inches apart.
 - A saw cut between two pieces takes 1/8 inch, so two 4 foot pieces need a 10 foot board. Decking, railings, footings and hardware aren't listed.
 - An outline, an area or a drag isn't saved until it's finished. Until then, quitting, exporting, redo and the other screens are refused. Esc or undo gives it up, and Ctrl-C or a signal drops it and says so.

@@ -38,6 +38,14 @@ The deck is saved in smith/deck.json as you go. Quitting, or `e`, writes smith/p
 
 `--table-from` refuses a job whose table has any figure of yours, and changes no file.
 
+### Splices in a beam
+
+A beam that's too long for one board is spliced over posts, with its plies lapped like bricks. The ply nearest the wall is cut into nearly even pieces, and a third ply is cut the same. Each splice in the second ply is at least 2 feet from every splice in the first, and it has as few pieces as that allows. **If several ways tie, its splices go as far left as they can.**
+
+**Some splices can't be staggered,** as when a beam has just one post between its end ones, or your stock is too short to reach past the next post. No post is added for it, and no overhang is cut off at its post. The second ply then shares as few of the first's splices as it can, and the beam is cut clean through at those, with no warning. Add a post, or longer stock.
+
+The screen has a `◆` wherever any ply is spliced. In plan.svg, lapped pieces have a row of marks for each ply, in the plies' order, and a bracket under each mark shows where that piece ends.
+
 ### Boxing a notch
 
 Press `b` on a notch, and its cut joists hang from two-ply headers (`═`, marked N) between joists that are doubled by trimmers (`║`, marked T). The deck then has just the beams and posts that it would without that notch. Your table gives the longest header and trimmer. `b` again unmarks it.
@@ -58,13 +66,15 @@ The screen and both files are made from one list of members, one of faults and o
 - The beams and their posts are those of the deck with its boxed notches deleted, and any purple ones unmarked.
 - Each boxed notch has its headers and both trimmers, each in one piece, and there are no others. Each header has a trimmer at both ends. Each trimmer has a joist all along it, and a piece of ledger or beam under both ends. Which notches are boxed, and that a header has two plies, are only tested.
 - Wherever one piece of beam ends and another starts, there's a post.
+- Each ply runs the whole length of its beam, with no gap and no overlap. There's no piece of beam or post but where the deck was framed to have one, and what's red goes by that framing, so staggering moves none and changes nothing that's red.
 - The faults that are to be red are just the spans, overhangs, notch headers and trimmers that are beyond your table. A joist goes by its size and spacing, a header or a trimmer by its size, and a beam by its size and the column for the most joist that it carries with the boxed notches deleted. Every ledger and beam that crosses under a joist counts as its support, and so does a notch header that cuts it.
 - Each post that's partly in the wall has a purple fault, and so do any two beams that overlap, along all that they share. That there's no false alarm is only tested.
 - No post that was framed is missing from the members, and no inch of a joist, a ledger or a beam. Each member is of the size that you chose, and is as long as its line on the plan, or for a post as long as you said. No two of a kind have the same number.
 - The boards and special orders hold each member exactly once, and nothing else. Each board is a length that you stock, of its pieces' size, and long enough for them and the saw cuts. The counts to buy match the boards.
 
-Four more rules are proved in part:
+Five more rules are proved in part:
 
+- When a second ply is cut to lie beside a first, each of its splices is at least 2 feet from all of the first's or is one of them, and each of its pieces fits your longest stock or is the same as one of the first's. That there's always such a cut, that it shares as few splices and has as few pieces as it can, the tie rule, and which ply gets which cut, are only tested.
 - A deck counts as using a sample just if its joist span, either overhang, or the span in a column that one of its beams is read from is a sample, or if it has a boxed notch and the header or the trimmer is one. Entering a figure makes it yours and changes no other, and choosing lumber leaves the table alone. Printing the warning, and which figures are yours after saving or undo, are only tested.
 - When a job opens, with or without `--table-from`, each figure of yours that was read from it is still there and still yours. That a refusal changes no file, and that other jobs take the table, are only tested.
 - When a post's move or addition is accepted, the post is recorded at its new place. Moving, adding or deleting a post leaves the record of every beam at another distance from the wall as it was, with its posts. A recorded post stands there whenever there's a beam over it, and a recorded beam crosses each rectangle of deck that it enters, unless that lies between two joists. Those are the rectangles of the deck with its boxed notches deleted. Which moves are accepted, and that the record lasts through your other changes, are only tested.
@@ -77,7 +87,7 @@ Most of these are tried on generated decks: anywhere along the wall, with any ta
 - Drawing and printing the three lists: each member once and in its place, the red and the purple, on the screen and in plan.svg, and the figures in lumber.txt.
 - That joists cover the whole deck at your spacing, and keep out of notches.
 - That a marked notch is boxed whenever the rules allow, and only then, and the reason that's given if it isn't.
-- That no joist or post is made twice, and a beam has its number of plies. Where ledgers, rims and stair headers go, and the joints of ledgers and rims.
+- That no joist or post is made twice. Where ledgers, rims and stair headers go, and the joints of ledgers and rims.
 - That a beam carries on through a strip of deck up to 4 feet wide, and that the strip gets an end beam of its own only where its joists need one.
 - That the long beams carry on beyond a tree: with one notch or a row of them on a rectangle, and in a few examples of other outlines.
 - That the program's own framing, with no notch boxed, is within the table, has short overhangs and can be cut from stock, and how it makes way for a post that you place.
