@@ -42,7 +42,7 @@ The deck is saved in smith/deck.json as you go. Quitting, or `e`, writes smith/p
 
 A beam that's too long for one board is spliced over posts, with its plies lapped like bricks. The ply nearest the wall is cut into nearly even pieces, and a third ply is cut the same. Each splice in the second ply is at least 2 feet from every splice in the first, and it has as few pieces as that allows. **If several ways tie, its splices go as far left as they can.**
 
-**Some splices can't be staggered,** as when a beam has just one post between its end ones, or your stock is too short to reach past the next post. No post is added for it, and no overhang is cut off at its post. The second ply then shares as few of the first's splices as it can, and the beam is cut clean through at those, with no warning. Add a post, or longer stock.
+**Some splices can't be staggered,** as when a beam has just one post between its end ones, or your stock is too short to reach past the next post. No post is added for it, and no overhang is cut off at its post. The second ply then shares as few of the first's splices as it can, and the beam is cut clean through at those, with no warning. Another post, or longer stock, usually lets it lap.
 
 The screen has a `◆` wherever any ply is spliced. In plan.svg, lapped pieces have a row of marks for each ply, in the plies' order, and a bracket under each mark shows where that piece ends.
 
