@@ -60,31 +60,32 @@ Red is beyond your table, and purple is any other problem, such as beams, posts 
 
 ## What's proved
 
-The screen and both files are made from one list of members, one of faults and one of boards. For any deck and any table, these hold of those lists:
+The program works out the pieces, the red and purple faults and the boards to buy, and then draws and prints them. The proofs are about what it works out, for any deck and any table. That it's drawn and printed rightly, and that the program doesn't crash, are only tested.
 
-- Each piece of joist is held up in at least two places, by a piece of ledger or beam or by a notch header, and each piece of beam stands on at least two posts.
-- The beams and their posts are those of the deck with its boxed notches deleted, and any purple ones unmarked.
-- Each boxed notch has its headers and both trimmers, each in one piece, and there are no others. Each header has a trimmer at both ends. Each trimmer has a joist all along it, and a piece of ledger or beam under both ends. Which notches are boxed, and that a header has two plies, are only tested.
-- Wherever one piece of beam ends and another starts, there's a post.
-- Each ply runs the whole length of its beam, with no gap and no overlap. There's no piece of beam or post but where the deck was framed to have one, and what's red goes by that framing, so staggering moves none and changes nothing that's red.
-- The faults that are to be red are just the spans, overhangs, notch headers and trimmers that are beyond your table. A joist goes by its size and spacing, a header or a trimmer by its size, and a beam by its size and the column for the most joist that it carries with the boxed notches deleted. Every ledger and beam that crosses under a joist counts as its support, and so does a notch header that cuts it.
-- Each post that's partly in the wall has a purple fault, and so do any two beams that overlap, along all that they share. That there's no false alarm is only tested.
-- No post that was framed is missing from the members, and no inch of a joist, a ledger or a beam. Each member is of the size that you chose, and is as long as its line on the plan, or for a post as long as you said. No two of a kind have the same number.
-- The boards and special orders hold each member exactly once, and nothing else. Each board is a length that you stock, of its pieces' size, and long enough for them and the saw cuts. The counts to buy match the boards.
+- Each piece of joist is held up in at least two places, by a ledger, a beam or a notch header. Each piece of beam stands on at least two posts.
+- Beams are spliced only over posts.
+- Each ply runs the whole length of its beam, with no gap and no overlap.
+- Staggering adds or moves no post or beam, and changes nothing that's red.
+- Red is just the spans, overhangs, notch headers and trimmers that are beyond your table. A joist goes by its size and spacing, and a header or a trimmer by its size. A beam goes by its size and the most joist that it would carry without the boxed notches. Every ledger and beam under a joist counts as its support, and so does a notch header that cuts it.
+- A post that's partly in the wall is purple, and so are two beams that overlap, along all that they share. That there's no false alarm is only tested.
+- Every post, and every inch of joist, ledger and beam, that the program lays out is among the pieces. Each piece is of the size that you chose, and is as long as its line on the plan, or for a post as long as you said. No two of a kind have the same number.
+- The boards and special orders hold each piece exactly once, and nothing else. Each board is a length that you stock, of its pieces' size, and long enough for them and the saw cuts. The counts to buy match the boards.
 
-Five more rules are proved in part:
+These rules are proved only in part:
 
-- When a second ply is cut to lie beside a first, each of its splices is at least 2 feet from all of the first's or is one of them, and each of its pieces fits your longest stock or is the same as one of the first's. That there's always such a cut, that it shares as few splices and has as few pieces as it can, the tie rule, and which ply gets which cut, are only tested.
-- A deck counts as using a sample just if its joist span, either overhang, or the span in a column that one of its beams is read from is a sample, or if it has a boxed notch and the header or the trimmer is one. Entering a figure makes it yours and changes no other, and choosing lumber leaves the table alone. Printing the warning, and which figures are yours after saving or undo, are only tested.
-- When a job opens, with or without `--table-from`, each figure of yours that was read from it is still there and still yours. That a refusal changes no file, and that other jobs take the table, are only tested.
-- When a post's move or addition is accepted, the post is recorded at its new place. Moving, adding or deleting a post leaves the record of every beam at another distance from the wall as it was, with its posts. A recorded post stands there whenever there's a beam over it, and a recorded beam crosses each rectangle of deck that it enters, unless that lies between two joists. Those are the rectangles of the deck with its boxed notches deleted. Which moves are accepted, and that the record lasts through your other changes, are only tested.
-- When you leave the screen, the program tries to save the deck. If that fails, it prints the deck and doesn't write the plan or the list. It prints a message if a change was unfinished, and a save never succeeds without going to the disk. What a save reads and writes there is only tested.
+- **A beam's plies are lapped.** It's proved that the cut for a second ply never makes a lap under 2 feet: each splice is that far from the first ply's, or right on one. Each of its pieces is within the length limit, or the same as a piece of the first ply. Two plies that are cut alike would meet that, so **that any splice is staggered at all is only tested.** So are the fewest pieces, the tie rule, that the limit is your longest stock, and which ply gets which cut.
+- **A boxed notch has its headers and trimmers.** It's proved that it has them all, each in one piece, and that there are none elsewhere. Each header has a trimmer at both ends. Each trimmer has a joist all along it, and a ledger or a beam under both ends. Which notches are boxed, and that a header has two plies, are only tested.
+- **A boxed notch changes no beam or post.** It's proved that they're those of a copy of the deck that's framed with nothing boxed. That this copy is your deck less its boxed notches is only tested.
+- **You're warned of samples.** It's proved that a deck needs the warning just when a figure that it's checked against is a sample. Those are its joist span, both overhangs, each beam's span and, with a boxed notch, the header and the trimmer. Entering a figure makes it yours and changes no other, and choosing lumber leaves the table alone. That a figure you haven't entered counts as a sample, even after saving or undo, is only tested.
+- **Opening a job keeps your figures.** It's proved that each figure of yours that's read from the job is still there and still yours, even with `--table-from`. That a refusal changes no file, and that other jobs take the table, are only tested.
+- **A post stays where you put it.** It's proved that its place is recorded when you add or move it, and that it stands there whenever a beam is over it. Adding, moving or deleting a post doesn't touch the record of a beam at any other distance from the wall. A recorded beam goes right across each rectangle of deck that it enters, unless that fits between two joists. That your post does get a beam over it is only tested, and **one that's added on a boxed notch's side may not** (REVIEWS.md). Which moves are accepted, and that the record lasts through your other changes, are only tested too.
+- **You don't lose a drawing without being told.** It's proved that when you leave the screen, the program tries to save the deck, and always goes to the disk to do so. If that fails, it prints the deck and doesn't write the plan or the list. It prints a message if a change was unfinished. What a save reads and writes is only tested.
 
 ## What's only tested
 
 Most of these are tried on generated decks: anywhere along the wall, with any table and stock, and after posts have been dragged or placed by hand.
 
-- Drawing and printing the three lists: each member once and in its place, the red and the purple, on the screen and in plan.svg, and the figures in lumber.txt.
+- Drawing and printing: each piece once and in its place, the red and the purple, on the screen and in plan.svg, and the figures in lumber.txt.
 - That joists cover the whole deck at your spacing, and keep out of notches.
 - That a marked notch is boxed whenever the rules allow, and only then, and the reason that's given if it isn't.
 - That no joist or post is made twice. Where ledgers, rims and stair headers go, and the joints of ledgers and rims.
