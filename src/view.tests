@@ -221,3 +221,25 @@ test "a change that's under way is kept or goes on, and nothing is written witho
     expect is_kept or not (user.session.has_quit() or user.app.wants_export)
   }
 }
+
+const back_to_plan = "go back to the plan"
+
+test "away from the plan, u and r leave the drawing alone and say why" {
+  var user = User.new(blank)
+  screen = each("t", "c", "?")
+  expect user.press("o12↓16→\r{screen}u").contains(back_to_plan) and user.app.editor.design == deck
+  expect not user.press("{screen}u").contains(back_to_plan) and user.app.editor.design == blank
+  expect user.press("{screen}r").contains(back_to_plan) and user.app.editor.design == blank
+  expect not user.press("{screen}r").contains(back_to_plan) and user.app.editor.design == deck
+}
+
+test "in the table, u takes back a figure and stops at a post that was slid" {
+  var user = User.new(blank)
+  _ = user.press("o12↓16→\r\t\t → ")
+  slid = copy user.app.editor.design
+  expect user.press("t↓→12\ru").contains(`*11'6"`) and user.app.editor.design == slid
+  expect user.press("u").contains(back_to_plan) and user.app.editor.design == slid
+  _ = user.press("12\r")
+  expect user.app.editor.design.spans.joists[1].spans[1] == 144
+  expect user.app.editor.plan.held_posts() == [at(108, 132)]
+}
