@@ -2,6 +2,7 @@
 import extra/term_ui as ui
 import extra/tui { Key, Style }
 import ./app { App }
+import ./design { Design }
 import ./plan_keys
 import ./plan_view
 import ./report
@@ -49,7 +50,16 @@ pub fn show(edit app: App) {
 
 fn is_scroll_key(key: Key) -> Bool { key is :up | :down | :page_up | :page_down | :home | :end }
 
+spec fn differ_only_in_table(before: Design, after: Design) -> Bool {
+  after == Design { ..before, spans: after.spans, materials: after.materials }
+}
+
 fn press(edit app: App, key: Key, has_shift: Bool) {
+  // While the drawing is out of sight, no key changes anything but the figures and the lumber.
+  claim if (old app).screen is not :plan {
+    differ_only_in_table((old app).editor.design, app.editor.design)
+  }
+
   match key {
     // Once a length is begun it takes every character, so that 12.5 is refused and not read as 5.
     :char(char) if char is '0'..='9' | '.' or not app.typed.is_empty() => app.typed.push_char(char)
