@@ -59,5 +59,6 @@
 - A rim is jointed at a joist, and a ledger between two that are at least 2 inches apart.
 - A saw cut between two pieces takes 1/8 inch, so two 4 foot pieces need a 10 foot board. Decking, railings, footings and hardware aren't listed.
 - An outline, an area or a drag isn't saved until it's finished. Until then, quitting, exporting, redo and the other screens are refused. Esc or undo gives it up, and Ctrl-C or a signal drops it and says so.
+- On any screen but the plan, `u` and `r` undo and redo only figures and lumber. If the next step would change the outline, an area, a mark, a post or hand work, nothing changes, and the screen says to go back to the plan.
 - A deck.json that's damaged, or that something else has changed, is never overwritten. If a deck can't be saved, the screen says so, and it's printed on quitting.
 - Exporting and quitting look at deck.json again, even if nothing was drawn. If it's gone, it's saved again. If something else has changed it, that's a deck that can't be saved, and plan.svg and lumber.txt are left alone.

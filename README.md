@@ -65,6 +65,7 @@ The program works out the pieces, the red and purple faults and the boards to bu
 - Each piece of joist is held up in at least two places, by a ledger, a beam or a notch header. Each piece of beam stands on at least two posts.
 - Beams are spliced only over posts.
 - Each ply runs the whole length of its beam, with no gap and no overlap.
+- On any screen but the plan, no key changes your drawing, not even `u` or `r`. That those say why, and still undo and redo figures and lumber there, is only tested.
 - Staggering adds or moves no post or beam, and changes nothing that's red.
 - Red is just the spans, overhangs, notch headers and trimmers that are beyond your table. A joist goes by its size and spacing, and a header or a trimmer by its size. A beam goes by its size and the most joist that it would carry without the boxed notches. Every ledger and beam under a joist counts as its support, and so does a notch header that cuts it.
 - A post that's partly in the wall is purple, and so are two beams that overlap, along all that they share. That there's no false alarm is only tested.

@@ -38,6 +38,14 @@ pub data Design {
 
 pub Design is Json { is_saved = true }
 
+// The drawing is all that's done on the plan, as against the figures and the lumber.
+pub fn Design.has_drawing_of(self, other: Design) -> Bool {
+  @outline == other.outline
+    and @areas == other.areas
+    and @held == other.held
+    and @is_by_hand == other.is_by_hand
+}
+
 pub fn Design.rects_of(self, kind: AreaKind) -> List<Rect> {
   @areas.filter(area => area.kind == kind).map(area => area.rect)
 }

@@ -179,7 +179,7 @@ test "whatever is typed, the plan is sound, and undo leads back to the start" (c
 
   inspection.expect_sound(user.app.editor.plan.design, user.app.editor.plan.framing)
   loop {
-    user.app.editor.undo() catch _ { break }
+    user.app.editor.undo(is_plan_shown: true) catch _ { break }
   }
 
   expect user.app.editor.design == deck and user.app.editor.plan.design == deck
@@ -242,4 +242,10 @@ test "in the table, u takes back a figure and stops at a post that was slid" {
   _ = user.press("12\r")
   expect user.app.editor.design.spans.joists[1].spans[1] == 144
   expect user.app.editor.plan.held_posts() == [at(108, 132)]
+}
+
+test "away from the plan, lumber is still undone and redone" {
+  (chosen, screen) = (design_after(deck, "t "), each("", "c", "?"))
+  expect chosen != deck and design_after(deck, "t {screen}u") == deck
+  expect design_after(deck, "t {screen}ur") == chosen
 }
