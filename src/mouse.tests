@@ -1,5 +1,9 @@
+import random { Rng }
 import extra/tui { MouseAction }
+import ./changes { marked_deck }
 import ./design { Design }
+import ./inspection
+import ./posts
 import ./samples { at, plain_deck }
 import ./user { User }
 
@@ -67,4 +71,48 @@ test "a post that strays and is dropped on the cell that it came from changes no
 test "a post that strays and is dropped on the row that it came from is slid" {
   editor = after_drag_on_30_by_12([(20, 9), (20, 8), (21, 9)]).app.editor
   expect editor.plan.framing.posts() == [9, 58, 108, 189, 270, 351].map(x => at(x, 132))
+}
+
+fn near(cell: Cell, edit rng: Rng) -> Cell {
+  most = [0, 1, 1, 4][rng.below(4)]
+  (max(cell.0 + rng.between(-most, most), 1), max(cell.1 + rng.between(-most, most), 1))
+}
+
+// Presses on or near this place, and wanders about with the button down. Returns where it began.
+fn stray_from(edit user: User, place: Point, edit rng: Rng) -> Cell {
+  start = near(cell_of(edit user, place), edit rng)
+  send(edit user, :press(:left), start)
+  for _ in 0..rng.between(1, 4) { send(edit user, :drag(:left), near(start, edit rng)) }
+  start
+}
+
+fn drop_on(edit user: User, cell: Cell) {
+  send(edit user, :drag(:left), cell)
+  send(edit user, :release(:left), cell)
+}
+
+test "whatever is dragged, and by whatever way, dropping it where it began changes nothing" (
+  seed: u32,
+) {
+  var rng = random.new(seed), user = User.new(marked_deck(seed))
+  design = copy user.app.editor.design
+  places = each(user.app.editor.plan.framing.posts(), inspection.landmarks(design))
+  start = stray_from(edit user, rng.choice(places) else return, edit rng)
+  drop_on(edit user, start)
+  expect user.app.editor.design == design and user.app.editor.tool is :idle
+}
+
+test "by whatever way, a post that's dropped on the row where it began is only slid" (seed: u32) {
+  var rng = random.new(seed), user = User.new(marked_deck(seed))
+  design = copy user.app.editor.design
+  place = rng.choice(user.app.editor.plan.framing.posts()) else return
+  start = stray_from(edit user, place, edit rng)
+  :dragging(grip) = copy user.app.editor.tool else return
+  :post(post) = grip.target else return
+
+  // That may be past the edge of the deck.
+  drop_on(edit user, (near(start, edit rng).0, start.1))
+  dropped = at(user.app.editor.cursor.x, post.y)
+  slid = if dropped == post { design } else { posts.moved(design, post, dropped) }
+  expect user.app.editor.design == slid
 }
