@@ -43,6 +43,7 @@
 - Where strips side by side would undo each other's beams forever, a beam that was carried through stays, and counts as carrying through even if it no longer comes to both sides.
 - Stairs that overlap the deck are cut out of it. Their header doubles the longest edge that they touch which has no deck opposite it. Stringers and treads are neither drawn nor listed.
 - A post that's dragged toward or away from the wall takes its whole beam along. Other posts and beams are then respaced, and added where a span needs them.
+- A mouse drag that ends on the row where it began, or on the row of what it picked up, moves that no nearer to the wall and no further, whatever rows it crossed. So a post is only slid. If it comes back to that row at a place that's refused, it's put back. A drag that ends on the cell where it began changes nothing, and places no post.
 - A post that's added within a row of the screen, or 6 inches, of a beam goes under that beam.
 - A placed post that lost the deck above it comes back if the deck does, unless I've since moved or let go of its beam.
 - A post that's slid along its beam, or added under one, moves no beam and no other beam's posts.

@@ -97,6 +97,7 @@ Most of these are tried on generated decks: anywhere along the wall, with any ta
 - Finding the other purple faults, including posts that collide and stairs that overlap.
 - That each figure that you type goes into its own place in the table, and which figures are marked and highlighted there.
 - The keys, the mouse, undo and saving, including a failing disk, two copies on one job, and a deck.json that's made, replaced or deleted while you work.
+- That a mouse drag that ends on the row where it began only slides a post, and that one that ends on the same cell changes nothing.
 - That no key but Esc, `u` or Ctrl-C drops a change that's under way, or quits or exports without it.
 
 An outline, and everything in a saved file, is checked as it comes in. The lumber list is thrifty, but it may not be the cheapest possible.

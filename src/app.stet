@@ -1,6 +1,7 @@
 // The state of the interface.
 import ./design { Design }
 import ./editor { Editor, Refusal }
+import ./geometry { Point }
 import ./inches
 import ./layers { Layer }
 import ./table_form { Field }
@@ -8,7 +9,9 @@ import ./viewport { Viewport }
 
 pub type Screen = plan | span_table | lumber_list | help
 
-pub type MouseButton = up | pressed | dragging
+// A drag that has picked something up is `carrying` it. Each point is the middle of the cell where
+// the button was pressed.
+pub type MouseButton = up | pressed(Point) | dragging | carrying(Point)
 
 pub data App {
   editor: Editor,

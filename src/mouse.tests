@@ -73,6 +73,16 @@ test "a post that strays and is dropped on the row that it came from is slid" {
   expect editor.plan.framing.posts() == [9, 58, 108, 189, 270, 351].map(x => at(x, 132))
 }
 
+test "a post that strays and comes back to its row off the deck is put back" {
+  editor = after_drag_on_30_by_12([(20, 9), (20, 8), (each(3, 70), 9)]).app.editor
+  expect editor.design == plain_deck(360, 144) and editor.tool is :idle
+}
+
+test "a post that's dropped on another row takes its beam straight there, however it strayed" {
+  editor = after_drag_on_30_by_12([(20, 9), each((20, 8), (22, 7)), (20, 8)]).app.editor
+  expect editor.plan.held_posts() == [at(94, 120)]
+}
+
 fn near(cell: Cell, edit rng: Rng) -> Cell {
   most = [0, 1, 1, 4][rng.below(4)]
   (max(cell.0 + rng.between(-most, most), 1), max(cell.1 + rng.between(-most, most), 1))
