@@ -1,7 +1,9 @@
+import json
 import ./changes { marked_deck }
 import ./design { Design }
 import ./geometry { Interval, Point, Rect, Segment }
 import ./inspection
+import ./job
 import ./members { Member, Role }
 import ./framing { frame }
 import ./plan { Plan }
@@ -174,6 +176,25 @@ test "a notch is boxed as soon as the beam is dragged clear of it" {
     dragged = posts.moved(design, post, at(post.x, y)) else panic("it was refused")
     expect frame(dragged).misfits.is_empty() == is_boxed
   }
+}
+
+// The notch's left side is in line with a step in the deck, at 6 feet along.
+const stepped_deck_keys = "o14↓6→2↑14→\r14←9↑n3→3↓\rb"
+
+test "a post that's added on a boxed notch's side stands there, under a beam" {
+  var user = User.new(Design {})
+  _ = user.press(stepped_deck_keys)
+  boxed = copy user.app.editor.plan.framing
+  expect boxed.openings.size == 1 and boxed.posts().size == 6
+
+  expect user.press("3←1'6↑p").contains(`6' along, 4'6" out   post`)
+  reopened = Plan.new(json.decode_saved<Design>(job.encode(user.app.editor.design)))
+  expect reopened.held_posts() == [at(72, 54)]
+  expect meets(lines_of(reopened.members, [:beam]), at(72, 54))
+  expect svg_plan.draw(reopened).contains("<rect x='276' y='204' width='24' height='24'")
+
+  _ = user.press("u")
+  expect user.app.editor.plan.framing == boxed
 }
 
 test "any deck has the beams and posts that it would without its boxed notches, and is sound" (
