@@ -4,6 +4,7 @@ import ./design { AreaKind, Design }
 import ./framing { frame }
 import ./geometry { Point, Rect }
 import ./materials { Materials }
+import ./opening { notches_of }
 import ./posts
 import ./samples { any_deck, any_table, at, rect, with_area, with_marked }
 import ./span_table { SpanTable }
@@ -136,6 +137,30 @@ pub fn marked_deck(seed: u32) -> Design {
 
   for _ in 0..rng.below(3) {
     design = any_change(design, edit rng).made_to(design) else continue
+  }
+
+  design
+}
+
+// Has marked notches whose sides are in line with other edges of the deck, or within inches of
+// that.
+pub fn aligned_deck(seed: u32) -> Design {
+  var rng = random.new(seed), design = marked_deck(seed)
+  for _ in 0..rng.between(1, 3) {
+    boxed = notches_of(frame(design).openings)
+    notch = rng.choice(if boxed.is_empty() { design.cutouts() } else { boxed }) else break
+    (outward, gap) = ([-1, 1][rng.below(2)], max(rng.between(-4, 5), 0))
+    x = if outward < 0 { notch.x.from - gap } else { notch.x.to + gap }
+    far_edge = design.bounds().y.to
+    (near, far) = match rng.below(3) {
+      0 => (notch.y.from, notch.y.to)
+      1 => (far_edge - rng.between(1, min(far_edge, 24)), far_edge)
+      else => (rng.below(far_edge), rng.below(far_edge))
+    }
+
+    width = rng.between(1, 60) * [outward, outward, -outward][rng.below(3)]
+    other = Rect.between(at(x, near), at(x + width, far)) else continue
+    design = if rng.chance(0.5) { with_marked(design, other) } else { with_area(design, :notch, other) }
   }
 
   design

@@ -1,5 +1,5 @@
 import random
-import ./changes { Change, any_change, worked_deck }
+import ./changes { Change, aligned_deck, any_change, worked_deck }
 import ./geometry { Interval }
 import ./inspection
 import ./plan { Plan }
@@ -264,6 +264,24 @@ fn deck_above(design: Design, post: Point) -> List<Bool> {
   List.filled_by(4, i => inspection.is_decked(design, post.x - i % 2, post.y - i / 2))
 }
 
+test "wherever there's deck above it, a post that's added or dragged stands under a beam" (
+  seed: u32,
+) {
+  var rng = random.new(seed)
+  design = aligned_deck(seed)
+  from = rng.choice(posts_of(design)) else return
+  for notch in design.marked_notches() {
+    for side in notch.sides() {
+      to = at(rng.between(side.from.x, side.to.x), rng.between(side.from.y, side.to.y))
+      for changed in [added(design, to), moved(design, from, to)] {
+        expect (changed is not none) == (to.y > 0 and deck_above(design, to).has(true))
+        framing = frame(changed else continue)
+        expect framing.posts().has(to) and framing.beams.any(beam => beam.row().has(to))
+      }
+    }
+  }
+}
+
 // Returns the posts that the user has a right to find after a change, given those that he had.
 fn still_placed(placed: [Point], change: Change, before: Design, after: Design) -> List<Point> {
   match change {
@@ -288,7 +306,7 @@ fn still_placed(placed: [Point], change: Change, before: Design, after: Design) 
 
 test "a placed post stays through any changes to the deck, the table and the lumber" (seed: u32) {
   var rng = random.new(seed), placed = List<Point>()
-  var design = any_deck(edit rng)
+  var design = each(any_deck(edit rng), aligned_deck(seed))
   for _ in 0..12 {
     change = any_change(design, edit rng)
     changed = change.made_to(design) else continue
