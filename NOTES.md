@@ -35,7 +35,7 @@
 - A marked notch is boxed if, on the deck framed without it, it lies between the ledger or a beam and the next beam, both cross its whole width, and no other beam crosses any of its width between them. It may touch the wall, but is at least 6 inches from those beams' center lines. A beam that only ends beside it doesn't count. All along that span there's deck just outside both of its sides, and nothing else is cut out between them. Another boxed notch counts as cut out.
 - A marked notch that can't be boxed is framed as if unmarked, and is purple and named with the reason. It's boxed as soon as any change allows. Even sliding a post, or going over to hand work, can do that or undo it, since a placed beam goes right across the deck that's framed without the notch.
 - A boxed notch's side joist may run in line with a notch that fits between two joists, where there are no beams for it. There it stops at its last beam if its overhang would be beyond my table, and is left out if it would have fewer than two supports.
-- A post can't be put in a boxed notch.
+- A post can't be put in a boxed notch. One that's put on its edge stands there, with a beam under the deck beside it. If that beam is then in the notch's way, the notch isn't boxed.
 - A beam that comes to both sides of a strip of deck up to 4 feet wide carries on through it, however near to either end of the strip's joists it passes. It stops at a notch that's in its way, but runs along a notch's very edge. Hand work is left as it is.
 - The deck beyond a notch up to 4 feet wide lines up with each beam of the wider side that passes clear of the notch, and so on along a row of notches. A sliver up to 4 feet wide takes those beams even if it needs fewer, and a wider part only if that costs it no more beams. One is left out if it would be within 6 inches of another, or beyond the end support of a strip between two trees. A side of another depth is followed only if it's over 4 feet wide.
 - A beam that carries through is the end support of the strip's joists if their overhang past it is within my table, at most a quarter of the allowed span and at most half of the span behind it, and they can still be cut from stock. The strip then gets no other beam at that end. Otherwise it gets its own end beam as well, and the long beam still carries through. That goes for a long beam that I've moved, too.

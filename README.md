@@ -79,7 +79,7 @@ These rules are proved only in part:
 - **A boxed notch changes no beam or post.** It's proved that they're those of a copy of the deck that's framed with nothing boxed. That this copy is your deck less its boxed notches is only tested.
 - **You're warned of samples.** It's proved that a deck needs the warning just when a figure that it's checked against is a sample. Those are its joist span, both overhangs, each beam's span and, with a boxed notch, the header and the trimmer. Entering a figure makes it yours and changes no other, and choosing lumber leaves the table alone. That a figure you haven't entered counts as a sample, even after saving or undo, is only tested.
 - **Opening a job keeps your figures.** It's proved that each figure of yours that's read from the job is still there and still yours, even with `--table-from`. That a refusal changes no file, and that other jobs take the table, are only tested.
-- **A post stays where you put it.** It's proved that its place is recorded when you add or move it, and that it stands there whenever a beam is over it. Adding, moving or deleting a post doesn't touch the record of a beam at any other distance from the wall. A recorded beam goes right across each rectangle of deck that it enters, unless that fits between two joists. That your post does get a beam over it is only tested, and **one that's added on a boxed notch's side may not** (REVIEWS.md). Which moves are accepted, and that the record lasts through your other changes, are only tested too.
+- **A post stays where you put it.** It's proved that its place is recorded when you add or move it, and that it stands there whenever a beam is over it. Adding, moving or deleting a post doesn't touch the record of a beam at any other distance from the wall. A recorded beam goes right across each rectangle of deck that it enters, unless that fits between two joists. That your post does get a beam over it, even on a boxed notch's side, is only tested. Which moves are accepted, and that the record lasts through your other changes, are only tested too.
 - **You don't lose a drawing without being told.** It's proved that when you leave the screen, the program tries to save the deck, and always goes to the disk to do so. If that fails, it prints the deck and doesn't write the plan or the list. It prints a message if a change was unfinished. What a save reads and writes is only tested.
 
 ## What's only tested

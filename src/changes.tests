@@ -160,7 +160,11 @@ pub fn aligned_deck(seed: u32) -> Design {
 
     width = rng.between(1, 60) * [outward, outward, -outward][rng.below(3)]
     other = Rect.between(at(x, near), at(x + width, far)) else continue
-    design = if rng.chance(0.5) { with_marked(design, other) } else { with_area(design, :notch, other) }
+    design = if rng.chance(0.5) {
+      with_marked(design, other)
+    } else {
+      with_area(design, :notch, other)
+    }
   }
 
   design

@@ -69,10 +69,13 @@ pub fn by_hand(design: Design) -> Design {
 pub fn laid_afresh(design: Design) -> Design { Design { ..design, held: [], is_by_hand: false } }
 
 // The ledger is at the wall, so no post can be. Nor can one be in a boxed notch, but beams are laid
-// without those, so they don't divide the bays that this returns.
+// without those, so they don't divide the bays that this returns. Each of them has real deck at the
+// post, and not just a notch, since a beam that's put across a notch unboxes it and is cut there.
 fn bays_over(design: Design, framing: Framing, post: Point) -> List<Rect> {
-  if post.y <= 0 or not framing.bays.any(bay => bay.has(post)) { return [] }
-  design.without_marked(notches_of(framing.openings)).bays().filter(bay => bay.has(post))
+  if post.y <= 0 { return [] }
+  decked = framing.bays.filter(bay => bay.has(post))
+  whole = design.without_marked(notches_of(framing.openings)).bays()
+  whole.filter(bay => bay.has(post) and decked.any(real => real.x.overlaps(bay.x)))
 }
 
 // Holds a post, and the beam on this row unless that's held already.
