@@ -25,6 +25,13 @@ test "the order for a 16 by 12 foot deck" {
   expect order(list) == "13 2x8x12, 2 2x8x16, 2 2x10x16, 1 6x6x10"
 }
 
+test "stocking a longer board doesn't lengthen the order for a 16 by 8 foot deck" {
+  var design = plain_deck(192, 96)
+  design.materials.stock.push(each(240, 288))
+  list = take_off(members.list(design, framing.frame(design)), design.materials.stock)
+  expect order(list) == "13 2x8x8, 2 2x8x16, 2 2x10x16, 1 6x6x10"
+}
+
 test "the saw takes an eighth of an inch between pieces, and nothing from a whole board" {
   expect order(take_off(joists([96]), [96, 120])) == "1 2x8x8"
   expect order(take_off(joists([48, 47]), [120, 96])) == "1 2x8x8"
