@@ -45,6 +45,31 @@ spec fn times_cut(boards: [Board], member: Member) -> Int {
   boards.sum(board => board.cuts.count_of(member))
 }
 
+// Whether some of these pieces take up just this many eighths, counting a saw cut for each.
+spec fn can_total(cuts: [Member], share: Int) -> Bool {
+  last = cuts.last() else return share == 0
+  rest = cuts[..cuts.size - 1]
+  can_total(rest, share) or can_total(rest, share - (8 * last.length + 1))
+}
+
+// No stocked board that's shorter holds its pieces, and no two that are shorter together, however
+// the pieces are shared between them. A board's last piece needs no saw cut.
+pub spec fn Board.is_thrifty(self, stock: [Int]) -> Bool {
+  whole = 8 * @cuts.sum(cut => cut.length) + @cuts.size
+  (every one in stock {
+    if whole - 1 <= 8 * one { @length <= one }
+  })
+    and every share: Int {
+      if 0 < share < whole and can_total(@cuts, share) {
+        every one in stock {
+          every other in stock {
+            if share - 1 <= 8 * one and whole - share - 1 <= 8 * other { @length <= one + other }
+          }
+        }
+      }
+    }
+}
+
 // Puts each member, longest first, on the first board that has room.
 pub fn take_off(members: [Member], stock: [Int]) -> LumberList {
   require stock.size > 0
@@ -60,6 +85,8 @@ pub fn take_off(members: [Member], stock: [Int]) -> LumberList {
   claim every member in result.special_orders {
     every length in stock { length < member.length }
   }
+
+  claim every board in result.boards { board.is_thrifty(stock) }
 
   longest = stock.max() else panic("there's some stock")
   queue = members.sorted_by(member => (Int(member.section), -member.length))

@@ -1,5 +1,7 @@
+import random
 import ./framing
 import ./geometry { Segment }
+import ./materials { stock_choices }
 import ./samples { Sketch, plain_deck }
 
 fn joists(lengths: [Int]) -> List<Member> {
@@ -57,4 +59,48 @@ test "each mark of any deck is on the list once" (sketch: Sketch) {
   listed = (list.boards.flat_map(board => board.cuts) + list.special_orders).map(cut => cut.mark())
   expect listed.sorted() == drawn.map(member => member.mark()).sorted()
   expect Set.of(listed).size == listed.size
+}
+
+// Many of the pieces are a whole stock length, or half of one.
+fn any_order(seed: u32) -> (List<Int>, List<Int>) {
+  var rng = random.new(seed)
+  stock = rng.sample(stock_choices, rng.between(1, stock_choices.size))
+  lengths = List.filled_by(rng.below(14), _ => {
+    [12 * rng.between(2, 12), rng.between(20, 150), rng.between(1, 300)][rng.below(3)]
+  })
+
+  (lengths, stock)
+}
+
+fn shortest_for(lengths: [Int], stock: [Int]) -> Int? {
+  if lengths.is_empty() { return 0 }
+  stock.filter(length => 8 * lengths.sum() + lengths.size - 1 <= 8 * length).min()
+}
+
+test "no way of sawing a board's pieces from one or two boards takes fewer feet" (seed: u32) {
+  (lengths, stock) = any_order(seed)
+  for board in take_off(joists(lengths), stock).boards {
+    for choice in 0..1 << board.cuts.size {
+      var parts = [List<Int>(), List<Int>()]
+      for i, cut in board.cuts { parts[(choice >> i) & 1].push(cut.length) }
+      (some(one), some(other)) = (shortest_for(parts[0], stock), shortest_for(parts[1], stock))
+        else panic("the board itself would hold them")
+      expect board.length <= one + other
+    }
+  }
+}
+
+test "no order is longer than if each piece went on the first board with room" (seed: u32) {
+  (lengths, stock) = any_order(seed)
+  var boards = List<List<Int>>()
+  for length in lengths.sorted().reversed() {
+    if boards.find_where(cuts => shortest_for(cuts + [length], stock) is not none) is some(at) {
+      boards[at].push(length)
+    } else {
+      boards.push([length])
+    }
+  }
+
+  expect take_off(joists(lengths), stock).boards.sum(board => board.length)
+    <= boards.filter_map(cuts => shortest_for(cuts, stock)).sum()
 }

@@ -35,8 +35,9 @@ pub type Plan {
         + @lumber.special_orders.count_of(member)
       == @members.count_of(member)
   }
-  // Its boards are of this design's stock.
+  // Its boards are of this design's stock, and no one or two others would do in fewer feet.
   claim every board in @lumber.boards { @design.materials.stock.has(board.length) }
+  claim every board in @lumber.boards { board.is_thrifty(@design.materials.stock) }
   // The red faults are just what's beyond this design's table.
   claim every line: Segment {
     faults.marks_red(@faults, line) == faults.exceeds_table(line, @design, @framing)
