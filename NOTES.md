@@ -18,6 +18,7 @@
 12. Every notch header hangs between two doubled joists, and every trimmer rests on a ledger or a beam at both ends.
 13. Each ply runs the whole length of its beam, with no gap and no overlap.
 14. Staggering moves no post or beam, and changes nothing that's red.
+15. No board that I buy could be replaced by one or two stocked boards that hold its pieces in fewer feet.
 
 ## Other rules
 - Lengths are whole inches. The site reaches 200 feet each way along the wall and out from it, a joist's or a beam's span in the table is at least 2 feet, and stock and posts are at most 24 feet.

@@ -54,6 +54,12 @@ It has to lie in one span of the joists, at least 6 inches from that span's beam
 
 **If marked notches would undo each other,** one rule decides, afresh after each change. They're all tried together, and those that fail are left out until the rest pass. Each one that was left out is then tried again, oldest first, and is boxed if that unboxes no other.
 
+### What you buy
+
+Each piece, longest first, goes on the first board that has room for it. A board then gives way to one or two stocked boards, if those hold its pieces in fewer feet. Pieces aren't traded between boards after that, so **the list may not be the cheapest possible.**
+
+**Longer stock can mean longer pieces, and so more feet,** since beams, joists, ledgers and rims are then spliced less often, and supports may be further apart.
+
 ### Red and purple
 
 Red is beyond your table, and purple is any other problem, such as beams, posts or stairs that overlap, or a post in the wall. The program doesn't move members out of each other's way, so **its own posts may collide in a very shallow strip of deck,** such as the few inches between a notch and the deck's edge. They do where two come closer than a post is wide, 6 inches for a 6x6 or 4 for a 4x4, which can also happen under a very short beam. That's always purple. Move the notch, or the posts.
@@ -71,6 +77,7 @@ The program works out the pieces, the red and purple faults and the boards to bu
 - A post that's partly in the wall is purple, and so are two beams that overlap, along all that they share. That there's no false alarm is only tested.
 - Every post, and every inch of joist, ledger and beam, that the program lays out is among the pieces. Each piece is of the size that you chose, and is as long as its line on the plan, or for a post as long as you said. No two of a kind have the same number.
 - The boards and special orders hold each piece exactly once, and nothing else. Each board is a length that you stock, of its pieces' size, and long enough for them and the saw cuts. The counts to buy match the boards.
+- No board that you buy could be replaced by one or two stocked boards that hold its pieces in fewer feet.
 
 These rules are proved only in part:
 
@@ -100,4 +107,4 @@ Most of these are tried on generated decks: anywhere along the wall, with any ta
 - That a mouse drag that ends on the row where it began only slides a post, and that one that ends on the same cell changes nothing.
 - That no key but Esc, `u` or Ctrl-C drops a change that's under way, or quits or exports without it.
 
-An outline, and everything in a saved file, is checked as it comes in. The lumber list is thrifty, but it may not be the cheapest possible.
+An outline, and everything in a saved file, is checked as it comes in.

@@ -25,14 +25,114 @@ fn Board.has_room(self, member: Member) -> Bool {
     and @used_eighths() + kerf + member.length * eighths <= @length * eighths
 }
 
-// Changes to the shortest stock that holds the cuts.
-fn Board.shorten(edit self, stock: [Int]) {
-  claim @cuts == old @cuts and (@length == old @length or stock.has(@length))
-
-  used = @used_eighths()
-  for length in stock {
-    if length < @length and used <= length * eighths { @length = length }
+// Returns the shortest stock that holds this many eighths, unless this board is shorter.
+fn Board.shortest_for(self, used: Int, stock: [Int]) -> Int {
+  claim result == @length or (stock.has(result) and result < @length and used <= 8 * result)
+  claim every length in stock {
+    if used <= 8 * length { result <= length }
   }
+
+  stock.filter(length => length < @length and used <= length * eighths).min() else @length
+}
+
+// Returns boards that hold the same pieces, and can't be bettered by one or two others.
+fn Board.economized(take self, stock: [Int]) -> List<Board> {
+  proved require stock.has(@length)
+
+  claim every member: Member { times_cut(result, member) == (old @cuts).count_of(member) }
+  claim every board in result { stock.has(board.length) and board.is_thrifty(stock) }
+
+  @length = @shortest_for(@used_eighths(), stock)
+  (first, second) = @divided(stock) else return [self]
+  first.economized(stock) + second.economized(stock)
+}
+
+// Shares the pieces between the two boards that total the fewest feet, if that's fewer than this
+// one has. Neither is shortened yet.
+fn Board.divided(self, stock: [Int]) -> (Board, Board)? {
+  claim if result is none { @beats_any_two(stock) }
+  claim if result is some((first, second)) {
+    first.length == @length and second.length == @length and every member: Member {
+      first.cuts.count_of(member) + second.cuts.count_of(member) == @cuts.count_of(member)
+    }
+  }
+
+  if stock.all(length => @length <= 2 * length) { return none }
+
+  whole = @used_eighths() + kerf
+  choices = shares_of(@cuts).keys().filter(share => 0 < share < whole)
+  prove every share: Int {
+    if 0 < share < whole and can_total(@cuts, share) { choices.has(share) }
+  }
+
+  best = try choices.min_by(share => @length_of_two(share, whole - share, stock))
+  if @length_of_two(best, whole - best, stock) >= @length { return none }
+  (first, second) = parted(@cuts, best)
+  (
+    Board { section: @section, length: @length, cuts: first },
+    Board { section: @section, length: @length, cuts: second },
+  )
+}
+
+fn Board.length_of_two(self, share: Int, rest: Int, stock: [Int]) -> Int {
+  claim every one in stock {
+    every other in stock {
+      if share - 1 <= 8 * one and rest - 1 <= 8 * other { result <= one + other }
+    }
+  }
+
+  @shortest_for(share - kerf, stock) + @shortest_for(rest - kerf, stock)
+}
+
+// The eighths that a piece takes up, with a saw cut.
+fn share_of(cut: Member) -> Int { cut.length * eighths + kerf }
+
+// Returns each share of a board that some of the pieces would take up. There may be hundreds of
+// pieces, which is too many to try every choice of them.
+fn shares_of(cuts: [Member]) -> Set<Int> {
+  claim every share: Int { result.has(share) == can_total(cuts, share) }
+
+  var shares = Set.of([0])
+  for at, cut in cuts {
+    invariant every share: Int { shares.has(share) == can_total(cuts[..at], share) }
+
+    shares.extend(shares.keys().map(share => share + share_of(cut)))
+  }
+
+  shares
+}
+
+// Returns some of the pieces that take up just this share, and the rest.
+fn parted(cuts: [Member], share: Int) -> (List<Member>, List<Member>) {
+  proved require can_total(cuts, share)
+
+  claim 8 * result.0.sum(cut => cut.length) + result.0.size == share
+  claim result.0.sum(cut => cut.length) + result.1.sum(cut => cut.length)
+    == cuts.sum(cut => cut.length)
+  claim result.0.size + result.1.size == cuts.size
+  claim every member: Member {
+    result.0.count_of(member) + result.1.count_of(member) == cuts.count_of(member)
+  }
+
+  var chosen = List<Member>(), rest = List<Member>(), left = share
+  for at, cut in reverse cuts {
+    invariant can_total(cuts[..at], left)
+    invariant 8 * chosen.sum(cut => cut.length) + chosen.size == share - left
+    invariant chosen.sum(cut => cut.length) + rest.sum(cut => cut.length)
+      == cuts[at..].sum(cut => cut.length)
+    invariant every member: Member {
+      chosen.count_of(member) + rest.count_of(member) == cuts[at..].count_of(member)
+    }
+
+    if shares_of(cuts[..at]).has(left) {
+      rest.insert(0, cut)
+    } else {
+      chosen.insert(0, cut)
+      left -= share_of(cut)
+    }
+  }
+
+  (chosen, rest)
 }
 
 pub data LumberList {
@@ -49,28 +149,34 @@ spec fn times_cut(boards: [Board], member: Member) -> Int {
 spec fn can_total(cuts: [Member], share: Int) -> Bool {
   last = cuts.last() else return share == 0
   rest = cuts[..cuts.size - 1]
-  can_total(rest, share) or can_total(rest, share - (8 * last.length + 1))
+  can_total(rest, share) or any before: Int {
+    can_total(rest, before) and share == before + 8 * last.length + 1
+  }
 }
 
-// No stocked board that's shorter holds its pieces, and no two that are shorter together, however
-// the pieces are shared between them. A board's last piece needs no saw cut.
+// No stocked board that's shorter holds its pieces, and no two that are shorter together.
 pub spec fn Board.is_thrifty(self, stock: [Int]) -> Bool {
+  used = 8 * @cuts.sum(cut => cut.length) + (@cuts.size - 1)
+  @beats_any_two(stock) and every one in stock {
+    if used <= 8 * one { @length <= one }
+  }
+}
+
+// That's however the pieces are shared between them. A board's last piece needs no saw cut.
+spec fn Board.beats_any_two(self, stock: [Int]) -> Bool {
   whole = 8 * @cuts.sum(cut => cut.length) + @cuts.size
-  (every one in stock {
-    if whole - 1 <= 8 * one { @length <= one }
-  })
-    and every share: Int {
-      if 0 < share < whole and can_total(@cuts, share) {
-        every one in stock {
-          every other in stock {
-            if share - 1 <= 8 * one and whole - share - 1 <= 8 * other { @length <= one + other }
-          }
+  every share: Int {
+    if 0 < share < whole and can_total(@cuts, share) {
+      every one in stock {
+        every other in stock {
+          if share - 1 <= 8 * one and whole - share - 1 <= 8 * other { @length <= one + other }
         }
       }
     }
+  }
 }
 
-// Puts each member, longest first, on the first board that has room.
+// Puts each member, longest first, on the first board that has room, and then economizes on each.
 pub fn take_off(members: [Member], stock: [Int]) -> LumberList {
   require stock.size > 0
 
@@ -111,9 +217,16 @@ pub fn take_off(members: [Member], stock: [Int]) -> LumberList {
     }
   }
 
-  for edit board in boards { board.shorten(stock) }
+  var bought = List<Board>()
+  for done, board in boards {
+    invariant every member: Member {
+      times_cut(bought, member) == times_cut(boards[..done], member)
+    }
 
-  LumberList { boards, special_orders }
+    bought.append(board.economized(stock))
+  }
+
+  LumberList { boards: bought, special_orders }
 }
 
 // One line of the order for the yard.

@@ -45,6 +45,13 @@ test "short pieces come from the offcuts of long ones" {
   expect order(take_off(joists([20, 70, 20, 70]), [96])) == "2 2x8x8"
 }
 
+test "a board gives way to two only if they're shorter together" {
+  expect order(take_off(joists([96, 96]), [96, 216])) == "2 2x8x8"
+  expect order(take_off(joists([96, 100]), [96, 120, 216])) == "1 2x8x18"
+  expect order(take_off(joists([60, 50, 45, 35, 10]), [96, 120, 288])) == "1 2x8x8, 1 2x8x10"
+  expect order(take_off(joists(List.filled(170, 1)), [96, 288])) == "2 2x8x8"
+}
+
 test "a member that's longer than any stock is a special order" {
   list = take_off(joists([97, 96]), [96])
   expect list.special_orders.map(member => member.number) == [1] and order(list) == "1 2x8x8"
