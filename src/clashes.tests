@@ -1,0 +1,52 @@
+// Joists and trimmers that would be in each other's space.
+import ./design { Design }
+import ./framing { frame }
+import ./geometry { Segment }
+import ./plan { Plan }
+import ./report
+import ./samples { at, plain_deck, rect, with_area, with_marked }
+import ./user { design_after, screen_after }
+
+const deck = plain_deck(192, 144)
+
+// Where the joists are in this stretch along the wall, with one entry for each part of a cut one.
+fn joists_between(from: Int, to: Int, design: Design) -> List<Int> {
+  frame(design).joists.map(joist => joist.x).filter(x => from <= x <= to)
+}
+
+test "a joist makes way for a trimmer, and goes back when the notch is unmarked" {
+  design = design_after(Design {}, "o12↓16→\r9'2←8↑n3→3↓\rb")
+  expect design == with_marked(deck, rect(82, 48, 118, 84))
+  expect joists_between(64, 96, design) == [64, 79, 82, 96, 96]
+
+  plan = Plan.new(design)
+  expect plan.faults == [] and plan.framing.posts() == [9, 96, 183].map(x => at(x, 132))
+  expect report.lines(plan).any(line => line.contains("17 joists") and line.contains("2 trimmers"))
+  expect joists_between(64, 82, design_after(design, "7→5↓b")) == [64, 80, 82]
+}
+
+test "both parts of a cut joist make way for the notch's side" {
+  design = with_marked(deck, rect(79, 48, 115, 84))
+  expect joists_between(64, 128, design) == [64, 79, 81, 81, 96, 96, 112, 112, 115, 128]
+  expect Plan.new(design).faults == []
+}
+
+test "a joist makes way for the deck's own edge" {
+  design = plain_deck(193, 144)
+  expect joists_between(0, 193, design) == List.filled_by(12, i => 16 * i) + [191, 193]
+  expect Plan.new(design).faults == []
+}
+
+test "the joists of two edges stay, and are purple where both run" {
+  design = with_area(with_area(deck, :notch, rect(72, 24, 108, 48)), :notch, rect(73, 84, 109, 108))
+  expect joists_between(65, 79, design) == [72, 73, 73]
+  expect joists_between(97, 111, design) == [108, 108, 109]
+
+  plan = Plan.new(design)
+  expect plan.faults.flat_map(fault => fault.lines())
+    == [(73, 72, 0, 24), (73, 72, 48, 144), (109, 108, 0, 84), (109, 108, 108, 144)].flat_map(
+      ((x, other, from, to)) => [Segment.at_x(x, from, to), Segment.at_x(other, from, to)]
+    )
+  expect report.lines(plan).has("  joists clash (x4)")
+  expect screen_after(design, "").contains("joists clash (x4)")
+}
