@@ -1,7 +1,9 @@
 // Joists and trimmers that would be in each other's space.
+import ./changes { aligned_deck }
 import ./design { Design }
 import ./framing { frame }
 import ./geometry { Segment }
+import ./inspection { Lying, joist_at }
 import ./plan { Plan }
 import ./report
 import ./samples { at, plain_deck, rect, with_area, with_marked }
@@ -49,4 +51,37 @@ test "the joists of two edges stay, and are purple where both run" {
     )
   expect report.lines(plan).has("  joists clash (x4)")
   expect screen_after(design, "").contains("joists clash (x4)")
+}
+
+// Returns where a joist on centers belongs. `others` are the rest of the joists, and the trimmers.
+fn place_among(others: [Lying], joist: Lying) -> Int {
+  in_the_way = others.filter(other => other.is_in(joist))
+  edge = in_the_way.first() else return joist.x
+  away = if edge.x < joist.x { 1 } else { -1 }
+  behind = in_the_way.filter(other => (other.x < joist.x) == (edge.x < joist.x))
+  var moved = joist
+  while behind.any(other => other.is_in(moved)) { moved = joist_at(moved.x + away, joist.extent) }
+  if others.any(other => other.is_in(moved)) { joist.x } else { moved.x }
+}
+
+test "a joist on centers moves just far enough to clear an edge, if it can, and no other moves" (
+  seed: u32,
+) {
+  design = aligned_deck(seed)
+  (framing, edges) = (frame(design), inspection.edges(design))
+  unmoved = inspection.unmoved_joists(design, framing)
+  for i, joist in unmoved {
+    others = unmoved[..i] + unmoved[i + 1..] + inspection.trimmers(framing)
+    expect framing.joists[i].x
+      == if edges.has(joist.x) { joist.x } else { place_among(others, joist) }
+  }
+
+  inspection.expect_sound(design, framing)
+  inspection.expect_covered(design, framing)
+}
+
+test "a clash is listed just if the deck has one" (seed: u32) {
+  plan = Plan.new(aligned_deck(seed))
+  expect report.lines(plan).any(line => line.contains(" clash"))
+    == not inspection.crowded_joists(plan.framing).is_empty()
 }

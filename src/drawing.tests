@@ -1,4 +1,4 @@
-import ./changes { crowded_deck, marked_deck, worked_deck }
+import ./changes { aligned_deck, crowded_deck, marked_deck, worked_deck }
 import ./design { Design }
 import ./inspection
 import ./outline
@@ -227,4 +227,14 @@ test "whatever can't be built is seen in purple or red, whichever layers are sho
     expect colored.has((column, row))
     expect lines.get(row)?.char_list().get(column) is some(glyph) and glyph != ' '
   }
+}
+
+test "joists and trimmers that clash are purple or red, whichever layers are shown" (
+  seed: u32,
+  shown: List<Layer>,
+) {
+  plan = Plan.new(aligned_deck(seed))
+  (frame, view) = drawn(plan, (70, 24), shown)
+  colored = cells_in(purple, frame).union(cells_in(red, frame))
+  expect colored.has_all(cells_under(inspection.crowded_joists(plan.framing), view))
 }

@@ -1,7 +1,7 @@
 import random
 import ./changes { worked_deck }
 import ./faults
-import ./inspection
+import ./inspection { decked_sides }
 import ./outline { Outline }
 import ./plan { Plan }
 import ./samples { Sketch, any_deck, at, path, plain_deck, rect, rectangle, with_area, wooded_deck }
@@ -265,8 +265,7 @@ test "joists are on centers from the left edge and on each edge, and nowhere els
   design = worked_deck(seed)
   (joists, corners) = (frame(design).joists, inspection.landmarks(design))
   depths = Set.of(corners.map(corner => corner.y)).keys()
-  edges =
-    corners.map(corner => corner.x).filter(x => depths.any(y => decked_sides(design, x, y) == 1))
+  edges = inspection.edges(design)
   (some(left), some(right)) = (edges.min(), edges.max()) else return
   lines = List
     .filled_by(right - left + 1, i => left + i)
@@ -275,10 +274,6 @@ test "joists are on centers from the left edge and on each edge, and nowhere els
     crossing = joists.filter(joist => joist.run.extent.from <= y < joist.run.extent.to)
     expect crossing.map(joist => joist.x) == lines.filter(x => decked_sides(design, x, y) > 0)
   }
-}
-
-fn decked_sides(design: Design, x: Int, y: Int) -> Int {
-  [x - 1, x].count(side => inspection.is_decked(design, side, y))
 }
 
 fn expect_short_overhangs(run: Run, limits: Limits, stock: Int) {

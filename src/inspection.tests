@@ -306,3 +306,60 @@ pub fn clashes(design: Design, framing: Framing) -> List<Clash> {
 
   found
 }
+
+// A joist or a trimmer: its line on the screen, and its two faces in quarter inches.
+pub data Lying { x: Int, extent: Interval, faces: Interval }
+
+pub fn joist_at(x: Int, extent: Interval) -> Lying {
+  Lying { x, extent, faces: Interval { from: 4 * x - 3, to: 4 * x + 3 } }
+}
+
+pub fn trimmers(framing: Framing) -> List<Lying> {
+  framing.openings.flat_map(opening => {
+    (left, right, extent) = (opening.notch.x.from, opening.notch.x.to, opening.span)
+    [
+      Lying { x: left, extent, faces: Interval { from: 4 * left - 9, to: 4 * left - 3 } },
+      Lying { x: right, extent, faces: Interval { from: 4 * right + 3, to: 4 * right + 9 } },
+    ]
+  })
+}
+
+pub fn Lying.is_in(self, other: Lying) -> Bool {
+  @faces.overlaps(other.faces) and @extent.overlaps(other.extent)
+}
+
+// Returns each stretch of a joist or a trimmer that's in another's space.
+pub fn crowded_joists(framing: Framing) -> List<Segment> {
+  all = framing.joists.map(joist => joist_at(joist.x, joist.run.extent)) + trimmers(framing)
+  var lines = List<Segment>()
+  for i, one in all {
+    for j, other in all {
+      if i != j and one.is_in(other) and one.extent.shared(other.extent) is some(both) {
+        lines.push(Segment.at_x(one.x, both.from, both.to))
+      }
+    }
+  }
+
+  lines
+}
+
+pub fn decked_sides(design: Design, x: Int, y: Int) -> Int {
+  [x - 1, x].count(side => is_decked(design, side, y))
+}
+
+// Returns each place along the wall where the deck has an edge that runs out from it.
+pub fn edges(design: Design) -> List<Int> {
+  corners = landmarks(design)
+  depths = Set.of(corners.map(corner => corner.y)).keys()
+  corners.map(corner => corner.x).filter(x => depths.any(y => decked_sides(design, x, y) == 1))
+}
+
+// Returns the joists as they'd be if each were on an edge or on the nearest of the centers.
+pub fn unmoved_joists(design: Design, framing: Framing) -> List<Lying> {
+  (sides, spacing) = (edges(design), design.materials.spacing.inches)
+  left = sides.min() else return []
+  framing.joists.map(joist => {
+    center = left + (joist.x - left + spacing / 2) / spacing * spacing
+    joist_at(if sides.has(joist.x) { joist.x } else { center }, joist.run.extent)
+  })
+}

@@ -1,4 +1,4 @@
-import ./changes { crowded_deck, marked_deck, worked_deck }
+import ./changes { aligned_deck, crowded_deck, marked_deck, worked_deck }
 import ./design { Design }
 import ./inspection
 import ./materials { BeamSize }
@@ -195,6 +195,28 @@ test "whatever can't be built is purple, and named in both files" (seed: u32) {
         x <= 4 * place.x <= x + width and y <= 4 * place.y <= y + height
       })
     }
+  }
+}
+
+fn area_of(shape: Shape) -> Rect {
+  (x, y, width, height) = shape.place
+  rect(x, y, x + width, y + height)
+}
+
+test "wherever two joists or trimmers are drawn in each other's space, that's purple" (seed: u32) {
+  plan = Plan.new(aligned_deck(seed))
+  svg = draw(plan)
+  painted = shapes_in(svg).filter(shape => shape.fill == purple).map(shape => area_of(shape))
+  shapes = shapes_in(layer_text(svg, "joists"))
+  var boards = List<Rect>()
+  for i, member in plan.members.filter(member => layer_of(member.role) is :joists) {
+    if member.role is not :joist | :trimmer { continue }
+    for shared in boards.filter_map(other => other.shared(area_of(shapes[i]))) {
+      expect painted.any(paint => paint.x.covers(shared.x) and paint.y.covers(shared.y))
+      expect layer_text(svg, "notes").contains(" clash")
+    }
+
+    boards.push(area_of(shapes[i]))
   }
 }
 
