@@ -19,6 +19,7 @@
 13. Each ply runs the whole length of its beam, with no gap and no overlap.
 14. Staggering moves no post or beam, and changes nothing that's red.
 15. No board that I buy could be replaced by one or two stocked boards that hold its pieces in fewer feet.
+16. Joists or trimmers that clash are always purple unless red covers them, and no gap between joists is wider than my spacing.
 
 ## Other rules
 - Lengths are whole inches. The site reaches 200 feet each way along the wall and out from it, a joist's or a beam's span in the table is at least 2 feet, and stock and posts are at most 24 feet.
@@ -53,6 +54,7 @@
 - By hand (`m`), supports are added only to give a joist or a beam two, so spans can turn red too. A new outline lets go of every post, and ends hand work.
 - Posts don't avoid drains by themselves. A post on a drain, posts that overlap, stairs that miss the deck and a member that's longer than any stock are shown in purple. That member is listed as a special order.
 - Two beams overlap if they share some length along the wall and their center lines are nearer than a beam is thick, at 1 1/2 inches a ply. Two flights of stairs overlap if they share some area. What they share is purple. A post is in the wall if its center is less than half its width out. None of these moves, adds or removes a member.
+- Joists and trimmers are 1 1/2 inches thick, and a trimmer lies against its joist, on the side away from the notch. Two clash if they share some length and their center lines are nearer than that. Both are purple along what they share.
 - Faults show whichever layers are hidden, and red covers purple.
 - Each piece of each ply of a beam is a member, and stands on at least two posts, so no ply is spliced over a beam's end post. The ply nearest the wall is cut into nearly even pieces, and a third ply is cut the same.
 - Each splice in the second ply is at least 2 feet from every splice in the first, and it has as few pieces as that allows. Where the posts don't allow that, it shares as few of the first ply's splices as it can, and never has a shorter lap. That goes for placed beams and hand work too.

@@ -74,7 +74,7 @@ The program works out the pieces, the red and purple faults and the boards to bu
 - On any screen but the plan, no key changes your drawing, not even `u` or `r`. That those say why, and still undo and redo figures and lumber there, is only tested.
 - Staggering adds or moves no post or beam, and changes nothing that's red.
 - Red is just the spans, overhangs, notch headers and trimmers that are beyond your table. A joist goes by its size and spacing, and a header or a trimmer by its size. A beam goes by its size and the most joist that it would carry without the boxed notches. Every ledger and beam under a joist counts as its support, and so does a notch header that cuts it.
-- A post that's partly in the wall is purple, and so are two beams that overlap, along all that they share. That there's no false alarm is only tested.
+- A post that's partly in the wall is purple, and so are two beams that overlap, and any two joists or trimmers that clash, along all that they share. That there's no false alarm is only tested.
 - Every post, and every inch of joist, ledger and beam, that the program lays out is among the pieces. Each piece is of the size that you chose, and is as long as its line on the plan, or for a post as long as you said. No two of a kind have the same number.
 - The boards and special orders hold each piece exactly once, and nothing else. Each board is a length that you stock, of its pieces' size, and long enough for them and the saw cuts. The counts to buy match the boards.
 - No board that you buy could be replaced by one or two stocked boards that hold its pieces in fewer feet.

@@ -53,6 +53,18 @@ test "the joists of two edges stay, and are purple where both run" {
   expect screen_after(design, "").contains("joists clash (x4)")
 }
 
+test "two boxed notches side by side clash until there's room for both trimmers" {
+  (apart, expected) = each(
+    (1, "joists clash; joist and trimmer clash (x2)"),
+    (2, "joist and trimmer clash (x2); trimmers clash"),
+    (3, "trimmers clash"),
+    (4, "trimmers clash"),
+    (5, ""),
+  )
+  design = with_marked(with_marked(deck, rect(36, 48, 68, 84)), rect(68 + apart, 48, 104, 84))
+  expect Plan.new(design).findings().map(finding => finding.text).join("; ") == expected
+}
+
 // Returns where a joist on centers belongs. `others` are the rest of the joists, and the trimmers.
 fn place_among(others: [Lying], joist: Lying) -> Int {
   in_the_way = others.filter(other => other.is_in(joist))

@@ -8,6 +8,7 @@ import ./opening { Obstacle, Opening }
 import ./run { Reach }
 import ./span_table { column_for }
 import ./stairs
+import ./timber { Timber, timbers }
 
 pub type Problem =
   | beyond_table(Role, Reach)
@@ -15,6 +16,8 @@ pub type Problem =
   | post_in_wall
   | posts_collide
   | beams_overlap
+  // Each is cut down to the length that they share.
+  | joists_clash(Timber, Timber)
   | stairs_overlap(shared: Rect)
   | stairs_adrift
   | longer_than_stock(Member)
@@ -39,6 +42,11 @@ pub fn Fault.message(self) -> Text {
     :post_in_wall => "post in the wall"
     :posts_collide => "posts collide"
     :beams_overlap => "beams overlap"
+    :joists_clash(one, other) => match (one.side, other.side) {
+      (:on_line, :on_line) => "joists clash"
+      (:on_line, _) | (_, :on_line) => "joist and trimmer clash"
+      else => "trimmers clash"
+    }
     :stairs_overlap(_) => "stairs overlap"
     :stairs_adrift => "stairs miss the deck"
     :longer_than_stock(member) => "no stock for {inches.show(member.length)} {member.role.label}"
@@ -170,10 +178,50 @@ pub spec fn marks_overlapping_beams(faults: [Fault], beams: [Beam], plies: Int) 
   }
 }
 
+// How far a joist's or a trimmer's left face is along the wall, in quarter inches. It's 6 thick.
+spec fn left_face(timber: Timber) -> Int {
+  match timber.side {
+    :left => 4 * timber.x - 9
+    :on_line => 4 * timber.x - 3
+    :right => 4 * timber.x + 3
+  }
+}
+
+spec fn marks_part(fault: Fault, timber: Timber, from: Int, to: Int) -> Bool {
+  fault.problem is :joists_clash(one, other) and any part in [one, other] {
+    part.x == timber.x
+      and part.side == timber.side
+      and part.extent.from == from
+      and part.extent.to == to
+      and (fault.line == part.line() or fault.others.has(part.line()))
+  }
+}
+
+// If the two take up some of the same room, there's a fault on both, along all that they share.
+spec fn marks_clash(faults: [Fault], a: Timber, b: Timber) -> Bool {
+  (from, to) = (max(a.extent.from, b.extent.from), min(a.extent.to, b.extent.to))
+  if a != b and from < to and left_face(a) < left_face(b) + 6 and left_face(b) < left_face(a) + 6 {
+    any fault in faults {
+      marks_part(fault, a, from, to) and marks_part(fault, b, from, to)
+    }
+  } else {
+    true
+  }
+}
+
+pub spec fn marks_clashing_joists(faults: [Fault], framing: Framing) -> Bool {
+  every a: Timber {
+    every b: Timber {
+      if a.is_in(framing) and b.is_in(framing) { marks_clash(faults, a, b) }
+    }
+  }
+}
+
 pub fn warnings(design: Design, framing: Framing, special_orders: [Member]) -> List<Fault> {
   claim every fault in result { not fault.is_beyond_table() }
   claim marks_posts_in_wall(result, framing.beams, design.materials.post.width)
   claim marks_overlapping_beams(result, framing.beams, design.materials.beam.plies)
+  claim marks_clashing_joists(result, framing)
 
   (width, drains) = (design.materials.post.width, design.rects_of(:drain))
   posts = framing.posts()
@@ -189,6 +237,7 @@ pub fn warnings(design: Design, framing: Framing, special_orders: [Member]) -> L
 
   posts_in_wall(framing, width)
     + overlapping_beams(framing.beams, design.materials.beam.plies)
+    + clashing_joists(framing)
     + rest
 }
 
@@ -238,6 +287,33 @@ fn overlapping_beams(beams: [Beam], plies: Int) -> List<Fault> {
   }
 
   found
+}
+
+fn clashing_joists(framing: Framing) -> List<Fault> {
+  claim every fault in result { fault.problem is :joists_clash(_, _) }
+  claim marks_clashing_joists(result, framing)
+
+  all = timbers(framing)
+  var found = List<Fault>()
+  for at, timber in all {
+    for done, earlier in all[..at] {
+      invariant every j in 0..at {
+        every i in 0..j { marks_clash(found, all[j], all[i]) }
+      }
+
+      invariant every i in 0..done { marks_clash(found, timber, all[i]) }
+
+      if timber.clashes(earlier) { found.push(clash(timber, earlier)) }
+    }
+  }
+
+  found
+}
+
+fn clash(a: Timber, b: Timber) -> Fault {
+  extent = a.extent.shared(b.extent) else panic("two that clash share some length")
+  (one, other) = (Timber { ..a, extent }, Timber { ..b, extent })
+  Fault { line: one.line(), problem: :joists_clash(one, other), others: [other.line()] }
 }
 
 fn overlapping_stairs(flights: [Rect]) -> List<Fault> {

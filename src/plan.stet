@@ -42,9 +42,10 @@ pub type Plan {
   claim every line: Segment {
     faults.marks_red(@faults, line) == faults.exceeds_table(line, @design, @framing)
   }
-  // No post in the wall is missed, and no two beams that overlap.
+  // No post in the wall is missed, no two beams that overlap, and no joists or trimmers that clash.
   claim faults.marks_posts_in_wall(@faults, @framing.beams, @design.materials.post.width)
   claim faults.marks_overlapping_beams(@faults, @framing.beams, @design.materials.beam.plies)
+  claim faults.marks_clashing_joists(@faults, @framing)
 
 pub fn Plan.new(take design: Design) -> Plan {
   claim result.design == old design and result.framing == framing.frame(old design)

@@ -8,6 +8,7 @@ import ./members { Member, Role, header_plies }
 import ./plan { Plan }
 import ./report
 import ./inches
+import ./timber { Timber }
 
 // The file's units are quarter inches, so that a board's thickness is a whole number of them.
 const unit = 4
@@ -176,10 +177,20 @@ fn post_labels(plan: Plan) -> List<Html> {
 
 fn fault_shapes(fault: Fault) -> List<Html> {
   color = if fault.is_beyond_table() { beyond_table_color } else { warning_color }
+  if fault.problem is :joists_clash(one, other) {
+    return [one, other].map(timber => patch(timber_board(timber), color))
+  }
+
   var shapes = fault.lines()
     .map(line => board(line, if line.is_along_wall() { 2 * thickness } else { thickness }))
   if fault.problem is :stairs_overlap(shared) { shapes.push(scaled_rect(shared)) }
   shapes.map(shape => patch(shape, color))
+}
+
+fn timber_board(timber: Timber) -> Patch {
+  var shape = board(timber.line(), thickness)
+  shape.corner.x += timber.side.thicknesses * thickness
+  shape
 }
 
 fn scaled(point: Point) -> Point { Point { x: point.x * unit, y: point.y * unit } }

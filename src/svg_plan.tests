@@ -169,8 +169,16 @@ test "every other fault is purple, on a layer apart from the members" (seed: u32
   plan = Plan.new(each(worked_deck(seed), marked_deck(seed), crowded_deck(seed)))
   var expected = List<Place>()
   for fault in plan.faults.filter(fault => not fault.is_beyond_table()) {
-    for line in [fault.line] + fault.others {
-      expected.push(along(line, if line.from.y == line.to.y { 12 } else { 6 }))
+    for i, line in [fault.line] + fault.others {
+      var place = along(line, if line.from.y == line.to.y { 12 } else { 6 })
+
+      // A trimmer is drawn beside its line.
+      if fault.problem is :joists_clash(one, other) {
+        if [one, other][i].side is :left { place.0 -= 6 }
+        if [one, other][i].side is :right { place.0 += 6 }
+      }
+
+      expected.push(place)
     }
 
     if fault.problem is :stairs_overlap(Rect { x, y }) {
