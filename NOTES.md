@@ -26,6 +26,8 @@
 - The house wall is straight, and every edge of the deck is parallel or square to it.
 - Members are measured on their center lines, with nothing taken off for the thickness of what they meet. All posts have the one length that the user enters.
 - Joists run out from the wall, on centers from the deck's left edge, with one more on each edge that runs their way, which goes on through all the deck that's in line with it. The ledger counts as a support, and so does a notch's header for the joists that it cuts. A rim or a stair header doesn't.
+- A joist on centers that clashes with an edge's joist, or with its trimmer, moves away from that edge by the fewest whole inches that clear it. It stays if that would leave it in another clash, or make a gap wider than my spacing. No other joist moves, and no beam or post changes.
+- Each part of a cut joist moves or stays by itself. A joist that's in line with an edge is that edge's, and never moves, even if it's also on centers.
 - A deck has one size of joist, which its ledger, rims, headers and trimmers share, one of beam and one of post.
 - A beam's column in the table goes by the most joist that it carries anywhere: the span or overhang on each side, added up, and rounded up to a column. That's reckoned with the boxed notches deleted.
 - A deck uses the joist span for its size and spacing, the joist overhang, the beam overhang, and the beam span in each column that one of its beams is read from. With no deck yet, that's every column. While a notch is boxed, it also uses the longest header and the longest trimmer for its joist size.

@@ -62,7 +62,11 @@ Each piece, longest first, goes on the first board that has room for it. A board
 
 ### Red and purple
 
-Red is beyond your table, and purple is any other problem, such as beams, posts or stairs that overlap, or a post in the wall. The program doesn't move members out of each other's way, so **its own posts may collide in a very shallow strip of deck,** such as the few inches between a notch and the deck's edge. They do where two come closer than a post is wide, 6 inches for a 6x6 or 4 for a 4x4, which can also happen under a very short beam. That's always purple. Move the notch, or the posts.
+Red is beyond your table, and purple is any other problem, such as beams, posts or stairs that overlap, joists that clash, or a post in the wall.
+
+Joists and trimmers are 1 1/2 inches thick. A joist on centers that would clash with an edge's joist, or with its trimmer, moves an inch or two away from that edge. **It stays if that would make another clash, or a gap wider than your spacing, and an edge's joist or a trimmer never moves.** What any two still share is purple. Move one of the edges.
+
+The program moves no other member out of the way, so **its own posts may collide in a very shallow strip of deck,** such as the few inches between a notch and the deck's edge. They do where two come closer than a post is wide, 6 inches for a 6x6 or 4 for a 4x4, which can also happen under a very short beam. That's always purple. Move the notch, or the posts.
 
 ## What's proved
 
@@ -73,6 +77,7 @@ The program works out the pieces, the red and purple faults and the boards to bu
 - Each ply runs the whole length of its beam, with no gap and no overlap.
 - On any screen but the plan, no key changes your drawing, not even `u` or `r`. That those say why, and still undo and redo figures and lumber there, is only tested.
 - Staggering adds or moves no post or beam, and changes nothing that's red.
+- Moving a joist clear of an edge changes no beam or post.
 - Red is just the spans, overhangs, notch headers and trimmers that are beyond your table. A joist goes by its size and spacing, and a header or a trimmer by its size. A beam goes by its size and the most joist that it would carry without the boxed notches. Every ledger and beam under a joist counts as its support, and so does a notch header that cuts it.
 - A post that's partly in the wall is purple, and so are two beams that overlap, and any two joists or trimmers that clash, along all that they share. That there's no false alarm is only tested.
 - Every post, and every inch of joist, ledger and beam, that the program lays out is among the pieces. Each piece is of the size that you chose, and is as long as its line on the plan, or for a post as long as you said. No two of a kind have the same number.
@@ -94,7 +99,7 @@ These rules are proved only in part:
 Most of these are tried on generated decks: anywhere along the wall, with any table and stock, and after posts have been dragged or placed by hand.
 
 - Drawing and printing: each piece once and in its place, the red and the purple, on the screen and in plan.svg, and the figures in lumber.txt.
-- That joists cover the whole deck at your spacing, and keep out of notches.
+- That joists cover the whole deck with no gap wider than your spacing, and keep out of notches. Which ones move to clear an edge, and how far.
 - That a marked notch is boxed whenever the rules allow, and only then, and the reason that's given if it isn't.
 - That no joist or post is made twice. Where ledgers, rims and stair headers go, and the joints of ledgers and rims.
 - That a beam carries on through a strip of deck up to 4 feet wide, and that the strip gets an end beam of its own only where its joists need one.

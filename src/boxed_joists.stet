@@ -115,7 +115,7 @@ fn Base.joist(self, x: Int, depth: Interval) -> Joist? {
 fn Base.supports_at(self, x: Int) -> List<Int> {
   claim every y: Int { result.has(y) == @holds_up(x, y) }
 
-  cutting = @openings.filter(opening => opening.notch.x.from < x < opening.notch.x.to)
+  cutting = @openings.filter(opening => opening.cuts(x))
   @ledgers.filter(ledger => ledger.along.has(x)).map(_ => 0)
     + @beams.filter(beam => beam.run.extent.has(x)).map(beam => beam.y)
     + cutting.flat_map(opening => opening.headers()).map(header => header.y)

@@ -37,6 +37,13 @@ pub fn frame(design: Design) -> Framing {
   claim result.beams == frame_around(design.without_marked(notches_of(result.openings))).beams
   claim result.has_posts_of(design.held)
 
+  frame_and_box(design).with_joists_clear(design.materials.spacing.inches)
+}
+
+fn frame_and_box(design: Design) -> Framing {
+  claim result.beams == frame_around(design.without_marked(notches_of(result.openings))).beams
+  claim result.has_posts_of(design.held)
+
   marked = design.marked_notches()
   if marked.is_empty() { return frame_around(design) }
 

@@ -1,5 +1,5 @@
 // Joists and trimmers that would be in each other's space.
-import ./changes { aligned_deck }
+import ./changes { aligned_deck, worked_deck }
 import ./design { Design }
 import ./framing { frame }
 import ./geometry { Segment }
@@ -37,6 +37,22 @@ test "a joist makes way for the deck's own edge" {
   design = plain_deck(193, 144)
   expect joists_between(0, 193, design) == List.filled_by(12, i => 16 * i) + [191, 193]
   expect Plan.new(design).faults == []
+}
+
+test "a joist moves two inches if it's an inch from a boxed notch's side" {
+  expect joists_between(64, 82, with_marked(deck, rect(81, 48, 118, 84))) == [64, 78, 81]
+  expect joists_between(112, 128, with_marked(deck, rect(72, 48, 111, 84))) == [114, 128]
+}
+
+test "only the part of a cut joist that's beside the trimmer moves" {
+  design = with_area(plain_deck(168, 228), :notch, rect(36, 144, 66, 180))
+  expect joists_between(62, 66, with_marked(design, rect(66, 24, 90, 60))) == [63, 64, 66]
+}
+
+test "a joist that would only clash with another edge stays, and is purple" {
+  design = with_area(plain_deck(194, 144), :notch, rect(150, 120, 191, 144))
+  expect joists_between(190, 194, design) == [191, 192, 194]
+  expect Plan.new(design).faults.any(fault => fault.message() == "joists clash")
 }
 
 test "the joists of two edges stay, and are purple where both run" {
@@ -79,7 +95,7 @@ fn place_among(others: [Lying], joist: Lying) -> Int {
 test "a joist on centers moves just far enough to clear an edge, if it can, and no other moves" (
   seed: u32,
 ) {
-  design = aligned_deck(seed)
+  design = each(worked_deck(seed), aligned_deck(seed))
   (framing, edges) = (frame(design), inspection.edges(design))
   unmoved = inspection.unmoved_joists(design, framing)
   for i, joist in unmoved {

@@ -1,6 +1,6 @@
 // Lays the joists, beams and posts of a design. Joists run out from the wall, and beams cross
 // beneath them.
-part boxing, boxed_joists
+part boxing, boxed_joists, clearance
 
 import ./design { Design, HeldBeam }
 import ./geometry { Interval, Point, Rect, Row }
@@ -8,6 +8,7 @@ import ./inches { foot }
 import ./opening { CutDeck, Obstacle, Opening, hangs_at, notches_of }
 import ./run { Limits, Run }
 import ./spacing { Request }
+import ./timber { Timber, timbers }
 
 const widest_crossing = 4 * foot
 const rounds_to_settle = 8
@@ -73,6 +74,11 @@ pub type Framing {
       and opening.rests_on(@ledgers, @beams)
       and runs_along(@joists, opening.notch.x.from, opening.span)
       and runs_along(@joists, opening.notch.x.to, opening.span)
+  }
+  // Those sides are edges of the deck.
+  claim every opening in @openings {
+    (any bay in @bays { bay.x.to == opening.notch.x.from })
+      and any bay in @bays { bay.x.from == opening.notch.x.to }
   }
 
 pub fn Framing.posts(self) -> List<Point> {

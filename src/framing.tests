@@ -261,9 +261,13 @@ test "a beam's load is the most joist that it carries" (sketch: Sketch) {
   for beam in framing.beams { expect beam.load == inspection.load_on(framing, beam) }
 }
 
-test "joists are on centers from the left edge and on each edge, and nowhere else" (seed: u32) {
+// How far one moves to clear an edge is tested in clashes.tests.
+test "there's a joist for each center from the left edge and for each edge, and no other" (
+  seed: u32,
+) {
   design = worked_deck(seed)
-  (joists, corners) = (frame(design).joists, inspection.landmarks(design))
+  (joists, corners) =
+    (inspection.unmoved_joists(design, frame(design)), inspection.landmarks(design))
   depths = Set.of(corners.map(corner => corner.y)).keys()
   edges = inspection.edges(design)
   (some(left), some(right)) = (edges.min(), edges.max()) else return
@@ -271,7 +275,7 @@ test "joists are on centers from the left edge and on each edge, and nowhere els
     .filled_by(right - left + 1, i => left + i)
     .filter(x => (x - left) % design.materials.spacing.inches == 0 or edges.has(x))
   for y in depths {
-    crossing = joists.filter(joist => joist.run.extent.from <= y < joist.run.extent.to)
+    crossing = joists.filter(joist => joist.extent.from <= y < joist.extent.to)
     expect crossing.map(joist => joist.x) == lines.filter(x => decked_sides(design, x, y) > 0)
   }
 }

@@ -21,6 +21,9 @@ pub spec fn hangs_at(openings: [Opening], x: Int, y: Int) -> Bool {
   }
 }
 
+// Whether it cuts the joists on this line. Those along its sides aren't cut.
+pub fn Opening.cuts(self, x: Int) -> Bool { @notch.x.from < x < @notch.x.to }
+
 // Against the wall there's only the far one.
 pub fn Opening.headers(self) -> List<Row> {
   claim every row: Row {
