@@ -108,8 +108,10 @@ test "a joist on centers moves just far enough to clear an edge, if it can, and 
   inspection.expect_covered(design, framing)
 }
 
-test "a clash is listed just if the deck has one" (seed: u32) {
+test "a clash is marked and listed just where the deck has one" (seed: u32) {
   plan = Plan.new(aligned_deck(seed))
-  expect report.lines(plan).any(line => line.contains(" clash"))
-    == not inspection.crowded_joists(plan.framing).is_empty()
+  crowded = inspection.crowded_joists(plan.framing)
+  marked = plan.faults.filter(fault => fault.problem is :joists_clash(_, _))
+  expect Set.of(marked.flat_map(fault => fault.lines())) == Set.of(crowded)
+  expect report.lines(plan).any(line => line.contains(" clash")) == not crowded.is_empty()
 }

@@ -45,4 +45,14 @@ done
 check boxed "$notches"
 grep -q ' 400 notch headers, 200 trimmers' boxed/lumber.txt
 
+# Every joist that was in a notch's way has moved.
+if grep clash boxed/lumber.txt; then exit 1; fi
+
+# With posts an inch long, each long board has hundreds of pieces to share between two others.
+mkdir crumbs
+sed 's/"stock": \[96\]/"stock": [96, 288], "post_length": 1/' largest/deck.json > crumbs/deck.json
+"$PROGRAM" crumbs --export
+grep -q " 78  6x6 x 24'" crumbs/lumber.txt
+grep -q " 2  6x6 x 8'" crumbs/lumber.txt
+
 if "$PROGRAM" missing --export 2> /dev/null; then exit 1; fi
