@@ -1,7 +1,7 @@
 # Notes
 
 ## Open questions
-- What should happen where a beam has no post to stagger a splice on? The beam of a plain 17' by 12' deck has just one inner post, and with short stock every post may have a splice already. A splice has to be over a post, no post may be added and no piece may outgrow the stock, so for now the second ply is spliced with the first there, at as few posts as can be. The beam is still cut clean through at those. Should that be purple? For now it isn't.
+- Should a joist that's cut in parts move as one? A trimmer may lie beside just one part. For now only a part that clashes moves, so the parts can end up an inch or two out of line.
 
 ## Rules that must always hold
 1. Every joist rests on at least two supports.
@@ -9,7 +9,7 @@
 3. Beams are spliced only over posts.
 4. The lumber list accounts for each drawn member exactly once.
 5. I can really saw the listed pieces out of the boards that I'm told to buy.
-6. A post stays where I put it, with a beam over it, until I move that beam or take away the deck above it.
+6. A post that I'm allowed to place stands where I put it, with a beam over it, until I move that beam or take away the deck above it.
 7. I never lose a drawing without being told.
 8. A deck that's framed to any figure that I didn't enter says so, on the screen and in both files.
 9. `--table-from` never costs me a figure that I entered.
@@ -59,7 +59,7 @@
 - Joists and trimmers are 1 1/2 inches thick, and a trimmer lies against its joist, on the side away from the notch. Two clash if they share some length and their center lines are nearer than that. Both are purple along what they share.
 - Faults show whichever layers are hidden, and red covers purple.
 - Each piece of each ply of a beam is a member, and stands on at least two posts, so no ply is spliced over a beam's end post. The ply nearest the wall is cut into nearly even pieces, and a third ply is cut the same.
-- Each splice in the second ply is at least 2 feet from every splice in the first, and it has as few pieces as that allows. Where the posts don't allow that, it shares as few of the first ply's splices as it can, and never has a shorter lap. That goes for placed beams and hand work too.
+- Each splice in the second ply is at least 2 feet from every splice in the first, and it has as few pieces as that allows. Where the posts don't allow that, it shares as few of the first ply's splices as it can, and never has a shorter lap. A splice that's shared isn't purple. That goes for placed beams and hand work too.
 - Staggering leaves a one-piece beam whole, and makes no piece longer than my longest stock. A piece of the first ply that's already longer is the same in every ply.
 - The screen has a `◆` wherever any ply is spliced, and its status line names the piece in the ply nearest the wall. plan.svg draws each piece in its own ply, with its own ends and mark. A beam's pieces are numbered by their left ends, and then from the wall outward.
 - A rim is jointed at a joist, and a ledger between two that are at least 2 inches apart.
