@@ -4,7 +4,7 @@ import ./changes { marked_deck }
 import ./design { Design }
 import ./inspection
 import ./posts
-import ./samples { at, plain_deck }
+import ./samples { at, plain_deck, rect }
 import ./user { User }
 
 // A column and a row of the terminal, counting from 1.
@@ -53,6 +53,33 @@ test "clicks draw an outline with square corners" {
   }
 
   expect user.app.editor.design == plain_deck(180, 120)
+}
+
+test "a boxed notch that's dragged along its row is still boxed, and no post moves" {
+  var user = User.new(Design {})
+  _ = user.press("o12↓16→\r10←8↑n3→3↓\rb")
+  drag_through(edit user, [(26, 8), (29, 8)])
+  framing = user.app.editor.plan.framing
+  expect framing.openings.map(opening => opening.notch) == [rect(87, 48, 123, 84)]
+  expect framing.posts() == [9, 96, 183].map(x => at(x, 132))
+}
+
+test "letting go of a drag finishes a notch, with no Enter" {
+  var user = User.new(Design {})
+  _ = user.press("o12↓16→\rn")
+  drag_through(edit user, [(20, 5), (26, 7)])
+  expect user.app.editor.tool is :idle
+  expect user.app.editor.design.rects_of(:notch) == [rect(90, 40, 192, 144)]
+}
+
+test "the wheel zooms as + and - do, and f fits the deck again" {
+  (turn, key) = each((MouseAction.scroll_up, "+"), (MouseAction.scroll_down, "-"))
+  var user = User.new(Design {}), typist = User.new(Design {})
+  first = user.press("o12↓16→\r")
+  _ = typist.press("o12↓16→\r")
+  send(edit user, turn, (26, 8))
+  expect user.look().text() == typist.press(key) and user.look().text() != first
+  expect user.press("f") == first and typist.press("f") == first
 }
 
 fn after_drag_on_30_by_12(cells: [Cell]) -> User {

@@ -1,6 +1,8 @@
 import ./changes { marked_deck, worked_deck }
+import ./design { Design }
 import ./posts
 import ./samples { Sketch, plain_deck }
+import ./user { design_after, screen_after }
 
 test "the list for a small deck" {
   expect lines(Plan.new(plain_deck(48, 60))).join("\n") == """
@@ -42,6 +44,16 @@ fn rows_under(heading: Str, printed: [Text]) -> List<List<Text>> {
 }
 
 fn length_in(word: Str) -> Int { inches.parse(word) else panic("it isn't a length") }
+
+test "posts that are longer than any stock are special orders, and aren't bought" {
+  design = design_after(Design {}, "o12↓16→\rt{"↓".repeat(10)}→→17\r")
+  printed = lines(Plan.new(design))
+  expect screen_after(design, "").contains("no stock for 17' post (x3)")
+  expect printed.has("  no stock for 17' post (x3)")
+  expect rows_under("BUY", printed).map(row => row[1]).join(" ") == "2x8 2x8 2x10"
+  expect printed.join("\n")
+    .contains("\nSPECIAL ORDER\n  6x6 x 17'  P1\n  6x6 x 17'  P2\n  6x6 x 17'  P3\n\n")
+}
 
 test "going by the printed list alone, every member can be sawn from what's bought" (seed: u32) {
   plan = Plan.new(each(worked_deck(seed), marked_deck(seed)))

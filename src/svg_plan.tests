@@ -4,6 +4,7 @@ import ./inspection
 import ./materials { BeamSize }
 import ./posts
 import ./samples { Sketch, at, plain_deck, rect, with_area, with_marked }
+import ./user { design_after }
 
 fn layer_text(svg: Str, name: Str) -> Text {
   rest = svg.cut_text("<g id='{name}'").1 else panic("there's no such layer")
@@ -80,6 +81,18 @@ test "a header's plies lie side by side, and a trimmer beside its joist, in a co
   expect doubled.map(shape => shape.place)
     == [186, 192, 330, 336].map(y => (288, y, 144, 6)) + [(279, 0, 6, 528), (435, 0, 6, 528)]
   for mark in ["N1", "N2", "N3", "N4", "T1", "T2"] { expect text.count(">{mark}<") == 1 }
+}
+
+test "a notch against the wall, with its one header, doesn't upset the plies of the next" {
+  plan = Plan.new(design_after(Design {}, "o12↓16→\r14←12↑n3→2↓\rb4→2↓n3→3↓\rb"))
+  expect report.lines(plan)
+    .has("36 pieces: 2 ledgers, 18 joists, 1 rim, 6 notch headers, 4 trimmers, 2 beams, 3 posts")
+
+  text = layer_text(draw(plan), "joists")
+  (shapes, marks) = (shapes_in(text), marks_in(text).map(mark => mark.0))
+  places = Map.of_pairs(List.filled_by(marks.size, i => (marks[i], shapes[i].place)))
+  expect [1, 2, 3, 4, 5, 6].map(n => places.get("N{n}")?.1 else -1) == [90, 96, 186, 192, 330, 336]
+  expect [1, 2, 3, 4].map(n => places.get("T{n}")?.0 else -1) == [87, 243, 423, 579]
 }
 
 // Returns each mark on the layer, with the middle of its baseline.

@@ -29,6 +29,13 @@ test "the pen slides along the wall, and going back rubs out" {
   expect drawn?.corners == path([(24, 0), (24, 60), (60, 60), (60, 0)])
 }
 
+test "Backspace takes back one digit, and Esc drops a typed length but not the outline" {
+  var user = User.new(blank)
+  _ = user.press("o13\x7f2↓9{escape}")
+  _ = user.press("16→\r")
+  expect user.app.editor.design == deck
+}
+
 test "a move that can't be made says why" {
   (keys, reason) = each(
     ("↑", "The house is in the way"),
@@ -101,6 +108,29 @@ test "anywhere but on a notch, b says why it does nothing" {
   )
   expect screen_after(deck, "{keys}b").contains(reason)
   expect design_after(deck, "{keys}b") == design_after(deck, keys)
+}
+
+test "the status line tells the stairs' header from a notch's, and names a trimmer" {
+  var user = User.new(blank)
+  _ = user.press("o12↓16→\r10←8↑n3→3↓\rb7←5↓s4→3↓\r")
+  expect user.press("2←3↑").contains("out   header H1, 2x8 x 4'")
+  expect user.press("3→8↑").contains("out   notch header N1, 2x8 x 3'")
+  expect user.press("1←2↑").contains("out   trimmer T1, 2x8 x 11'")
+  expect report.lines(user.app.editor.plan.value)
+    .any(line => line.contains("1 header, 4 notch headers, 2 trimmers"))
+}
+
+test "midway between two trimmers, the status line names the one with the lower number" {
+  design = with_marked(with_marked(deck, rect(36, 48, 68, 84)), rect(74, 48, 104, 84))
+  expect screen_after(design, "5'11→2↓").contains("trimmer T2")
+}
+
+test "Tab and Shift-Tab go round the posts" {
+  var user = User.new(blank)
+  expect user.press("\t").contains("There are no posts yet.")
+  _ = user.press("o12↓16→\r")
+  for mark in ["P3", "P2", "P1", "P3"] { expect user.press("\x1b[Z").contains("post {mark},") }
+  expect user.press("\t").contains("post P1,")
 }
 
 test "a post is dragged off a drain, and the framing adjusts" {
