@@ -111,7 +111,8 @@ fn Sheet.draw_member(edit self, member: Member) {
   Segment { from, to } = member.line
   match member.role {
     :ledger | :joist | :rim => @rule(member.line, joist_color)
-    :header => @stamp(from, to, if member.line.is_along_wall() { '═' } else { '║' }, stairs_color)
+    :stair_header =>
+      @stamp(from, to, if member.line.is_along_wall() { '═' } else { '║' }, stairs_color)
     :notch_header => @stamp(from, to, '═', doubled_color)
     :trimmer => @stamp(from, to, '║', doubled_color)
     :beam => @paint(from, to, (edit cell, _, _) => {

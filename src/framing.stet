@@ -85,7 +85,7 @@ pub fn Framing.posts(self) -> List<Point> {
   @beams.flat_map(beam => beam.run.supports.map(x => Point { x, y: beam.y }))
 }
 
-pub fn Framing.headers(self) -> List<Row> { @openings.flat_map(opening => opening.headers()) }
+pub fn Framing.notch_headers(self) -> List<Row> { @openings.flat_map(opening => opening.headers()) }
 
 // A bay, the run that each joist in it makes, and the beams that it was laid to let through and to
 // line up with.

@@ -7,7 +7,7 @@ import ./members { Role }
 pub type Layer = deck | joists | beams | posts | dimensions
 
 pub table layer_of(role: Role) -> Layer {
-  :ledger or :joist or :rim or :header or :notch_header or :trimmer => :joists
+  :ledger or :joist or :rim or :stair_header or :notch_header or :trimmer => :joists
   :beam => :beams
   :post => :posts
 }

@@ -11,12 +11,11 @@ import ./run { Run }
 import ./stagger
 import ./stairs
 
-// A plain `header` is the one that stairs hang from.
 pub table Role | letter: Str | label: Str {
   ledger       | "L"         | "ledger"
   joist        | "J"         | "joist"
   rim          | "R"         | "rim"
-  header       | "H"         | "header"
+  stair_header | "H"         | "header"
   notch_header | "N"         | "notch header"
   trimmer      | "T"         | "trimmer"
   beam         | "B"         | "beam"
@@ -55,14 +54,14 @@ pub fn list(design: Design, framing: Framing) -> List<Member> {
   ledgers = numbered(:ledger, chosen, ledger_lines(framing, longest))
   joists = numbered(:joist, chosen, joist_lines(framing, longest))
   rims = numbered(:rim, chosen, rim_lines(framing, longest))
-  headers = numbered(:header, chosen, header_lines(design, framing, longest))
+  stair_headers = numbered(:stair_header, chosen, stair_header_lines(design, framing, longest))
   notch_headers = numbered(:notch_header, chosen, notch_header_lines(framing))
   trimmers = numbered(:trimmer, chosen, trimmer_lines(framing))
   beams = beam_members(framing, chosen, longest)
   posts = numbered(:post, chosen, post_lines(framing))
-  spec joist_level = ledgers + joists + rims + headers + notch_headers + trimmers
+  spec joist_level = ledgers + joists + rims + stair_headers + notch_headers + trimmers
   proof others_fill_no_ply(joist_level, beams, posts, framing.beams, chosen.beam.plies)
-  members = ledgers + joists + rims + headers + notch_headers + trimmers + beams + posts
+  members = ledgers + joists + rims + stair_headers + notch_headers + trimmers + beams + posts
 
   prove every joist in framing.joists {
     every y: Int {
@@ -95,7 +94,7 @@ fn numbered(role: Role, chosen: Materials, lines: [Segment]) -> List<Member> {
   claim marks_differ(result)
 
   section = match role {
-    :ledger | :joist | :rim | :header | :notch_header | :trimmer => chosen.joist.section
+    :ledger | :joist | :rim | :stair_header | :notch_header | :trimmer => chosen.joist.section
     :beam => chosen.beam.section
     :post => chosen.post.section
   }
@@ -267,7 +266,7 @@ fn ledger_lines(framing: Framing, longest: Int) -> List<Segment> {
   framing.ledgers.flat_map(row => ledger_pieces(row, framing, longest))
 }
 
-fn header_lines(design: Design, framing: Framing, longest: Int) -> List<Segment> {
+fn stair_header_lines(design: Design, framing: Framing, longest: Int) -> List<Segment> {
   design.rects_of(:stairs)
     .flat_map(rect => stairs.header_lines(rect, framing.bays))
     .flat_map(line => edge_pieces(line, framing, longest))
@@ -286,14 +285,15 @@ fn notch_header_lines(framing: Framing) -> List<Segment> {
     result.has(line) == any opening in framing.openings { is_header_of(line, opening) }
   }
 
-  each_repeated(framing.headers().map(row => row.line()), header_plies)
+  each_repeated(framing.notch_headers().map(row => row.line()), header_plies)
 }
 
 // A rim caps the ends of the joists everywhere but at the wall and at a boxed notch.
 fn rim_lines(framing: Framing, longest: Int) -> List<Segment> {
   near = framing.bays.filter(bay => bay.y.from > 0).map(bay => Row { y: bay.y.from, along: bay.x })
   far = framing.bays.map(bay => Row { y: bay.y.to, along: bay.x })
-  (rows, headers) = (geometry.merged_rows(near) + geometry.merged_rows(far), framing.headers())
+  (rows, headers) =
+    (geometry.merged_rows(near) + geometry.merged_rows(far), framing.notch_headers())
   rows
     .filter(row => not headers.has(row))
     .flat_map(row => edge_pieces(row.line(), framing, longest))

@@ -16,7 +16,7 @@ test "a small deck with stairs" {
   design = with_area(plain_deck(192, 144), :stairs, rect(24, 144, 72, 180))
   expect lengths(design, :ledger) == [192] and lengths(design, :rim) == [192]
   expect lengths(design, :joist) == List.filled(13, 144)
-  expect lengths(design, :header) == [48]
+  expect lengths(design, :stair_header) == [48]
   expect lengths(design, :beam) == [192, 192] and lengths(design, :post) == [36, 36, 36]
   boxed = with_marked(design, rect(72, 48, 108, 84))
   expect Role.all.map(role => members_of(boxed, role)[0].section.label).join(" ")
@@ -207,7 +207,7 @@ test "a header doubles the longest edge that the stairs touch with no deck oppos
     .filter(((side, opposite)) => not sides[side].is_empty() and sides[opposite].is_empty())
     .map(((side, _)) => sides[side])
   choices = if open.is_empty() { sides } else { open }
-  header = inches_of(members_of(design, :header))
+  header = inches_of(members_of(design, :stair_header))
   expect choices.has(header) and choices.all(side => side.size <= header.size)
 }
 

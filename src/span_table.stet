@@ -25,7 +25,7 @@ pub const load_columns: List<Int> = [6, 8, 10, 12, 14, 16, 18, 24].map(feet => f
 
 pub type Column = Int where 0 <= it <= 8
 
-// A place in the table.
+// A place in the table. `header` is a notch's, and keeps that name since saved jobs have it.
 pub type Figure =
   | joist_span(JoistSize, Spacing)
   | joist_overhang(JoistSize)

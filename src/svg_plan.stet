@@ -24,7 +24,7 @@ const ink_color = "#222222"
 table color_of(role: Role) -> Str {
   :joist                    => "#d9b57c"
   :ledger or :rim           => "#b98a48"
-  :header                   => "#e0c020"
+  :stair_header             => "#e0c020"
   :notch_header or :trimmer => "#e8892c"
   :beam                     => "#6f9fd8"
   :post                     => "#333333"
@@ -145,8 +145,8 @@ fn member_shapes(plan: Plan, member: Member, lapped: Set<Segment>) -> List<Html>
       shape.corner.x += outward * thickness
       mark_at = Point { x: mark_at.x + outward * 22, y: scaled(member.line.from).y + 40 }
     }
-    :header if member.line.is_along_wall() => mark_at.y += 16
-    :header => mark_at.x -= 18
+    :stair_header if member.line.is_along_wall() => mark_at.y += 16
+    :stair_header => mark_at.x -= 18
     // Staggered, since a joist on an edge may be right beside the next one.
     :joist => mark_at = mark_at.plus(Point { x: 16, y: member.number % 2 * 14 })
     :ledger => mark_at.y -= 7
