@@ -5,7 +5,7 @@ part of framing
 fn Framing.with_joists_clear(self, spacing: Int) -> Framing {
   claim result.beams == @beams and result.ledgers == @ledgers and result.openings == @openings
 
-  (edges, all) = (Set.of(@bays.flat_map(bay => [bay.x.from, bay.x.to])), timbers(self))
+  (edges, all) = (Set.of(@bays.flat_map(bay => [bay.x.from, bay.x.to])), joists_and_trimmers(self))
   joists = @joists.map(joist => {
     if edges.has(joist.x) { joist } else { Joist { ..joist, x: @clear_place(joist, all, spacing) } }
   })
@@ -18,14 +18,15 @@ fn Framing.with_joists_clear(self, spacing: Int) -> Framing {
 fn Framing.clear_place(self, joist: Joist, all: [Timber], spacing: Int) -> Int {
   claim @has_same_supports(joist.x, result)
 
-  own = Timber { x: joist.x, side: :on_line, extent: joist.run.extent }
-  edge = all.first_where(other => other != own and other.clashes(own)) else return joist.x
-  away = (joist.x - edge.x).sign()
-  [joist.x + away, joist.x + 2 * away].first_where(
-    x => not all.any(other => other != own and other.clashes(Timber { ..own, x }))
+  own = joist.timber()
+  edge = all.first_where(other => other.clashes(own) and other != own) else return joist.x
+  away = (joist.x - edge.line.from.x).sign()
+  [joist.x + away, joist.x + 2 * away].first_where(x => {
+    moved = Timber { line: Segment.at_x(x, joist.run.extent.from, joist.run.extent.to) }
+    not all.any(other => other.clashes(moved) and other != own)
       and @has_same_supports(joist.x, x)
       and @keeps_spacing(joist, x, spacing)
-  ) else joist.x
+  }) else joist.x
 }
 
 // Whether no ledger, beam or header ends between these two lines.

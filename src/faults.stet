@@ -8,7 +8,7 @@ import ./opening { Obstacle, Opening }
 import ./run { Reach }
 import ./span_table { column_for }
 import ./stairs
-import ./timber { Timber, timbers }
+import ./timber { Timber, joists_and_trimmers, quarters_per_inch, thickness }
 
 pub type Problem =
   | beyond_table(Role, Reach)
@@ -42,9 +42,9 @@ pub fn Fault.message(self) -> Text {
     :post_in_wall => "post in the wall"
     :posts_collide => "posts collide"
     :beams_overlap => "beams overlap"
-    :joists_clash(one, other) => match (one.side, other.side) {
-      (:on_line, :on_line) => "joists clash"
-      (:on_line, _) | (_, :on_line) => "joist and trimmer clash"
+    :joists_clash(one, other) => match (one.offset, other.offset) {
+      (0, 0) => "joists clash"
+      (0, _) | (_, 0) => "joist and trimmer clash"
       else => "trimmers clash"
     }
     :stairs_overlap(_) => "stairs overlap"
@@ -108,8 +108,9 @@ fn opening_faults(opening: Opening, design: Design) -> List<Fault> {
 
   row = design.spans.boxes[Int(design.materials.joist)]
   headers = opening.headers().map(header => header.line())
+  trimmers = opening.trimmers().map(trimmer => trimmer.line)
   too_long(:notch_header, headers, opening.notch.x, row.header)
-    + too_long(:trimmer, opening.trimmers(), opening.span, row.trimmer)
+    + too_long(:trimmer, trimmers, opening.span, row.trimmer)
 }
 
 // Each of the lines is as long as `extent`.
@@ -179,27 +180,19 @@ pub spec fn marks_overlapping_beams(faults: [Fault], beams: [Beam], plies: Int) 
 }
 
 // How far a joist's or a trimmer's left face is along the wall, in quarter inches. It's 6 thick.
-spec fn left_face(timber: Timber) -> Int {
-  match timber.side {
-    :left => 4 * timber.x - 9
-    :on_line => 4 * timber.x - 3
-    :right => 4 * timber.x + 3
-  }
-}
+spec fn left_face(timber: Timber) -> Int { 4 * timber.line.from.x + timber.offset - 3 }
 
 spec fn marks_part(fault: Fault, timber: Timber, from: Int, to: Int) -> Bool {
   fault.problem is :joists_clash(one, other) and any part in [one, other] {
-    part.x == timber.x
-      and part.side == timber.side
-      and part.extent.from == from
-      and part.extent.to == to
-      and (fault.line == part.line() or fault.others.has(part.line()))
+    part.line == Segment.at_x(timber.line.from.x, from, to)
+      and part.offset == timber.offset
+      and (fault.line == part.line or fault.others.has(part.line))
   }
 }
 
 // If the two take up some of the same room, there's a fault on both, along all that they share.
 spec fn marks_clash(faults: [Fault], a: Timber, b: Timber) -> Bool {
-  (from, to) = (max(a.extent.from, b.extent.from), min(a.extent.to, b.extent.to))
+  (from, to) = (max(a.line.from.y, b.line.from.y), min(a.line.to.y, b.line.to.y))
   if a != b and from < to and left_face(a) < left_face(b) + 6 and left_face(b) < left_face(a) + 6 {
     any fault in faults {
       marks_part(fault, a, from, to) and marks_part(fault, b, from, to)
@@ -265,7 +258,7 @@ fn posts_in_wall(framing: Framing, width: Int) -> List<Fault> {
   framing.posts().filter(post => 2 * post.y < width).map(post => fault_at(post, :post_in_wall))
 }
 
-// A ply is 1 1/2 inches thick. Each fault is on the length that the two beams share.
+// Each fault is on the length that the two beams share.
 fn overlapping_beams(beams: [Beam], plies: Int) -> List<Fault> {
   claim every fault in result { fault.problem is :beams_overlap }
   claim marks_overlapping_beams(result, beams, plies)
@@ -276,7 +269,7 @@ fn overlapping_beams(beams: [Beam], plies: Int) -> List<Fault> {
       invariant marks_overlapping_beams(found, beams[..at], plies)
       invariant every i in 0..done { marks_overlap(found, beam, beams[i], plies) }
 
-      if 2 * (beam.y - earlier.y).abs() >= 3 * plies { continue }
+      if quarters_per_inch * (beam.y - earlier.y).abs() >= plies * thickness { continue }
       shared = beam.run.extent.shared(earlier.run.extent) else continue
       found.push(Fault {
         line: Segment.at_y(beam.y, shared.from, shared.to),
@@ -293,7 +286,7 @@ fn clashing_joists(framing: Framing) -> List<Fault> {
   claim every fault in result { fault.problem is :joists_clash(_, _) }
   claim marks_clashing_joists(result, framing)
 
-  all = timbers(framing)
+  all = joists_and_trimmers(framing)
   var found = List<Fault>()
   for at, timber in all {
     for done, earlier in all[..at] {
@@ -311,9 +304,9 @@ fn clashing_joists(framing: Framing) -> List<Fault> {
 }
 
 fn clash(a: Timber, b: Timber) -> Fault {
-  extent = a.extent.shared(b.extent) else panic("two that clash share some length")
-  (one, other) = (Timber { ..a, extent }, Timber { ..b, extent })
-  Fault { line: one.line(), problem: :joists_clash(one, other), others: [other.line()] }
+  shared = a.depth().shared(b.depth()) else panic("two that clash share some length")
+  (one, other) = (a.cut_to(shared), b.cut_to(shared))
+  Fault { line: one.line, problem: :joists_clash(one, other), others: [other.line] }
 }
 
 fn overlapping_stairs(flights: [Rect]) -> List<Fault> {

@@ -3,18 +3,22 @@
 part boxing, boxed_joists, clearance
 
 import ./design { Design, HeldBeam }
-import ./geometry { Interval, Point, Rect, Row }
+import ./geometry { Interval, Point, Rect, Row, Segment }
 import ./inches { foot }
 import ./opening { CutDeck, Obstacle, Opening, hangs_at, notches_of }
 import ./run { Limits, Run }
 import ./spacing { Request }
-import ./timber { Timber, timbers }
+import ./timber { Timber, joists_and_trimmers }
 
 const widest_crossing = 4 * foot
 const rounds_to_settle = 8
 
 // Its supports are distances from the wall. The one at 0, if it has that, is the ledger.
 pub data Joist { x: Int, run: Run }
+
+pub fn Joist.timber(self) -> Timber {
+  Timber { line: Segment.at_x(@x, @run.extent.from, @run.extent.to) }
+}
 
 // Its supports are its posts, and its load is the most joist that it carries anywhere.
 pub data Beam { y: Int, run: Run, load: Int }

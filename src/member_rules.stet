@@ -79,15 +79,21 @@ spec fn has_inch(beams: [Beam], x: Int, y: Int) -> Bool {
   }
 }
 
+// Whether a ply belongs at this offset. They're 6 quarter inches apart, and centered on the beam.
+spec fn is_a_ply(offset: Int, plies: Int) -> Bool {
+  from_first = offset + 3 * (plies - 1)
+  0 <= from_first < 6 * plies and from_first % 6 == 0
+}
+
 // Each inch of a beam has just one piece in each of its plies, and there's no piece anywhere else.
 pub spec fn plies_fill(members: [Member], beams: [Beam], plies: Int) -> Bool {
   opaque
-  every ply: Int {
+  every offset: Int {
     every x: Int {
       every y: Int {
         members.count(
-          piece => piece.role is :beam and piece.ply == ply and spans_inch(piece.line, x, y)
-        ) == if 0 <= ply < plies and has_inch(beams, x, y) { 1 } else { 0 }
+          piece => piece.role is :beam and piece.offset == offset and spans_inch(piece.line, x, y)
+        ) == if is_a_ply(offset, plies) and has_inch(beams, x, y) { 1 } else { 0 }
       }
     }
   }
@@ -218,25 +224,25 @@ spec fn is_joist_piece(line: Segment, joist: Joist) -> Bool {
   line.from.x == joist.x and line.to.x == joist.x and joist.run.is_piece(line.from.y, line.to.y)
 }
 
-spec fn times_laid(pieces: [BeamPiece], ply: Int, x: Int, y: Int) -> Int {
-  pieces.count(piece => piece.ply == ply and spans_inch(piece.line, x, y))
+spec fn times_laid(pieces: [Timber], offset: Int, x: Int, y: Int) -> Int {
+  pieces.count(piece => piece.offset == offset and spans_inch(piece.line, x, y))
 }
 
-spec fn pieces_fill(pieces: [BeamPiece], beams: [Beam], plies: Int) -> Bool {
-  every ply: Int {
+spec fn pieces_fill(pieces: [Timber], beams: [Beam], plies: Int) -> Bool {
+  every offset: Int {
     every x: Int {
       every y: Int {
-        times_laid(pieces, ply, x, y)
-          == if 0 <= ply < plies and has_inch(beams, x, y) { 1 } else { 0 }
+        times_laid(pieces, offset, x, y)
+          == if is_a_ply(offset, plies) and has_inch(beams, x, y) { 1 } else { 0 }
       }
     }
   }
 }
 
-proof fn plies_are_kept(members: [Member], pieces: [BeamPiece], beams: [Beam], plies: Int) {
+proof fn plies_are_kept(members: [Member], pieces: [Timber], beams: [Beam], plies: Int) {
   require pieces_fill(pieces, beams, plies) and members.size == pieces.size
   require every i, member in members {
-    member.role is :beam and member.line == pieces[i].line and member.ply == pieces[i].ply
+    member.role is :beam and member.line == pieces[i].line and member.offset == pieces[i].offset
   }
 
   claim plies_fill(members, beams, plies)

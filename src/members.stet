@@ -10,6 +10,7 @@ import ./opening { Opening }
 import ./run { Run }
 import ./stagger
 import ./stairs
+import ./timber { Timber, ply_offset }
 
 pub table Role | letter: Str | label: Str {
   ledger       | "L"         | "ledger"
@@ -22,18 +23,18 @@ pub table Role | letter: Str | label: Str {
   post         | "P"         | "post"
 }
 
-pub const header_plies = 2
+const header_plies = 2
 
-// The plies of a beam or a notch header are separate members, which all have their lines on its
-// center line. A post's line is a single point.
+// The plies of a beam or a notch header are separate members, which share its center line, and a
+// trimmer shares its joist's. A post's line is a single point.
 pub data Member {
   role: Role,
   number: Int,
   section: Section,
   line: Segment,
+  // Where it lies beside that line, as for a Timber.
+  offset: Int = 0,
   length: Int,
-  // Only a beam's plies are counted here, from the one nearest the wall.
-  ply: Int = 0,
 }
 
 pub fn Member.mark(self) -> Text { "{@role.letter}{@number}" }
@@ -51,14 +52,15 @@ pub fn list(design: Design, framing: Framing) -> List<Member> {
   claim headers_hang_from_trimmers(result) and trimmers_double_and_rest(result)
 
   (chosen, longest) = (design.materials, design.materials.longest_stock())
-  ledgers = numbered(:ledger, chosen, ledger_lines(framing, longest))
-  joists = numbered(:joist, chosen, joist_lines(framing, longest))
-  rims = numbered(:rim, chosen, rim_lines(framing, longest))
-  stair_headers = numbered(:stair_header, chosen, stair_header_lines(design, framing, longest))
-  notch_headers = numbered(:notch_header, chosen, notch_header_lines(framing))
-  trimmers = numbered(:trimmer, chosen, trimmer_lines(framing))
+  ledgers = numbered(:ledger, chosen, centered(ledger_lines(framing, longest)))
+  joists = numbered(:joist, chosen, centered(joist_lines(framing, longest)))
+  rims = numbered(:rim, chosen, centered(rim_lines(framing, longest)))
+  stair_headers =
+    numbered(:stair_header, chosen, centered(stair_header_lines(design, framing, longest)))
+  notch_headers = numbered(:notch_header, chosen, notch_header_plies(framing))
+  trimmers = numbered(:trimmer, chosen, trimmer_pieces(framing))
   beams = beam_members(framing, chosen, longest)
-  posts = numbered(:post, chosen, post_lines(framing))
+  posts = numbered(:post, chosen, centered(post_lines(framing)))
   spec joist_level = ledgers + joists + rims + stair_headers + notch_headers + trimmers
   proof others_fill_no_ply(joist_level, beams, posts, framing.beams, chosen.beam.plies)
   members = ledgers + joists + rims + stair_headers + notch_headers + trimmers + beams + posts
@@ -83,11 +85,26 @@ pub fn list(design: Design, framing: Framing) -> List<Member> {
   members
 }
 
-fn numbered(role: Role, chosen: Materials, lines: [Segment]) -> List<Member> {
-  claim every member in result { member.role == role and lines.has(member.line) }
-  claim result.size == lines.size and every i, member in result { member.line == lines[i] }
+fn centered(lines: [Segment]) -> List<Timber> {
+  claim every piece in result { lines.has(piece.line) }
   claim every line in lines {
-    any member in result { member.line == line }
+    any piece in result { piece.line == line }
+  }
+
+  lines.map(line => Timber { line })
+}
+
+fn numbered(role: Role, chosen: Materials, pieces: [Timber]) -> List<Member> {
+  claim every member in result {
+    member.role == role and any piece in pieces { member.line == piece.line }
+  }
+
+  claim result.size == pieces.size and every i, member in result {
+    member.line == pieces[i].line and member.offset == pieces[i].offset
+  }
+
+  claim every piece in pieces {
+    any member in result { member.line == piece.line }
   }
 
   claim every member in result { member.is_as_chosen(chosen) }
@@ -99,10 +116,10 @@ fn numbered(role: Role, chosen: Materials, lines: [Segment]) -> List<Member> {
     :post => chosen.post.section
   }
 
-  List.filled_by(lines.size, index => {
-    line = lines[index]
+  List.filled_by(pieces.size, index => {
+    Timber { line, offset } = pieces[index]
     length = if role is :post { chosen.post_length } else { line.length() }
-    Member { role, number: index + 1, section, line, length }
+    Member { role, number: index + 1, section, line, offset, length }
   })
 }
 
@@ -133,8 +150,6 @@ fn joist_pieces(joist: Joist, longest: Int) -> List<Segment> {
   joist.run.pieces(longest).map(piece => Segment.at_x(joist.x, piece.from, piece.to))
 }
 
-data BeamPiece { line: Segment, ply: Int }
-
 fn beam_members(framing: Framing, chosen: Materials, longest: Int) -> List<Member> {
   claim every member in result {
     member.role is :beam
@@ -154,13 +169,12 @@ fn beam_members(framing: Framing, chosen: Materials, longest: Int) -> List<Membe
   claim marks_differ(result)
 
   pieces = beam_pieces(framing, chosen.beam.plies, longest)
-  marked = numbered(:beam, chosen, pieces.map(piece => piece.line))
-  members = List.filled_by(pieces.size, i => Member { ..marked[i], ply: pieces[i].ply })
+  members = numbered(:beam, chosen, pieces)
   proof plies_are_kept(members, pieces, framing.beams, chosen.beam.plies)
   members
 }
 
-fn beam_pieces(framing: Framing, plies: Int, longest: Int) -> List<BeamPiece> {
+fn beam_pieces(framing: Framing, plies: Int, longest: Int) -> List<Timber> {
   require plies > 0
 
   claim every piece in result {
@@ -177,7 +191,7 @@ fn beam_pieces(framing: Framing, plies: Int, longest: Int) -> List<BeamPiece> {
 
   claim pieces_fill(result, framing.beams, plies)
 
-  var pieces = List<BeamPiece>()
+  var pieces = List<Timber>()
   for done, beam in framing.beams {
     invariant pieces_fill(pieces, framing.beams[..done], plies)
 
@@ -188,7 +202,7 @@ fn beam_pieces(framing: Framing, plies: Int, longest: Int) -> List<BeamPiece> {
 }
 
 // Returns them from left to right, and from the wall outward where they start together.
-fn lapped_pieces(beam: Beam, plies: Int, longest: Int) -> List<BeamPiece> {
+fn lapped_pieces(beam: Beam, plies: Int, longest: Int) -> List<Timber> {
   require plies > 0
 
   claim every piece in result { is_beam_piece(piece.line, beam) }
@@ -202,7 +216,7 @@ fn lapped_pieces(beam: Beam, plies: Int, longest: Int) -> List<BeamPiece> {
 
   first = beam.run.pieces(longest)
   second = stagger.second_ply(beam.run, first, longest)
-  var pieces = List<BeamPiece>()
+  var pieces = List<Timber>()
   for ply in 0..plies {
     invariant every x: Int {
       if ply > 0 and beam.run.extent.has(x) {
@@ -210,34 +224,23 @@ fn lapped_pieces(beam: Beam, plies: Int, longest: Int) -> List<BeamPiece> {
       }
     }
 
-    pieces.append(in_ply(if ply == 1 { second } else { first }, ply, beam.y))
+    pieces.append(in_ply(if ply == 1 { second } else { first }, ply_offset(ply, plies), beam.y))
   }
 
   pieces.sorted_by(piece => piece.line.from.x)
 }
 
-fn in_ply(pieces: [Interval], ply: Int, y: Int) -> List<BeamPiece> {
+fn in_ply(pieces: [Interval], offset: Int, y: Int) -> List<Timber> {
   claim every other: Int {
     every x: Int {
       every out: Int {
         times_laid(result, other, x, out)
-          == if other == ply and out == y { run.times_covered(pieces, x) } else { 0 }
+          == if other == offset and out == y { run.times_covered(pieces, x) } else { 0 }
       }
     }
   }
 
-  pieces.map(piece => BeamPiece { line: Segment.at_y(y, piece.from, piece.to), ply })
-}
-
-fn each_repeated(lines: [Segment], times: Int) -> List<Segment> {
-  require times > 0
-
-  claim every line: Segment { result.has(line) == lines.has(line) }
-
-  var repeated = List<Segment>()
-  for next in lines { repeated.grow_by(times, next) }
-
-  repeated
+  pieces.map(piece => Timber { line: Segment.at_y(y, piece.from, piece.to), offset })
 }
 
 fn post_lines(framing: Framing) -> List<Segment> {
@@ -272,20 +275,30 @@ fn stair_header_lines(design: Design, framing: Framing, longest: Int) -> List<Se
     .flat_map(line => edge_pieces(line, framing, longest))
 }
 
-fn trimmer_lines(framing: Framing) -> List<Segment> {
+fn trimmer_pieces(framing: Framing) -> List<Timber> {
   claim every line: Segment {
-    result.has(line) == any opening in framing.openings { is_trimmer_of(line, opening) }
+    (any piece in result { piece.line == line })
+      == any opening in framing.openings { is_trimmer_of(line, opening) }
   }
 
   framing.openings.flat_map(opening => opening.trimmers())
 }
 
-fn notch_header_lines(framing: Framing) -> List<Segment> {
+fn notch_header_plies(framing: Framing) -> List<Timber> {
   claim every line: Segment {
-    result.has(line) == any opening in framing.openings { is_header_of(line, opening) }
+    (any ply in result { ply.line == line })
+      == any opening in framing.openings { is_header_of(line, opening) }
   }
 
-  each_repeated(framing.notch_headers().map(row => row.line()), header_plies)
+  framing.notch_headers().flat_map(header => plies_along(header.line(), header_plies))
+}
+
+fn plies_along(line: Segment, plies: Int) -> List<Timber> {
+  require plies > 0
+
+  claim result.size > 0 and every ply in result { ply.line == line }
+
+  List.filled_by(plies, ply => Timber { line, offset: ply_offset(ply, plies) })
 }
 
 // A rim caps the ends of the joists everywhere but at the wall and at a boxed notch.

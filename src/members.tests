@@ -131,7 +131,7 @@ test "each edge that's parallel to the wall has one ledger, one rim or one notch
   }
 
   expect inches_of(members_of(design, :ledger)) == edges.filter(((_, y)) => y == 0).sorted()
-  first_plies = members_of(design, :notch_header).filter(ply => ply.number % 2 == 1)
+  first_plies = members_of(design, :notch_header).filter(ply => ply.offset < 0)
   expect inches_of(members_of(design, :rim) + first_plies)
     == edges.filter(((_, y)) => y > 0).sorted()
 }
@@ -153,8 +153,9 @@ test "each ply runs the length of its beam, and only the second is spliced apart
   for beam in framing.frame(design).beams {
     first = beam.run.pieces(longest)
     for ply in 0..design.materials.beam.plies {
+      offset = 6 * ply - 3 * (design.materials.beam.plies - 1)
       pieces = drawn
-        .filter(piece => piece.ply == ply and piece.line.touches(beam.row().line()))
+        .filter(piece => piece.offset == offset and piece.line.touches(beam.row().line()))
         .map(piece => Interval { from: piece.line.from.x, to: piece.line.to.x })
       expect [beam.run.extent.from] + pieces.map(piece => piece.to)
         == pieces.map(piece => piece.from) + [beam.run.extent.to]

@@ -1,6 +1,7 @@
 // Decides whether one notch can be boxed, and says where its headers and trimmers go.
 import ./framing { Beam, Framing, bears_at }
 import ./geometry { Interval, Rect, Row, Segment }
+import ./timber { Timber, thickness }
 
 // How far a notch has to be from a beam's center line.
 const beam_clearance = 6
@@ -34,8 +35,15 @@ pub fn Opening.headers(self) -> List<Row> {
   if near.y == 0 { [far] } else { [near, far] }
 }
 
-pub fn Opening.trimmers(self) -> List<Segment> {
-  [@notch.x.from, @notch.x.to].map(x => Segment.at_x(x, @span.from, @span.to))
+// A trimmer lies against its joist, on the side away from the notch.
+pub fn Opening.trimmers(self) -> List<Timber> { [@left_trimmer(), @right_trimmer()] }
+
+pub fn Opening.left_trimmer(self) -> Timber {
+  Timber { line: Segment.at_x(@notch.x.from, @span.from, @span.to), offset: -thickness }
+}
+
+pub fn Opening.right_trimmer(self) -> Timber {
+  Timber { line: Segment.at_x(@notch.x.to, @span.from, @span.to), offset: thickness }
 }
 
 // Why a notch can't be boxed.

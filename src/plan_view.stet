@@ -95,8 +95,10 @@ fn extents(offset: Point) -> Text {
 // beam, it names the ply nearest the wall.
 fn member_near(plan: Plan, cursor: Point, reach: Int) -> Text {
   near = plan.members.filter(member => member.line.nearest(cursor).distance(cursor) <= reach)
-  member = near.min_by(
-    member => (member.line.nearest(cursor).distance(cursor), -Int(member.role), member.ply)
-  ) else return ""
+  member = near.min_by(member => {
+    ply = if member.role is :beam { member.offset } else { 0 }
+    (member.line.nearest(cursor).distance(cursor), -Int(member.role), ply)
+  }) else return ""
+
   "{member.role.label} {member.mark()}, {member.section.label} x {inches.show(member.length)}"
 }

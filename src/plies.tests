@@ -11,8 +11,9 @@ fn plan_after(keys: Str) -> Plan { Plan.new(design_after(Design {}, keys)) }
 // Returns the lengths in each ply of the beam that's this many feet out, from left to right.
 fn plies_of(plan: Plan, feet: Int) -> List<Text> {
   pieces = plan.members.filter(member => member.role is :beam and member.line.from.y == 12 * feet)
-  List.filled_by(plan.design.materials.beam.plies, ply => {
-    pieces.filter(piece => piece.ply == ply).map(piece => inches.show(piece.length)).join(" ")
+  offsets = Set.of(pieces.map(piece => piece.offset)).keys().sorted()
+  offsets.map(offset => {
+    pieces.filter(piece => piece.offset == offset).map(piece => inches.show(piece.length)).join(" ")
   })
 }
 

@@ -4,15 +4,14 @@ import ./design { Area }
 import ./faults { Fault }
 import ./geometry { Point, Rect, Segment }
 import ./layers { Dimension, Layer, layer_of }
-import ./members { Member, Role, header_plies }
+import ./members { Member, Role }
 import ./plan { Plan }
 import ./report
 import ./inches
-import ./timber { Timber }
+import ./timber { ply_offset, quarters_per_inch, thickness }
 
-// The file's units are quarter inches, so that a board's thickness is a whole number of them.
-const unit = 4
-const thickness = 6
+// The file's units are those of a piece's thickness and offset.
+const unit = quarters_per_inch
 const margin = 120
 const line_height = 24
 const least_width = 760
@@ -114,37 +113,21 @@ fn lapped_lines(plan: Plan) -> Set<Segment> {
 
 fn member_shapes(plan: Plan, member: Member, lapped: Set<Segment>) -> List<Html> {
   chosen = plan.design.materials
-  var shape = board(member.line, thickness), mark_at = scaled(member.line.middle())
-  var brackets = List<Html>()
+  breadth = if member.role is :post { chosen.post.width * unit } else { thickness }
+  shape = board(member.line, breadth, member.offset)
+  var mark_at = scaled(member.line.middle()), brackets = List<Html>()
   match member.role {
-    :post => {
-      shape = board(member.line, chosen.post.width * unit)
-      mark_at.y += shape.height / 2 + 11
+    :post => mark_at.y += shape.height / 2 + 11
+    :beam if lapped.has(member.line) => {
+      // Each ply has a row of marks, and a bracket shows the ends that the posts hide.
+      outermost = ply_offset(chosen.beam.plies - 1, chosen.beam.plies)
+      mark_at.y -= 17 + (outermost - member.offset) / thickness * 13
+      brackets.push(bracket(shape, mark_at.y + 2))
     }
-    :beam => {
-      offset = ply_offset(member.ply, chosen.beam.plies)
-      shape.corner.y += offset * thickness / 2
-      mark_at.y -= 17
-      if lapped.has(member.line) {
-        // Each ply has a row of marks, and a bracket shows the ends that the posts hide.
-        mark_at.y -= (chosen.beam.plies - 1 - member.ply) * 13
-        brackets.push(bracket(shape, mark_at.y + 2))
-      } else {
-        mark_at.x += offset * 15
-      }
-    }
-    // Its plies are numbered in a row.
-    :notch_header => {
-      offset = ply_offset((member.number - 1) % header_plies, header_plies)
-      shape.corner.y += offset * thickness / 2
-      mark_at.y += offset * 13 + 4
-    }
-    // It lies against its joist, on the side away from the notch. Each left one has an odd number.
-    :trimmer => {
-      outward = if member.number % 2 == 1 { -1 } else { 1 }
-      shape.corner.x += outward * thickness
-      mark_at = Point { x: mark_at.x + outward * 22, y: scaled(member.line.from).y + 40 }
-    }
+    :beam => mark_at = mark_at.plus(Point { x: member.offset * 5, y: -17 })
+    :notch_header => mark_at.y += member.offset.sign() * 13 + 4
+    :trimmer =>
+      mark_at = scaled(member.line.from).plus(Point { x: member.offset.sign() * 22, y: 40 })
     :stair_header if member.line.is_along_wall() => mark_at.y += 16
     :stair_header => mark_at.x -= 18
     // Staggered, since a joist on an edge may be right beside the next one.
@@ -157,9 +140,6 @@ fn member_shapes(plan: Plan, member: Member, lapped: Set<Segment>) -> List<Html>
   [patch(shape, color_of(member.role), outline: ink_color), label(mark_at, member.mark(), 11)]
     + brackets
 }
-
-// Plies lie side by side. Returns how many half thicknesses this one is from their center line.
-fn ply_offset(ply: Int, plies: Int) -> Int { 2 * ply - (plies - 1) }
 
 fn dimension_label(dimension: Dimension) -> Html {
   clearance = Point { x: dimension.outward.x * 68, y: dimension.outward.y * 32 + 7 }
@@ -178,19 +158,13 @@ fn post_labels(plan: Plan) -> List<Html> {
 fn fault_shapes(fault: Fault) -> List<Html> {
   color = if fault.is_beyond_table() { beyond_table_color } else { warning_color }
   if fault.problem is :joists_clash(one, other) {
-    return [one, other].map(timber => patch(timber_board(timber), color))
+    return [one, other].map(timber => patch(board(timber.line, thickness, timber.offset), color))
   }
 
   var shapes = fault.lines()
     .map(line => board(line, if line.is_along_wall() { 2 * thickness } else { thickness }))
   if fault.problem is :stairs_overlap(shared) { shapes.push(scaled_rect(shared)) }
   shapes.map(shape => patch(shape, color))
-}
-
-fn timber_board(timber: Timber) -> Patch {
-  var shape = board(timber.line(), thickness)
-  shape.corner.x += timber.side.thicknesses * thickness
-  shape
 }
 
 fn scaled(point: Point) -> Point { Point { x: point.x * unit, y: point.y * unit } }
@@ -203,16 +177,16 @@ fn scaled_rect(rect: Rect) -> Patch {
   }
 }
 
-// Gives a line some breadth. A single point becomes a square.
-fn board(line: Segment, breadth: Int) -> Patch {
+// Gives a line some breadth, and moves it sideways by `offset`. A single point becomes a square.
+fn board(line: Segment, breadth: Int, offset: Int = 0) -> Patch {
   (from, to) = (scaled(line.from), scaled(line.to))
   var shape = Patch { corner: from, width: to.x - from.x, height: to.y - from.y }
   if shape.width == 0 {
-    (shape.corner.x, shape.width) = (from.x - breadth / 2, breadth)
+    (shape.corner.x, shape.width) = (from.x + offset - breadth / 2, breadth)
   }
 
   if shape.height == 0 {
-    (shape.corner.y, shape.height) = (from.y - breadth / 2, breadth)
+    (shape.corner.y, shape.height) = (from.y + offset - breadth / 2, breadth)
   }
 
   shape

@@ -186,10 +186,7 @@ test "every other fault is purple, on a layer apart from the members" (seed: u32
       var place = along(line, if line.from.y == line.to.y { 12 } else { 6 })
 
       // A trimmer is drawn beside its line.
-      if fault.problem is :joists_clash(one, other) {
-        if [one, other][i].side is :left { place.0 -= 6 }
-        if [one, other][i].side is :right { place.0 += 6 }
-      }
+      if fault.problem is :joists_clash(one, other) { place.0 += [one, other][i].offset }
 
       expected.push(place)
     }
@@ -247,7 +244,7 @@ test "each member is drawn to scale where it lies, and inside the page" (seed: u
   var expected = List<Place>(), plies_drawn = Map<Segment, Int>()
   for member in plan.members {
     var place = along(member.line, if member.role is :post { 4 * chosen.post.width } else { 6 })
-    if member.role is :beam { place.1 += 6 * member.ply - 3 * (chosen.beam.plies - 1) }
+    if member.role is :beam { place.1 += member.offset }
     if member.role is :notch_header {
       place.1 += 6 * (plies_drawn.get(member.line) else 0) - 3
       plies_drawn.increment(member.line)
