@@ -61,7 +61,7 @@ test "the joists of two edges stay, and are purple where both run" {
   expect joists_between(97, 111, design) == [108, 108, 109]
 
   plan = Plan.new(design)
-  expect plan.faults.flat_map(fault => fault.lines())
+  expect inspection.marked_lines(plan.faults)
     == [(73, 72, 0, 24), (73, 72, 48, 144), (109, 108, 0, 84), (109, 108, 108, 144)].flat_map(
       ((x, other, from, to)) => [Segment.at_x(x, from, to), Segment.at_x(other, from, to)]
     )
@@ -112,6 +112,6 @@ test "a clash is marked and listed just where the deck has one" (seed: u32) {
   plan = Plan.new(aligned_deck(seed))
   crowded = inspection.crowded_joists(plan.framing)
   marked = plan.faults.filter(fault => fault.problem is :joists_clash(_, _))
-  expect Set.of(marked.flat_map(fault => fault.lines())) == Set.of(crowded)
+  expect Set.of(inspection.marked_lines(marked)) == Set.of(crowded)
   expect report.lines(plan).any(line => line.contains(" clash")) == not crowded.is_empty()
 }

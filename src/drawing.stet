@@ -134,23 +134,20 @@ fn Sheet.draw_dimension(edit self, dimension: Dimension) {
   @write(start, row + dimension.outward.y, dimension.text, ink_color)
 }
 
-fn Sheet.draw_fault(edit self, fault: Fault) {
-  for line in fault.lines() { @mark(line.from, line.to, fault) }
-  if fault.problem is :stairs_overlap(shared) {
-    @mark(shared.near_corner(), shared.far_corner(), fault)
-  }
-}
-
 // What's beyond the table is dashed as well as red, for a terminal that has no color.
-fn Sheet.mark(edit self, near: Point, far: Point, fault: Fault) {
-  @paint(near, far, (edit cell, _, _) => {
-    cell.color = if fault.is_beyond_table() { beyond_table_color } else { warning_color }
-    if fault.is_beyond_table() and cell.glyph != post_glyph and cell.glyph != splice_glyph {
-      cell.glyph = if fault.line.is_along_wall() { '╍' } else { '╏' }
-    } else if cell.glyph == ' ' {
-      cell.glyph = '×'  // Its layer is hidden, and a blank has no color to see.
-    }
-  })
+fn Sheet.draw_fault(edit self, fault: Fault) {
+  is_red = fault.is_beyond_table()
+  for place in fault.places {
+    (near, far) = place.corners()
+    @paint(near, far, (edit cell, _, _) => {
+      cell.color = if is_red { beyond_table_color } else { warning_color }
+      if is_red and cell.glyph != post_glyph and cell.glyph != splice_glyph {
+        cell.glyph = if near.y == far.y { '╍' } else { '╏' }
+      } else if cell.glyph == ' ' {
+        cell.glyph = '×'  // Its layer is hidden, and a blank has no color to see.
+      }
+    })
+  }
 }
 
 // Draws a thin line, which joins up with those that it meets.

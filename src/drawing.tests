@@ -158,15 +158,7 @@ test "on the screen too, red goes by the row and the column of any table" (
 }
 
 fn faulty_cells(plan: Plan, view: Viewport) -> Set<(Int, Int)> {
-  var lines = List<Segment>()
-  for fault in plan.faults {
-    lines.append([fault.line] + fault.others)
-    if fault.problem is :stairs_overlap(Rect { x, y }) {
-      for out in y.from..=y.to { lines.push(Segment.at_y(out, x.from, x.to)) }
-    }
-  }
-
-  cells_under(lines, view)
+  cells_under(inspection.marked_lines(plan.faults), view)
 }
 
 test "every other fault is purple, whichever layers are shown" (seed: u32, shown: List<Layer>) {

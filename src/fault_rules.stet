@@ -2,7 +2,14 @@
 part of faults
 
 pub spec fn marks_red(faults: [Fault], line: Segment) -> Bool {
-  any fault in faults { fault.line == line and fault.is_beyond_table() }
+  any fault in faults { fault.is_beyond_table() and fault.places.has(:line(line)) }
+}
+
+// So `marks_red` accounts for all that's red.
+pub spec fn is_red_only_on_lines(faults: [Fault]) -> Bool {
+  every fault in faults {
+    if fault.is_beyond_table() { fault.places.size == 1 and fault.places[0] is :line(_) }
+  }
 }
 
 spec fn is_long_joist(joist: Joist, line: Segment, design: Design) -> Bool {
@@ -44,7 +51,7 @@ pub spec fn marks_posts_in_wall(faults: [Fault], beams: [Beam], width: Int) -> B
     every x in beam.run.supports {
       if 2 * beam.y < width {
         any fault in faults {
-          fault.problem is :post_in_wall and fault.line.from.x == x and fault.line.from.y == beam.y
+          fault.problem is :post_in_wall and fault.places.has(:line(Segment.at_y(beam.y, x, x)))
         }
       }
     }
@@ -52,12 +59,11 @@ pub spec fn marks_posts_in_wall(faults: [Fault], beams: [Beam], width: Int) -> B
 }
 
 spec fn is_on_both(fault: Fault, beam: Beam, other: Beam) -> Bool {
-  (from, to) = (fault.line.from.x, fault.line.to.x)
+  from = max(beam.run.extent.from, other.run.extent.from)
+  to = min(beam.run.extent.to, other.run.extent.to)
   fault.problem is :beams_overlap
-    and from == max(beam.run.extent.from, other.run.extent.from)
-    and to == min(beam.run.extent.to, other.run.extent.to)
-    and fault.line == Segment.at_y(beam.y, from, to)
-    and fault.others.has(Segment.at_y(other.y, from, to))
+    and fault.places.has(:line(Segment.at_y(beam.y, from, to)))
+    and fault.places.has(:line(Segment.at_y(other.y, from, to)))
 }
 
 // If two beams take up some of the same room, there's a fault on both. Each ply widens a beam by 3
@@ -81,11 +87,8 @@ pub spec fn marks_overlapping_beams(faults: [Fault], beams: [Beam], plies: Int) 
 spec fn left_face(timber: Timber) -> Int { 4 * timber.line.from.x + timber.offset - 3 }
 
 spec fn marks_part(fault: Fault, timber: Timber, from: Int, to: Int) -> Bool {
-  fault.problem is :joists_clash(one, other) and any part in [one, other] {
-    part.line == Segment.at_x(timber.line.from.x, from, to)
-      and part.offset == timber.offset
-      and (fault.line == part.line or fault.others.has(part.line))
-  }
+  part = Timber { line: Segment.at_x(timber.line.from.x, from, to), offset: timber.offset }
+  fault.problem is :joists_clash(_, _) and fault.places.has(:timber(part))
 }
 
 // If the two take up some of the same room, there's a fault on both, along all that they share.

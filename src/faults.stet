@@ -18,18 +18,28 @@ pub type Problem =
   | post_in_wall
   | posts_collide
   | beams_overlap
-  // Each is cut down to the length that they share.
-  | joists_clash(Timber, Timber)
-  | stairs_overlap(shared: Rect)
+  // Each is a joist or a trimmer.
+  | joists_clash(Role, Role)
+  | stairs_overlap
   | stairs_adrift
   | longer_than_stock(Member)
   | not_boxed(Obstacle)
 
-// If members are in each other's way, `line` is on one and `others` are on the rest. For a notch,
-// they're its middle and its sides.
-pub data Fault { line: Segment, problem: Problem, others: List<Segment> = [] }
+// Somewhere to show a fault. A post's line is a single point.
+pub type Place = line(Segment) | timber(Timber) | area(Rect)
 
-pub fn Fault.lines(self) -> List<Segment> { [@line] + @others }
+// Returns the two corners, of which the first is nearer the wall and further left.
+pub fn Place.corners(self) -> (Point, Point) {
+  match self {
+    :line(line) => (line.from, line.to)
+    :timber(timber) => (timber.line.from, timber.line.to)
+    :area(rect) => (rect.near_corner(), rect.far_corner())
+  }
+}
+
+fn point_at(point: Point) -> Place { :line(Segment { from: point, to: point }) }
+
+pub data Fault { problem: Problem, places: List<Place> }
 
 // Red is kept for these, and the rest are warnings.
 pub fn Fault.is_beyond_table(self) -> Bool { @problem is :beyond_table(_, _) }
@@ -44,12 +54,10 @@ pub fn Fault.message(self) -> Text {
     :post_in_wall => "post in the wall"
     :posts_collide => "posts collide"
     :beams_overlap => "beams overlap"
-    :joists_clash(one, other) => match (one.offset, other.offset) {
-      (0, 0) => "joists clash"
-      (0, _) | (_, 0) => "joist and trimmer clash"
-      else => "trimmers clash"
-    }
-    :stairs_overlap(_) => "stairs overlap"
+    :joists_clash(:joist, :joist) => "joists clash"
+    :joists_clash(:trimmer, :trimmer) => "trimmers clash"
+    :joists_clash(_, _) => "joist and trimmer clash"
+    :stairs_overlap => "stairs overlap"
     :stairs_adrift => "stairs miss the deck"
     :longer_than_stock(member) => "no stock for {inches.show(member.length)} {member.role.label}"
     :not_boxed(obstacle) => "marked notch isn't boxed: {obstacle.reason}"
@@ -60,6 +68,8 @@ pub fn beyond_table(design: Design, framing: Framing) -> List<Fault> {
   claim every line: Segment {
     marks_red(result, line) == exceeds_table(line, design, framing)
   }
+
+  claim is_red_only_on_lines(result)
 
   framing.beams.flat_map(beam => beam_faults(beam, design))
     + framing.joists.flat_map(joist => joist_faults(joist, design))
@@ -82,7 +92,11 @@ fn opening_faults(opening: Opening, design: Design) -> List<Fault> {
 fn too_long(role: Role, lines: [Segment], extent: Interval, allowed: Int) -> List<Fault> {
   if extent.length() <= allowed { return [] }
   reach = Reach { kind: :span, from: extent.from, to: extent.to, allowed }
-  lines.map(line => Fault { line, problem: :beyond_table(role, reach) })
+  lines.map(line => overreach(role, reach, line))
+}
+
+fn overreach(role: Role, reach: Reach, line: Segment) -> Fault {
+  Fault { problem: :beyond_table(role, reach), places: [:line(line)] }
 }
 
 fn joist_faults(joist: Joist, design: Design) -> List<Fault> {
@@ -90,19 +104,15 @@ fn joist_faults(joist: Joist, design: Design) -> List<Fault> {
     marks_red(result, line) == is_long_joist(joist, line, design)
   }
 
-  joist.run.overreaches(design.spans.joist_limits(design.materials)).map(reach => Fault {
-    line: Segment.at_x(joist.x, reach.from, reach.to),
-    problem: :beyond_table(:joist, reach),
-  })
+  joist.run.overreaches(design.spans.joist_limits(design.materials))
+    .map(reach => overreach(:joist, reach, Segment.at_x(joist.x, reach.from, reach.to)))
 }
 
 fn beam_faults(beam: Beam, design: Design) -> List<Fault> {
   claim every line: Segment { marks_red(result, line) == is_long_beam(beam, line, design) }
 
-  beam.run.overreaches(design.spans.beam_limits(design.materials, beam.load)).map(reach => Fault {
-    line: Segment.at_y(beam.y, reach.from, reach.to),
-    problem: :beyond_table(:beam, reach),
-  })
+  beam.run.overreaches(design.spans.beam_limits(design.materials, beam.load))
+    .map(reach => overreach(:beam, reach, Segment.at_y(beam.y, reach.from, reach.to)))
 }
 
 pub fn warnings(design: Design, framing: Framing, special_orders: [Member]) -> List<Fault> {
@@ -121,7 +131,10 @@ pub fn warnings(design: Design, framing: Framing, special_orders: [Member]) -> L
     + overlapping_stairs(design.rects_of(:stairs))
     + framing.misfits.map(misfit => not_boxed(misfit))
     + adrift.map(rect => fault_at(rect.near_corner(), :stairs_adrift))
-    + special_orders.map(member => Fault { line: member.line, problem: :longer_than_stock(member) })
+    + special_orders.map(member => Fault {
+      problem: :longer_than_stock(member),
+      places: [:line(member.line)],
+    })
 
   posts_in_wall(framing, width)
     + overlapping_beams(framing.beams, design.materials.beam.plies)
@@ -129,15 +142,13 @@ pub fn warnings(design: Design, framing: Framing, special_orders: [Member]) -> L
     + rest
 }
 
-fn fault_at(place: Point, problem: Problem) -> Fault {
-  Fault { line: Segment { from: place, to: place }, problem }
+fn fault_at(point: Point, problem: Problem) -> Fault {
+  Fault { problem, places: [point_at(point)] }
 }
 
 fn not_boxed(misfit: Misfit) -> Fault {
-  Fault {
-    ..fault_at(misfit.notch.middle(), :not_boxed(misfit.obstacle)),
-    others: misfit.notch.sides(),
-  }
+  sides = misfit.notch.sides().map(side => Place.line(side))
+  Fault { problem: :not_boxed(misfit.obstacle), places: [point_at(misfit.notch.middle())] + sides }
 }
 
 fn stands_on(post: Point, width: Int, drain: Rect) -> Bool {
@@ -167,9 +178,11 @@ fn overlapping_beams(beams: [Beam], plies: Int) -> List<Fault> {
       if quarters_per_inch * (beam.y - earlier.y).abs() >= plies * thickness { continue }
       shared = beam.run.extent.shared(earlier.run.extent) else continue
       found.push(Fault {
-        line: Segment.at_y(beam.y, shared.from, shared.to),
         problem: :beams_overlap,
-        others: [Segment.at_y(earlier.y, shared.from, shared.to)],
+        places: [
+          :line(Segment.at_y(beam.y, shared.from, shared.to)),
+          :line(Segment.at_y(earlier.y, shared.from, shared.to)),
+        ],
       })
     }
   }
@@ -200,18 +213,27 @@ fn clashing_joists(framing: Framing) -> List<Fault> {
 
 fn clash(a: Timber, b: Timber) -> Fault {
   shared = a.depth().shared(b.depth()) else panic("two that clash share some length")
-  (one, other) = (a.cut_to(shared), b.cut_to(shared))
-  Fault { line: one.line, problem: :joists_clash(one, other), others: [other.line] }
+  Fault {
+    problem: :joists_clash(role_of(a), role_of(b)),
+    places: [:timber(a.cut_to(shared)), :timber(b.cut_to(shared))],
+  }
+}
+
+fn role_of(timber: Timber) -> Role {
+  if timber.offset == 0 { :joist } else { :trimmer }
 }
 
 fn overlapping_stairs(flights: [Rect]) -> List<Fault> {
-  claim every fault in result { fault.problem is :stairs_overlap(_) }
+  claim every fault in result { fault.problem is :stairs_overlap }
 
   var found = List<Fault>()
   for at, flight in flights {
     for earlier in flights[..at] {
       shared = flight.shared(earlier) else continue
-      found.push(fault_at(shared.middle(), :stairs_overlap(shared)))
+      found.push(Fault {
+        problem: :stairs_overlap,
+        places: [point_at(shared.middle()), :area(shared)],
+      })
     }
   }
 
@@ -226,18 +248,18 @@ fn colliding(posts: [Point], width: Int) -> List<Fault> {
   var squares = Map<(Int, Int), List<Point>>(), found = List<Fault>()
   for post in posts {
     (column, row) = (post.x.floor_div(width), post.y.floor_div(width))
-    var others = List<Segment>()
+    var others = List<Place>()
     for near in 0..9 {
       filed = squares.get((column - 1 + near % 3, row - 1 + near / 3)) else continue
       for other in filed {
         if max((other.x - post.x).abs(), (other.y - post.y).abs()) < width {
-          others.push(Segment { from: other, to: other })
+          others.push(point_at(other))
         }
       }
     }
 
     if not others.is_empty() {
-      found.push(Fault { ..fault_at(post, :posts_collide), others })
+      found.push(Fault { problem: :posts_collide, places: [point_at(post)] + others })
     }
 
     squares.get_or_insert((column, row), []).push(post)

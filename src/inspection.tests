@@ -1,5 +1,6 @@
 // Inspects a framing by where its members lie, and takes nothing that it says of itself on trust.
 import ./design { Design }
+import ./faults { Fault }
 import ./framing { Beam, Framing, Joist, frame }
 import ./geometry { Interval, Point, Rect, Segment }
 import ./opening { Opening }
@@ -361,5 +362,15 @@ pub fn unmoved_joists(design: Design, framing: Framing) -> List<Lying> {
   framing.joists.map(joist => {
     center = left + (joist.x - left + spacing / 2) / spacing * spacing
     joist_at(if sides.has(joist.x) { joist.x } else { center }, joist.run.extent)
+  })
+}
+
+// Returns the lines that the faults are on. An area has one for each inch of its depth.
+pub fn marked_lines(faults: [Fault]) -> List<Segment> {
+  faults.flat_map(fault => fault.places).flat_map(place => match place {
+    :line(line) => List.filled(1, line)
+    :timber(timber) => List.filled(1, timber.line)
+    :area(Rect { x, y }) =>
+      List.filled_by(y.length() + 1, i => Segment.at_y(y.from + i, x.from, x.to))
   })
 }

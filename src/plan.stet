@@ -42,6 +42,7 @@ pub type Plan {
   claim every line: Segment {
     faults.marks_red(@faults, line) == faults.exceeds_table(line, @design, @framing)
   }
+  claim faults.is_red_only_on_lines(@faults)
   // No post in the wall is missed, no two beams that overlap, and no joists or trimmers that clash.
   claim faults.marks_posts_in_wall(@faults, @framing.beams, @design.materials.post.width)
   claim faults.marks_overlapping_beams(@faults, @framing.beams, @design.materials.beam.plies)

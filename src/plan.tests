@@ -88,7 +88,7 @@ test "the program's own framing of any deck is within the table" (sketch: Sketch
 }
 
 fn places_of(problem: Problem, plan: Plan) -> List<Point> {
-  plan.faults.filter(fault => fault.problem == problem).map(fault => fault.line.from)
+  plan.faults.filter(fault => fault.problem == problem).map(fault => fault.places[0].corners().0)
 }
 
 // The square inches of ground that a post stands on.
@@ -124,8 +124,10 @@ test "all stairs that miss the deck are pointed out, and all members that no sto
 
   for member in plan.members {
     is_too_long = plan.design.materials.stock.all(length => length < member.length)
-    expect plan.faults.has(Fault { line: member.line, problem: :longer_than_stock(member) })
-      == is_too_long
+    expect plan.faults.has(Fault {
+      problem: :longer_than_stock(member),
+      places: [:line(member.line)],
+    }) == is_too_long
   }
 }
 

@@ -1,7 +1,7 @@
 // Draws a plan to scale as an SVG file, with a layer for each Layer and a mark on each member.
 import markup
 import ./design { Area }
-import ./faults { Fault }
+import ./faults { Fault, Place }
 import ./geometry { Point, Rect, Segment }
 import ./layers { Dimension, Layer, layer_of }
 import ./members { Member, Role }
@@ -157,14 +157,15 @@ fn post_labels(plan: Plan) -> List<Html> {
 
 fn fault_shapes(fault: Fault) -> List<Html> {
   color = if fault.is_beyond_table() { beyond_table_color } else { warning_color }
-  if fault.problem is :joists_clash(one, other) {
-    return [one, other].map(timber => patch(board(timber.line, thickness, timber.offset), color))
-  }
+  fault.places.map(place => patch(place_shape(place), color))
+}
 
-  var shapes = fault.lines()
-    .map(line => board(line, if line.is_along_wall() { 2 * thickness } else { thickness }))
-  if fault.problem is :stairs_overlap(shared) { shapes.push(scaled_rect(shared)) }
-  shapes.map(shape => patch(shape, color))
+fn place_shape(place: Place) -> Patch {
+  match place {
+    :line(line) => board(line, if line.is_along_wall() { 2 * thickness } else { thickness })
+    :timber(timber) => board(timber.line, thickness, timber.offset)
+    :area(rect) => scaled_rect(rect)
+  }
 }
 
 fn scaled(point: Point) -> Point { Point { x: point.x * unit, y: point.y * unit } }

@@ -39,9 +39,9 @@ test "posts are measured from the deck's left edge" {
 }
 
 // A rectangle's left, top, width and height, in quarter inches.
-type Place = (Int, Int, Int, Int)
+type Bounds = (Int, Int, Int, Int)
 
-data Shape { place: Place, fill: Text }
+data Shape { place: Bounds, fill: Text }
 
 const red = "#e00000"
 const purple = "#a020c0"
@@ -62,12 +62,12 @@ fn shapes_in(svg: Str) -> List<Shape> {
   })
 }
 
-fn red_places(design: Design) -> List<Place> {
+fn red_places(design: Design) -> List<Bounds> {
   shapes_in(draw(Plan.new(design))).filter(shape => shape.fill == red).map(shape => shape.place)
 }
 
 // Where a board of this breadth lies, if it's centered on the line.
-fn along(line: Segment, breadth: Int) -> Place {
+fn along(line: Segment, breadth: Int) -> Bounds {
   (x, y, length) = (4 * line.from.x, 4 * line.from.y, 4 * line.length())
   if length == 0 { return (x - breadth / 2, y - breadth / 2, breadth, breadth) }
   if line.from.x == line.to.x { return (x - breadth / 2, y, breadth, length) }
@@ -180,21 +180,15 @@ test "on any deck, just what's beyond the table is red, and nothing covers it" (
 
 test "every other fault is purple, on a layer apart from the members" (seed: u32) {
   plan = Plan.new(each(worked_deck(seed), marked_deck(seed), crowded_deck(seed)))
-  var expected = List<Place>()
-  for fault in plan.faults.filter(fault => not fault.is_beyond_table()) {
-    for i, line in [fault.line] + fault.others {
-      var place = along(line, if line.from.y == line.to.y { 12 } else { 6 })
-
-      // A trimmer is drawn beside its line.
-      if fault.problem is :joists_clash(one, other) { place.0 += [one, other][i].offset }
-
-      expected.push(place)
+  warnings = plan.faults.filter(fault => not fault.is_beyond_table())
+  expected = warnings.flat_map(fault => fault.places).map(place => match place {
+    :line(line) => along(line, if line.from.y == line.to.y { 12 } else { 6 })
+    :timber(timber) => {
+      (x, y, width, height) = along(timber.line, 6)
+      (x + timber.offset, y, width, height)
     }
-
-    if fault.problem is :stairs_overlap(Rect { x, y }) {
-      expected.push((4 * x.from, 4 * y.from, 4 * x.length(), 4 * y.length()))
-    }
-  }
+    :area(Rect { x, y }) => (4 * x.from, 4 * y.from, 4 * x.length(), 4 * y.length())
+  })
 
   painted = shapes_in(layer_text(draw(plan), "faults")).filter(shape => shape.fill == purple)
   expect painted.map(shape => shape.place) == expected
@@ -241,7 +235,7 @@ test "wherever two joists or trimmers are drawn in each other's space, that's pu
 test "each member is drawn to scale where it lies, and inside the page" (seed: u32) {
   plan = Plan.new(each(worked_deck(seed), marked_deck(seed)))
   (svg, chosen) = (draw(plan), plan.design.materials)
-  var expected = List<Place>(), plies_drawn = Map<Segment, Int>()
+  var expected = List<Bounds>(), plies_drawn = Map<Segment, Int>()
   for member in plan.members {
     var place = along(member.line, if member.role is :post { 4 * chosen.post.width } else { 6 })
     if member.role is :beam { place.1 += member.offset }
