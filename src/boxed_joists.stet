@@ -12,7 +12,7 @@ fn boxed_in(design: Design, deck: CutDeck, chosen: Trial, take misfits: List<Mis
   if openings.is_empty() { return Framing { ..whole, misfits } }
 
   spacing = design.materials.spacing.inches
-  lines = joist_lines(whole.bays, spacing)
+  lines = joist_positions(whole.bays, spacing)
   base = Base {
     bays: deck.bays,
     slim_bays: whole.bays.filter(bay => not needs_beams(bay, whole.bays, lines, design.held)),
@@ -73,7 +73,7 @@ fn Base.joists(self, spacing: Int) -> List<Joist> {
     }
   }
 
-  joist_lines(@bays, spacing).flat_map(x => @joists_at(x))
+  joist_positions(@bays, spacing).flat_map(x => @joists_at(x))
 }
 
 fn Base.joists_at(self, x: Int) -> List<Joist> {

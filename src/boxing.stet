@@ -32,14 +32,6 @@ fn Trial.new(design: Design, deck: CutDeck, notches: [Rect]) -> Trial {
   Trial { whole, openings, misfits }
 }
 
-pub fn frame(design: Design) -> Framing {
-  // A boxed notch leaves every beam and post as if it weren't there.
-  claim result.beams == frame_around(design.without_marked(notches_of(result.openings))).beams
-  claim result.has_posts_of(design.held)
-
-  frame_and_box(design).with_joists_clear(design.materials.spacing.inches)
-}
-
 fn frame_and_box(design: Design) -> Framing {
   claim result.beams == frame_around(design.without_marked(notches_of(result.openings))).beams
   claim result.has_posts_of(design.held)
