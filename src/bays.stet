@@ -4,9 +4,8 @@ part of framing
 
 const rounds_to_settle = 8
 
-// A bay, the run that each joist in it makes, and the beams that it was laid to let through and to
-// line up with.
-data FramedBay { width: Interval, run: Run, passing: List<Int>, leading: List<Int> }
+// A bay, the run that each joist in it makes, and the long beams that it was laid to.
+data FramedBay { width: Interval, run: Run, long_beams: LongBeams }
 
 fn FramedBay.rect(self) -> Rect { Rect { x: @width, y: @run.extent } }
 
@@ -47,11 +46,11 @@ fn lay_bays(design: Design, bays: [Rect], slim_bays: [Rect]) -> List<FramedBay> 
   for at, bay in queue {
     invariant are_laid_for(framed, queue[..at], design.held)
 
-    leading = if design.is_by_hand { [] } else { long_beams(bay, framed, deck) }
+    leading = if design.is_by_hand { [] } else { leading_beams(bay, framed, deck) }
 
     // The strips on each side may give up their own beams once they see the long ones come through.
     passing = if leading.is_empty() { passing_beams(bay, framed, []) } else { [] }
-    framed.push(lay_bay(design, bay, framed, passing, leading))
+    framed.push(lay_bay(design, bay, framed, LongBeams { passing, leading }))
   }
 
   if not design.is_by_hand { carry_through(design, edit framed, slim_bays, deck) }
@@ -63,43 +62,62 @@ fn lay_bays(design: Design, bays: [Rect], slim_bays: [Rect]) -> List<FramedBay> 
 fn carry_through(design: Design, edit framed: List<FramedBay>, slim_bays: [Rect], deck: [Rect]) {
   claim are_laid_again(framed, old framed, design.held)
 
-  var rounds = 0, is_settled = false
-  while not is_settled {
-    is_settled = true
-    for i in 0..framed.size {
-      bay = framed[i]
-      var passing = passing_beams(bay.rect(), framed, slim_bays)
-
-      // Bays can undo each other forever, so in the end they only gain beams, which has to stop.
-      if rounds >= rounds_to_settle { passing = Set.of(passing + bay.passing).keys().sorted() }
-      leading = if bay.leading.is_empty() { [] } else { long_beams(bay.rect(), framed[..i], deck) }
-      if passing == bay.passing and leading == bay.leading { continue }
-      is_settled = false
-
-      // The strips on each side get a round in which to take up the long beams that it has.
-      if rounds == 0 and not leading.is_empty() { continue }
-
-      // A bay that gains no beam keeps to the places that it has.
-      gains = passing.any(y => not bay.run.supports.has(y))
-      framed[i] = lay_bay(
-        design,
-        bay.rect(),
-        if gains { framed[..] } else { framed[i..i + 1] },
-        passing,
-        leading,
-      )
-    }
-
-    rounds += 1
+  _ = lay_round(:first, design, edit framed, slim_bays, deck)
+  for _ in 1..rounds_to_settle {
+    if not lay_round(:middle, design, edit framed, slim_bays, deck) { return }
   }
+
+  while lay_round(:late, design, edit framed, slim_bays, deck) {}
+}
+
+type Round = first | middle | late
+
+// Returns the long beams to lay a bay to, given those that it had and those that come to it now.
+fn Round.choose(self, had: LongBeams, found: LongBeams) -> LongBeams {
+  match self {
+    // A bay that's led waits, so that the strips on each side can take up its long beams.
+    :first => if found.leading.is_empty() { found } else { had }
+    :middle => found
+    // Bays can undo each other forever, so in the end they only gain beams, which has to stop.
+    :late => LongBeams { ..found, passing: Set.of(found.passing + had.passing).keys().sorted() }
+  }
+}
+
+// Goes through the bays once, and returns whether it laid any of them again.
+fn lay_round(
+  round: Round,
+  design: Design,
+  edit framed: List<FramedBay>,
+  slim_bays: [Rect],
+  deck: [Rect],
+) -> Bool {
+  claim are_laid_again(framed, old framed, design.held)
+
+  var has_changed = false
+  for i in 0..framed.size {
+    chosen = round.choose(framed[i].long_beams, long_beams_to(framed, i, slim_bays, deck))
+    if chosen == framed[i].long_beams { continue }
+    framed[i] = laid_again(design, framed, i, chosen)
+    has_changed = true
+  }
+
+  has_changed
+}
+
+// A bay that gains a beam lines up with the others afresh. Any other keeps the places that it has.
+fn laid_again(design: Design, framed: [FramedBay], index: Int, long_beams: LongBeams) -> FramedBay {
+  claim result.is_laid_for(framed[index].rect(), design.held)
+
+  bay = framed[index]
+  gains = long_beams.passing.any(y => not bay.run.supports.has(y))
+  lay_bay(design, bay.rect(), if gains { framed } else { framed[index..index + 1] }, long_beams)
 }
 
 fn lay_bay(
   design: Design,
   bay: Rect,
   framed: [FramedBay],
-  take passing: List<Int>,
-  take leading: List<Int>,
+  take long_beams: LongBeams,
 ) -> FramedBay {
   claim result.is_laid_for(bay, design.held)
 
@@ -111,19 +129,21 @@ fn lay_bay(
     longest_stock: design.materials.longest_stock(),
     has_ledger: bay.y.from == 0,
     held: design.held_beams(bay),
-    passing,
+    passing: long_beams.passing,
     preferred: leaders.flat_map(other => other.run.supports),
     is_by_hand: design.is_by_hand,
   }
 
+  leading = long_beams.leading
   var run = request.lay()
   if leading.any(y => not run.supports.has(y)) {
-    // A sliver takes the long beams even if it needs fewer, but that would be waste in a wide bay.
+    // A sliver takes the leading beams even if it needs fewer, but that would be waste in a wide
+    // bay.
     lined_up = Request { ..request, leading: leading.filter(y => not request.held.has(y)) }.lay()
     if bay.x.length() <= widest_crossing or lined_up.supports.size <= run.supports.size {
       run = lined_up
     }
   }
 
-  FramedBay { width: bay.x, run, passing, leading }
+  FramedBay { width: bay.x, run, long_beams }
 }

@@ -1,18 +1,35 @@
-// Finds the beams that come to a bay from the others, past a tree or through a strip.
+// Finds the long beams, which go on from one bay into another. A bay meets two kinds:
+// - A *passing* beam comes to both sides of a narrow strip. The strip has to let it through, and
+//   may rest its joists on it in place of an end beam.
+// - A *leading* beam comes from a wider bay beyond a tree. The bay lines up with it if it's a
+//   sliver, or if that costs it no more beams.
+//
+// A bay's *own* beams are those that it offers as leading beams to the next bay. That's all that it
+// rests on, except that a bay which is itself led doesn't hand on those that only pass through it.
 part of framing
 
 const widest_crossing = 4 * foot
 
-// If it follows long beams, any others that pass through it are the short ones of strips.
+data LongBeams { passing: List<Int>, leading: List<Int> }
+
+// Returns those that come to one of the bays as they're framed now. Only the bays before it, which
+// are wider, can lead it, and only if it was led when it was last laid.
+fn long_beams_to(framed: [FramedBay], index: Int, slim_bays: [Rect], deck: [Rect]) -> LongBeams {
+  (bay, is_led) = (framed[index].rect(), not framed[index].long_beams.leading.is_empty())
+  LongBeams {
+    passing: passing_beams(bay, framed, slim_bays),
+    leading: if is_led { leading_beams(bay, framed[..index], deck) } else { [] },
+  }
+}
+
 fn FramedBay.own_beams(self) -> List<Int> {
-  @run.supports.filter(
-    y => y > 0 and (@leading.is_empty() or @leading.has(y) or not @passing.has(y))
-  )
+  LongBeams { passing, leading } = @long_beams
+  @run.supports.filter(y => y > 0 and (leading.is_empty() or leading.has(y) or not passing.has(y)))
 }
 
 // Returns the beams that could come to the bay from beyond a tree, those of the wider side first. A
 // narrow bay of another depth isn't such a side, as it may be a strip with short beams of its own.
-fn long_beams(bay: Rect, wider: [FramedBay], deck: [Rect]) -> List<Int> {
+fn leading_beams(bay: Rect, wider: [FramedBay], deck: [Rect]) -> List<Int> {
   sides = wider.filter(
     side => side.run.extent == bay.y
       or (side.width.length() > widest_crossing and side.run.extent.overlaps(bay.y))

@@ -15,7 +15,7 @@ pub data Request {
   has_ledger: Bool = false,
   // Supports that the user has placed.
   held: List<Int> = [],
-  // Beams that carry through under the run, wherever they cross it.
+  // Long beams that carry through under the run, wherever they cross it (see long_beams.stet).
   passing: List<Int> = [],
   // Long beams that aren't held, which the run takes whether it needs them or not. If two are too
   // close, the first wins.
