@@ -9,9 +9,13 @@ import ./viewport { Viewport }
 
 pub type Screen = plan | span_table | lumber_list | help
 
-// A drag that has picked something up is `carrying` it. Each point is the middle of the cell where
-// the button was pressed.
-pub type MouseButton = up | pressed(Point) | dragging | carrying(Point)
+// This is only what the button is doing. The editor's tool says what's being dragged, by the mouse
+// or by the keys. Each point is the middle of the cell where the button was pressed.
+pub type MouseButton =
+  | up
+  | pressed(Point)
+  // There's a point only if this very press picked something up.
+  | moved(grabbed_at: Point?)
 
 pub data App {
   editor: Editor,

@@ -13,13 +13,13 @@ pub fn handle(edit app: App, event: MouseEvent) {
       app.button = :pressed(app.viewport.point(event.column, event.row))
     }
     :drag(:left) if app.button is not :up => {
-      if app.button is :pressed(start) { start_drag(edit app, start) }
+      if app.button is :pressed(start) { start_moving(edit app, start) }
       follow(edit app, event)
       app.notice.clear()
     }
     :release(_) => {
-      was_dragging = replace(edit app.button, :up) is :dragging | :carrying(_)
-      if was_dragging and app.editor.tool is :dragging(_) | :sizing(_, _) { app.editor.finish() }
+      has_moved = replace(edit app.button, :up) is :moved(_)
+      if has_moved and app.editor.tool is :dragging(_) | :sizing(_, _) { app.editor.finish() }
     }
     :scroll_up => app.viewport.zoom_in(app.editor.cursor)
     :scroll_down => app.viewport.zoom_out(app.editor.cursor)
@@ -27,29 +27,18 @@ pub fn handle(edit app: App, event: MouseEvent) {
   }
 }
 
-fn start_drag(edit app: App, start: Point) {
-  app.button = :dragging
+fn start_moving(edit app: App, start: Point) {
+  app.button = :moved(none)
   if app.editor.tool is not :idle { return }
   app.editor.grab(app.reach())
-  app.button = :carrying(start)
+  app.button = :moved(start)
 }
 
+// A cell covers several inches, so this goes to the point in it that the user most likely means.
 fn follow(edit app: App, event: MouseEvent) {
-  to = pointed_at(app, event)
-
-  // What comes back to its own row has to leave the other, even if this place is refused.
-  if app.editor.tool is :dragging(held) and to.y == held.at.y and app.editor.cursor.y != to.y {
-    app.editor.move_to(held.at)
-  }
-
-  app.editor.move_to(to)
-}
-
-// A cell covers several inches, so this picks the point in it that the user most likely means.
-fn pointed_at(app: App, event: MouseEvent) -> Point {
   cursor = app.editor.cursor
   point = lined_up(app.viewport, event, [cursor])
-  match app.editor.tool {
+  to = match app.editor.tool {
     :idle => {
       posts = app.editor.plan.framing.posts()
       posts.first_where(post => app.viewport.cell(post) == (event.column, event.row)) else point
@@ -60,19 +49,25 @@ fn pointed_at(app: App, event: MouseEvent) -> Point {
     }
     :tracing(_) => Point { ..cursor, y: point.y }
     :sizing(_, _) => point
-    :dragging(held) => dragged_to(app, event, held.at)
+    :dragging(held) => return drag(edit app, event, held.at)
   }
+
+  app.editor.move_to(to)
 }
 
 // Whatever cells it has crossed, a drag that's back on its first row is level with where it began.
-fn dragged_to(app: App, event: MouseEvent, from: Point) -> Point {
+fn drag(edit app: App, event: MouseEvent, from: Point) {
   point = lined_up(app.viewport, event, [app.editor.cursor, from])
 
-  // It may have been picked up from a cell beside its own.
-  :carrying(start) = app.button else return point
-  (column, row) = app.viewport.cell(start)
-  if event.row != row { return point }
-  if event.column == column { from } else { Point { ..from, x: point.x } }
+  // It may have been picked up from a cell beside its own, and then that row counts too.
+  first_cell = if app.button is :moved(some(start)) { app.viewport.cell(start) } else { none }
+  is_on_first_row = point.y == from.y or first_cell?.1 == event.row
+  if not is_on_first_row { return app.editor.move_to(point) }
+
+  // It has to leave the other row, even if its new place is refused.
+  if app.editor.cursor.y != from.y { app.editor.move_to(from) }
+  x = if first_cell == (event.column, event.row) { from.x } else { point.x }
+  app.editor.move_to(Point { ..from, x })
 }
 
 // Returns the middle of the mouse's cell, but in line with the first of these places that's in its
