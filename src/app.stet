@@ -43,6 +43,23 @@ pub fn App.switch_to(edit self, screen: Screen) {
   @screen = if @screen == screen { :plan } else { screen }
 }
 
+pub fn App.undo(edit self) {
+  if @editor.undo_changes_drawing() { @check_plan_shown() }
+  @editor.undo()
+}
+
+pub fn App.redo(edit self) {
+  if @editor.redo_changes_drawing() { @check_plan_shown() }
+  @editor.redo()
+}
+
+// The drawing is never changed while it's out of sight.
+fn App.check_plan_shown(self) {
+  if @screen is not :plan {
+    fail Refusal { reason: "That would change the drawing, so go back to the plan first." }
+  }
+}
+
 pub fn App.toggle(edit self, layer: Layer) {
   @layers = Layer.all.filter(other => @layers.has(other) != (other == layer))
 }

@@ -158,27 +158,27 @@ pub fn Editor.commit(edit self, design: Design) {
   @settle_on(design)
 }
 
-pub fn Editor.undo(edit self, is_plan_shown: Bool) {
+pub fn Editor.undo(edit self) {
   if @tool is not :idle { return @cancel() }
-  if not is_plan_shown { @check_keeps_drawing(@past) }
   earlier = @past.pop() else fail Refusal { reason: "There's nothing to undo." }
   @undone.push(Frozen.of(@design))
   @settle_on(earlier.value)
 }
 
-pub fn Editor.redo(edit self, is_plan_shown: Bool) {
+pub fn Editor.redo(edit self) {
   @check_idle()
-  if not is_plan_shown { @check_keeps_drawing(@undone) }
   later = @undone.pop() else fail Refusal { reason: "There's nothing to redo." }
   @past.push(Frozen.of(@design))
   @settle_on(later.value)
 }
 
-// Refuses to go to the last of these designs if it has another drawing.
-fn Editor.check_keeps_drawing(self, history: [Frozen<Design>]) {
-  if history.last() is some(next) and not @design.has_drawing_of(next.value) {
-    fail Refusal { reason: "That would change the drawing, so go back to the plan first." }
-  }
+pub fn Editor.undo_changes_drawing(self) -> Bool { @leads_to_other_drawing(@past) }
+
+pub fn Editor.redo_changes_drawing(self) -> Bool { @leads_to_other_drawing(@undone) }
+
+// While a change is under way, neither undo nor redo takes a step through the history.
+fn Editor.leads_to_other_drawing(self, history: [Frozen<Design>]) -> Bool {
+  @tool is :idle and history.last() is some(next) and not @design.has_drawing_of(next.value)
 }
 
 fn Editor.settle_on(edit self, design: Design) {

@@ -82,8 +82,8 @@ fn command(edit app: App, key: Key, has_shift: Bool) {
       app.editor.check_idle()
       app.wants_export = true
     }
-    :char('u') => app.editor.undo(is_plan_shown: app.screen is :plan)
-    :char('r') => app.editor.redo(is_plan_shown: app.screen is :plan)
+    :char('u') => app.undo()
+    :char('r') => app.redo()
     :char('q') => {
       app.editor.check_idle()
       ui.quit()

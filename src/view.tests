@@ -209,7 +209,7 @@ test "whatever is typed, the plan is sound, and undo leads back to the start" (c
 
   inspection.expect_sound(user.app.editor.plan.design, user.app.editor.plan.framing)
   loop {
-    user.app.editor.undo(is_plan_shown: true) catch _ { break }
+    user.app.editor.undo() catch _ { break }
   }
 
   expect user.app.editor.design == deck and user.app.editor.plan.design == deck
