@@ -3,9 +3,15 @@ import ./inches
 import ./materials { Section }
 import ./members { Member }
 
-// Sawing is reckoned in eighths of an inch, since each cut between two pieces takes one.
+// Sawing is reckoned in eighths of an inch, since a saw cut takes one.
 const eighths = 8
 const kerf = 1
+
+// A piece's share of a board always counts the saw cut after it.
+fn share_of(cut: Member) -> Int { cut.length * eighths + kerf }
+
+// The last piece doesn't need its saw cut, so that one may run off the end.
+fn room_in(length: Int) -> Int { length * eighths + kerf }
 
 pub type Board {
   pub readonly section: Section,
@@ -16,50 +22,66 @@ pub type Board {
   claim @cuts.size > 0 and every cut in @cuts { cut.section == @section }
   claim 8 * @cuts.sum(cut => cut.length) + (@cuts.size - 1) <= 8 * @length
 
-fn Board.used_eighths(self) -> Int {
-  @cuts.sum(cut => cut.length) * eighths + (@cuts.size - 1) * kerf
+fn Board.used(self) -> Int {
+  claim result == 8 * @cuts.sum(cut => cut.length) + @cuts.size
+
+  @cuts.sum(cut => share_of(cut))
 }
 
 fn Board.has_room(self, member: Member) -> Bool {
-  member.section == @section
-    and @used_eighths() + kerf + member.length * eighths <= @length * eighths
+  member.section == @section and @used() + share_of(member) <= room_in(@length)
 }
 
-// Returns the shortest stock that holds this many eighths, unless this board is shorter.
-fn Board.shortest_for(self, used: Int, stock: [Int]) -> Int {
-  claim result == @length or (stock.has(result) and result < @length and used <= 8 * result)
+// Returns the shortest stock that has room for this share, unless this board is shorter.
+fn Board.shortest_for(self, share: Int, stock: [Int]) -> Int {
+  claim result == @length or (stock.has(result) and result < @length and share - 1 <= 8 * result)
   claim every length in stock {
-    if used <= 8 * length { result <= length }
+    if share - 1 <= 8 * length { result <= length }
   }
 
-  stock.filter(length => length < @length and used <= length * eighths).min() else @length
+  stock.filter(length => length < @length and share <= room_in(length)).min() else @length
+}
+
+fn Board.shortened(take self, stock: [Int]) -> Board {
+  claim result.cuts == old @cuts and result.beats_any_one(stock)
+  claim result.length == old @length or stock.has(result.length)
+
+  @length = @shortest_for(@used(), stock)
+  self
 }
 
 // Returns boards that hold the same pieces, and can't be bettered by one or two others.
 fn Board.economized(take self, stock: [Int]) -> List<Board> {
-  proved require stock.has(@length)
+  proved require stock.has(@length) and @beats_any_one(stock)
 
   claim every member: Member { times_cut(result, member) == (old @cuts).count_of(member) }
   claim every board in result { stock.has(board.length) and board.is_thrifty(stock) }
 
-  @length = @shortest_for(@used_eighths(), stock)
   (first, second) = @divided(stock) else return [self]
   first.economized(stock) + second.economized(stock)
 }
 
-// Shares the pieces between the two boards that total the fewest feet, if that's fewer than this
-// one has. Neither is shortened yet.
+// Returns the two boards that hold its pieces in the fewest feet, if that's fewer than it has.
 fn Board.divided(self, stock: [Int]) -> (Board, Board)? {
+  proved require stock.has(@length)
+
   claim if result is none { @beats_any_two(stock) }
   claim if result is some((first, second)) {
-    first.length == @length and second.length == @length and every member: Member {
+    stock.has(first.length)
+      and stock.has(second.length)
+      and first.beats_any_one(stock)
+      and second.beats_any_one(stock)
+  }
+
+  claim if result is some((first, second)) {
+    every member: Member {
       first.cuts.count_of(member) + second.cuts.count_of(member) == @cuts.count_of(member)
     }
   }
 
   if stock.all(length => @length <= 2 * length) { return none }
 
-  whole = @used_eighths() + kerf
+  whole = @used()
   choices = shares_of(@cuts).keys().filter(share => 0 < share < whole)
   prove every share: Int {
     if 0 < share < whole and can_total(@cuts, share) { choices.has(share) }
@@ -69,8 +91,8 @@ fn Board.divided(self, stock: [Int]) -> (Board, Board)? {
   if @length_of_two(best, whole - best, stock) >= @length { return none }
   (first, second) = parted(@cuts, best)
   (
-    Board { section: @section, length: @length, cuts: first },
-    Board { section: @section, length: @length, cuts: second },
+    Board { section: @section, length: @length, cuts: first }.shortened(stock),
+    Board { section: @section, length: @length, cuts: second }.shortened(stock),
   )
 }
 
@@ -81,11 +103,8 @@ fn Board.length_of_two(self, share: Int, rest: Int, stock: [Int]) -> Int {
     }
   }
 
-  @shortest_for(share - kerf, stock) + @shortest_for(rest - kerf, stock)
+  @shortest_for(share, stock) + @shortest_for(rest, stock)
 }
-
-// The eighths that a piece takes up, with a saw cut.
-fn share_of(cut: Member) -> Int { cut.length * eighths + kerf }
 
 // Returns each share of a board that some of the pieces would take up. There may be hundreds of
 // pieces, which is too many to try every choice of them.
@@ -156,8 +175,12 @@ spec fn can_total(cuts: [Member], share: Int) -> Bool {
 
 // No stocked board that's shorter holds its pieces, and no two that are shorter together.
 pub spec fn Board.is_thrifty(self, stock: [Int]) -> Bool {
+  @beats_any_one(stock) and @beats_any_two(stock)
+}
+
+spec fn Board.beats_any_one(self, stock: [Int]) -> Bool {
   used = 8 * @cuts.sum(cut => cut.length) + (@cuts.size - 1)
-  @beats_any_two(stock) and every one in stock {
+  every one in stock {
     if used <= 8 * one { @length <= one }
   }
 }
@@ -223,7 +246,7 @@ pub fn take_off(members: [Member], stock: [Int]) -> LumberList {
       times_cut(bought, member) == times_cut(boards[..done], member)
     }
 
-    bought.append(board.economized(stock))
+    bought.append(board.shortened(stock).economized(stock))
   }
 
   LumberList { boards: bought, special_orders }
