@@ -95,38 +95,11 @@ pub spec fn Run.is_beyond(self, from: Int, to: Int, span: Int, overhang: Int) ->
 
 // Returns the spans and overhangs that are beyond the table.
 pub fn Run.overreaches(self, limits: Limits) -> List<Reach> {
-  spec first = @supports[0]
-  spec last = @supports[@supports.size - 1]
-
+  // None is missed, and there's no false alarm.
   claim every from: Int {
     every to: Int {
       reports(result, from, to) == @is_beyond(from, to, limits.span, limits.overhang)
     }
-  }
-
-  // None is missed.
-  claim every i in 1..@supports.size {
-    if @supports[i] - @supports[i - 1] > limits.span {
-      reports(result, @supports[i - 1], @supports[i])
-    }
-  }
-
-  claim if first - @extent.from > limits.overhang { reports(result, @extent.from, first) }
-  claim if @extent.to - last > limits.overhang { reports(result, last, @extent.to) }
-
-  // There's no false alarm.
-  claim every reach in result {
-    is_span = @supports.has(reach.from) and @supports.has(reach.to)
-    is_overhang = (reach.from == @extent.from and reach.to == first)
-      or (reach.from == last and reach.to == @extent.to)
-    length = reach.to - reach.from
-    (is_span and length > limits.span) or (is_overhang and length > limits.overhang)
-  }
-
-  claim every reach in result {
-    @extent.from <= reach.from
-      and reach.to <= @extent.to
-      and every support in @supports { not reach.from < support < reach.to }
   }
 
   @reaches(limits).filter(reach => reach.to - reach.from > reach.allowed)
