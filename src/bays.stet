@@ -62,28 +62,32 @@ fn lay_bays(design: Design, bays: [Rect], slim_bays: [Rect]) -> List<FramedBay> 
 fn carry_through(design: Design, edit framed: List<FramedBay>, slim_bays: [Rect], deck: [Rect]) {
   claim are_laid_again(framed, old framed, design.held)
 
-  _ = lay_round(:first, design, edit framed, slim_bays, deck)
-  for _ in 1..rounds_to_settle {
-    if not lay_round(:middle, design, edit framed, slim_bays, deck) { return }
-  }
-
-  while lay_round(:late, design, edit framed, slim_bays, deck) {}
+  var rounds = 0
+  while not lay_round(round_after(rounds), design, edit framed, slim_bays, deck) { rounds += 1 }
 }
 
 type Round = first | middle | late
 
-// Returns the long beams to lay a bay to, given those that it had and those that come to it now.
-fn Round.choose(self, had: LongBeams, found: LongBeams) -> LongBeams {
-  match self {
-    // A bay that's led waits, so that the strips on each side can take up its long beams.
-    :first => if found.leading.is_empty() { found } else { had }
-    :middle => found
-    // Bays can undo each other forever, so in the end they only gain beams, which has to stop.
-    :late => LongBeams { ..found, passing: Set.of(found.passing + had.passing).keys().sorted() }
-  }
+fn round_after(rounds: Int) -> Round {
+  if rounds == 0 { :first } else if rounds < rounds_to_settle { :middle } else { :late }
 }
 
-// Goes through the bays once, and returns whether it laid any of them again.
+// Returns the long beams that a bay should have, given those that it had and those that come to it
+// now. Bays can undo each other forever, so in the end they only gain beams, which has to stop.
+fn Round.wanted(self, had: LongBeams, take found: LongBeams) -> LongBeams {
+  if self is :late {
+    found.passing = Set.of(found.passing + had.passing).keys().sorted()
+  }
+
+  found
+}
+
+// A bay that's led waits for a round, so that the strips on each side can take up its long beams.
+fn Round.puts_off(self, wanted: LongBeams) -> Bool {
+  self is :first and not wanted.leading.is_empty()
+}
+
+// Goes through the bays once, and returns whether each already had the long beams that it should.
 fn lay_round(
   round: Round,
   design: Design,
@@ -93,19 +97,24 @@ fn lay_round(
 ) -> Bool {
   claim are_laid_again(framed, old framed, design.held)
 
-  var has_changed = false
+  var is_settled = true
   for i in 0..framed.size {
-    chosen = round.choose(framed[i].long_beams, long_beams_to(framed, i, slim_bays, deck))
-    if chosen == framed[i].long_beams { continue }
-    framed[i] = laid_again(design, framed, i, chosen)
-    has_changed = true
+    wanted = round.wanted(framed[i].long_beams, long_beams_to(framed, i, slim_bays, deck))
+    if wanted == framed[i].long_beams { continue }
+    is_settled = false
+    if not round.puts_off(wanted) { framed[i] = laid_again(design, framed, i, wanted) }
   }
 
-  has_changed
+  is_settled
 }
 
 // A bay that gains a beam lines up with the others afresh. Any other keeps the places that it has.
-fn laid_again(design: Design, framed: [FramedBay], index: Int, long_beams: LongBeams) -> FramedBay {
+fn laid_again(
+  design: Design,
+  framed: [FramedBay],
+  index: Int,
+  take long_beams: LongBeams,
+) -> FramedBay {
   claim result.is_laid_for(framed[index].rect(), design.held)
 
   bay = framed[index]
