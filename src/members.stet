@@ -218,6 +218,21 @@ fn lapped_pieces(beam: Beam, plies: Int, longest: Int) -> List<Timber> {
   second = stagger.second_ply(beam.run, first, longest)
   var pieces = List<Timber>()
   for ply in 0..plies {
+    invariant every offset: Int {
+      every x: Int {
+        every y: Int {
+          times_laid(pieces, offset, x, y)
+            == if is_a_ply(offset, plies)
+                and offset + 3 * (plies - 1) < 6 * ply
+                and has_inch([beam], x, y) {
+                  1
+                } else {
+                  0
+                }
+        }
+      }
+    }
+
     invariant every x: Int {
       if ply > 0 and beam.run.extent.has(x) {
         any piece in pieces { crosses(piece.line, x, beam.y) }
@@ -290,7 +305,15 @@ fn notch_header_plies(framing: Framing) -> List<Timber> {
       == any opening in framing.openings { is_header_of(line, opening) }
   }
 
-  framing.notch_headers().flat_map(header => plies_along(header.line(), header_plies))
+  notch_header_lines(framing).flat_map(line => plies_along(line, header_plies))
+}
+
+fn notch_header_lines(framing: Framing) -> List<Segment> {
+  claim every line: Segment {
+    result.has(line) == any opening in framing.openings { is_header_of(line, opening) }
+  }
+
+  framing.notch_headers().map(row => row.line())
 }
 
 fn plies_along(line: Segment, plies: Int) -> List<Timber> {

@@ -11,7 +11,7 @@ pub const thickness = 6
 pub data Timber { line: Segment, offset: Int = 0 }
 
 // Plies lie side by side, centered on their line. They count from the one nearest the wall.
-pub fn ply_offset(ply: Int, plies: Int) -> Int { (2 * ply - (plies - 1)) * thickness / 2 }
+pub fn ply_offset(ply: Int, plies: Int) -> Int { (2 * ply - (plies - 1)) * (thickness / 2) }
 
 // This and the next three are for joists and trimmers, which run out from the wall.
 pub fn Timber.depth(self) -> Interval { Interval { from: @line.from.y, to: @line.to.y } }
