@@ -10,15 +10,11 @@ import ./plan { Plan }
 import ./posts
 import ./report
 import ./svg_plan
-import ./user { User, design_after, screen_after }
-import ./samples { at, plain_deck, rect, with_area, with_marked }
+import ./user { User, design_after, problems, screen_after }
+import ./samples { at, deck, deep_deck, plain_deck, rect, with_area, with_marked }
 import ./opening { Obstacle, notches_of }
 
-const deck = plain_deck(192, 144)
 const tree = rect(72, 48, 108, 84)
-
-// Its beams are at 108 and 216.
-const deep_deck = plain_deck(168, 228)
 
 // Each joist on this line: its two ends, and its supports.
 fn joists_on(x: Int, design: Design) -> List<(Int, Int, List<Int>)> {
@@ -113,10 +109,6 @@ test "in line with a notch between two joists, a side joist goes only as far as 
 
   behind = with_area(deep_deck, :notch, rect(50, 40, 60, 60))
   expect joists_on(55, with_marked(behind, rect(55, 144, 90, 180))) == [(108, 228, [108, 216])]
-}
-
-fn problems(design: Design) -> Text {
-  Plan.new(design).findings().map(finding => finding.text).join("; ")
 }
 
 // Whether it's said on the screen, in plan.svg and in lumber.txt.

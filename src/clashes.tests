@@ -6,10 +6,8 @@ import ./geometry { Segment }
 import ./inspection { Lying, joist_at }
 import ./plan { Plan }
 import ./report
-import ./samples { at, plain_deck, rect, with_area, with_marked }
-import ./user { design_after, screen_after }
-
-const deck = plain_deck(192, 144)
+import ./samples { at, deck, plain_deck, rect, with_area, with_marked }
+import ./user { design_after, problems, screen_after }
 
 // Where the joists are in this stretch along the wall, with one entry for each part of a cut one.
 fn joists_between(from: Int, to: Int, design: Design) -> List<Int> {
@@ -78,7 +76,7 @@ test "two boxed notches side by side clash until there's room for both trimmers"
     (5, ""),
   )
   design = with_marked(with_marked(deck, rect(36, 48, 68, 84)), rect(68 + apart, 48, 104, 84))
-  expect Plan.new(design).findings().map(finding => finding.text).join("; ") == expected
+  expect problems(design) == expected
 }
 
 // Returns where a joist on centers belongs. `others` are the rest of the joists, and the trimmers.

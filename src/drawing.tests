@@ -3,7 +3,7 @@ import ./design { Design }
 import ./inspection
 import ./outline
 import ./posts
-import ./samples { Sketch, at, plain_deck, rect, with_area, with_marked }
+import ./samples { Sketch, at, deck, plain_deck, rect, with_area, with_marked }
 
 fn drawn(plan: Plan, size: (Int, Int), shown: [Layer]) -> (Frame, Viewport) {
   var frame = Frame.new(size), view = Viewport.new()
@@ -16,14 +16,14 @@ fn picture(design: Design, shown: [Layer]) -> Text {
   drawn(Plan.new(design), (52, 16), shown).0.text()
 }
 
-const deck = with_area(
+const tree_and_stairs = with_area(
   with_area(plain_deck(288, 144), :notch, rect(224, 80, 288, 144)),
   :stairs,
   rect(16, 144, 64, 176),
 )
 
 test "a deck with a tree and stairs" {
-  expect picture(deck, Layer.all).trim_end() == """
+  expect picture(tree_and_stairs, Layer.all).trim_end() == """
     ▒▒▒▒▒▒▒▒▒▒▒▒▒▒▒▒▒▒▒▒▒▒▒ HOUSE ▒▒▒▒▒▒▒▒▒▒▒▒▒▒▒▒▒▒▒▒▒▒
             ┌─┬─┬─┬─┬─┬─┬─┬─┬─┬─┬─┬─┬─┬─┬─┬─┬─┬─┐
             │ │ │ │ │ │ │ │ │ │ │ │ │ │ │ │ │ │ │
@@ -41,7 +41,7 @@ test "a deck with a tree and stairs" {
 }
 
 test "a boxed notch has double lines around it, on the joists layer" {
-  boxed = with_marked(plain_deck(192, 144), rect(72, 48, 108, 84))
+  boxed = with_marked(deck, rect(72, 48, 108, 84))
   expect picture(boxed, Layer.all).trim_end() == """
     ▒▒▒▒▒▒▒▒▒▒▒▒▒▒▒▒▒▒▒▒▒▒▒ HOUSE ▒▒▒▒▒▒▒▒▒▒▒▒▒▒▒▒▒▒▒▒▒▒
               ┌──┬─┬──┬──┬║┬──┬─║┬─┬──┬──┬─┬──┐
@@ -68,7 +68,7 @@ test "a dimension keeps clear of the stairs" {
 }
 
 test "a layer can be shown alone" {
-  text = picture(deck, [:posts])
+  text = picture(tree_and_stairs, [:posts])
   expect text.contains("■") and not text.contains("│") and not text.contains("━")
 }
 
@@ -98,18 +98,11 @@ fn cells_under(lines: [Segment], view: Viewport) -> Set<(Int, Int)> {
   cells
 }
 
-// Returns each inch of a member that's in a span or an overhang beyond these figures.
-fn inches_beyond(from: Int, supports: [Int], to: Int, span: Int, overhang: Int) -> List<Int> {
-  stops = [from] + supports + [to]
-  var beyond = List<Int>()
-  for i in 1..stops.size {
-    allowed = if i == 1 or i == stops.size - 1 { overhang } else { span }
-    if stops[i] - stops[i - 1] > allowed {
-      for inch in stops[i - 1]..=stops[i] { beyond.push(inch) }
-    }
-  }
-
-  beyond
+fn expect_red_just_beyond_table(design: Design, shown: [Layer]) {
+  plan = Plan.new(design)
+  (frame, view) = drawn(plan, (70, 24), shown)
+  expect cells_in(red, frame)
+    == cells_under(inspection.lines_beyond_table(design, plan.framing), view)
 }
 
 test "just what's beyond the table is red, whichever layers are shown" (
@@ -126,35 +119,14 @@ test "just what's beyond the table is red, whichever layers are shown" (
   }
 
   for edit row in design.spans.beams { (row.spans, row.overhang) = ([beam_span; 9], beam_overhang) }
-  plan = Plan.new(design)
-  (frame, view) = drawn(plan, (70, 24), shown)
-
-  var expected = Set<(Int, Int)>()
-  for joist in plan.framing.joists {
-    (extent, supports) = (joist.run.extent, inspection.supports_under(plan.framing, joist))
-    for y in inches_beyond(extent.from, supports, extent.to, joist_span, joist_overhang) {
-      expected.add(view.cell(at(joist.x, y)))
-    }
-  }
-
-  for beam in plan.framing.beams {
-    extent = beam.run.extent
-    for x in inches_beyond(extent.from, beam.run.supports, extent.to, beam_span, beam_overhang) {
-      expected.add(view.cell(at(x, beam.y)))
-    }
-  }
-
-  expect cells_in(red, frame) == expected
+  expect_red_just_beyond_table(design, shown)
 }
 
 test "on the screen too, red goes by the row and the column of any table" (
   seed: u32,
   shown: List<Layer>,
 ) {
-  plan = Plan.new(each(worked_deck(seed), marked_deck(seed)))
-  (frame, view) = drawn(plan, (70, 24), shown)
-  expect cells_in(red, frame)
-    == cells_under(inspection.lines_beyond_table(plan.design, plan.framing), view)
+  expect_red_just_beyond_table(each(worked_deck(seed), marked_deck(seed)), shown)
 }
 
 fn faulty_cells(plan: Plan, view: Viewport) -> Set<(Int, Int)> {
@@ -188,21 +160,21 @@ test "each layer shows its members where they lie, and each splice is marked" (s
 }
 
 test "both of two posts that collide are purple" {
-  design = posts.added(posts.by_hand(plain_deck(192, 144)), at(91, 132)) else panic("it's refused")
+  design = posts.added(posts.by_hand(deck), at(91, 132)) else panic("it's refused")
   (frame, view) = drawn(Plan.new(design), (70, 24), Layer.all)
   expect cells_in(purple, frame) == Set.of([view.cell(at(91, 132)), view.cell(at(96, 132))])
 }
 
 test "a marked notch that can't be boxed is purple, in its middle and all around" {
   notch = rect(156, 108, 192, 144)
-  (frame, view) = drawn(Plan.new(with_marked(plain_deck(192, 144), notch)), (70, 24), Layer.all)
+  (frame, view) = drawn(Plan.new(with_marked(deck, notch)), (70, 24), Layer.all)
   corners = [at(156, 108), at(192, 108), at(192, 144), at(156, 144), at(156, 108)]
   around = cells_under(outline.path_sides(corners), view)
   expect cells_in(purple, frame) == around.union(Set.of([view.cell(at(174, 126))]))
 }
 
 test "a purple fault can be seen with every layer hidden" {
-  design = with_area(plain_deck(192, 144), :drain, rect(90, 126, 102, 138))
+  design = with_area(deck, :drain, rect(90, 126, 102, 138))
   below_house = picture(design, []).lines().filter(line => not line.contains("HOUSE"))
   expect below_house.any(line => not line.is_blank())
 }

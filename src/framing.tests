@@ -4,7 +4,9 @@ import ./faults
 import ./inspection { decked_sides }
 import ./outline { Outline }
 import ./plan { Plan }
-import ./samples { Sketch, any_deck, at, path, plain_deck, rect, rectangle, with_area, wooded_deck }
+import ./samples {
+  Sketch, any_deck, at, deck, path, plain_deck, rect, rectangle, with_area, wooded_deck,
+}
 import ./user { design_after }
 
 // Each beam's distance from the wall, and its two ends.
@@ -15,7 +17,7 @@ fn beam_lines(design: Design) -> List<(Int, Int, Int)> {
 fn is_faultless(design: Design) -> Bool { Plan.new(design).faults.is_empty() }
 
 test "a 16 by 12 foot deck has a ledger, one beam and three posts" {
-  framing = frame(plain_deck(192, 144))
+  framing = frame(deck)
   expect framing.joists.map(joist => joist.x) == List.filled_by(13, i => i * 16)
   expect framing.joists.all(joist => joist.run.supports == [0, 132])
   expect framing.posts() == [at(9, 132), at(96, 132), at(183, 132)]
@@ -45,14 +47,14 @@ test "a beam that passes a tree is the end support of the joists behind the tree
 }
 
 test "a beam carries through a strip that's exactly 4 feet wide" {
-  design = with_area(plain_deck(192, 144), :notch, rect(72, 48, 120, 96))
+  design = with_area(deck, :notch, rect(72, 48, 120, 96))
   expect beam_lines(design) == [(44, 72, 120), (100, 72, 120), (132, 0, 192)]
   expect frame(design).posts().size == 7 and is_faultless(design)
 }
 
 test "a strip that's wider than 4 feet has beams of its own" {
   right = each(121, 132)
-  design = with_area(plain_deck(192, 144), :notch, rect(72, 48, right, 84))
+  design = with_area(deck, :notch, rect(72, 48, right, 84))
   expect beam_lines(design)
     == [(44, 72, right), (89, 72, right), (132, 0, 72), (132, right, 192), (139, 72, right)]
   expect frame(design).posts().size == 10 and is_faultless(design)
@@ -74,19 +76,19 @@ test "a beam carries through beyond the place for the strip's own end beam" {
 }
 
 test "joists that would overhang a passing beam too far keep their own end beams" {
-  design = with_area(plain_deck(192, 144), :notch, rect(72, 84, 108, 120))
+  design = with_area(deck, :notch, rect(72, 84, 108, 120))
   expect beam_lines(design) == [(77, 72, 108), (122, 72, 108), (132, 0, 192), (142, 72, 108)]
   expect is_faultless(design)
 }
 
 test "a beam carries through along the very edge of a notch" {
-  design = with_area(plain_deck(192, 144), :notch, rect(72, 84, 108, 132))
+  design = with_area(deck, :notch, rect(72, 84, 108, 132))
   expect beam_lines(design) == [(77, 72, 108), (132, 0, 192), (143, 72, 108)]
 }
 
 test "a beam carries through a strip that's wider than the deck beside it" {
   left = each(12, 144)
-  design = with_area(plain_deck(192, 144), :notch, rect(left, 48, left + 36, 84))
+  design = with_area(deck, :notch, rect(left, 48, left + 36, 84))
   expect beam_lines(design) == [(44, left, left + 36), (89, left, left + 36), (132, 0, 192)]
 }
 
@@ -129,7 +131,7 @@ test "a sliver of another depth takes the long beams, needed or not, and a wide 
 }
 
 test "a beam carries through a strip whose joists have two lengths" {
-  var design = with_area(plain_deck(192, 144), :notch, rect(72, 48, 108, 72))
+  var design = with_area(deck, :notch, rect(72, 48, 108, 72))
   design = with_area(design, :notch, rect(90, 48, 108, 96))
   expect beam_lines(design) == [(44, 72, 108), (78, 72, 90), (100, 90, 108), (132, 0, 192)]
 }

@@ -4,7 +4,7 @@ import system { FakeDisk, FakeEnv, FakeLog, FakeStdin, FakeStdout }
 import tasks
 import unix { FakeTerminal }
 import ./materials { BeamSize, Materials }
-import ./samples { plain_deck, rect, with_marked }
+import ./samples { deck, plain_deck, rect, with_marked }
 import ./span_table { Figure }
 import ./user { design_after, own_figures, terminal_codes, unused_figures }
 
@@ -16,7 +16,6 @@ with Env = FakeEnv { vars: Map(), arguments: ["smith"] },
   Stdout, Console = FakeStdout.new(),
   Terminal = FakeTerminal.new()
 
-const deck = plain_deck(192, 144)
 const draw_deck = terminal_codes("o12↓16→\r")
 
 fn has_logged(text: Str) -> Bool { Log.lines.any(line => line.contains(text)) }

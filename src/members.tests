@@ -2,7 +2,7 @@ import random
 import ./changes { marked_deck, worked_deck }
 import ./inspection
 import ./posts
-import ./samples { Sketch, any_deck, at, plain_deck, rect, shifted, with_area, with_marked }
+import ./samples { Sketch, any_deck, at, deck, plain_deck, rect, shifted, with_area, with_marked }
 
 fn members_of(design: Design, role: Role) -> List<Member> {
   list(design, framing.frame(design)).filter(member => member.role == role)
@@ -13,7 +13,7 @@ fn lengths(design: Design, role: Role) -> List<Int> {
 }
 
 test "a small deck with stairs" {
-  design = with_area(plain_deck(192, 144), :stairs, rect(24, 144, 72, 180))
+  design = with_area(deck, :stairs, rect(24, 144, 72, 180))
   expect lengths(design, :ledger) == [192] and lengths(design, :rim) == [192]
   expect lengths(design, :joist) == List.filled(13, 144)
   expect lengths(design, :stair_header) == [48]
@@ -28,7 +28,7 @@ fn lines(design: Design, role: Role) -> List<Segment> {
 }
 
 test "a boxed notch has two-ply headers in place of its rims, and a trimmer on each side" {
-  design = with_marked(plain_deck(192, 144), rect(72, 48, 108, 84))
+  design = with_marked(deck, rect(72, 48, 108, 84))
   expect list(design, framing.frame(design)).size == 30
   expect lengths(design, :ledger) == [192] and lengths(design, :rim) == [192]
   expect lengths(design, :joist).sorted() == [48, 48, 60, 60] + List.filled(13, 144)
@@ -38,12 +38,12 @@ test "a boxed notch has two-ply headers in place of its rims, and a trimmer on e
 }
 
 test "a boxed notch against the wall has one header, and the ledger stops at it" {
-  design = with_marked(plain_deck(192, 144), rect(72, 0, 120, 24))
+  design = with_marked(deck, rect(72, 0, 120, 24))
   expect lengths(design, :ledger) == [72, 72] and lengths(design, :rim) == [192]
   expect lines(design, :notch_header) == List.filled(2, Segment.at_y(24, 72, 120))
   expect lengths(design, :joist).filter(length => length < 144) == [120, 120, 120]
   expect lengths(design, :trimmer) == [132, 132]
-  expect lines(design, :post) == lines(plain_deck(192, 144), :post)
+  expect lines(design, :post) == lines(deck, :post)
 }
 
 test "each boxed notch has trimmers of its own, across its own span" {
@@ -57,7 +57,7 @@ test "each boxed notch has trimmers of its own, across its own span" {
 }
 
 test "a header or a trimmer isn't spliced, even if no stock is long enough" {
-  var design = posts.by_hand(with_marked(plain_deck(192, 144), rect(12, 48, 180, 84)))
+  var design = posts.by_hand(with_marked(deck, rect(12, 48, 180, 84)))
   design.materials.stock = [96]
   expect lengths(design, :notch_header) == List.filled(4, 168)
   expect lengths(design, :trimmer) == [132, 132]

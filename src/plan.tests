@@ -3,46 +3,40 @@ import ./faults { Problem }
 import ./inspection
 import ./materials { BeamSize, PostSize }
 import ./posts
-import ./samples { Sketch, at, plain_deck, rect, with_area }
-
-// Its posts are at (9, 132), (96, 132) and (183, 132).
-const deck = plain_deck(192, 144)
-
-fn found(design: Design?) -> Text {
-  Plan.new(design else panic("it was refused")).findings().map(finding => finding.text).join("; ")
-}
+import ./samples { Sketch, at, deck, plain_deck, rect, with_area }
+import ./user { problems }
 
 test "an overhang is a fault from one inch past the table" {
-  expect found(posts.moved(deck, at(9, 132), at(18, 120))) == ""
-  expect found(posts.moved(deck, at(9, 132), at(19, 119)))
+  expect problems(posts.moved(deck, at(9, 132), at(18, 120))) == ""
+  expect problems(posts.moved(deck, at(9, 132), at(19, 119)))
     == `beam overhang 1'7" > 1'6"; joist overhang 2'1" > 2' (x13)`
 }
 
 test "by hand, a missing post or a lighter joist leaves a span beyond the table" {
   var design = posts.by_hand(deck)
-  expect found(posts.released(design, at(96, 132))) == `beam span 14'6" > 7'3"`
+  expect problems(posts.released(design, at(96, 132))) == `beam span 14'6" > 7'3"`
   design.materials.joist = :two_by_six
-  expect found(design) == "joist span 11' > 9' (x13)"
+  expect problems(design) == "joist span 11' > 9' (x13)"
 }
 
 test "a post is on a drain until all of it is clear" {
   design = with_area(deck, :drain, rect(90, 126, 102, 138))
-  expect found(design) == "post on a drain"
-  expect found(posts.moved(design, at(96, 132), at(104, 132))) == "post on a drain"
-  expect found(posts.moved(design, at(96, 132), at(105, 132))) == ""
+  expect problems(design) == "post on a drain"
+  expect problems(posts.moved(design, at(96, 132), at(104, 132))) == "post on a drain"
+  expect problems(posts.moved(design, at(96, 132), at(105, 132))) == ""
 }
 
 test "posts collide if they're closer than their width" {
   design = posts.by_hand(deck)
-  expect found(posts.added(design, at(91, 132))) == "posts collide"
-  expect found(posts.added(design, at(90, 132))) == ""
+  expect problems(posts.added(design, at(91, 132))) == "posts collide"
+  expect problems(posts.added(design, at(90, 132))) == ""
 }
 
 test "a strip's own beam that overlaps the long one is pointed out" {
   var design = with_area(plain_deck(234, 308), :notch, rect(147, 110, 164, 119))
   (design.materials.spacing, design.materials.beam) = (:twelve, :triple_eight)
   expect Set.of(framing.frame(design).beams.map(beam => beam.y)).has_all(Set.of([142, 144]))
-  expect found(design).contains("beams overlap")
+  expect problems(design).contains("beams overlap")
 }
 
 test "beams overlap if they're nearer than one is thick" {
@@ -54,7 +48,7 @@ test "beams overlap if they're nearer than one is thick" {
   )
   var design = posts.by_hand(deck)
   design.materials.beam = beam
-  expect found(posts.added(design, at(50, 132 - apart))).contains("beams overlap") == overlaps
+  expect problems(posts.added(design, at(50, 132 - apart))).contains("beams overlap") == overlaps
 }
 
 test "a post is in the wall if its center is less than half its width out" {
@@ -66,21 +60,21 @@ test "a post is in the wall if its center is less than half its width out" {
   )
   var design = with_area(deck, :notch, rect(72, out, 108, 36))
   design.materials.post = post
-  expect found(design) == expected
+  expect problems(design) == expected
 }
 
 test "stairs overlap if they share some area, and not if they only touch" {
   design = with_area(deck, :stairs, rect(48, 144, 96, 180))
-  expect found(with_area(design, :stairs, rect(72, 144, 120, 180))) == "stairs overlap"
-  expect found(with_area(design, :stairs, rect(96, 144, 144, 180))) == ""
+  expect problems(with_area(design, :stairs, rect(72, 144, 120, 180))) == "stairs overlap"
+  expect problems(with_area(design, :stairs, rect(96, 144, 144, 180))) == ""
 }
 
 test "stairs that miss the deck, and members that no stock covers, are pointed out" {
-  expect found(with_area(deck, :stairs, rect(0, 150, 48, 190))) == "stairs miss the deck"
+  expect problems(with_area(deck, :stairs, rect(0, 150, 48, 190))) == "stairs miss the deck"
 
   var design = posts.by_hand(deck)
   design.materials.stock = [120]
-  expect found(design) == "no stock for 12' joist (x13)"
+  expect problems(design) == "no stock for 12' joist (x13)"
 }
 
 test "the program's own framing of any deck is within the table" (sketch: Sketch) {

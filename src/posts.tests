@@ -4,11 +4,8 @@ import ./geometry { Interval }
 import ./inspection
 import ./plan { Plan }
 import ./samples {
-  Sketch, any_deck, at, path, plain_deck, rect, with_area, with_marked, wooded_deck,
+  Sketch, any_deck, at, deck, path, plain_deck, rect, with_area, with_marked, wooded_deck,
 }
-
-// Its posts are at (9, 132), (96, 132) and (183, 132).
-const deck = plain_deck(192, 144)
 
 fn posts_of(design: Design?) -> List<Point> { frame(design else panic("it was refused")).posts() }
 

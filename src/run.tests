@@ -1,12 +1,6 @@
+import ./samples { run_of }
+
 const limits = Limits { span: 100, overhang: 20 }
-
-fn run_of(length: Int, supports: [Int]) -> Run {
-  require supports.size >= 2 and 0 <= supports[0] < supports[1] <= length
-
-  var run = Run.new(Interval { from: 0, to: length }, supports[0], supports[1])
-  for support in supports { run.add_support(support) }
-  run
-}
 
 fn joints(run: Run, longest: Int) -> List<Int> { run.pieces(longest)[1..].map(piece => piece.from) }
 

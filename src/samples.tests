@@ -4,6 +4,7 @@ import ./design { Area, AreaKind, Design }
 import ./geometry { Interval, Point, Rect }
 import ./materials { BeamSize, JoistSize, Materials, PostLength, PostSize, Spacing, stock_choices }
 import ./outline { Outline }
+import ./run { Run }
 import ./span_table { JoistRow, SpanTable }
 
 pub fn at(x: Int, y: Int) -> Point { Point { x, y } }
@@ -19,6 +20,12 @@ pub fn rectangle(width: Int, depth: Int) -> Outline {
 }
 
 pub fn plain_deck(width: Int, depth: Int) -> Design { Design { outline: rectangle(width, depth) } }
+
+// It's 16 feet by 12, and its posts are at (9, 132), (96, 132) and (183, 132).
+pub const deck = plain_deck(192, 144)
+
+// Its beams are at 108 and 216.
+pub const deep_deck = plain_deck(168, 228)
 
 pub fn with_area(take design: Design, kind: AreaKind, rect: Rect) -> Design {
   design.areas.push(Area { kind, rect })
@@ -38,6 +45,14 @@ pub fn shifted(take design: Design, by: Int) -> Design {
 
   for edit area in design.areas { area.rect = area.rect.shifted(at(by, 0)) }
   design
+}
+
+pub fn run_of(length: Int, supports: [Int]) -> Run {
+  require supports.size >= 2 and 0 <= supports[0] < supports[1] <= length
+
+  var run = Run.new(Interval { from: 0, to: length }, supports[0], supports[1])
+  for support in supports { run.add_support(support) }
+  run
 }
 
 // Each figure is drawn separately, so that reading the wrong row or column shows.

@@ -1,12 +1,5 @@
 import random
-
-fn beam_on(posts: [Int], length: Int) -> Run {
-  require posts.size >= 2 and 0 <= posts[0] < posts[1] <= length
-
-  var run = Run.new(Interval { from: 0, to: length }, posts[0], posts[1])
-  for post in posts { run.add_support(post) }
-  run
-}
+import ./samples { run_of }
 
 // Returns the splices of the first ply, and those of the second.
 fn splices_of(run: Run, longest: Int) -> (List<Int>, List<Int>) {
@@ -16,35 +9,35 @@ fn splices_of(run: Run, longest: Int) -> (List<Int>, List<Int>) {
 }
 
 test "a lap of 2 feet will do, and an inch less won't" {
-  expect splices_of(beam_on([10, 100, 124, 190], 200), 192) == ([100], [124])
-  expect splices_of(beam_on([10, 76, 100, 190], 200), 192) == ([100], [76])
-  expect splices_of(beam_on([10, 77, 100, 123, 190], 200), 192) == ([100], [100])
+  expect splices_of(run_of(200, [10, 100, 124, 190]), 192) == ([100], [124])
+  expect splices_of(run_of(200, [10, 76, 100, 190]), 192) == ([100], [76])
+  expect splices_of(run_of(200, [10, 77, 100, 123, 190]), 192) == ([100], [100])
 }
 
 test "a piece may be as long as the stock, and no longer" {
-  expect splices_of(beam_on([10, 120, 192, 230], 240), 192) == ([120], [192])
-  expect splices_of(beam_on([10, 120, 193, 230], 240), 192) == ([120], [120])
+  expect splices_of(run_of(240, [10, 120, 192, 230]), 192) == ([120], [192])
+  expect splices_of(run_of(240, [10, 120, 193, 230]), 192) == ([120], [120])
 }
 
 test "the second ply takes another piece sooner than share a splice" {
-  expect splices_of(beam_on([18, 105, 192, 279, 366], 384), 192) == ([192], [105, 279])
+  expect splices_of(run_of(384, [18, 105, 192, 279, 366]), 192) == ([192], [105, 279])
 }
 
 test "in a tie, the splices go as far left as they can" {
-  expect splices_of(beam_on([10, 60, 90, 120, 180, 230], 240), 192) == ([120], [60])
+  expect splices_of(run_of(240, [10, 60, 90, 120, 180, 230]), 192) == ([120], [60])
 }
 
 test "a beam in one piece stays so, even if no stock is that long" {
-  expect splices_of(beam_on([10, 60, 120, 182], 192), 192) == ([], [])
-  expect splices_of(beam_on([100, 200], 300), 192) == ([], [])
+  expect splices_of(run_of(192, [10, 60, 120, 182]), 192) == ([], [])
+  expect splices_of(run_of(300, [100, 200]), 192) == ([], [])
 }
 
 test "an overhang isn't cut off at its post to stagger a splice" {
-  expect splices_of(beam_on([18, 100, 182], 200), 192) == ([100], [100])
+  expect splices_of(run_of(200, [18, 100, 182]), 192) == ([100], [100])
 }
 
 test "a span that's longer than the stock is the same piece in both plies, and the rest is lapped" {
-  expect splices_of(beam_on([10, 220, 300, 380, 450], 460), 192) == ([220, 380], [220, 300])
+  expect splices_of(run_of(460, [10, 220, 300, 380, 450]), 192) == ([220, 380], [220, 300])
 }
 
 // Tries every set of posts to splice over. Each is scored by the splices that it shares with the
@@ -80,7 +73,7 @@ test "no choice of posts is better, and none that ties has a splice farther left
     posts.push(posts[posts.size - 1] + gap)
   }
 
-  run = beam_on(posts, posts[posts.size - 1] + max(rng.between(-6, 24), 0))
+  run = run_of(posts[posts.size - 1] + max(rng.between(-6, 24), 0), posts)
   longest = each(96, 144, 192, 288)
   (found, ties) = (splices_of(run, longest).1, best_splices(run, longest))
   expect ties.has(found)

@@ -3,7 +3,7 @@ import ./design { Design }
 import ./inspection
 import ./materials { BeamSize }
 import ./posts
-import ./samples { Sketch, at, plain_deck, rect, with_area, with_marked }
+import ./samples { Sketch, at, deck, plain_deck, rect, with_area, with_marked }
 import ./user { design_after }
 
 fn layer_text(svg: Str, name: Str) -> Text {
@@ -23,10 +23,10 @@ test "each member is drawn and marked once, on its own layer" (sketch: Sketch) {
 }
 
 test "a span beyond the table is red from post to post" {
-  deck = posts.by_hand(plain_deck(192, 144))
-  expect not draw(Plan.new(deck)).contains(beyond_table_color)
+  by_hand = posts.by_hand(deck)
+  expect not draw(Plan.new(by_hand)).contains(beyond_table_color)
 
-  svg = draw(Plan.new(posts.released(deck, at(96, 132))))
+  svg = draw(Plan.new(posts.released(by_hand, at(96, 132))))
   expect svg.count(beyond_table_color) == 1
   expect svg.contains("<rect x='36' y='522' width='696' height='12' fill='{beyond_table_color}'")
 }
@@ -75,7 +75,7 @@ fn along(line: Segment, breadth: Int) -> Bounds {
 }
 
 test "a header's plies lie side by side, and a trimmer beside its joist, in a color of their own" {
-  plan = Plan.new(with_marked(plain_deck(192, 144), rect(72, 48, 108, 84)))
+  plan = Plan.new(with_marked(deck, rect(72, 48, 108, 84)))
   text = layer_text(draw(plan), "joists")
   doubled = shapes_in(text).filter(shape => shape.fill == color_of(:trimmer))
   expect doubled.map(shape => shape.place)
@@ -129,7 +129,7 @@ test "a second ply is drawn between the first and the third" {
 }
 
 test "a beam in one piece has its marks in one row" {
-  text = layer_text(draw(Plan.new(plain_deck(192, 144))), "beams")
+  text = layer_text(draw(Plan.new(deck)), "beams")
   expect shapes_in(text).map(shape => shape.place) == [(0, 522, 768, 6), (0, 528, 768, 6)]
   expect marks_in(text) == [("B1", 369, 511), ("B2", 399, 511)] and brackets_in(text) == []
 }
@@ -150,7 +150,7 @@ test "the marks of a plain deck's beam are clear of each other, however it's lap
 
 test "a joist's span, and each kind of overhang, is red from one inch past the table" {
   // Its joists span 132 and overhang 12, and its beam overhangs 9.
-  var design = posts.by_hand(plain_deck(192, 144))
+  var design = posts.by_hand(deck)
   design.spans.joists[1].spans[1] = 132
   design.spans.joists[1].overhang = 12
   design.spans.beams[1].overhang = 9

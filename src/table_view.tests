@@ -10,12 +10,11 @@ import ./materials { Materials }
 import ./plan { Plan }
 import ./report
 import ./run { Limits }
-import ./samples { plain_deck, rect, with_area, with_marked }
+import ./samples { deck, plain_deck, rect, with_area, with_marked }
 import ./span_table { JoistRow }
 import ./svg_plan
 import ./user { User, design_after, escape, own_figures, screen_after, unused_figures }
 
-const deck = plain_deck(192, 144)
 const to_posts = "t" + "↓".repeat(10)
 
 const row_titles: List<Text> = [

@@ -3,6 +3,7 @@ import extra/term_ui as ui
 import extra/tui { Frame }
 import ./app { App }
 import ./design { Design }
+import ./plan { Plan }
 import ./view
 
 pub const escape = "\x1b"
@@ -43,4 +44,9 @@ pub fn design_after(design: Design, keys: Str) -> Design {
 pub fn screen_after(design: Design, keys: Str) -> Text {
   var user = User.new(design)
   user.press(keys)
+}
+
+// Returns what the user is told is wrong with a design. It takes what a change to a post returns.
+pub fn problems(design: Design?) -> Text {
+  Plan.new(design else panic("it was refused")).findings().map(finding => finding.text).join("; ")
 }

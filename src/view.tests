@@ -2,13 +2,10 @@ import random
 import ./changes { marked_deck, worked_deck }
 import ./design { AreaKind, Design }
 import ./inspection
-import ./samples { at, path, plain_deck, rect, with_area, with_marked }
+import ./samples { at, deck, path, plain_deck, rect, with_area, with_marked }
 import ./user { User, design_after, escape, screen_after }
 
 const blank = Design {}
-
-// Its posts are at (9, 132), (96, 132) and (183, 132).
-const deck = plain_deck(192, 144)
 
 test "an outline is finished by Enter, or by reaching the wall" {
   expect design_after(blank, each("o12↓16→\r", "o12↓16→12↑", "o11↓↓15'11→l\r")) == deck
