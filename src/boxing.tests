@@ -1,5 +1,5 @@
 import json
-import ./changes { marked_deck }
+import ./decks { marked_deck }
 import ./design { Design }
 import ./geometry { Interval, Point, Rect, Segment }
 import ./inspection

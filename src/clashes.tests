@@ -1,5 +1,5 @@
 // Joists and trimmers that would be in each other's space.
-import ./changes { aligned_deck, worked_deck }
+import ./decks { aligned_deck, worked_deck }
 import ./design { Design }
 import ./framing { frame }
 import ./geometry { Segment }

@@ -1,9 +1,9 @@
-import ./changes { aligned_deck, crowded_deck, marked_deck, worked_deck }
+import ./decks { Sketch, aligned_deck, crowded_deck, marked_deck, worked_deck }
 import ./design { Design }
 import ./inspection
 import ./outline
 import ./posts
-import ./samples { Sketch, at, deck, plain_deck, rect, with_area, with_marked }
+import ./samples { at, deck, plain_deck, rect, with_area, with_marked }
 
 fn drawn(plan: Plan, size: (Int, Int), shown: [Layer]) -> (Frame, Viewport) {
   var frame = Frame.new(size), view = Viewport.new()

@@ -1,12 +1,10 @@
 import random
-import ./changes { worked_deck }
+import ./decks { Sketch, any_deck, deck_with_sides, wooded_deck, worked_deck }
 import ./faults
 import ./inspection { decked_sides }
 import ./outline { Outline }
 import ./plan { Plan }
-import ./samples {
-  Sketch, any_deck, at, deck, path, plain_deck, rect, rectangle, with_area, wooded_deck,
-}
+import ./samples { at, deck, path, plain_deck, rect, rectangle, with_area }
 import ./user { design_after }
 
 // Each beam's distance from the wall, and its two ends.
@@ -206,27 +204,6 @@ test "wherever the trees are, a strip has an end beam of its own just if it need
       }
     }
   }
-}
-
-// Draws a rectangle with sides of these widths, and between each two a tree up to 4 feet wide. Also
-// returns where the widest side is.
-fn deck_with_sides(widths: [Int], edit rng: random.Rng) -> (Design, Interval) {
-  depth = rng.between(24, 360)
-  var notches = List<Rect>(), sides = List<Interval>(), x = 0
-  for width in widths {
-    if not sides.is_empty() {
-      (strip, near) = (rng.between(1, 48), max(rng.between(-12, depth - 1), 0))
-      notches.push(rect(x, near, x + strip, near + rng.between(1, 60)))
-      x += strip
-    }
-
-    sides.push(Interval { from: x, to: x + width })
-    x += width
-  }
-
-  var design = Design { ..any_deck(edit rng), outline: rectangle(x, depth), areas: [] }
-  for notch in notches { design = with_area(design, :notch, notch) }
-  (design, sides.max_by(side => side.length()) else panic("there are two or more"))
 }
 
 fn any_width(edit rng: random.Rng) -> Int { rng.between(1, [12, 48, 200][rng.below(3)]) }

@@ -1,8 +1,9 @@
 import sim
 import system { FakeDisk }
 import tasks
+import ./decks { Sketch }
 import ./posts
-import ./samples { Sketch, plain_deck, rect, with_area, with_marked }
+import ./samples { plain_deck, rect, with_area, with_marked }
 
 with Fs, Disk, FileInfo, FileControl = FakeDisk.new()
 

@@ -1,8 +1,9 @@
 import random
+import ./decks { Sketch }
 import ./framing
 import ./geometry { Segment }
 import ./materials { stock_choices }
-import ./samples { Sketch, plain_deck }
+import ./samples { plain_deck }
 
 fn joists(lengths: [Int]) -> List<Member> {
   List.filled_by(lengths.size, i => {

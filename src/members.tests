@@ -1,8 +1,8 @@
 import random
-import ./changes { marked_deck, worked_deck }
+import ./decks { Sketch, any_deck, marked_deck, worked_deck }
 import ./inspection
 import ./posts
-import ./samples { Sketch, any_deck, at, deck, plain_deck, rect, shifted, with_area, with_marked }
+import ./samples { at, deck, plain_deck, rect, shifted, with_area, with_marked }
 
 fn members_of(design: Design, role: Role) -> List<Member> {
   list(design, framing.frame(design)).filter(member => member.role == role)

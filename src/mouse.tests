@@ -1,6 +1,6 @@
 import random { Rng }
 import extra/tui { MouseAction }
-import ./changes { marked_deck }
+import ./decks { marked_deck }
 import ./design { Design }
 import ./inspection
 import ./posts

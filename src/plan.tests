@@ -1,9 +1,9 @@
-import ./changes { crowded_deck, marked_deck, worked_deck }
+import ./decks { Sketch, crowded_deck, marked_deck, worked_deck }
 import ./faults { Problem }
 import ./inspection
 import ./materials { BeamSize, PostSize }
 import ./posts
-import ./samples { Sketch, at, deck, plain_deck, rect, with_area }
+import ./samples { at, deck, plain_deck, rect, with_area }
 import ./user { problems }
 
 test "an overhang is a fault from one inch past the table" {

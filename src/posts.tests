@@ -1,11 +1,10 @@
 import random
-import ./changes { Change, aligned_deck, any_change, worked_deck }
+import ./changes { Change, any_change }
+import ./decks { Sketch, aligned_deck, any_deck, dragged_wooded_deck, wooded_deck, worked_deck }
 import ./geometry { Interval }
 import ./inspection
 import ./plan { Plan }
-import ./samples {
-  Sketch, any_deck, at, deck, path, plain_deck, rect, with_area, with_marked, wooded_deck,
-}
+import ./samples { at, deck, path, plain_deck, rect, with_area, with_marked }
 
 fn posts_of(design: Design?) -> List<Point> { frame(design else panic("it was refused")).posts() }
 
@@ -105,23 +104,6 @@ test "a post that slides along its beam moves no beam" (sketch: Sketch, choice: 
   row = beam_rows(design).first_where(row => row.has(post)) else panic("it has a beam")
   slid = moved(design, post, at(row.along.from, post.y)) else panic("it was refused")
   expect beam_rows(slid) == beam_rows(design)
-}
-
-// Notches cut its placed beams into parts, which other beams have had to make way for.
-fn dragged_wooded_deck(edit rng: random.Rng) -> Design {
-  var design = wooded_deck(edit rng)
-  for _ in 0..rng.between(1, 3) {
-    post = rng.choice(posts_of(design)) else break
-    design = moved(design, post, post.plus(at(0, rng.between(-24, 24)))) else continue
-  }
-
-  if rng.chance(0.7) { return design }
-  post = rng.choice(posts_of(design)) else return design
-  with_area(
-    by_hand(design),
-    :notch,
-    rect(0, 0, 30, 30).shifted(at(post.x - 24, max(post.y - 9, 0))),
-  )
 }
 
 fn other_beams(design: Design, row: Row) -> List<Beam> {

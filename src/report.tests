@@ -1,7 +1,7 @@
-import ./changes { marked_deck, worked_deck }
+import ./decks { Sketch, marked_deck, worked_deck }
 import ./design { Design }
 import ./posts
-import ./samples { Sketch, plain_deck }
+import ./samples { plain_deck }
 import ./user { design_after, screen_after }
 
 test "the list for a small deck" {

@@ -1,9 +1,9 @@
-import ./changes { aligned_deck, crowded_deck, marked_deck, worked_deck }
+import ./decks { Sketch, aligned_deck, crowded_deck, marked_deck, worked_deck }
 import ./design { Design }
 import ./inspection
 import ./materials { BeamSize }
 import ./posts
-import ./samples { Sketch, at, deck, plain_deck, rect, with_area, with_marked }
+import ./samples { at, deck, plain_deck, rect, with_area, with_marked }
 import ./user { design_after }
 
 fn layer_text(svg: Str, name: Str) -> Text {

@@ -1,6 +1,6 @@
 import json
 import random
-import ./changes { marked_deck, worked_deck }
+import ./decks { marked_deck, worked_deck }
 import ./design { Design }
 import ./framing { frame }
 import ./inches

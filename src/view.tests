@@ -1,5 +1,5 @@
 import random
-import ./changes { marked_deck, worked_deck }
+import ./decks { marked_deck, worked_deck }
 import ./design { AreaKind, Design }
 import ./inspection
 import ./samples { at, deck, path, plain_deck, rect, with_area, with_marked }
