@@ -186,7 +186,8 @@ test "whatever can't be built is seen in purple or red, whichever layers are sho
   plan = Plan.new(crowded_deck(seed))
   (frame, view) = drawn(plan, (70, 24), shown)
   (colored, lines) = (cells_in(purple, frame).union(cells_in(red, frame)), frame.text().lines())
-  for place in inspection.clashes(plan.design, plan.framing).flat_map(clash => clash.places) {
+  for place in inspection.collisions(plan.design, plan.framing)
+      .flat_map(collision => collision.places) {
     (column, row) = view.cell(place)
     expect colored.has((column, row))
     expect lines.get(row)?.char_list().get(column) is some(glyph) and glyph != ' '
@@ -200,5 +201,5 @@ test "joists and trimmers that clash are purple or red, whichever layers are sho
   plan = Plan.new(aligned_deck(seed))
   (frame, view) = drawn(plan, (70, 24), shown)
   colored = cells_in(purple, frame).union(cells_in(red, frame))
-  expect colored.has_all(cells_under(inspection.crowded_joists(plan.framing), view))
+  expect colored.has_all(cells_under(inspection.joist_clashes(plan.framing), view))
 }

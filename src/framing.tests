@@ -240,7 +240,7 @@ test "a beam's load is the most joist that it carries" (sketch: Sketch) {
   for beam in framing.beams { expect beam.load == inspection.load_on(framing, beam) }
 }
 
-// How far one moves to clear an edge is tested in clashes.tests.
+// How far one moves to clear an edge is tested in clearance.tests.
 test "there's a joist for each center from the left edge and for each edge, and no other" (
   seed: u32,
 ) {

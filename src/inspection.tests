@@ -243,8 +243,9 @@ pub fn contacts(design: Design, flight: Rect) -> List<List<(Int, Int)>> {
   ]
 }
 
-// Something that can't be built, and the places that have to show it.
-pub data Clash { name: Text, places: List<Point> }
+// Beams, posts or stairs that can't be built, and the places that have to show it. Joists and
+// trimmers are said to clash, and `joist_clashes` finds those.
+pub data Collision { name: Text, places: List<Point> }
 
 // The ground under a member, in quarter inches. `half` is how far it reaches from its center line.
 fn ground(near: Point, far: Point, half: Point) -> Rect {
@@ -268,8 +269,8 @@ fn shared_places(a: Rect, b: Rect) -> List<Point> {
   ].map(((x, y)) => Point { x, y })
 }
 
-pub fn clashes(design: Design, framing: Framing) -> List<Clash> {
-  var found = List<Clash>()
+pub fn collisions(design: Design, framing: Framing) -> List<Collision> {
+  var found = List<Collision>()
   half_beam = Point { x: 0, y: 3 * design.materials.beam.plies }
   beams = framing.beams.map(
     beam => ground(
@@ -281,7 +282,9 @@ pub fn clashes(design: Design, framing: Framing) -> List<Clash> {
   for i, beam in framing.beams {
     for j, other in beams {
       places = shared_places(beams[i], other).map(place => Point { x: place.x / 4, y: beam.y })
-      if i != j and not places.is_empty() { found.push(Clash { name: "beams overlap", places }) }
+      if i != j and not places.is_empty() {
+        found.push(Collision { name: "beams overlap", places })
+      }
     }
   }
 
@@ -289,11 +292,11 @@ pub fn clashes(design: Design, framing: Framing) -> List<Clash> {
   posts = framing.posts().map(post => ground(post, post, half_post))
   for i, post in framing.posts() {
     if posts[i].y.from < 0 {
-      found.push(Clash { name: "post in the wall", places: [post] })
+      found.push(Collision { name: "post in the wall", places: [post] })
     }
 
     if posts.count(other => other.x.overlaps(posts[i].x) and other.y.overlaps(posts[i].y)) > 1 {
-      found.push(Clash { name: "posts collide", places: [post] })
+      found.push(Collision { name: "posts collide", places: [post] })
     }
   }
 
@@ -301,7 +304,7 @@ pub fn clashes(design: Design, framing: Framing) -> List<Clash> {
   for i, flight in flights {
     for other in flights[..i] {
       places = shared_places(flight, other)
-      if not places.is_empty() { found.push(Clash { name: "stairs overlap", places }) }
+      if not places.is_empty() { found.push(Collision { name: "stairs overlap", places }) }
     }
   }
 
@@ -330,7 +333,7 @@ pub fn Lying.is_in(self, other: Lying) -> Bool {
 }
 
 // Returns each stretch of a joist or a trimmer that's in another's space.
-pub fn crowded_joists(framing: Framing) -> List<Segment> {
+pub fn joist_clashes(framing: Framing) -> List<Segment> {
   all = framing.joists.map(joist => joist_at(joist.x, joist.run.extent)) + trimmers(framing)
   var lines = List<Segment>()
   for i, one in all {

@@ -198,10 +198,10 @@ test "whatever can't be built is purple, and named in both files" (seed: u32) {
   plan = Plan.new(crowded_deck(seed))
   (svg, list) = (draw(plan), report.lines(plan))
   painted = shapes_in(layer_text(svg, "faults")).filter(shape => shape.fill == purple)
-  for clash in inspection.clashes(plan.design, plan.framing) {
-    expect layer_text(svg, "notes").contains(clash.name)
-    expect list.any(line => line.contains(clash.name))
-    for place in clash.places {
+  for collision in inspection.collisions(plan.design, plan.framing) {
+    expect layer_text(svg, "notes").contains(collision.name)
+    expect list.any(line => line.contains(collision.name))
+    for place in collision.places {
       expect painted.any(shape => {
         (x, y, width, height) = shape.place
         x <= 4 * place.x <= x + width and y <= 4 * place.y <= y + height

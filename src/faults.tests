@@ -1,9 +1,10 @@
-import ./decks { Sketch, crowded_deck, marked_deck, worked_deck }
-import ./faults { Problem }
+import ./decks { Sketch, aligned_deck, crowded_deck, marked_deck, worked_deck }
 import ./inspection
 import ./materials { BeamSize, PostSize }
+import ./plan { Plan }
 import ./posts
-import ./samples { at, deck, plain_deck, rect, with_area }
+import ./report
+import ./samples { at, deck, plain_deck, rect, with_area, with_marked }
 import ./user { problems }
 
 test "an overhang is a fault from one inch past the table" {
@@ -49,6 +50,18 @@ test "beams overlap if they're nearer than one is thick" {
   var design = posts.by_hand(deck)
   design.materials.beam = beam
   expect problems(posts.added(design, at(50, 132 - apart))).contains("beams overlap") == overlaps
+}
+
+test "two boxed notches side by side clash until there's room for both trimmers" {
+  (apart, expected) = each(
+    (1, "joists clash; joist and trimmer clash (x2)"),
+    (2, "joist and trimmer clash (x2); trimmers clash"),
+    (3, "trimmers clash"),
+    (4, "trimmers clash"),
+    (5, ""),
+  )
+  design = with_marked(with_marked(deck, rect(36, 48, 68, 84)), rect(68 + apart, 48, 104, 84))
+  expect problems(design) == expected
 }
 
 test "a post is in the wall if its center is less than half its width out" {
@@ -125,11 +138,19 @@ test "all stairs that miss the deck are pointed out, and all members that no sto
   }
 }
 
-test "each kind of clash is named just if the deck has one" (seed: u32) {
+test "each kind of collision is named just if the deck has one" (seed: u32) {
   plan = Plan.new(crowded_deck(seed))
-  clashes = inspection.clashes(plan.design, plan.framing)
+  collisions = inspection.collisions(plan.design, plan.framing)
   for name in ["beams overlap", "post in the wall", "posts collide", "stairs overlap"] {
     expect plan.findings().any(finding => finding.text.starts_with(name))
-      == clashes.any(clash => clash.name == name)
+      == collisions.any(collision => collision.name == name)
   }
+}
+
+test "a clash is marked and listed just where the deck has one" (seed: u32) {
+  plan = Plan.new(aligned_deck(seed))
+  crowded = inspection.joist_clashes(plan.framing)
+  marked = plan.faults.filter(fault => fault.problem is :joists_clash(_, _))
+  expect Set.of(inspection.marked_lines(marked)) == Set.of(crowded)
+  expect report.lines(plan).any(line => line.contains(" clash")) == not crowded.is_empty()
 }

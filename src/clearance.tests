@@ -1,4 +1,3 @@
-// Joists and trimmers that would be in each other's space.
 import ./decks { aligned_deck, worked_deck }
 import ./design { Design }
 import ./framing { frame }
@@ -67,18 +66,6 @@ test "the joists of two edges stay, and are purple where both run" {
   expect screen_after(design, "").contains("joists clash (x4)")
 }
 
-test "two boxed notches side by side clash until there's room for both trimmers" {
-  (apart, expected) = each(
-    (1, "joists clash; joist and trimmer clash (x2)"),
-    (2, "joist and trimmer clash (x2); trimmers clash"),
-    (3, "trimmers clash"),
-    (4, "trimmers clash"),
-    (5, ""),
-  )
-  design = with_marked(with_marked(deck, rect(36, 48, 68, 84)), rect(68 + apart, 48, 104, 84))
-  expect problems(design) == expected
-}
-
 // Returns where a joist on centers belongs. `others` are the rest of the joists, and the trimmers.
 fn place_among(others: [Lying], joist: Lying) -> Int {
   in_the_way = others.filter(other => other.is_in(joist))
@@ -104,12 +91,4 @@ test "a joist on centers moves just far enough to clear an edge, if it can, and 
 
   inspection.expect_sound(design, framing)
   inspection.expect_covered(design, framing)
-}
-
-test "a clash is marked and listed just where the deck has one" (seed: u32) {
-  plan = Plan.new(aligned_deck(seed))
-  crowded = inspection.crowded_joists(plan.framing)
-  marked = plan.faults.filter(fault => fault.problem is :joists_clash(_, _))
-  expect Set.of(inspection.marked_lines(marked)) == Set.of(crowded)
-  expect report.lines(plan).any(line => line.contains(" clash")) == not crowded.is_empty()
 }
