@@ -27,6 +27,7 @@ pub fn Change.made_to(self, take design: Design) -> Design? {
     :add(post) => posts.added(design, post)
     :release(post) => posts.released(design, post)
     :hold_all => posts.by_hand(design)
+    :add_area(_, place) if not place.is_on_site() => none
     :add_area(kind, place) => with_area(design, kind, place)
     :delete_area(index) => {
       design.areas.remove(index)
@@ -42,38 +43,43 @@ pub fn Change.made_to(self, take design: Design) -> Design? {
 }
 
 // Faults hide where things line up or just fail to, so most distances are none or a few inches.
-pub fn any_offset(edit rng: Rng) -> Int {
-  most = [0, 0, 3, 24, 96][rng.below(5)]
+pub fn any_offset(edit rng: Rng, farthest: Int = 96) -> Int {
+  most = [0, 0, 3, 24, farthest][rng.below(5)]
   rng.between(-most, most)
 }
 
-fn near(place: Point, edit rng: Rng) -> Point {
-  at(place.x + any_offset(edit rng), max(place.y + any_offset(edit rng), 0))
+fn near(place: Point, edit rng: Rng, farthest: Int) -> Point {
+  at(place.x + any_offset(edit rng, farthest), max(place.y + any_offset(edit rng, farthest), 0))
 }
 
 pub fn one_of(places: [Point], edit rng: Rng) -> Point { rng.choice(places) else at(0, 0) }
 
-pub fn any_change(design: Design, edit rng: Rng) -> Change {
+pub fn any_change(design: Design, edit rng: Rng, farthest: Int = 96) -> Change {
   framing = frame(design)
   post = one_of(framing.posts(), edit rng)
   landmarks = framing.bays.flat_map(bay => [bay.near_corner(), bay.far_corner(), post])
-  place = near(at(one_of(landmarks, edit rng).x, one_of(landmarks, edit rng).y), edit rng)
+  place = near(at(one_of(landmarks, edit rng).x, one_of(landmarks, edit rng).y), edit rng, farthest)
   match rng.below(15) {
     0 | 1 => :add(place)
     2 | 3 => :release(post)
     4 => :hold_all
     5 | 6 => {
-      size = rect(0, 0, any_offset(edit rng).abs() + 6, any_offset(edit rng).abs() + 6)
+      size = rect(
+        0,
+        0,
+        any_offset(edit rng, farthest).abs() + 6,
+        any_offset(edit rng, farthest).abs() + 6,
+      )
       :add_area(AreaKind.all[rng.below(4) % 3], size.shifted(place))
     }
     7 if design.areas.size > 0 => :delete_area(rng.below(design.areas.size))
     8 if design.outline is some(drawn) => {
       side = rng.below(drawn.corners.size - 1)
-      :drag_side(side, near(drawn.corners[side], edit rng))
+      :drag_side(side, near(drawn.corners[side], edit rng, farthest))
     }
     9 => :new_table(any_table(edit rng))
     10 => :new_lumber(any_deck(edit rng).materials)
     11 => :drag(post, place)
-    else => :drag(post, near(post, edit rng))
+    else => :drag(post, near(post, edit rng, farthest))
   }
 }

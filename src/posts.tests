@@ -189,55 +189,6 @@ test "by hand, a beam that stops at a strip is left so" {
   expect beam_rows(design) == held.map(beam => beam.row) and posts_of(design).size == 10
 }
 
-test "going over to hand work moves nothing" (sketch: Sketch) {
-  expect posts_of(by_hand(sketch.design())) == posts_of(sketch.design())
-}
-
-type Step = drag(u8, i8, i8) | add(u8, u8) | release(u8) | hold_all | notch(u8, u8, u8)
-
-test "whatever is done to the posts, they stay put and the deck is held up" (
-  sketch: Sketch,
-  steps: List<Step>,
-) {
-  var design = sketch.design()
-  for step in steps.first_items(6) {
-    before = posts_of(design)
-    if before.is_empty() { return }
-    var kept = before.filter(post => is_held(design, post))
-    match step {
-      :drag(choice, x, y) => {
-        from = before[Int(choice) % before.size]
-        design = moved(design, from, from.plus(at(x, y))) else continue
-        kept = kept.filter(post => post.y != from.y) + [from.plus(at(x, y))]
-      }
-      :add(x, y) => {
-        design = added(design, sketch.place(x, y)) else continue
-        kept.push(sketch.place(x, y))
-      }
-      :release(choice) => {
-        post = before[Int(choice) % before.size]
-        design = released(design, post)
-        kept.retain(other => other != post)
-      }
-      :hold_all => design = by_hand(design)
-      :notch(x, y, size) => {
-        square = rect(0, 0, Int(size) + 1, Int(size) + 1)
-        design = with_area(design, :notch, square.shifted(sketch.place(x, y)))
-        kept.retain(
-          post => inspection.is_decked(design, post.x, post.y)
-            and inspection.is_decked(design, post.x - 1, post.y)
-        )
-      }
-    }
-
-    expect Set.of(posts_of(design)).has_all(Set.of(kept))
-  }
-
-  inspection.expect_sound(design, frame(design))
-  inspection.expect_covered(design, frame(design))
-  if not design.is_by_hand { inspection.expect_unbroken(design, frame(design)) }
-}
-
 // Whether there's deck over each quarter of the post.
 fn deck_above(design: Design, post: Point) -> List<Bool> {
   List.filled_by(4, i => inspection.is_decked(design, post.x - i % 2, post.y - i / 2))
@@ -277,18 +228,34 @@ fn still_placed(placed: [Point], change: Change, before: Design, after: Design) 
     :hold_all => posts_of(before)
     :add_area(_, _) | :drag_side(_, _) => placed.filter(post => {
       (had, has) = (deck_above(before, post), deck_above(after, post))
-      [0, 1, 2, 3].all(quarter => has[quarter] or not had[quarter])
+      is_decked_beyond = has[0] and has[1]
+      is_decked_beyond or [0, 1, 2, 3].all(quarter => has[quarter] or not had[quarter])
     })
     :delete_area(_) | :new_table(_) | :new_lumber(_) => placed
   }
 }
 
-test "a placed post stays through any changes to the deck, the table and the lumber" (seed: u32) {
-  var rng = random.new(seed), placed = List<Point>()
-  var design = each(any_deck(edit rng), aligned_deck(seed))
+// A post whose own beam has lost its deck may still stand by chance, under one of the program's.
+fn is_held_under_deck(design: Design, post: Point) -> Bool {
+  above = deck_above(design, post)
+  (has_right, has_left) = (above[0] or above[2], above[1] or above[3])
+  design.held.any(
+    beam => beam.row.y == post.y
+      and beam.posts.has(post.x)
+      and ((has_left and beam.row.along.from < post.x)
+        or (has_right and post.x < beam.row.along.to))
+  )
+}
+
+fn expect_placed_posts_stay(take design: Design, edit rng: random.Rng, farthest: Int) {
+  var placed = List<Point>()
   for _ in 0..12 {
-    change = any_change(design, edit rng)
+    change = any_change(design, edit rng, farthest)
     changed = change.made_to(design) else continue
+    for post in posts_of(design).filter(post => is_held_under_deck(design, post)) {
+      placed.push_unique(post)
+    }
+
     placed = still_placed(placed, change, design, changed)
     standing = posts_of(changed)
     expect placed.filter(post => not standing.has(post)) == []
@@ -300,6 +267,20 @@ test "a placed post stays through any changes to the deck, the table and the lum
   inspection.expect_sound(design, frame(design))
   inspection.expect_covered(design, frame(design))
   if not design.is_by_hand { inspection.expect_unbroken(design, frame(design)) }
+}
+
+test "a placed post stays through any changes to the deck, the table and the lumber" (seed: u32) {
+  var rng = random.new(seed)
+  design = each(any_deck(edit rng), aligned_deck(seed))
+  expect_placed_posts_stay(design, edit rng, farthest: 96)
+}
+
+test "on the oddest decks too, it stays through long drags and large notches" (
+  sketch: Sketch,
+  seed: u32,
+) {
+  var rng = random.new(seed)
+  expect_placed_posts_stay(sketch.design(), edit rng, farthest: each(96, 255))
 }
 
 test "a post that's dragged in or out takes its whole beam along" (seed: u32, by: i8) {
@@ -334,8 +315,8 @@ test "by hand, a support is added only to give a joist or a beam two" (seed: u32
   }
 }
 
-test "going over to hand work moves nothing, whatever was done before" (seed: u32) {
-  design = worked_deck(seed)
+test "going over to hand work moves nothing, whatever was done before" (sketch: Sketch, seed: u32) {
+  design = each(sketch.design(), worked_deck(seed))
   expect beam_rows(by_hand(design)) == beam_rows(design)
   expect posts_of(by_hand(design)) == posts_of(design)
 }
