@@ -139,6 +139,34 @@ test "a post is dragged off a drain, and the framing adjusts" {
   expect user.app.editor.plan.framing.posts().map(post => post.x) == [9, 64, 120, 183]
 }
 
+test "README.md's first deck looks like its picture" {
+  var user = User.new(blank)
+  for keys in ["o12↓16→\r", "n3←3↑\r", "11←3↓s4→3↓\r"] { _ = user.press(keys) }
+  expect user.press("5↑→d←↓\r").contains("post on a drain")
+  expect user.press("\t →→ ").lines()[1..21].join("\n") == """
+    ▒▒▒▒▒▒▒▒▒▒▒▒▒▒▒▒▒▒▒▒▒▒▒ HOUSE ▒▒▒▒▒▒▒▒▒▒▒▒▒▒▒▒▒▒▒▒▒▒▒ ● D deck
+           ┌──┬──┬───┬──┬──┬──┬──┬───┬──┬─┬┬──┬──┐        ● J joists
+           │  │  │   │  │  │  │  │   │  │ ││  │  │        ● B beams
+           │  │  │   │  │  │  │  │   │  │ ││  │  │        ● P posts
+           │  │  │   │  │  │  │  │   │  │ ││  │  │        ● M dimensions
+           │  │  │   │  │  │  │  │   │  │ ││  │  │        ──────────────────────────
+           │  │  │   │  │  │  │  │   │  │ ││  │  │        Sample spans: t for yours
+           │  │  │   │  │  │  │  │   │  │ ││  │  │        Within the table
+       12' │  │  │   │  │  │  │  │   │  │ ││  │  │ 12'    ──────────────────────────
+           │  │  │   │  │  │  │  │   │  │ ││  │  │           2  2x8 x 10'
+           │  │  │   │  │  │  │  │   │  │ ││  │  │          10  2x8 x 12'
+           │  │  │   │  │  │  │  │   │  │ ┿■━━┿━━■           2  2x8 x 14'
+           │  │  │   │  │  │  │  │   │  │ ├┴──┴──┘           2  2x8 x 16'
+           │  │  │   │  │░░│░ │  │   │  │ │                  1  2x10 x 8'
+           ┿━■┿━━┿━━━┿━━┿━━┿━━■━━┿━━━┿━━■━┿   ♣              2  2x10 x 14'
+           └──┴─══════════─┴──┴──┴───┴──┴─┘                  1  6x6 x 16'
+                ≡≡≡≡≡≡≡≡≡≡             16'
+                ≡≡≡≡≡≡≡≡≡≡
+                ≡≡≡≡≡≡≡≡≡≡
+                ≡≡≡≡≡≡≡≡≡≡
+    """
+}
+
 test "an overhang shows as soon as a drag makes it, and Esc puts the post back" {
   var user = User.new(deck)
   screen = user.press("\t →→")
