@@ -83,10 +83,6 @@ fn Board.divided(self, stock: [Int]) -> (Board, Board)? {
 
   whole = @used()
   choices = shares_of(@cuts).keys().filter(share => 0 < share < whole)
-  prove every share: Int {
-    if 0 < share < whole and can_total(@cuts, share) { choices.has(share) }
-  }
-
   best = try choices.min_by(share => @length_of_two(share, whole - share, stock))
   if @length_of_two(best, whole - best, stock) >= @length { return none }
   (first, second) = parted(@cuts, best)

@@ -239,15 +239,6 @@ spec fn pieces_fill(pieces: [Timber], beams: [Beam], plies: Int) -> Bool {
   }
 }
 
-proof fn plies_are_kept(members: [Member], pieces: [Timber], beams: [Beam], plies: Int) {
-  require pieces_fill(pieces, beams, plies) and members.size == pieces.size
-  require every i, member in members {
-    member.role is :beam and member.line == pieces[i].line and member.offset == pieces[i].offset
-  }
-
-  claim plies_fill(members, beams, plies)
-}
-
 proof fn others_fill_no_ply(
   before: [Member],
   members: [Member],

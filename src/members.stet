@@ -168,10 +168,7 @@ fn beam_members(framing: Framing, chosen: Materials, longest: Int) -> List<Membe
   claim plies_fill(result, framing.beams, chosen.beam.plies)
   claim marks_differ(result)
 
-  pieces = beam_pieces(framing, chosen.beam.plies, longest)
-  members = numbered(:beam, chosen, pieces)
-  proof plies_are_kept(members, pieces, framing.beams, chosen.beam.plies)
-  members
+  numbered(:beam, chosen, beam_pieces(framing, chosen.beam.plies, longest))
 }
 
 fn beam_pieces(framing: Framing, plies: Int, longest: Int) -> List<Timber> {
