@@ -6,7 +6,7 @@ import ./framing { frame }
 import ./geometry { Point, Rect }
 import ./materials { Materials }
 import ./posts
-import ./samples { at, rect, with_area, with_marked }
+import ./samples { at, rect, with_area }
 import ./span_table { SpanTable }
 
 pub type Change =

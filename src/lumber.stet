@@ -7,8 +7,8 @@ import ./members { Member }
 const eighths = 8
 const kerf = 1
 
-// A piece's share of a board always counts the saw cut after it.
-fn share_of(cut: Member) -> Int { cut.length * eighths + kerf }
+// The share of a board that pieces of this total length take up. It counts a saw cut after each.
+fn share_of(length: Int, pieces: Int = 1) -> Int { length * eighths + pieces * kerf }
 
 // The last piece doesn't need its saw cut, so that one may run off the end.
 fn room_in(length: Int) -> Int { length * eighths + kerf }
@@ -25,11 +25,11 @@ pub type Board {
 fn Board.used(self) -> Int {
   claim result == 8 * @cuts.sum(cut => cut.length) + @cuts.size
 
-  @cuts.sum(cut => share_of(cut))
+  share_of(@cuts.sum(cut => cut.length), @cuts.size)
 }
 
 fn Board.has_room(self, member: Member) -> Bool {
-  member.section == @section and @used() + share_of(member) <= room_in(@length)
+  member.section == @section and @used() + share_of(member.length) <= room_in(@length)
 }
 
 // Returns the shortest stock that has room for this share, unless this board is shorter.
@@ -111,7 +111,7 @@ fn shares_of(cuts: [Member]) -> Set<Int> {
   for at, cut in cuts {
     invariant every share: Int { shares.has(share) == can_total(cuts[..at], share) }
 
-    shares.extend(shares.keys().map(share => share + share_of(cut)))
+    shares.extend(shares.keys().map(share => share + share_of(cut.length)))
   }
 
   shares
@@ -143,7 +143,7 @@ fn parted(cuts: [Member], share: Int) -> (List<Member>, List<Member>) {
       rest.insert(0, cut)
     } else {
       chosen.insert(0, cut)
-      left -= share_of(cut)
+      left -= share_of(cut.length)
     }
   }
 
